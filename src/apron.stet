@@ -1,12 +1,18 @@
 // The gates and depots, and how long it takes to get from each to the others.
 import graph
-import ./sheet { Mistake }
+import ./sheet { Mistake, Row }
 
 pub type PlaceId = index of Apron.places
 
 pub type Apron { places: List<Text>, minutes: List<List<Int>> }
 
 pub fn Apron.find(self, name: Str) -> PlaceId? { @places.find(name).map(at => PlaceId(at)) }
+
+// Returns the place that a cell of another file names.
+pub fn Apron.place_in(self, row: Row, column: Str) -> PlaceId {
+  name = row.name(column)
+  @find(name) else fail row.mistake("the {column} {name} isn't in travel.csv")
+}
 
 pub fn Apron.name(self, place: PlaceId) -> Str { @places[place] }
 
