@@ -1,0 +1,66 @@
+// Everything that the planner's files say about a day.
+import ./apron { Apron, PlaceId }
+import ./plan { Plan, Task, TaskId }
+import ./roster { Roster }
+import ./sheet { Row }
+
+pub type FlightId = index of Day.flights
+pub type PlanId = index of Day.plans
+
+// One visit by an aircraft. It's scheduled from `due_in` to `due_out`, and turns up at `arrival`.
+pub data Flight { name: Text, plan: PlanId, gate: PlaceId, due_in: Int, arrival: Int, due_out: Int }
+
+pub data Day { apron: Apron, roster: Roster, plans: List<Plan>, flights: List<Flight> }
+
+// The contents of the five CSV files.
+pub data Files { flights: Text, tasks: Text, exclusions: Text, units: Text, travel: Text }
+
+// An arrival that's this early is taken for one just after midnight, with the wrong hour.
+const implausibly_early = 12 * 60
+const midnight_hint = "(write 01:00 next day as 25:00)"
+
+pub fn Day.plan_of(self, flight: FlightId) -> read Plan { @plans[@flights[flight].plan] }
+
+pub fn Day.task(self, flight: FlightId, task: TaskId) -> read Task { @plan_of(flight).tasks[task] }
+
+pub fn Day.find_flight(self, name: Str) -> FlightId? {
+  @flights.find_where(flight => flight.name == name).map(at => FlightId(at))
+}
+
+pub fn parse(files: Files) -> Day {
+  places = apron.parse(files.travel)
+  units = roster.parse(files.units, places)
+  plans = plan.parse(files.tasks, files.exclusions, units)
+  columns = ["flight", "aircraft", "gate", "due_in", "actual_in", "due_out"]
+  var flights = List<Flight>(), names = Set<Text>()
+  for row in sheet.rows("flights.csv", files.flights, columns) {
+    flight = parse_flight(row, places, plans)
+    if names.has(flight.name) { fail row.mistake("{flight.name} is listed twice") }
+    names.add(flight.name)
+    flights.push(flight)
+  }
+
+  Day { apron: places, roster: units, plans, flights }
+}
+
+fn parse_flight(row: Row, places: Apron, plans: [Plan]) -> Flight {
+  due_in = row.time("due_in")
+  due_out = row.time("due_out")
+  arrival = if row.is_blank("actual_in") { due_in } else { row.time("actual_in") }
+  if due_out <= due_in {
+    fail row.mistake("due_out must be after due_in {midnight_hint}")
+  }
+
+  if due_in - arrival >= implausibly_early {
+    fail row.mistake("actual_in is 12 hours or more before due_in {midnight_hint}")
+  }
+
+  Flight {
+    name: row.name("flight"),
+    plan: PlanId(plan.position_in(row, plans)),
+    gate: places.place_in(row, "gate"),
+    due_in,
+    arrival,
+    due_out,
+  }
+}

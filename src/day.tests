@@ -1,0 +1,28 @@
+import ./samples { day_of }
+import ./sheet { Mistake }
+
+fn flights_of(rows: [Str]) -> List<Flight> {
+  day_of(rows, ["jet,fuel,20,truck,"], ["T1,truck,A,,"]).flights
+}
+
+test "a flight is punctual unless it has an actual arrival" {
+  flights = flights_of(["F1,jet,A,10:00,,11:00", "F2,jet,B,23:50,24:10,24:30"])
+  expect flights.map(flight => (flight.due_in, flight.arrival, flight.due_out))
+    == [(600, 600, 660), (1430, 1450, 1470)]
+}
+
+test "a flight that can't be understood is refused" {
+  second = each(
+    "F1,jet,B,12:00,,13:00",
+    "F2,prop,B,12:00,,13:00",
+    "F2,jet,Z,12:00,,13:00",
+    "F2,jet,B,23:50,,00:30",
+    "F2,jet,B,23:50,00:10,24:30",
+    ",jet,B,12:00,,13:00",
+  )
+  expect flights_of(["F1,jet,A,10:00,,11:00", second]) fails Mistake {
+    file: "flights.csv",
+    line: 3,
+    ..,
+  }
+}
