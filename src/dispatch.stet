@@ -1,0 +1,218 @@
+// Plays out a day. Gates and units both go to whoever has waited longest.
+import ./apron { PlaceId }
+import ./day { Day, FlightId }
+import ./plan { Task, TaskId }
+import ./roster { KindId, Shift, UnitId }
+import ./schedule { Assignment, Job, JobId, Schedule, Turn }
+
+// A place in the queue for a gate or for units, where the least goes first.
+pub type Rank = (Int, Int, Int)
+
+// Those that are ready in the same minute go by scheduled departure, and then by row.
+pub fn rank(day: Day, flight: FlightId, ready: Int) -> Rank {
+  (ready, day.flights[flight].due_out, Int(flight))
+}
+
+// A task whose aircraft is at the gate, and whose earlier tasks have ended, from `ready` on.
+type Request { flight: FlightId, task: TaskId, ready: Int }
+
+// Where a unit is once its latest job has ended, and when that is.
+type Position { place: PlaceId, free: Int }
+
+// A unit that's on shift and has no job.
+type Idle { unit: UnitId, shift: Shift }
+
+type Dispatcher {
+  schedule: Schedule,
+  positions: SideTable<UnitId, Position>,
+  next_at_gate: SideTable<FlightId, FlightId?>,
+  queue: List<Request> = [],  // In order of rank.
+  wakeups: Heap<Int>,         // The times at which a request may become possible.
+}
+
+pub fn play(day: Day) -> Schedule {
+  var dispatcher = Dispatcher.new(day)
+  dispatcher.open_gates(day)
+  while dispatcher.next_wakeup() is some(now) { dispatcher.serve_queue(day, now) }
+  dispatcher.schedule
+}
+
+fn Dispatcher.new(day: Day) -> Dispatcher {
+  turns = SideTable<FlightId, Turn>.filled_by(day.flights, flight => Turn {
+    jobs: SideTable<TaskId, JobId?>.filled(day.plans[flight.plan].tasks, none),
+  })
+
+  units = day.roster.units
+  shift_starts = units.flat_map(unit => unit.shifts.map(shift => shift.start))
+  Dispatcher {
+    schedule: Schedule { jobs: [], turns },
+    positions: SideTable.filled_by(units, unit => Position { place: unit.base, free: 0 }),
+    next_at_gate: SideTable<FlightId, FlightId?>.filled(day.flights, none),
+    wakeups: Heap.of(shift_starts, (a, b) => a < b),
+  }
+}
+
+fn Dispatcher.wake_at(edit self, time: Int) { @wakeups.push(time, (a, b) => a < b) }
+
+fn Dispatcher.next_wakeup(edit self) -> Int? {
+  now = try @wakeups.pop((a, b) => a < b)
+  while @wakeups.peek() is some(next) and next == now { @wakeups.pop((a, b) => a < b) }
+  now
+}
+
+// Lines the flights up for their gates, and docks the first at each.
+fn Dispatcher.open_gates(edit self, day: Day) {
+  var arrivals = List.filled_by(day.flights.size, at => FlightId(at))
+  arrivals.sort_by(flight => rank(day, flight, day.flights[flight].arrival))
+  var last_at_gate = Map<PlaceId, FlightId>()
+  for flight in arrivals {
+    gate = day.flights[flight].gate
+    if last_at_gate.get(gate) is some(previous) {
+      @next_at_gate[previous] = flight
+      @schedule.turns[flight].follows = previous
+    } else {
+      @dock(day, flight, day.flights[flight].arrival)
+    }
+
+    last_at_gate[gate] = flight
+  }
+}
+
+fn Dispatcher.dock(edit self, day: Day, flight: FlightId, time: Int) {
+  @schedule.turns[flight].docked = time
+  for id: TaskId, task in day.plan_of(flight).tasks {
+    if task.after.is_empty() { @enqueue(day, Request { flight, task: id, ready: time }) }
+  }
+}
+
+fn Request.order(self, day: Day) -> (Rank, Int) { (rank(day, @flight, @ready), Int(@task)) }
+
+fn Dispatcher.enqueue(edit self, day: Day, request: Request) {
+  at = @queue.partition_point(other => other.order(day) < request.order(day))
+  @queue.insert(at, request)
+  @wake_at(request.ready)
+}
+
+// Books every request that can be met. One that can't doesn't hold up those behind it.
+fn Dispatcher.serve_queue(edit self, day: Day, now: Int) {
+  var idle = @idle_units(day, now), at = 0
+
+  // A booking only adds requests that are ready after `now`, so they go in behind `at`.
+  while at < @queue.size and @queue[at].ready <= now {
+    job = @staff(day, @queue[at], idle, now) else {
+      at += 1
+      continue
+    }
+
+    _ = @queue.remove(at)
+    for assignment in job.assignments {
+      idle[day.roster.units[assignment.unit].kind].retain(each => each.unit != assignment.unit)
+    }
+
+    @book(day, job)
+  }
+}
+
+fn Dispatcher.idle_units(self, day: Day, now: Int) -> SideTable<KindId, List<Idle>> {
+  var idle = SideTable<KindId, List<Idle>>.filled(day.roster.kinds, [])
+  for id: UnitId, unit in day.roster.units {
+    if @positions[id].free > now { continue }
+    shift = unit.shifts.first_where(each => each.covers(now, now + 1)) else continue
+    idle[unit.kind].push(Idle { unit: id, shift })
+  }
+
+  idle
+}
+
+// Returns the earliest job that idle units can make of the request, if they can make any.
+fn Dispatcher.staff(
+  self,
+  day: Day,
+  request: Request,
+  idle: SideTable<KindId, List<Idle>>,
+  now: Int,
+) -> Job? {
+  Request { flight, task: task_id, ready } = request
+  task = day.task(flight, task_id)
+  if task.needs.any(kind => idle[kind].is_empty()) { return none }
+  if task.excludes.any(other => @schedule.job_for(flight, other) is some(job) and job.end > now) {
+    return none
+  }
+
+  offers = task.needs.map(kind => idle[kind].map(each => @offer(day, each, flight)))
+  var starts = offers.flat_map(some_offers => some_offers.map(offer => offer.arrives))
+  starts.retain(start => start > now)
+  starts.push(now)
+  starts.sort()
+  for start in starts {
+    end = start + task.minutes
+    assignments = choose(offers, ready, start, end) else continue
+    return Job { flight, task: task_id, ready, booked: now, start, end, assignments }
+  }
+
+  none
+}
+
+// The dispatcher knows what's coming, so an idle unit sets out in time to meet its next task, which
+// may be before that task is ready.
+fn Dispatcher.offer(self, day: Day, idle: Idle, flight: FlightId) -> Assignment {
+  position = @positions[idle.unit]
+  free = max(position.free, idle.shift.start)
+  arrives = free + day.apron.travel(position.place, day.flights[flight].gate)
+  Assignment { unit: idle.unit, shift: idle.shift, from: position.place, free, arrives }
+}
+
+// Picks a different unit for each need: the first to get there, or the nearest of those that are in
+// time for `ready`.
+fn choose(offers: [List<Assignment>], ready: Int, start: Int, end: Int) -> List<Assignment>? {
+  var chosen = List<Assignment>()
+  for need_offers in offers {
+    possible = need_offers.filter(offer => {
+      offer.arrives <= start
+        and offer.shift.covers(start, end)
+        and chosen.all(other => other.unit != offer.unit)
+    })
+
+    chosen.push(try possible.min_by(offer => (max(offer.arrives, ready), offer.travel())))
+  }
+
+  chosen
+}
+
+fn Dispatcher.book(edit self, day: Day, job: Job) {
+  flight = job.flight
+  for assignment in job.assignments {
+    @positions[assignment.unit] = Position { place: day.flights[flight].gate, free: job.end }
+  }
+
+  @schedule.turns[flight].jobs[job.task] = JobId(@schedule.jobs.size)
+  @schedule.jobs.push(job)
+  @wake_at(job.end)
+  for id: TaskId, task in day.plan_of(flight).tasks {
+    if task.after.has(job.task) and @end_of_earlier(flight, task) is some(ready) {
+      @enqueue(day, Request { flight, task: id, ready })
+    }
+  }
+
+  if @schedule.turns[flight].jobs.items.all(id => id is not none) { @depart(day, flight) }
+}
+
+// Returns when the last of the tasks that this one follows ends, once they're all booked.
+fn Dispatcher.end_of_earlier(self, flight: FlightId, task: Task) -> Int? {
+  var latest = 0
+  for earlier in task.after {
+    latest = max(latest, (try @schedule.job_for(flight, earlier)).end)
+  }
+
+  latest
+}
+
+fn Dispatcher.depart(edit self, day: Day, flight: FlightId) {
+  var time = day.flights[flight].due_out
+  for id in @schedule.turns[flight].jobs.items {
+    time = max(time, @schedule.jobs[id else panic("every task is booked")].end)
+  }
+
+  @schedule.turns[flight].departed = time
+  if @next_at_gate[flight] is some(next) { @dock(day, next, max(time, day.flights[next].arrival)) }
+}

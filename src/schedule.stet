@@ -1,0 +1,45 @@
+// What happened during a day.
+import ./apron { PlaceId }
+import ./day { Day, FlightId }
+import ./plan { TaskId }
+import ./roster { Shift, UnitId }
+
+pub type JobId = index of Schedule.jobs
+
+// One unit's part in a job. It could have left `from` at `free`, and been at the gate by `arrives`.
+pub data Assignment { unit: UnitId, shift: Shift, from: PlaceId, free: Int, arrives: Int }
+
+// A task that was done on one flight. It could have begun at `ready`, as far as the aircraft and
+// the tasks before it were concerned, and it was given its units at `booked`.
+pub data Job {
+  flight: FlightId,
+  task: TaskId,
+  ready: Int,
+  booked: Int,
+  start: Int,
+  end: Int,
+  assignments: List<Assignment>,  // One for each of the task's needs, in their order.
+}
+
+// One flight's time on the ground. If the shifts run out, it never departs, and those that are
+// waiting for its gate never dock.
+pub data Turn {
+  jobs: SideTable<TaskId, JobId?>,
+  follows: FlightId? = none,  // The flight that has the gate before this one.
+  docked: Int? = none,
+  departed: Int? = none,
+}
+
+// The jobs are in the order that they were booked, so each comes after all that it waited for.
+pub data Schedule { jobs: List<Job>, turns: SideTable<FlightId, Turn> }
+
+pub fn Assignment.travel(self) -> Int { @arrives - @free }
+
+pub fn Schedule.job_for(self, flight: FlightId, task: TaskId) -> read Job? {
+  @jobs[try @turns[flight].jobs[task]]
+}
+
+// Returns none if the flight never departs.
+pub fn Schedule.delay(self, day: Day, flight: FlightId) -> Int? {
+  (try @turns[flight].departed) - day.flights[flight].due_out
+}
