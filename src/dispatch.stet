@@ -1,5 +1,6 @@
 // Plays out a day. Gates and units both go to whoever has waited longest.
 import ./apron { PlaceId }
+import ./audit
 import ./day { Day, FlightId }
 import ./plan { Task, TaskId }
 import ./roster { KindId, Shift, UnitId }
@@ -31,9 +32,13 @@ type Dispatcher {
 }
 
 pub fn play(day: Day) -> Schedule {
+  claim audit.no_unit_has_two_jobs_at_once(result.jobs)
+  claim audit.no_order_or_exclusion_is_bent(day, result.jobs)
+
   var dispatcher = Dispatcher.new(day)
   dispatcher.open_gates(day)
   while dispatcher.next_wakeup() is some(now) { dispatcher.serve_queue(day, now) }
+  if not audit.keeps_rules(day, dispatcher.schedule) { panic("the dispatcher broke a rule") }
   dispatcher.schedule
 }
 

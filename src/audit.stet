@@ -1,0 +1,153 @@
+// Checks a finished schedule against the rules. It uses none of the dispatcher's working, so that a
+// mistake there can't be repeated here.
+import ./apron { PlaceId }
+import ./day { Day, FlightId }
+import ./plan { Task }
+import ./roster { UnitId }
+import ./schedule { Assignment, Job, JobId, Schedule }
+
+spec fn uses_unit(job: Job, unit: UnitId) -> Bool {
+  any assignment in job.assignments { assignment.unit == unit }
+}
+
+pub spec fn no_unit_has_two_jobs_at_once(jobs: [Job]) -> Bool {
+  every later in 0..jobs.size {
+    every earlier in 0..later {
+      every assignment in jobs[later].assignments {
+        if uses_unit(jobs[earlier], assignment.unit) { jobs[earlier].end <= jobs[later].start }
+      }
+    }
+  }
+}
+
+// Whether `other`, on the same aircraft, is at a time that the task of `job` allows.
+spec fn respects(task: Task, job: Job, other: Job) -> Bool {
+  if task.after.has(other.task) { return other.end <= job.start }
+  if task.excludes.has(other.task) { return other.end <= job.start or job.end <= other.start }
+  true
+}
+
+spec fn task_of(day: Day, job: Job) -> Task? {
+  flight = try day.flights.get(Int(job.flight))
+  plan = try day.plans.get(Int(flight.plan))
+  plan.tasks.get(Int(job.task))
+}
+
+pub spec fn no_order_or_exclusion_is_bent(day: Day, jobs: [Job]) -> Bool {
+  every job in jobs { bends_nothing(day, job, jobs) }
+}
+
+spec fn bends_nothing(day: Day, job: Job, jobs: [Job]) -> Bool {
+  task = task_of(day, job) else return false
+  every other in jobs {
+    if other.flight == job.flight { respects(task, job, other) }
+  }
+}
+
+pub fn keeps_rules(day: Day, played: Schedule) -> Bool {
+  claim if result { no_unit_has_two_jobs_at_once(played.jobs) }
+  claim if result { no_order_or_exclusion_is_bent(day, played.jobs) }
+
+  units_have_time(day, played.jobs)
+    and tasks_are_in_order(day, played)
+    and played.jobs.all(job => is_done_properly(day, played, job))
+    and flights_are_in_order(day, played)
+}
+
+// Whether `free` has each of these units as busy until at least `end`.
+spec fn is_noted(assignments: [Assignment], end: Int, free: [Int]) -> Bool {
+  every each in assignments { Int(each.unit) < free.size and end <= free[Int(each.unit)] }
+}
+
+// Follows each unit through its jobs, to see that it gets to each one and ends it in one shift.
+fn units_have_time(day: Day, jobs: [Job]) -> Bool {
+  claim if result { no_unit_has_two_jobs_at_once(jobs) }
+
+  var places = SideTable<UnitId, PlaceId>.filled_by(day.roster.units, unit => unit.base)
+  var free = SideTable<UnitId, Int>.filled(day.roster.units, 0)
+  for at, job in jobs {
+    invariant no_unit_has_two_jobs_at_once(jobs[..at])
+    invariant every done in jobs[..at] { is_noted(done.assignments, done.end, free.items) }
+
+    gate = day.flights[job.flight].gate
+    if job.end <= job.start { return false }
+    for seen, assignment in job.assignments {
+      invariant every done in jobs[..at] { is_noted(done.assignments, done.end, free.items) }
+      invariant is_noted(job.assignments[..seen], job.end, free.items)
+      invariant every done in jobs[..at] {
+        every each in job.assignments[..seen] {
+          if uses_unit(done, each.unit) { done.end <= job.start }
+        }
+      }
+
+      unit = assignment.unit
+      leaves = job.start - day.apron.travel(places[unit], gate)
+      if not free[unit] <= leaves <= job.start { return false }
+      if not day.roster.units[unit].shifts.any(shift => shift.covers(leaves, job.end)) {
+        return false
+      }
+
+      places[unit] = gate
+      free[unit] = job.end
+    }
+  }
+
+  true
+}
+
+fn tasks_are_in_order(day: Day, played: Schedule) -> Bool {
+  claim if result { no_order_or_exclusion_is_bent(day, played.jobs) }
+
+  // This shows that no task is done twice, so `job_for` finds all that there is to compare with.
+  for id: JobId, job in played.jobs {
+    if played.turns[job.flight].jobs[job.task] != id { return false }
+  }
+
+  played.jobs.all(job => waits_its_turn(day, played, job))
+}
+
+fn waits_its_turn(day: Day, played: Schedule, job: Job) -> Bool {
+  task = day.task(job.flight, job.task)
+  for earlier in task.after {
+    other = played.job_for(job.flight, earlier) else return false
+    if other.end > job.start { return false }
+  }
+
+  for excluded in task.excludes {
+    other = played.job_for(job.flight, excluded) else continue
+    if other.start < job.end and job.start < other.end { return false }
+  }
+
+  true
+}
+
+// Whether the job takes its full time, with the right units, while its aircraft is at the gate.
+fn is_done_properly(day: Day, played: Schedule, job: Job) -> Bool {
+  task = day.task(job.flight, job.task)
+  turn = played.turns[job.flight]
+  kinds = job.assignments.map(assignment => day.roster.units[assignment.unit].kind)
+  job.end - job.start == task.minutes
+    and kinds == task.needs
+    and (turn.docked is some(docked) and docked <= job.start)
+    and job.end <= (turn.departed else job.end)
+}
+
+// Whether each flight docks after it arrives, at an empty gate, and leaves with its work done.
+fn flights_are_in_order(day: Day, played: Schedule) -> Bool {
+  var stays = List<(PlaceId, Int, Int)>()
+  for id: FlightId, flight in day.flights {
+    turn = played.turns[id]
+    if turn.departed is some(departed) {
+      if departed < flight.due_out or turn.jobs.items.has(none) { return false }
+    }
+
+    docked = turn.docked else continue
+    if docked < flight.arrival { return false }
+    stays.push((flight.gate, docked, turn.departed else Int.max_value()))
+  }
+
+  stays.sort_by(((gate, docked, _)) => (Int(gate), docked))
+  every at in 1..stays.size {
+    stays[at - 1].0 != stays[at].0 or stays[at - 1].2 <= stays[at].1
+  }
+}

@@ -1,0 +1,74 @@
+import ./dispatch
+import ./plan { TaskId }
+import ./samples { day_of }
+
+// The jobs are F1's fuel at 10:00, F1's board at 10:20, F2's fuel at 10:25, F1's close at 10:30 and
+// F3's wash at 11:00, which is when F1 leaves the gate.
+fn sample() -> Day {
+  day_of(
+    ["F1,jet,A,10:00,,11:00", "F2,prop,B,10:05,,11:00", "F3,glider,A,10:50,,12:00"],
+    [
+      "jet,fuel,20,truck,",
+      "jet,board,10,,",
+      "jet,close,5,,board",
+      "prop,fuel,20,truck,",
+      "glider,wash,5,,",
+    ],
+    ["T1,truck,A,06:00,10:50", "R1,crew,A,,"],
+    ["jet,fuel,board"],
+    "A,B,5",
+  )
+}
+
+fn Schedule.job_at(self, start: Int) -> edit Job {
+  @jobs.first_where(job => job.start == start) else panic("the sample has that job")
+}
+
+fn Schedule.move(edit self, start: Int, by: Int) {
+  edit job = @job_at(start)
+  job.start += by
+  job.end += by
+}
+
+type Fault =
+  | no_time_to_travel
+  | two_places
+  | overtime
+  | before_docking
+  | excluded_overlap
+  | out_of_order
+  | cut_short
+  | no_unit
+  | wrong_kind
+  | done_twice
+  | work_undone
+  | leaves_early
+  | docks_before_arriving
+  | shared_gate
+
+test "the audit catches each way to break a rule" {
+  day = sample()
+  var played = dispatch.play(day)
+  expect keeps_rules(day, played)
+  match each(Fault.all) {
+    :no_time_to_travel => played.move(625, -1)
+    :two_places => played.move(625, -10)
+    :overtime => played.move(625, 6)
+    :before_docking => played.move(600, -1)
+    :excluded_overlap => played.move(620, -1)
+    :out_of_order => played.move(630, -1)
+    :cut_short => played.job_at(625).end -= 1
+    :no_unit => played.job_at(625).assignments.clear()
+    :wrong_kind => played.job_at(625).assignments[0].unit = UnitId(1)
+    :done_twice => played.jobs.push(played.job_at(630))
+    :work_undone => {
+      _ = played.jobs.pop()
+      played.turns[FlightId(2)].jobs[TaskId(0)] = none
+    }
+    :leaves_early => played.turns[FlightId(1)].departed = 659
+    :docks_before_arriving => played.turns[FlightId(1)].docked = 604
+    :shared_gate => played.turns[FlightId(2)].docked = 659
+  }
+
+  expect not keeps_rules(day, played)
+}
