@@ -1,5 +1,5 @@
 import ./clock
-import ./samples { day_of }
+import ./samples { day_of, random_day }
 
 const fuel = "jet,fuel,20,truck,"
 
@@ -72,4 +72,82 @@ test "a flight that outlasts the shifts never leaves, and keeps its gate" {
   flights = ["F1,jet,A,10:00,,10:30", "F2,glider,A,11:00,,11:30", "F3,glider,B,11:00,,11:30"]
   day = day_of(flights, [fuel, "glider,wash,5,,"], ["T1,truck,A,06:00,10:10"])
   expect departures(day) == ["never", "never", "11:30"]
+}
+
+// Whether a unit that's given nothing more after `now` could work at `gate` from `start` to `end`.
+fn could_work(
+  day: Day,
+  played: Schedule,
+  unit: UnitId,
+  gate: PlaceId,
+  now: Int,
+  start: Int,
+  end: Int,
+) -> Bool {
+  latest = played.jobs.last_where(
+    job => job.booked <= now and job.assignments.any(each => each.unit == unit)
+  )
+  free = latest?.end else 0
+  place = if latest is some(job) {
+    day.flights[job.flight].gate
+  } else {
+    day.roster.units[unit].base
+  }
+
+  leaves = start - day.apron.travel(place, gate)
+  free <= min(now, leaves)
+    and day.roster.units[unit].shifts.any(shift => shift.covers(min(now, leaves), end))
+}
+
+fn could_be_booked(day: Day, played: Schedule, flight: FlightId, task: Task, now: Int) -> Bool {
+  if (played.turns[flight].docked else now + 1) > now { return false }
+  if not task.after.all(id => played.job_for(flight, id) is some(job) and job.end <= now) {
+    return false
+  }
+
+  if task.excludes.any(
+    id => played.job_for(flight, id) is some(job) and job.booked <= now < job.end
+  ) {
+    return false
+  }
+
+  // No trip on a random day takes more than 16 minutes.
+  for start in now..=now + 16 {
+    var able = List<KindId>()
+    for id: UnitId, unit in day.roster.units {
+      if could_work(day, played, id, day.flights[flight].gate, now, start, start + task.minutes) {
+        able.push(unit.kind)
+      }
+    }
+
+    if task.needs.all(kind => able.count(k => k == kind) >= task.needs.count(k => k == kind)) {
+      return true
+    }
+  }
+
+  false
+}
+
+// `play` has audited the schedule, so this looks for the opposite fault: needless waiting.
+test "no task is left waiting in a minute when it could be booked" (seed: u32) {
+  day = random_day(seed)
+  played = play(day)
+  for flight: FlightId, _ in day.flights {
+    for id: TaskId, task in day.plan_of(flight).tasks {
+      booked = played.job_for(flight, id)?.booked else (13 * 60)
+      for now in 9 * 60..booked { expect not could_be_booked(day, played, flight, task, now) }
+    }
+  }
+}
+
+test "a job starts as soon as the last thing that it needs is there" (seed: u32) {
+  day = random_day(seed)
+  played = play(day)
+  for at, job in played.jobs {
+    excluded = day.task(job.flight, job.task).excludes
+    partners =
+      played.jobs[..at].filter(other => other.flight == job.flight and excluded.has(other.task))
+    times = partners.map(other => other.end) + job.assignments.map(each => each.arrives)
+    expect job.start == max(job.ready, times.max() else 0)
+  }
 }

@@ -1,4 +1,6 @@
 // Days for the tests of the other modules.
+import random
+import ./clock
 import ./day { Day, Files }
 
 // Three gates with no travel time between them.
@@ -30,3 +32,56 @@ pub fn day_of(
 ) -> Day {
   day.parse(files_of(flights, tasks, units, exclusions, travel))
 }
+
+// A small, crowded day that has every kind of holdup. It all begins between 09:00 and 12:00.
+pub fn random_day(seed: u32) -> Day {
+  var rng = random.new(seed), flights = List<Text>()
+  for number in 0..rng.between(1, 7) {
+    due_in = rng.between(600, 660)
+    arrival = due_in + if rng.chance(0.5) { 0 } else { rng.between(-10, 40) }
+    times = [due_in, arrival, due_in + rng.between(10, 50)].map(time => clock.text(time))
+    flights.push("F{number},type{rng.below(2)},G{rng.below(5)},{times.join(",")}")
+  }
+
+  var tasks = List<Text>(), exclusions = List<Text>()
+  for aircraft in ["type0", "type1"] {
+    for task in 0..rng.between(1, 4) {
+      needs = List.filled_by(rng.below(3), _ => "kind{rng.below(3)}")
+      var after = List<Text>()
+      for earlier in 0..task {
+        if rng.chance(0.4) { after.push("t{earlier}") }
+        if rng.chance(0.3) { exclusions.push("{aircraft},t{task},t{earlier}") }
+      }
+
+      tasks.push("{aircraft},t{task},{rng.between(1, 15)},{needs.join("+")},{after.join("+")}")
+    }
+  }
+
+  var travel = List<Text>()
+  for gate in 1..5 { travel.push("G{rng.below(gate)},G{gate},{rng.below(5)}") }
+  units = random_units(edit rng)
+  day_of(slices(flights), slices(tasks), slices(units), slices(exclusions), travel.join("\n"))
+}
+
+fn random_units(edit rng: random.Rng) -> List<Text> {
+  var units = List<Text>()
+  for kind in 0..3 {
+    for number in 0..rng.between(1, 3) {
+      unit = "U{kind}{number},kind{kind},G{rng.below(5)}"
+      pause = rng.between(590, 690)
+      if rng.chance(0.5) {
+        units.push("{unit},,")
+        continue
+      }
+
+      if rng.chance(0.7) { units.push("{unit},09:00,{clock.text(pause)}") }
+      units.push(
+        "{unit},{clock.text(pause + rng.below(30))},{if rng.chance(0.8) { "" } else { "12:30" }}"
+      )
+    }
+  }
+
+  units
+}
+
+pub fn slices(texts: [Text]) -> List<Str> { texts.map(text => text[..]) }
