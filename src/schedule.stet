@@ -43,3 +43,10 @@ pub fn Schedule.job_for(self, flight: FlightId, task: TaskId) -> read Job? {
 pub fn Schedule.delay(self, day: Day, flight: FlightId) -> Int? {
   (try @turns[flight].departed) - day.flights[flight].due_out
 }
+
+// The delay of each flight that departs.
+pub fn Schedule.delays(self, day: Day) -> List<Int> {
+  (List.filled_by(day.flights.size, at => FlightId(at))).filter_map(flight => @delay(day, flight))
+}
+
+pub fn Schedule.is_complete(self) -> Bool { @turns.items.all(turn => turn.departed is not none) }

@@ -1,0 +1,4 @@
+aircraft,task,other
+A320,fuel,board
+ATR72,fuel,board
+ATR72,fuel,load
