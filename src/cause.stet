@@ -1,0 +1,30 @@
+// The root causes of delay.
+import ./apron { PlaceId }
+import ./day { Day, FlightId, PlanId }
+import ./plan { TaskId }
+import ./roster { KindId }
+
+pub type Cause =
+  | late_arrival(FlightId)
+  | short_turn(FlightId)               // Its tasks can't fit between due_in and due_out.
+  | gate_clash(PlaceId)                // The aircraft ahead had the gate, and wasn't overstaying.
+  | exclusion(PlanId, TaskId, TaskId)  // The pair is in the order of tasks.csv.
+  | shortage(KindId)                   // The units were busy, with work that wasn't running late.
+  | travel(KindId)
+  | off_shift(KindId)  // No shift had room for the task.
+
+// Different causes have different descriptions, so these also match causes between two days.
+pub fn Cause.describe(self, day: Day) -> Text {
+  match self {
+    :late_arrival(flight) => "late arrival of {day.flights[flight].name}"
+    :short_turn(flight) => "too little ground time scheduled for {day.flights[flight].name}"
+    :gate_clash(gate) => "two flights need gate {day.apron.name(gate)}"
+    :exclusion(id, task, other) => {
+      plan = day.plans[id]
+      "{plan.tasks[task].name} can't overlap {plan.tasks[other].name} on the {plan.aircraft}"
+    }
+    :shortage(kind) => "{day.roster.kinds[kind]} shortage"
+    :travel(kind) => "{day.roster.kinds[kind]} travel time"
+    :off_shift(kind) => "no {day.roster.kinds[kind]} on shift"
+  }
+}
