@@ -16,6 +16,15 @@ pub fn Ledger.new() -> Ledger {
   Ledger {}
 }
 
+pub fn Ledger.of(cause: Cause, minutes: Int) -> Ledger {
+  require minutes >= 0
+  claim result.total == minutes
+
+  var ledger = Ledger()
+  ledger.add(Share { cause, minutes })
+  ledger
+}
+
 // Puts the share on top. One with no minutes is left out.
 pub fn Ledger.add(edit self, share: Share) {
   require share.minutes >= 0
@@ -38,6 +47,11 @@ pub fn Ledger.add_all(edit self, other: Ledger) {
 
     @add(share)
   }
+}
+
+// Adds minutes of `cause`, if it takes any to reach `total`.
+pub fn Ledger.fill_to(edit self, total: Int, cause: Cause) {
+  if total > @total { @add(Share { cause, minutes: total - @total }) }
 }
 
 // Returns the minutes from `low` up to `high`, counting from the bottom.

@@ -1,0 +1,133 @@
+// Traces delays to their root causes.
+//
+// A task is due at the time it would start if its flight were punctual and it only had to wait for
+// the tasks that it follows. Each job gets a ledger of the minutes by which it missed that time.
+// The jobs are taken in the order of booking, so a job that waited can draw on the ledger of the
+// one that held it up. That's how blame follows a chain of any length.
+import ./cause { Cause }
+import ./day { Day, FlightId }
+import ./holdup { Branch, Holdup }
+import ./ledger { Ledger, Share }
+import ./roster { UnitId }
+import ./schedule { Assignment, Job, JobId, Schedule }
+
+pub type Blame {
+  day: read Day,
+  played: read Schedule,
+  behind: SideTable<JobId, Ledger>,
+  latest: SideTable<UnitId, JobId?>,  // Each unit's last job, among those traced so far.
+}
+
+pub fn trace(day: Day, played: Schedule) -> Blame {
+  latest = SideTable<UnitId, JobId?>.filled(day.roster.units, none)
+  var blame = Blame { day, played, behind: SideTable.new(), latest }
+  for id: JobId, job in played.jobs {
+    behind = blame.trace_job(id)
+    blame.behind.push(behind)
+    for assignment in job.assignments { blame.latest[assignment.unit] = id }
+  }
+
+  blame
+}
+
+// Returns the root causes of a flight's delay, which has to be one that departed.
+pub fn Blame.delay(self, id: FlightId) -> Ledger {
+  claim @played.delay(@day, id) == result.total
+
+  flight = @day.flights[id]
+  delay = @played.delay(@day, id) else panic("the flight departed")
+  due = max(flight.due_out, flight.due_in + @day.plan_of(id).shortest_turn())
+  var shares = Ledger.of(:short_turn(id), min(delay, due - flight.due_out))
+  work = @played.turns[id].jobs.items.map(job => @branch(job))
+  shares.add_all(holdup.after_all(work, due))
+  if shares.total != delay { panic("a late flight leaves as its last task ends") }
+  shares
+}
+
+fn Blame.branch(self, job: JobId?) -> Branch {
+  id = job else panic("what was waited for was done")
+  Branch { end: @played.jobs[id].end, behind: @behind[id] }
+}
+
+fn Blame.due(self, job: Job) -> Int {
+  @day.flights[job.flight].due_in + @day.task(job.flight, job.task).earliest
+}
+
+fn Blame.trace_job(self, id: JobId) -> Ledger {
+  job = @played.jobs[id]
+  task = @day.task(job.flight, job.task)
+  turn = @played.turns[job.flight]
+  due = @due(job)
+  var behind = if task.after.is_empty() {
+    @docking(job.flight)
+  } else {
+    holdup.after_all(task.after.map(earlier => @branch(turn.jobs[earlier])), due)
+  }
+
+  var holdups = job.assignments.map(assignment => @unit_holdup(job, assignment))
+  for excluded in task.excludes {
+    if turn.jobs[excluded] is some(other) and other < id {
+      holdups.push(@exclusion_holdup(job, other))
+    }
+  }
+
+  holdups.sort_by(each => each.until)
+  for each in holdups { behind = holdup.after_wait(behind, due, each) }
+  if behind.total != max(job.start - due, 0) { panic("a job starts when its last wait ends") }
+  behind
+}
+
+// Why the flight wasn't at its gate when it was due in.
+fn Blame.docking(self, id: FlightId) -> Ledger {
+  flight = @day.flights[id]
+  own = Ledger.of(:late_arrival(id), max(flight.arrival - flight.due_in, 0))
+  ahead = @played.turns[id].follows else return own
+  until = @played.turns[ahead].departed else panic("the gate was vacated")
+  clash = max(@day.flights[ahead].due_out - flight.due_in, 0)
+  standing = Ledger.of(:gate_clash(flight.gate), clash)
+  holdup.after_wait(own, flight.due_in, Holdup { until, standing, holder: @delay(ahead) })
+}
+
+fn Blame.exclusion_holdup(self, job: Job, other_id: JobId) -> Holdup {
+  other = @played.jobs[other_id]
+  holder = @behind[other_id]
+  plan = @day.flights[job.flight].plan
+  pair = Cause.exclusion(plan, min(job.task, other.task), max(job.task, other.task))
+  standing = Ledger.of(pair, max(other.end - holder.total - @due(job), 0))
+  Holdup { until: other.end, standing, holder }
+}
+
+fn Blame.unit_holdup(self, job: Job, assignment: Assignment) -> Holdup {
+  kind = @day.roster.units[assignment.unit].kind
+  previous = @latest[assignment.unit]
+  was_busy = previous is some(id) and @played.jobs[id].end > assignment.shift.start
+  holder = if was_busy and previous is some(id) { @behind[id] } else { Ledger() }
+
+  // These are the times that the unit would have kept if its last job had been on schedule.
+  free = assignment.free - holder.total
+  arrives = assignment.arrives - holder.total
+  busy_until = if was_busy { free } else { min(free, @staffed_until(job, assignment)) }
+  due = @due(job)
+  var standing = Ledger()
+  standing.fill_to(busy_until - due, :shortage(kind))
+  standing.fill_to(free - due, :off_shift(kind))
+  standing.fill_to(arrives - due, :travel(kind))
+  Holdup { until: assignment.arrives, standing, holder }
+}
+
+// Returns when the shifts that began before the assignment's ran out of room for the job.
+fn Blame.staffed_until(self, job: Job, assignment: Assignment) -> Int {
+  kind = @day.roster.units[assignment.unit].kind
+  minutes = job.end - job.start
+  var until = 0
+  for unit in @day.roster.units {
+    if unit.kind != kind { continue }
+    for shift in unit.shifts {
+      if shift.start < assignment.shift.start and shift.covers(shift.start, shift.start + minutes) {
+        until = max(until, (shift.end else job.end) - minutes + 1)
+      }
+    }
+  }
+
+  until
+}

@@ -1,0 +1,95 @@
+import ./dispatch
+import ./samples { day_of, random_day }
+
+const fuel = "jet,fuel,20,truck,"
+const truck = "T1,truck,A,,"
+
+// The causes of the last flight's delay, from the bottom of its ledger up.
+fn causes(day: Day) -> Text {
+  played = dispatch.play(day)
+  shares = trace(day, played).delay(FlightId(day.flights.size - 1))
+  shares.by_cause().map((cause, minutes) => "{minutes} {cause.describe(day)}").join(", ")
+}
+
+test "a late arrival is blamed for what the slack doesn't absorb" {
+  expect causes(day_of(["F1,jet,A,10:00,10:25,10:30"], [fuel], [truck])) == "15 late arrival of F1"
+  expect causes(day_of(["F1,jet,A,10:00,10:10,10:30"], [fuel], [truck])) == ""
+}
+
+test "a schedule that can't be met is its own cause" {
+  expect causes(day_of(["F1,jet,A,10:00,10:03,10:15"], [fuel], [truck]))
+    == "5 too little ground time scheduled for F1, 3 late arrival of F1"
+  expect causes(day_of(["F1,jet,A,10:00,09:58,10:15"], [fuel], [truck]))
+    == "3 too little ground time scheduled for F1"
+}
+
+test "a truck that another flight's late arrival held up passes the blame on, down any chain" {
+  flights = ["F1,jet,A,10:00,10:15,11:00", "F2,jet,B,10:20,,11:00", "F3,jet,C,10:40,,11:00"]
+  expect causes(day_of(flights, [fuel], [truck])) == "15 late arrival of F1"
+}
+
+test "the part of a wait that was coming anyway is a shortage, or travel" {
+  flights = ["F1,jet,A,10:00,10:05,11:00", "F2,jet,B,10:10,,10:30"]
+  expect causes(day_of(flights, [fuel], [truck], travel: "A,B,3"))
+    == "10 truck shortage, 3 truck travel time, 5 late arrival of F1"
+}
+
+test "a very late flight keeps the blame for its lateness when it also has a short wait" {
+  flights = ["F1,jet,A,12:42,,14:00", "F2,jet,B,10:00,13:00,10:20"]
+  expect causes(day_of(flights, [fuel], [truck])) == "180 late arrival of F2, 2 truck shortage"
+}
+
+test "blame crosses from one kind of unit to another" {
+  tasks = ["jet,unload,10,crew,", "jet,fuel,20,truck,unload", "prop,fuel,20,truck,"]
+  flights = ["F1,jet,A,10:00,,12:00", "F2,prop,B,10:30,,10:50"]
+  expect causes(day_of(flights, tasks, [truck, "R1,crew,A,10:12,"])) == "12 no crew on shift"
+}
+
+test "a wait for the next shift is a shortage while an earlier shift has room for the task" {
+  flights = ["F1,jet,A,10:00,,12:00", "F2,jet,B,10:05,,10:25"]
+  expect causes(day_of(flights, [fuel], [truck, "T2,truck,A,10:15,"])) == "10 truck shortage"
+  expect causes(day_of(flights, [fuel], ["T1,truck,A,,10:34", "T2,truck,A,11:00,"]))
+    == "10 truck shortage, 45 no truck on shift"
+}
+
+test "a holdup off the path to departure gets no blame" {
+  tasks = [fuel, "jet,clean,15,cleaner,"]
+  units = ["T1,truck,A,10:10,", "C1,cleaner,A,10:12,"]
+  expect causes(day_of(["F1,jet,A,10:00,,10:20"], tasks, units)) == "10 no truck on shift"
+}
+
+test "an exclusion is blamed only for what the schedule didn't allow for" {
+  tasks = [fuel, "jet,board,15,,"]
+  pair = ["jet,board,fuel"]
+  expect causes(day_of(["F1,jet,A,10:00,10:20,10:35"], tasks, [truck], pair))
+    == "20 late arrival of F1"
+  expect causes(day_of(["F1,jet,A,10:00,10:20,10:30"], tasks, [truck], pair))
+    == "5 fuel can't overlap board on the jet, 20 late arrival of F1"
+}
+
+test "a wait for a gate goes to whatever kept the aircraft ahead there" {
+  flights = ["F1,jet,A,10:00,10:18,10:30", "F2,jet,A,10:25,,10:45"]
+  expect causes(day_of(flights, [fuel], [truck]))
+    == "5 two flights need gate A, 8 late arrival of F1"
+}
+
+test "the shares add up, and no flight is blamed for more than it did" (seed: u32) {
+  day = random_day(seed)
+  played = dispatch.play(day)
+  blame = trace(day, played)
+  for id: FlightId, flight in day.flights {
+    departed = played.turns[id].departed else continue
+    shares = blame.delay(id).by_cause()
+    expect shares.values().sum() == departed - flight.due_out
+    for cause, minutes in shares {
+      if cause is :late_arrival(late) {
+        expect minutes <= day.flights[late].arrival - day.flights[late].due_in
+      }
+
+      if cause is :short_turn(tight) {
+        ground_time = day.flights[tight].due_out - day.flights[tight].due_in
+        expect minutes <= day.plan_of(tight).shortest_turn() - ground_time
+      }
+    }
+  }
+}

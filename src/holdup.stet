@@ -1,0 +1,44 @@
+// The arithmetic of blame: how a wait changes the ledger of the one who waits.
+import ./ledger { Ledger }
+
+// A wait for a gate, a unit or an excluded task. Its two ledgers together explain why that wasn't
+// available at the time when the waiter would have used it on a day without holdups.
+pub data Holdup {
+  until: Int,
+  standing: Ledger,  // The minutes that would remain if whoever had it had been on schedule.
+  holder: Ledger,    // Why they weren't.
+}
+
+// Returns the ledger of something that was due at `due`, was already behind by `own`, and then had
+// to wait.
+pub fn after_wait(own: Ledger, due: Int, holdup: Holdup) -> Ledger {
+  claim result.total == max(own.total, holdup.until - due)
+
+  behind = holdup.until - due
+  if behind <= own.total { return own }
+
+  // A cause that delayed both sides counts once. It goes above the standing minutes, since the
+  // schedule may have allowed for those.
+  (common, apart) = own.split(holdup.holder)
+  passed_on = holdup.holder.without(own)
+  unexplained = behind - common.total - apart.total
+  inherited = passed_on.top(min(unexplained, passed_on.total))
+  var result = apart
+  result.add_all(holdup.standing.top(unexplained - inherited.total))
+  result.add_all(common)
+  result.add_all(inherited)
+  result
+}
+
+// A task that has ended, and why it was behind its own schedule.
+pub data Branch { end: Int, behind: Ledger }
+
+// Returns the ledger of something that was due at `due`, and had to wait for all of the branches.
+// None of them is due to end after `due`.
+pub fn after_all(branches: [Branch], due: Int) -> Ledger {
+  claim every branch in branches { result.total >= branch.end - due }
+  claim result.total == 0 or any branch in branches { result.total == branch.end - due }
+
+  last = branches.max_by(branch => branch.end) else return Ledger()
+  last.behind.top(max(last.end - due, 0))
+}
