@@ -6,9 +6,10 @@
 // one that held it up. That's how blame follows a chain of any length.
 import ./cause { Cause }
 import ./day { Day, FlightId }
+import ./dispatch
 import ./holdup { Branch, Holdup }
 import ./ledger { Ledger, Share }
-import ./roster { UnitId }
+import ./roster { KindId, Shift, UnitId }
 import ./schedule { Assignment, Job, JobId, Schedule }
 
 pub type Blame {
@@ -85,7 +86,15 @@ fn Blame.docking(self, id: FlightId) -> Ledger {
   until = @played.turns[ahead].departed else panic("the gate was vacated")
   clash = max(@day.flights[ahead].due_out - flight.due_in, 0)
   standing = Ledger.of(:gate_clash(flight.gate), clash)
-  holdup.after_wait(own, flight.due_in, Holdup { until, standing, holder: @delay(ahead) })
+  last_chance = @last_to_outrank(id, ahead, @day.flights[ahead].arrival)
+  gate = Holdup { until, standing, holder: @delay(ahead), last_chance }
+  holdup.after_wait(own, flight.due_in, gate)
+}
+
+// The latest that a flight can join a queue and be ahead of another, which joined it at `joined`.
+fn Blame.last_to_outrank(self, flight: FlightId, other: FlightId, joined: Int) -> Int {
+  wins_tie = dispatch.rank(@day, flight, joined) < dispatch.rank(@day, other, joined)
+  if wins_tie { joined } else { joined - 1 }
 }
 
 fn Blame.exclusion_holdup(self, job: Job, other_id: JobId) -> Holdup {
@@ -94,7 +103,7 @@ fn Blame.exclusion_holdup(self, job: Job, other_id: JobId) -> Holdup {
   plan = @day.flights[job.flight].plan
   pair = Cause.exclusion(plan, min(job.task, other.task), max(job.task, other.task))
   standing = Ledger.of(pair, max(other.end - holder.total - @due(job), 0))
-  Holdup { until: other.end, standing, holder }
+  Holdup { until: other.end, standing, holder, last_chance: other.booked - 1 }
 }
 
 fn Blame.unit_holdup(self, job: Job, assignment: Assignment) -> Holdup {
@@ -112,19 +121,45 @@ fn Blame.unit_holdup(self, job: Job, assignment: Assignment) -> Holdup {
   standing.fill_to(busy_until - due, :shortage(kind))
   standing.fill_to(free - due, :off_shift(kind))
   standing.fill_to(arrives - due, :travel(kind))
-  Holdup { until: assignment.arrives, standing, holder }
+  last_chance = @last_chance(job, kind, assignment.arrives)
+  Holdup { until: assignment.arrives, standing, holder, last_chance }
+}
+
+// The latest that the job could have been ready, and got a unit of this kind before `until`. That's
+// before the unit went to another job, or before its shift ran out.
+fn Blame.last_chance(self, job: Job, kind: KindId, until: Int) -> Int {
+  var latest = -1
+  for id: UnitId, unit in @day.roster.units {
+    if unit.kind != kind { continue }
+    for shift in unit.shifts {
+      if last_start(shift, job) is some(time) and time < until { latest = max(latest, time) }
+    }
+
+    other = @played.jobs[@latest[id] else continue]
+    if other.start >= until { continue }
+    latest = max(latest, @last_to_outrank(job.flight, other.flight, other.ready))
+    if other.assignment_of(id).free < other.booked { latest = max(latest, other.booked - 1) }
+  }
+
+  latest
+}
+
+// The last minute at which the job could start in the shift, if it's long enough to hold the job. A
+// shift with no end is taken to end with the job.
+fn last_start(shift: Shift, job: Job) -> Int? {
+  time = (shift.end else job.end) - (job.end - job.start)
+  if time >= shift.start { time } else { none }
 }
 
 // Returns when the shifts that began before the assignment's ran out of room for the job.
 fn Blame.staffed_until(self, job: Job, assignment: Assignment) -> Int {
   kind = @day.roster.units[assignment.unit].kind
-  minutes = job.end - job.start
   var until = 0
   for unit in @day.roster.units {
     if unit.kind != kind { continue }
     for shift in unit.shifts {
-      if shift.start < assignment.shift.start and shift.covers(shift.start, shift.start + minutes) {
-        until = max(until, (shift.end else job.end) - minutes + 1)
+      if shift.start < assignment.shift.start and last_start(shift, job) is some(time) {
+        until = max(until, time + 1)
       }
     }
   }

@@ -58,6 +58,32 @@ test "a holdup off the path to departure gets no blame" {
   expect causes(day_of(["F1,jet,A,10:00,,10:20"], tasks, units)) == "10 no truck on shift"
 }
 
+test "a late arrival gets no blame if the truck would have come no sooner" {
+  expect causes(day_of(["F1,jet,A,10:00,10:10,10:20"], [fuel], ["T1,truck,A,10:30,"]))
+    == "30 no truck on shift"
+  flights = ["F1,jet,A,09:55,,11:00", "F2,jet,B,10:00,10:05,10:20"]
+  expect causes(day_of(flights, [fuel], [truck])) == "15 truck shortage"
+}
+
+test "a late arrival is blamed if it cost the flight its turn, or the end of a shift" {
+  flights = ["F1,jet,A,10:00,,11:00", "F2,jet,B,10:00,10:05,10:20"]
+  expect causes(day_of(flights, [fuel], [truck])) == "5 late arrival of F2, 15 truck shortage"
+  shifts = ["T1,truck,A,,10:20", "T1,truck,A,10:30,"]
+  expect causes(day_of(["F1,jet,A,10:00,10:05,10:20"], [fuel], shifts))
+    == "5 late arrival of F1, 25 no truck on shift"
+}
+
+test "an early wait gets no blame if a later one would have lasted as long" {
+  tasks = ["jet,unload,10,crew,", "jet,fuel,20,truck,unload"]
+  units = ["R1,crew,A,10:07,", "T1,truck,A,10:25,"]
+  expect causes(day_of(["F1,jet,A,10:00,,10:30"], tasks, units)) == "15 no truck on shift"
+}
+
+test "a late arrival gets no blame if the gate was taken anyway" {
+  flights = ["F1,jet,A,10:00,,10:30", "F2,jet,A,10:20,10:26,10:40"]
+  expect causes(day_of(flights, [fuel], [truck])) == "10 two flights need gate A"
+}
+
 test "an exclusion is blamed only for what the schedule didn't allow for" {
   tasks = [fuel, "jet,board,15,,"]
   pair = ["jet,board,fuel"]

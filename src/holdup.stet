@@ -1,5 +1,5 @@
 // The arithmetic of blame: how a wait changes the ledger of the one who waits.
-import ./ledger { Ledger }
+import ./ledger { Ledger, Share }
 
 // A wait for a gate, a unit or an excluded task. Its two ledgers together explain why that wasn't
 // available at the time when the waiter would have used it on a day without holdups.
@@ -7,6 +7,7 @@ pub data Holdup {
   until: Int,
   standing: Ledger,  // The minutes that would remain if whoever had it had been on schedule.
   holder: Ledger,    // Why they weren't.
+  last_chance: Int,  // A waiter who was ready any later than this had to wait just as long.
 }
 
 // Returns the ledger of something that was due at `due`, was already behind by `own`, and then had
@@ -20,14 +21,28 @@ pub fn after_wait(own: Ledger, due: Int, holdup: Holdup) -> Ledger {
   // A cause that delayed both sides counts once. It goes above the standing minutes, since the
   // schedule may have allowed for those.
   (common, apart) = own.split(holdup.holder)
+  kept = without_harmless(apart, due + own.total - holdup.last_chance)
   passed_on = holdup.holder.without(own)
-  unexplained = behind - common.total - apart.total
+  unexplained = behind - common.total - kept.total
   inherited = passed_on.top(min(unexplained, passed_on.total))
-  var result = apart
+  var result = kept
   result.add_all(holdup.standing.top(unexplained - inherited.total))
   result.add_all(common)
   result.add_all(inherited)
   result
+}
+
+// Leaves out the causes that made no difference, because the waiter missed its last chance by more
+// than their minutes. The wait then takes the blame for those minutes.
+fn without_harmless(own: Ledger, missed_by: Int) -> Ledger {
+  var harmless = Ledger()
+  for entry in reverse own.by_cause().entry_list() {
+    if harmless.total + entry.value < missed_by {
+      harmless.add(Share { cause: entry.key, minutes: entry.value })
+    }
+  }
+
+  own.without(harmless)
 }
 
 // A task that has ended, and why it was behind its own schedule.

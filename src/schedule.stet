@@ -35,6 +35,10 @@ pub data Schedule { jobs: List<Job>, turns: SideTable<FlightId, Turn> }
 
 pub fn Assignment.travel(self) -> Int { @arrives - @free }
 
+pub fn Job.assignment_of(self, unit: UnitId) -> Assignment {
+  @assignments.first_where(each => each.unit == unit) else panic("the unit worked on the job")
+}
+
 pub fn Schedule.job_for(self, flight: FlightId, task: TaskId) -> read Job? {
   @jobs[try @turns[flight].jobs[task]]
 }
