@@ -65,7 +65,7 @@ fn Blame.trace_job(self, id: JobId) -> Ledger {
     holdup.after_all(task.after.map(earlier => @branch(turn.jobs[earlier])), due)
   }
 
-  var holdups = job.assignments.map(assignment => @unit_holdup(job, assignment))
+  var holdups = job.assignments.map(assignment => @unit_holdup(job, assignment, behind))
   for excluded in task.excludes {
     if turn.jobs[excluded] is some(other) and other < id {
       holdups.push(@exclusion_holdup(job, other))
@@ -106,7 +106,7 @@ fn Blame.exclusion_holdup(self, job: Job, other_id: JobId) -> Holdup {
   Holdup { until: other.end, standing, holder, last_chance: other.booked - 1 }
 }
 
-fn Blame.unit_holdup(self, job: Job, assignment: Assignment) -> Holdup {
+fn Blame.unit_holdup(self, job: Job, assignment: Assignment, own: Ledger) -> Holdup {
   kind = @day.roster.units[assignment.unit].kind
   previous = @latest[assignment.unit]
   was_busy = previous is some(id) and @played.jobs[id].end > assignment.shift.start
@@ -121,8 +121,46 @@ fn Blame.unit_holdup(self, job: Job, assignment: Assignment) -> Holdup {
   standing.fill_to(busy_until - due, :shortage(kind))
   standing.fill_to(free - due, :off_shift(kind))
   standing.fill_to(arrives - due, :travel(kind))
+  standing = @with_missing_unit(job, kind, standing, own, holder)
   last_chance = @last_chance(job, kind, assignment.arrives)
   Holdup { until: assignment.arrives, standing, holder, last_chance }
+}
+
+// A wait isn't a shortage while another unit would have been there but for its own holdup. This
+// gives those minutes of `standing` to the causes that kept it away, apart from any that `own` and
+// `holder` count already. If there are several such units, it takes the one that explains most.
+fn Blame.with_missing_unit(
+  self,
+  job: Job,
+  kind: KindId,
+  standing: Ledger,
+  own: Ledger,
+  holder: Ledger,
+) -> Ledger {
+  var best = Ledger(), best_from = 0
+  for id: UnitId, unit in @day.roster.units {
+    if unit.kind != kind or job.assignments.any(each => each.unit == id) { continue }
+    other_id = @latest[id] else continue
+    other = @played.jobs[other_id]
+    closes = last_start(other.assignment_of(id).shift, job) else continue
+    travel = @day.apron.travel(@day.flights[other.flight].gate, @day.flights[job.flight].gate)
+
+    // These count minutes from when the job was due, as positions in `standing` do.
+    expected = other.end + travel - @behind[other_id].total - @due(job)
+    if expected >= standing.total { continue }
+    kept_away = @behind[other_id].without(own).without(holder)
+    from = max(expected, 0)
+    to = min(min(expected + kept_away.total, standing.total), closes + 1 - @due(job))
+    if to - from > best.total {
+      best = kept_away.slice(from - expected, to - expected)
+      best_from = from
+    }
+  }
+
+  var result = standing.slice(0, best_from)
+  result.add_all(standing.slice(best_from + best.total, standing.total))
+  result.add_all(best)
+  result
 }
 
 // The latest that the job could have been ready, and got a unit of this kind before `until`. That's

@@ -34,6 +34,13 @@ test "the part of a wait that was coming anyway is a shortage, or travel" {
     == "10 truck shortage, 3 truck travel time, 5 late arrival of F1"
 }
 
+test "a truck that was held up passes the blame on, even if another truck does the job" {
+  flights = ["F1,jet,A,09:45,10:08,11:00", "F2,jet,B,10:05,,11:00", "F3,jet,C,10:10,,10:30"]
+  expect causes(day_of(flights, [fuel], [truck, "T2,truck,A,,"])) == "15 late arrival of F1"
+  expect causes(day_of(flights, [fuel], [truck, "T2,truck,A,,10:34"]))
+    == "10 truck shortage, 5 late arrival of F1"
+}
+
 test "a very late flight keeps the blame for its lateness when it also has a short wait" {
   flights = ["F1,jet,A,12:42,,14:00", "F2,jet,B,10:00,13:00,10:20"]
   expect causes(day_of(flights, [fuel], [truck])) == "180 late arrival of F2, 2 truck shortage"
@@ -56,6 +63,12 @@ test "a holdup off the path to departure gets no blame" {
   tasks = [fuel, "jet,clean,15,cleaner,"]
   units = ["T1,truck,A,10:10,", "C1,cleaner,A,10:12,"]
   expect causes(day_of(["F1,jet,A,10:00,,10:20"], tasks, units)) == "10 no truck on shift"
+}
+
+test "a wait on a task with slack is blamed only for what it added" {
+  tasks = ["jet,fuel,13,truck,", "jet,clean,20,,", "prop,fuel,15,truck,"]
+  flights = ["F1,prop,A,10:15,,11:00", "F2,jet,B,10:00,10:20,10:20"]
+  expect causes(day_of(flights, tasks, [truck])) == "20 late arrival of F2, 3 truck shortage"
 }
 
 test "a late arrival gets no blame if the truck would have come no sooner" {

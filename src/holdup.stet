@@ -55,5 +55,18 @@ pub fn after_all(branches: [Branch], due: Int) -> Ledger {
   claim result.total == 0 or any branch in branches { result.total == branch.end - due }
 
   last = branches.max_by(branch => branch.end) else return Ledger()
-  last.behind.top(max(last.end - due, 0))
+  if last.end <= due { return Ledger() }
+
+  // Only the last branch's causes mattered. Its slack absorbs some of their minutes, but not those
+  // that also made another branch late, as the aircraft's own late arrival does.
+  var common = Ledger()
+  for branch in branches {
+    if not due < branch.end < last.end { continue }
+    both = branch.behind.top(branch.end - due).common_with(last.behind)
+    if both.total > common.total { common = both }
+  }
+
+  slack = last.behind.total - (last.end - due)
+  absorbed = last.behind.without(common).slice(0, slack)
+  last.behind.without(absorbed).top(last.end - due)
 }
