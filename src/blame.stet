@@ -12,20 +12,34 @@ import ./ledger { Ledger, Share }
 import ./roster { KindId, Shift, UnitId }
 import ./schedule { Assignment, Job, JobId, Schedule }
 
+const before_the_day = -1
+
+type Traced {
+  behind: Ledger,
+  handed_on: Map<UnitId, Ledger>,  // The same minutes, as they concern each unit's next job.
+}
+
+// `latest` and `last_spare` describe the jobs that have been traced so far.
 pub type Blame {
   day: read Day,
   played: read Schedule,
-  behind: SideTable<JobId, Ledger>,
-  latest: SideTable<UnitId, JobId?>,  // Each unit's last job, among those traced so far.
+  traced: SideTable<JobId, Traced>,
+  latest: SideTable<UnitId, JobId?>,   // Each unit's last job.
+  last_spare: SideTable<KindId, Int>,  // The last minute that a unit had no job to go to.
 }
 
 pub fn trace(day: Day, played: Schedule) -> Blame {
   latest = SideTable<UnitId, JobId?>.filled(day.roster.units, none)
-  var blame = Blame { day, played, behind: SideTable.new(), latest }
+  last_spare = SideTable<KindId, Int>.filled(day.roster.kinds, before_the_day)
+  var blame = Blame { day, played, traced: SideTable.new(), latest, last_spare }
   for id: JobId, job in played.jobs {
-    behind = blame.trace_job(id)
-    blame.behind.push(behind)
-    for assignment in job.assignments { blame.latest[assignment.unit] = id }
+    traced = blame.trace_job(id)
+    blame.traced.push(traced)
+    for assignment in job.assignments {
+      blame.latest[assignment.unit] = id
+      edit spare = blame.last_spare[day.roster.units[assignment.unit].kind]
+      if assignment.free < job.ready { spare = max(spare, job.ready - 1) }
+    }
   }
 
   blame
@@ -47,35 +61,51 @@ pub fn Blame.delay(self, id: FlightId) -> Ledger {
 
 fn Blame.branch(self, job: JobId?) -> Branch {
   id = job else panic("what was waited for was done")
-  Branch { end: @played.jobs[id].end, behind: @behind[id] }
+  Branch { end: @played.jobs[id].end, behind: @traced[id].behind }
 }
 
 fn Blame.due(self, job: Job) -> Int {
   @day.flights[job.flight].due_in + @day.task(job.flight, job.task).earliest
 }
 
-fn Blame.trace_job(self, id: JobId) -> Ledger {
+fn Blame.trace_job(self, id: JobId) -> Traced {
   job = @played.jobs[id]
   task = @day.task(job.flight, job.task)
   turn = @played.turns[job.flight]
   due = @due(job)
-  var behind = if task.after.is_empty() {
+  ready = if task.after.is_empty() {
     @docking(job.flight)
   } else {
     holdup.after_all(task.after.map(earlier => @branch(turn.jobs[earlier])), due)
   }
 
-  var holdups = job.assignments.map(assignment => @unit_holdup(job, assignment, behind))
+  // These begin with one for each of the task's needs.
+  var holdups = job.assignments.map(assignment => @unit_holdup(job, assignment, ready))
   for excluded in task.excludes {
     if turn.jobs[excluded] is some(other) and other < id {
       holdups.push(@exclusion_holdup(job, other))
     }
   }
 
-  holdups.sort_by(each => each.until)
-  for each in holdups { behind = holdup.after_wait(behind, due, each) }
+  behind = holdup.after_waits(ready, due, holdups)
   if behind.total != max(job.start - due, 0) { panic("a job starts when its last wait ends") }
-  behind
+
+  // Losing its place in a queue delays a job, but not the jobs behind it, which have the same work
+  // ahead of them either way. They only lose by its missing a unit that was going spare.
+  var handed_on = Map<UnitId, Ledger>()
+  for need, kind in task.needs {
+    var for_next = copy holdups
+    for at, other_kind in task.needs {
+      if other_kind == kind {
+        for_next[at].last_chance =
+          max(@last_spare[kind], @last_closing(job, kind, holdups[at].until))
+      }
+    }
+
+    handed_on[job.assignments[need].unit] = holdup.after_waits(ready, due, for_next)
+  }
+
+  Traced { behind, handed_on }
 }
 
 // Why the flight wasn't at its gate when it was due in.
@@ -99,7 +129,7 @@ fn Blame.last_to_outrank(self, flight: FlightId, other: FlightId, joined: Int) -
 
 fn Blame.exclusion_holdup(self, job: Job, other_id: JobId) -> Holdup {
   other = @played.jobs[other_id]
-  holder = @behind[other_id]
+  holder = @traced[other_id].behind
   plan = @day.flights[job.flight].plan
   pair = Cause.exclusion(plan, min(job.task, other.task), max(job.task, other.task))
   standing = Ledger.of(pair, max(other.end - holder.total - @due(job), 0))
@@ -110,7 +140,11 @@ fn Blame.unit_holdup(self, job: Job, assignment: Assignment, own: Ledger) -> Hol
   kind = @day.roster.units[assignment.unit].kind
   previous = @latest[assignment.unit]
   was_busy = previous is some(id) and @played.jobs[id].end > assignment.shift.start
-  holder = if was_busy and previous is some(id) { @behind[id] } else { Ledger() }
+  holder = if was_busy and previous is some(id) {
+    @traced[id].handed_on[assignment.unit]
+  } else {
+    Ledger()
+  }
 
   // These are the times that the unit would have kept if its last job had been on schedule.
   free = assignment.free - holder.total
@@ -146,9 +180,10 @@ fn Blame.with_missing_unit(
     travel = @day.apron.travel(@day.flights[other.flight].gate, @day.flights[job.flight].gate)
 
     // These count minutes from when the job was due, as positions in `standing` do.
-    expected = other.end + travel - @behind[other_id].total - @due(job)
+    held_up = @traced[other_id].handed_on[id]
+    expected = other.end + travel - held_up.total - @due(job)
     if expected >= standing.total { continue }
-    kept_away = @behind[other_id].without(own).without(holder)
+    kept_away = held_up.without(own).without(holder)
     from = max(expected, 0)
     to = min(min(expected + kept_away.total, standing.total), closes + 1 - @due(job))
     if to - from > best.total {
@@ -166,20 +201,36 @@ fn Blame.with_missing_unit(
 // The latest that the job could have been ready, and got a unit of this kind before `until`. That's
 // before the unit went to another job, or before its shift ran out.
 fn Blame.last_chance(self, job: Job, kind: KindId, until: Int) -> Int {
-  var latest = -1
+  var latest = @last_closing(job, kind, until)
   for id: UnitId, unit in @day.roster.units {
     if unit.kind != kind { continue }
-    for shift in unit.shifts {
-      if last_start(shift, job) is some(time) and time < until { latest = max(latest, time) }
-    }
-
     other = @played.jobs[@latest[id] else continue]
     if other.start >= until { continue }
     latest = max(latest, @last_to_outrank(job.flight, other.flight, other.ready))
-    if other.assignment_of(id).free < other.booked { latest = max(latest, other.booked - 1) }
+    if other.assignment_of(id).free < other.booked and @could_overtake(job, other) {
+      latest = max(latest, other.booked - 1)
+    }
   }
 
   latest
+}
+
+// Whether `other` may have been waiting for something that wouldn't have stopped `job`.
+fn Blame.could_overtake(self, job: Job, other: Job) -> Bool {
+  needs = @day.task(job.flight, job.task).needs
+  theirs = @day.task(other.flight, other.task)
+  was_excluded = theirs.excludes.any(id => @played.job_for(other.flight, id)?.end == other.booked)
+  needs_more = theirs.needs.any(kind => {
+    theirs.needs.count(each => each == kind) > needs.count(each => each == kind)
+  })
+
+  was_excluded or needs_more
+}
+
+// The last time before `until` that a shift ran out of room for the job.
+fn Blame.last_closing(self, job: Job, kind: KindId, until: Int) -> Int {
+  closings = @day.roster.shifts_of(kind).filter_map(shift => last_start(shift, job))
+  closings.filter(time => time < until).max() else before_the_day
 }
 
 // The last minute at which the job could start in the shift, if it's long enough to hold the job. A
@@ -192,15 +243,6 @@ fn last_start(shift: Shift, job: Job) -> Int? {
 // Returns when the shifts that began before the assignment's ran out of room for the job.
 fn Blame.staffed_until(self, job: Job, assignment: Assignment) -> Int {
   kind = @day.roster.units[assignment.unit].kind
-  var until = 0
-  for unit in @day.roster.units {
-    if unit.kind != kind { continue }
-    for shift in unit.shifts {
-      if shift.start < assignment.shift.start and last_start(shift, job) is some(time) {
-        until = max(until, time + 1)
-      }
-    }
-  }
-
-  until
+  earlier = @day.roster.shifts_of(kind).filter(shift => shift.start < assignment.shift.start)
+  (earlier.filter_map(shift => last_start(shift, job)).max() else before_the_day) + 1
 }

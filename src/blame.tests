@@ -1,5 +1,6 @@
-import ./dispatch
-import ./samples { day_of, random_day }
+import ./clock
+import ./plan { TaskId }
+import ./samples { day_of, random_day, slices }
 
 const fuel = "jet,fuel,20,truck,"
 const truck = "T1,truck,A,,"
@@ -86,6 +87,16 @@ test "a late arrival is blamed if it cost the flight its turn, or the end of a s
     == "5 late arrival of F1, 25 no truck on shift"
 }
 
+test "a late arrival that only swapped two places in the queue isn't blamed by those behind" {
+  flights = ["F1,jet,A,10:00,,12:00", "F2,jet,B,10:00,10:05,11:00", "F3,jet,C,10:06,,10:26"]
+  expect causes(day_of(flights, [fuel], [truck])) == "34 truck shortage"
+}
+
+test "in a tie between the aircraft and the truck, the aircraft is blamed" {
+  flights = ["F1,jet,A,09:55,,11:00", "F2,jet,B,10:00,10:15,10:20"]
+  expect causes(day_of(flights, [fuel], [truck])) == "15 late arrival of F2"
+}
+
 test "an early wait gets no blame if a later one would have lasted as long" {
   tasks = ["jet,unload,10,crew,", "jet,fuel,20,truck,unload"]
   units = ["R1,crew,A,10:07,", "T1,truck,A,10:25,"]
@@ -129,6 +140,45 @@ test "the shares add up, and no flight is blamed for more than it did" (seed: u3
         ground_time = day.flights[tight].due_out - day.flights[tight].due_in
         expect minutes <= day.plan_of(tight).shortest_turn() - ground_time
       }
+    }
+  }
+}
+
+type Offset = Int where 0 <= it <= 90
+type Lateness = Int where 1 <= it <= 60
+data Visit { due_in: Offset, slack: Offset }
+
+// Flights at their own gates share one truck, and the first of them arrives `late`.
+fn one_truck_day(visits: [Visit], late: Int) -> Day {
+  var flights = List<Text>(), travel = List<Text>()
+  for at, visit in visits {
+    due_in = 600 + visit.due_in
+    times = [due_in, due_in + if at == 0 { late } else { 0 }, due_in + 20 + visit.slack / 6]
+    flights.push("F{at},jet,G{at},{times.map(time => clock.text(time)).join(",")}")
+    travel.push("A,G{at},0")
+  }
+
+  day_of(slices(flights), [fuel], [truck], travel: travel.join("\n"))
+}
+
+// This judges blame by playing the day again, and knows nothing of how it's traced.
+test "a late arrival is only blamed by flights that would leave sooner without it" (
+  visits: [Visit; 5],
+  late: Lateness,
+) {
+  day = one_truck_day(visits, late)
+  played = dispatch.play(day)
+
+  // If the truck came free in the very minute that the flight arrived, the two causes are tied.
+  fueling = played.job_for(FlightId(0), TaskId(0)) else panic("it was fueled")
+  if fueling.assignments[0].arrives == fueling.ready { return }
+
+  punctual = dispatch.play(one_truck_day(visits, 0))
+  blame = trace(day, played)
+  for id: FlightId, _ in day.flights {
+    if blame.delay(id).by_cause().has(:late_arrival(FlightId(0))) {
+      expect (punctual.turns[id].departed else panic("it left"))
+        < (played.turns[id].departed else panic("it left"))
     }
   }
 }

@@ -32,6 +32,13 @@ pub fn after_wait(own: Ledger, due: Int, holdup: Holdup) -> Ledger {
   result
 }
 
+// The same for waits that ran side by side. Each adds its minutes to those that ended before it.
+pub fn after_waits(own: Ledger, due: Int, holdups: [Holdup]) -> Ledger {
+  var behind = own
+  for holdup in holdups.sorted_by(each => each.until) { behind = after_wait(behind, due, holdup) }
+  behind
+}
+
 // Leaves out the causes that made no difference, because the waiter missed its last chance by more
 // than their minutes. The wait then takes the blame for those minutes.
 fn without_harmless(own: Ledger, missed_by: Int) -> Ledger {
