@@ -16,7 +16,7 @@ const before_the_day = -1
 
 type Traced {
   behind: Ledger,
-  handed_on: Map<UnitId, Ledger>,  // The same minutes, as they concern each unit's next job.
+  handed_on: Map<KindId, Ledger>,  // The same minutes, as they concern its units' next jobs.
 }
 
 // `latest` and `last_spare` describe the jobs that have been traced so far.
@@ -79,8 +79,9 @@ fn Blame.trace_job(self, id: JobId) -> Traced {
     holdup.after_all(task.after.map(earlier => @branch(turn.jobs[earlier])), due)
   }
 
-  // These begin with one for each of the task's needs.
-  var holdups = job.assignments.map(assignment => @unit_holdup(job, assignment, ready))
+  // These begin with one for each of `kinds`.
+  kinds = Set.of(task.needs).keys()
+  var holdups = kinds.map(kind => @unit_holdup(job, kind, ready))
   for excluded in task.excludes {
     if turn.jobs[excluded] is some(other) and other < id {
       holdups.push(@exclusion_holdup(job, other))
@@ -92,17 +93,12 @@ fn Blame.trace_job(self, id: JobId) -> Traced {
 
   // Losing its place in a queue delays a job, but not the jobs behind it, which have the same work
   // ahead of them either way. They only lose by its missing a unit that was going spare.
-  var handed_on = Map<UnitId, Ledger>()
-  for need, kind in task.needs {
+  var handed_on = Map<KindId, Ledger>()
+  for at, kind in kinds {
     var for_next = copy holdups
-    for at, other_kind in task.needs {
-      if other_kind == kind {
-        for_next[at].last_chance =
-          max(@last_spare[kind], @last_closing(job, kind, holdups[at].until))
-      }
-    }
-
-    handed_on[job.assignments[need].unit] = holdup.after_waits(ready, due, for_next)
+    closing = @last_closing(job, kind, holdups[at].until)
+    for_next[at].last_chance = max(@last_spare[kind], closing)
+    handed_on[kind] = holdup.after_waits(ready, due, for_next)
   }
 
   Traced { behind, handed_on }
@@ -136,15 +132,13 @@ fn Blame.exclusion_holdup(self, job: Job, other_id: JobId) -> Holdup {
   Holdup { until: other.end, standing, holder, last_chance: other.booked - 1 }
 }
 
-fn Blame.unit_holdup(self, job: Job, assignment: Assignment, own: Ledger) -> Holdup {
-  kind = @day.roster.units[assignment.unit].kind
+// If the job has several units of this kind, only the last to arrive held it up.
+fn Blame.unit_holdup(self, job: Job, kind: KindId, own: Ledger) -> Holdup {
+  of_kind = job.assignments.filter(each => @day.roster.units[each.unit].kind == kind)
+  assignment = of_kind.max_by(each => each.arrives) else panic("the job has what it needs")
   previous = @latest[assignment.unit]
   was_busy = previous is some(id) and @played.jobs[id].end > assignment.shift.start
-  holder = if was_busy and previous is some(id) {
-    @traced[id].handed_on[assignment.unit]
-  } else {
-    Ledger()
-  }
+  holder = if was_busy and previous is some(id) { @traced[id].handed_on[kind] } else { Ledger() }
 
   // These are the times that the unit would have kept if its last job had been on schedule.
   free = assignment.free - holder.total
@@ -180,7 +174,7 @@ fn Blame.with_missing_unit(
     travel = @day.apron.travel(@day.flights[other.flight].gate, @day.flights[job.flight].gate)
 
     // These count minutes from when the job was due, as positions in `standing` do.
-    held_up = @traced[other_id].handed_on[id]
+    held_up = @traced[other_id].handed_on[kind]
     expected = other.end + travel - held_up.total - @due(job)
     if expected >= standing.total { continue }
     kept_away = held_up.without(own).without(holder)

@@ -97,6 +97,12 @@ test "in a tie between the aircraft and the truck, the aircraft is blamed" {
   expect causes(day_of(flights, [fuel], [truck])) == "15 late arrival of F2"
 }
 
+test "a task that needs two trucks doesn't blame what held up the first to come" {
+  flights = ["F1,jet,A,09:00,10:00,11:00", "F2,heavy,B,10:05,,10:25"]
+  tasks = [fuel, "heavy,fuel,20,truck + truck,"]
+  expect causes(day_of(flights, tasks, [truck, "T2,truck,A,10:30,"])) == "25 truck shortage"
+}
+
 test "an early wait gets no blame if a later one would have lasted as long" {
   tasks = ["jet,unload,10,crew,", "jet,fuel,20,truck,unload"]
   units = ["R1,crew,A,10:07,", "T1,truck,A,10:25,"]
