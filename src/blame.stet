@@ -7,10 +7,10 @@
 import ./cause { Cause }
 import ./day { Day, FlightId }
 import ./dispatch
-import ./holdup { Branch, Holdup }
-import ./ledger { Ledger, Share }
+import ./holdup { Absentee, Branch, Holdup }
+import ./ledger { Ledger }
 import ./roster { KindId, Shift, UnitId }
-import ./schedule { Assignment, Job, JobId, Schedule }
+import ./schedule { Job, JobId, Schedule }
 
 const before_the_day = -1
 
@@ -81,7 +81,7 @@ fn Blame.trace_job(self, id: JobId) -> Traced {
 
   // These begin with one for each of `kinds`.
   kinds = Set.of(task.needs).keys()
-  var holdups = kinds.map(kind => @unit_holdup(job, kind, ready))
+  var holdups = kinds.map(kind => @unit_holdup(job, kind))
   for excluded in task.excludes {
     if turn.jobs[excluded] is some(other) and other < id {
       holdups.push(@exclusion_holdup(job, other))
@@ -133,7 +133,7 @@ fn Blame.exclusion_holdup(self, job: Job, other_id: JobId) -> Holdup {
 }
 
 // If the job has several units of this kind, only the last to arrive held it up.
-fn Blame.unit_holdup(self, job: Job, kind: KindId, own: Ledger) -> Holdup {
+fn Blame.unit_holdup(self, job: Job, kind: KindId) -> Holdup {
   of_kind = job.assignments.filter(each => @day.roster.units[each.unit].kind == kind)
   assignment = of_kind.max_by(each => each.arrives) else panic("the job has what it needs")
   previous = @latest[assignment.unit]
@@ -143,53 +143,39 @@ fn Blame.unit_holdup(self, job: Job, kind: KindId, own: Ledger) -> Holdup {
   // These are the times that the unit would have kept if its last job had been on schedule.
   free = assignment.free - holder.total
   arrives = assignment.arrives - holder.total
-  busy_until = if was_busy { free } else { min(free, @staffed_until(job, assignment)) }
+  busy_until = if was_busy { free } else { min(free, @staffed_until(job, kind, free)) }
   due = @due(job)
   var standing = Ledger()
   standing.fill_to(busy_until - due, :shortage(kind))
   standing.fill_to(free - due, :off_shift(kind))
   standing.fill_to(arrives - due, :travel(kind))
-  standing = @with_missing_unit(job, kind, standing, own, holder)
-  last_chance = @last_chance(job, kind, assignment.arrives)
-  Holdup { until: assignment.arrives, standing, holder, last_chance }
+  Holdup {
+    until: assignment.arrives,
+    standing,
+    holder,
+    last_chance: @last_chance(job, kind, assignment.arrives),
+    absentees: if standing.total > 0 { @absentees(job, kind, arrives) } else { [] },
+  }
 }
 
-// A wait isn't a shortage while another unit would have been there but for its own holdup. This
-// gives those minutes of `standing` to the causes that kept it away, apart from any that `own` and
-// `holder` count already. If there are several such units, it takes the one that explains most.
-fn Blame.with_missing_unit(
-  self,
-  job: Job,
-  kind: KindId,
-  standing: Ledger,
-  own: Ledger,
-  holder: Ledger,
-) -> Ledger {
-  var best = Ledger(), best_from = 0
+// The other units of this kind that would have been at the gate before `time`, if their last jobs
+// had been on schedule.
+fn Blame.absentees(self, job: Job, kind: KindId, time: Int) -> List<Absentee> {
+  var absentees = List<Absentee>()
   for id: UnitId, unit in @day.roster.units {
     if unit.kind != kind or job.assignments.any(each => each.unit == id) { continue }
     other_id = @latest[id] else continue
     other = @played.jobs[other_id]
-    closes = last_start(other.assignment_of(id).shift, job) else continue
+    last = last_start(other.assignment_of(id).shift, job) else continue
+    behind = @traced[other_id].handed_on[kind]
     travel = @day.apron.travel(@day.flights[other.flight].gate, @day.flights[job.flight].gate)
-
-    // These count minutes from when the job was due, as positions in `standing` do.
-    held_up = @traced[other_id].handed_on[kind]
-    expected = other.end + travel - held_up.total - @due(job)
-    if expected >= standing.total { continue }
-    kept_away = held_up.without(own).without(holder)
-    from = max(expected, 0)
-    to = min(min(expected + kept_away.total, standing.total), closes + 1 - @due(job))
-    if to - from > best.total {
-      best = kept_away.slice(from - expected, to - expected)
-      best_from = from
+    expected = other.end - behind.total + travel
+    if expected < time {
+      absentees.push(Absentee { expected, closes: last + 1, behind })
     }
   }
 
-  var result = standing.slice(0, best_from)
-  result.add_all(standing.slice(best_from + best.total, standing.total))
-  result.add_all(best)
-  result
+  absentees
 }
 
 // The latest that the job could have been ready, and got a unit of this kind before `until`. That's
@@ -221,10 +207,21 @@ fn Blame.could_overtake(self, job: Job, other: Job) -> Bool {
   was_excluded or needs_more
 }
 
-// The last time before `until` that a shift ran out of room for the job.
+// The last time before `until` that a shift ran out of room for the job, while its unit was free.
 fn Blame.last_closing(self, job: Job, kind: KindId, until: Int) -> Int {
-  closings = @day.roster.shifts_of(kind).filter_map(shift => last_start(shift, job))
-  closings.filter(time => time < until).max() else before_the_day
+  var latest = before_the_day
+  for id: UnitId, unit in @day.roster.units {
+    if unit.kind != kind { continue }
+    for shift in unit.shifts {
+      time = last_start(shift, job) else continue
+      was_busy = @latest[id] is some(other)
+        and time < @played.jobs[other].end
+        and @played.jobs[other].assignment_of(id).shift == shift
+      if time < until and not was_busy { latest = max(latest, time) }
+    }
+  }
+
+  latest
 }
 
 // The last minute at which the job could start in the shift, if it's long enough to hold the job. A
@@ -234,9 +231,8 @@ fn last_start(shift: Shift, job: Job) -> Int? {
   if time >= shift.start { time } else { none }
 }
 
-// Returns when the shifts that began before the assignment's ran out of room for the job.
-fn Blame.staffed_until(self, job: Job, assignment: Assignment) -> Int {
-  kind = @day.roster.units[assignment.unit].kind
-  earlier = @day.roster.shifts_of(kind).filter(shift => shift.start < assignment.shift.start)
+// Returns when the shifts that began before `time` ran out of room for the job.
+fn Blame.staffed_until(self, job: Job, kind: KindId, time: Int) -> Int {
+  earlier = @day.roster.shifts_of(kind).filter(shift => shift.start < time)
   (earlier.filter_map(shift => last_start(shift, job)).max() else before_the_day) + 1
 }

@@ -87,6 +87,12 @@ test "a late arrival is blamed if it cost the flight its turn, or the end of a s
     == "5 late arrival of F1, 25 no truck on shift"
 }
 
+test "the end of a shift was no chance if its truck was busy until then" {
+  flights = ["F1,jet,A,09:55,,11:00", "F2,jet,B,10:00,10:10,10:20"]
+  shifts = ["T1,truck,A,,10:25", "T1,truck,A,11:00,"]
+  expect causes(day_of(flights, [fuel], shifts)) == "6 truck shortage, 54 no truck on shift"
+}
+
 test "a late arrival that only swapped two places in the queue isn't blamed by those behind" {
   flights = ["F1,jet,A,10:00,,12:00", "F2,jet,B,10:00,10:05,11:00", "F3,jet,C,10:06,,10:26"]
   expect causes(day_of(flights, [fuel], [truck])) == "34 truck shortage"
@@ -130,7 +136,14 @@ test "a wait for a gate goes to whatever kept the aircraft ahead there" {
 }
 
 test "the shares add up, and no flight is blamed for more than it did" (seed: u32) {
-  day = random_day(seed)
+  expect_fair_shares(random_day(seed))
+}
+
+test "a cause that kept units of two kinds away is counted once" {
+  expect_fair_shares(random_day(2305071983))
+}
+
+fn expect_fair_shares(day: Day) {
   played = dispatch.play(day)
   blame = trace(day, played)
   for id: FlightId, flight in day.flights {

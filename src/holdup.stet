@@ -8,7 +8,12 @@ pub data Holdup {
   standing: Ledger,  // The minutes that would remain if whoever had it had been on schedule.
   holder: Ledger,    // Why they weren't.
   last_chance: Int,  // A waiter who was ready any later than this had to wait just as long.
+  absentees: List<Absentee> = [],
 }
+
+// Another unit, which could have begun the task from `expected` until just before `closes` if its
+// last job hadn't been behind schedule.
+pub data Absentee { expected: Int, closes: Int, behind: Ledger }
 
 // Returns the ledger of something that was due at `due`, was already behind by `own`, and then had
 // to wait.
@@ -25,14 +30,33 @@ pub fn after_wait(own: Ledger, due: Int, holdup: Holdup) -> Ledger {
   passed_on = holdup.holder.without(own)
   unexplained = behind - common.total - kept.total
   inherited = passed_on.top(min(unexplained, passed_on.total))
+  from = due + kept.total
+  to = from + unexplained - inherited.total
+  absence = holdup.longest_absence(own, from, to)
   var result = kept
-  result.add_all(holdup.standing.top(unexplained - inherited.total))
+  result.add_all(holdup.standing.top(to - from - absence.total))
+  result.add_all(absence)
   result.add_all(common)
   result.add_all(inherited)
   result
 }
 
-// The same for waits that ran side by side. Each adds its minutes to those that ended before it.
+// A wait isn't a shortage while another unit would have been there but for its own holdup. This
+// returns the causes that kept one away for the most of `from..to`, and that aren't counted yet.
+fn Holdup.longest_absence(self, own: Ledger, from: Int, to: Int) -> Ledger {
+  var longest = Ledger()
+  for Absentee { expected, closes, behind } in @absentees {
+    kept_away = behind.without(own).without(@holder)
+    low = max(from - expected, 0)
+    high = min(min(to, closes) - expected, kept_away.total)
+    if high - low > longest.total { longest = kept_away.slice(low, high) }
+  }
+
+  longest
+}
+
+// Applies `after_wait` to waits that ran side by side. Each adds its minutes to those that ended
+// before it.
 pub fn after_waits(own: Ledger, due: Int, holdups: [Holdup]) -> Ledger {
   var behind = own
   for holdup in holdups.sorted_by(each => each.until) { behind = after_wait(behind, due, holdup) }
