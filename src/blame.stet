@@ -59,6 +59,13 @@ pub fn Blame.delay(self, id: FlightId) -> Ledger {
   shares
 }
 
+// The root causes of all of the day's delay.
+pub fn Blame.whole_day(self) -> Ledger {
+  var all = Ledger()
+  for flight in @played.late_flights(@day) { all.add_all(@delay(flight)) }
+  all
+}
+
 fn Blame.branch(self, job: JobId?) -> Branch {
   id = job else panic("what was waited for was done")
   Branch { end: @played.jobs[id].end, behind: @traced[id].behind }

@@ -19,6 +19,8 @@ pub data Files { flights: Text, tasks: Text, exclusions: Text, units: Text, trav
 const implausibly_early = 12 * 60
 const midnight_hint = "(write 01:00 next day as 25:00)"
 
+pub fn Day.flight_ids(self) -> List<FlightId> { List.filled_by(@flights.size, at => FlightId(at)) }
+
 pub fn Day.plan_of(self, flight: FlightId) -> read Plan { @plans[@flights[flight].plan] }
 
 pub fn Day.task(self, flight: FlightId, task: TaskId) -> read Task { @plan_of(flight).tasks[task] }

@@ -67,7 +67,7 @@ fn Dispatcher.next_wakeup(edit self) -> Int? {
 
 // Lines the flights up for their gates, and docks the first at each.
 fn Dispatcher.open_gates(edit self, day: Day) {
-  var arrivals = List.filled_by(day.flights.size, at => FlightId(at))
+  var arrivals = day.flight_ids()
   arrivals.sort_by(flight => rank(day, flight, day.flights[flight].arrival))
   var last_at_gate = Map<PlaceId, FlightId>()
   for flight in arrivals {

@@ -9,6 +9,9 @@ pub fn columns(rows: [List<Text>], alignments: Str) -> Text {
 
 pub fn indented(text: Str) -> Text { text.lines().map(line => "  {line}\n").join("") }
 
+// Puts a blank line between the parts of a report, leaving out those that are empty.
+pub fn sections(parts: [Text]) -> Text { parts.filter(part => not part.is_empty()).join("\n") }
+
 // Writes a difference with its sign, and nothing if there's none.
 pub fn signed(change: Int) -> Text {
   if change > 0 { "+{change}" } else if change < 0 { "{change}" } else { "" }

@@ -114,3 +114,13 @@ pub fn Ledger.by_cause(self) -> Map<Cause, Int> {
 
   minutes
 }
+
+// The breakdown that the reports print, with the largest cause first.
+pub fn Ledger.ranked(self) -> List<(Cause, Int)> {
+  claim result.sum(entry => entry.1) == @total
+  claim every entry in result { entry.1 > 0 }
+
+  var entries = @by_cause().map((cause, minutes) => (cause, minutes))
+  entries.sort_by(entry => -entry.1)
+  entries
+}

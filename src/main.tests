@@ -30,6 +30,15 @@ test "run reports the day" with scenarios {
     F1      jet       A     10:00   10:15    10:30    10:41        11
     F2      jet       B     10:20   10:20    10:45    11:01        16
 
+    Flight  Delay  Share  Root cause
+    F1         11     11  late arrival of F1
+    F2         16     15  late arrival of F1
+                       1  truck travel time
+
+    Root cause          Minutes  Flights
+    late arrival of F1       26        2
+    truck travel time         1        1
+
     2 flights: 0 on time, 2 late. Total delay: 27 min.
 
     """

@@ -48,9 +48,9 @@ pub fn Schedule.delay(self, day: Day, flight: FlightId) -> Int? {
   (try @turns[flight].departed) - day.flights[flight].due_out
 }
 
-// The delay of each flight that departs.
-pub fn Schedule.delays(self, day: Day) -> List<Int> {
-  (List.filled_by(day.flights.size, at => FlightId(at))).filter_map(flight => @delay(day, flight))
+// The flights that depart, but not on time.
+pub fn Schedule.late_flights(self, day: Day) -> List<FlightId> {
+  day.flight_ids().filter(flight => @delay(day, flight) is some(delay) and delay > 0)
 }
 
 pub fn Schedule.is_complete(self) -> Bool { @turns.items.all(turn => turn.departed is not none) }

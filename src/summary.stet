@@ -1,4 +1,6 @@
 // The report of a whole day.
+import ./blame { Blame }
+import ./cause { Cause }
 import ./clock
 import ./day { Day, FlightId }
 import ./layout
@@ -6,8 +8,14 @@ import ./plan { TaskId }
 import ./schedule { Schedule }
 
 pub fn report(day: Day, played: Schedule) -> Text {
-  sections = [flight_table(day, played), stranded_flights(day, played), totals(day, played)]
-  sections.filter(section => not section.is_empty()).join("\n")
+  traced = blame.trace(day, played)
+  layout.sections([
+    flight_table(day, played),
+    stranded_flights(day, played),
+    breakdowns(day, played, traced),
+    root_causes(day, played, traced),
+    "{totals(day, played)}\n",
+  ])
 }
 
 fn flight_table(day: Day, played: Schedule) -> Text {
@@ -56,11 +64,43 @@ pub fn why_stranded(day: Day, played: Schedule, id: FlightId) -> Text {
   "{flight.name} never departs: the shifts leave nobody to do {stuck.join(" or ")}.\n"
 }
 
-fn totals(day: Day, played: Schedule) -> Text {
-  delays = played.delays(day)
+fn breakdowns(day: Day, played: Schedule, traced: Blame) -> Text {
+  var rows: List<List<Text>> = [["Flight", "Delay", "Share", "Root cause"]]
+  for flight in played.late_flights(day) {
+    delay = traced.delay(flight)
+    for at, (cause, minutes) in delay.ranked() {
+      heading: List<Text> = if at == 0 {
+        [day.flights[flight].name, "{delay.total}"]
+      } else {
+        ["", ""]
+      }
+
+      rows.push(heading + ["{minutes}", cause.describe(day)])
+    }
+  }
+
+  if rows.size == 1 { "" } else { layout.columns(rows, "lrrl") }
+}
+
+fn root_causes(day: Day, played: Schedule, traced: Blame) -> Text {
+  var flights_hit = Map<Cause, Int>()
+  for flight in played.late_flights(day) {
+    for cause, _ in traced.delay(flight).by_cause() { flights_hit.increment(cause) }
+  }
+
+  var rows: List<List<Text>> = [["Root cause", "Minutes", "Flights"]]
+  for (cause, minutes) in traced.whole_day().ranked() {
+    rows.push([cause.describe(day), "{minutes}", "{flights_hit[cause]}"])
+  }
+
+  if rows.size == 1 { "" } else { layout.columns(rows, "lrr") }
+}
+
+pub fn totals(day: Day, played: Schedule) -> Text {
+  delays = day.flight_ids().filter_map(flight => played.delay(day, flight))
   late = delays.count(delay => delay > 0)
+  var counts = "{delays.size - late} on time, {late} late"
   stranded = day.flights.size - delays.size
-  "{day.flights.size.with_noun("flight", "flights")}: {delays.size - late} on time, {late} late"
-    + (if stranded > 0 { ", {stranded} never departed" } else { "" })
-    + ". Total delay: {delays.sum()} min.\n"
+  if stranded > 0 { counts.add(", {stranded} never departed") }
+  "{day.flights.size.with_noun("flight", "flights")}: {counts}. Total delay: {delays.sum()} min."
 }
