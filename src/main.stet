@@ -6,11 +6,13 @@ import ./day { Day, Files }
 import ./dispatch
 import ./sheet { Mistake }
 import ./summary
+import ./timeline
 
 // Plays out a day of aircraft turnarounds, and traces each minute of delay to its root cause.
 // DAY is a folder with flights.csv, tasks.csv, exclusions.csv, units.csv and travel.csv.
 type Command =
-  | run(day: cli.File)  // list the flights, and the causes of their delays
+  | run(day: cli.File)                          // list the flights, and the causes of their delays
+  | timeline(day: cli.File, names: List<Text>)  // show what these flights and units did, or all
 
 Command is cli.Cli
 
@@ -40,6 +42,15 @@ fn carry_out(command: Command) -> Outcome {
       given = load(folder.path())
       played = dispatch.play(given)
       Outcome { text: summary.report(given, played), is_complete: played.is_complete() }
+    }
+    :timeline(folder, names) => {
+      given = load(folder.path())
+      played = dispatch.play(given)
+      text = timeline.report(given, played, names) catch unknown {
+        fail Refusal { message: "there's no flight or unit called {unknown.name}" }
+      }
+
+      Outcome { text, is_complete: played.is_complete() }
     }
   }
 }

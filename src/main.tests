@@ -63,6 +63,15 @@ test "a flight that never departs is named, and the exit code is 1" with scenari
   })
 }
 
+test "timeline shows everything, or just what's named" with scenarios {
+  with_day(() => {
+    everything = run_command("timeline day").stdout
+    expect ["F1 (jet", "F2 (jet", "T1 (truck"].all(heading => everything.contains(heading))
+    expect run_command("timeline day T1").stdout.starts_with("T1 (truck")
+    expect run_command("timeline day T9") == refusal("there's no flight or unit called T9")
+  })
+}
+
 test "a day may have no flights" with scenarios {
   with_day(() => {
     save_day("quiet", [])
