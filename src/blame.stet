@@ -4,11 +4,11 @@
 // the tasks that it follows. Each job gets a ledger of the minutes by which it missed that time.
 // The jobs are taken in the order of booking, so a job that waited can draw on the ledger of the
 // one that held it up. That's how blame follows a chain of any length.
-import ./cause { Cause }
+import ./cause { Cause, Wait }
 import ./day { Day, FlightId }
 import ./dispatch
 import ./holdup { Absentee, Branch, Holdup }
-import ./ledger { Ledger }
+import ./ledger { Ledger, Share }
 import ./roster { KindId, Shift, UnitId }
 import ./schedule { Job, JobId, Schedule }
 
@@ -66,6 +66,31 @@ pub fn Blame.whole_day(self) -> Ledger {
   all
 }
 
+// Returns the waits by which a share reached its flight, from that flight back to the root cause.
+// Where the cause reached a holder in several ways, this follows the one with the most minutes.
+pub fn Blame.chain(self, share: Share) -> List<Wait> {
+  var waits = List<Wait>(), link = share
+  while link.via is some(wait) {
+    waits.push(wait)
+    if not link.is_inherited { break }
+    sources = @holder_ledger(wait).shares.filter(each => each.cause == share.cause)
+    link = sources.max_by(each => each.minutes) else panic("the holder had what it passed on")
+  }
+
+  waits
+}
+
+fn Blame.holder_ledger(self, wait: Wait) -> Ledger {
+  match wait {
+    :gate(_, holder) => @delay(holder)
+    :excluded(_, holder) => @traced[holder].behind
+    :unit(_, unit, holder) => {
+      job = holder else panic("only a job passes minutes on")
+      @traced[job].handed_on[@day.roster.units[unit].kind]
+    }
+  }
+}
+
 fn Blame.branch(self, job: JobId?) -> Branch {
   id = job else panic("what was waited for was done")
   Branch { end: @played.jobs[id].end, behind: @traced[id].behind }
@@ -88,10 +113,10 @@ fn Blame.trace_job(self, id: JobId) -> Traced {
 
   // These begin with one for each of `kinds`.
   kinds = Set.of(task.needs).keys()
-  var holdups = kinds.map(kind => @unit_holdup(job, kind))
+  var holdups = kinds.map(kind => @unit_holdup(id, kind))
   for excluded in task.excludes {
     if turn.jobs[excluded] is some(other) and other < id {
-      holdups.push(@exclusion_holdup(job, other))
+      holdups.push(@exclusion_holdup(id, other))
     }
   }
 
@@ -120,7 +145,7 @@ fn Blame.docking(self, id: FlightId) -> Ledger {
   clash = max(@day.flights[ahead].due_out - flight.due_in, 0)
   standing = Ledger.of(:gate_clash(flight.gate), clash)
   last_chance = @last_to_outrank(id, ahead, @day.flights[ahead].arrival)
-  gate = Holdup { until, standing, holder: @delay(ahead), last_chance }
+  gate = Holdup { wait: :gate(id, ahead), until, standing, holder: @delay(ahead), last_chance }
   holdup.after_wait(own, flight.due_in, gate)
 }
 
@@ -130,44 +155,54 @@ fn Blame.last_to_outrank(self, flight: FlightId, other: FlightId, joined: Int) -
   if wins_tie { joined } else { joined - 1 }
 }
 
-fn Blame.exclusion_holdup(self, job: Job, other_id: JobId) -> Holdup {
+fn Blame.exclusion_holdup(self, id: JobId, other_id: JobId) -> Holdup {
+  job = @played.jobs[id]
   other = @played.jobs[other_id]
   holder = @traced[other_id].behind
   plan = @day.flights[job.flight].plan
   pair = Cause.exclusion(plan, min(job.task, other.task), max(job.task, other.task))
   standing = Ledger.of(pair, max(other.end - holder.total - @due(job), 0))
-  Holdup { until: other.end, standing, holder, last_chance: other.booked - 1 }
+  wait = Wait.excluded(id, other_id)
+  Holdup { wait, until: other.end, standing, holder, last_chance: other.booked - 1 }
 }
 
 // If the job has several units of this kind, only the last to arrive held it up.
-fn Blame.unit_holdup(self, job: Job, kind: KindId) -> Holdup {
+fn Blame.unit_holdup(self, id: JobId, kind: KindId) -> Holdup {
+  job = @played.jobs[id]
   of_kind = job.assignments.filter(each => @day.roster.units[each.unit].kind == kind)
   assignment = of_kind.max_by(each => each.arrives) else panic("the job has what it needs")
-  previous = @latest[assignment.unit]
-  was_busy = previous is some(id) and @played.jobs[id].end > assignment.shift.start
-  holder = if was_busy and previous is some(id) { @traced[id].handed_on[kind] } else { Ledger() }
+  previous = @job_in_shift(assignment.unit, assignment.shift)
+  holder = if previous is some(other) { @traced[other].handed_on[kind] } else { Ledger() }
 
   // These are the times that the unit would have kept if its last job had been on schedule.
   free = assignment.free - holder.total
   arrives = assignment.arrives - holder.total
-  busy_until = if was_busy { free } else { min(free, @staffed_until(job, kind, free)) }
+  busy_until = if previous is none { min(free, @staffed_until(job, kind, free)) } else { free }
   due = @due(job)
   var standing = Ledger()
   standing.fill_to(busy_until - due, :shortage(kind))
   standing.fill_to(free - due, :off_shift(kind))
   standing.fill_to(arrives - due, :travel(kind))
   Holdup {
+    wait: :unit(id, assignment.unit, previous),
     until: assignment.arrives,
     standing,
     holder,
     last_chance: @last_chance(job, kind, assignment.arrives),
-    absentees: if standing.total > 0 { @absentees(job, kind, arrives) } else { [] },
+    absentees: if standing.total > 0 { @absentees(id, kind, arrives) } else { [] },
   }
+}
+
+// The unit's latest job, if that was in this shift.
+fn Blame.job_in_shift(self, unit: UnitId, shift: Shift) -> JobId? {
+  id = try @latest[unit]
+  if @played.jobs[id].assignment_of(unit).shift == shift { id } else { none }
 }
 
 // The other units of this kind that would have been at the gate before `time`, if their last jobs
 // had been on schedule.
-fn Blame.absentees(self, job: Job, kind: KindId, time: Int) -> List<Absentee> {
+fn Blame.absentees(self, job_id: JobId, kind: KindId, time: Int) -> List<Absentee> {
+  job = @played.jobs[job_id]
   var absentees = List<Absentee>()
   for id: UnitId, unit in @day.roster.units {
     if unit.kind != kind or job.assignments.any(each => each.unit == id) { continue }
@@ -178,7 +213,8 @@ fn Blame.absentees(self, job: Job, kind: KindId, time: Int) -> List<Absentee> {
     travel = @day.apron.travel(@day.flights[other.flight].gate, @day.flights[job.flight].gate)
     expected = other.end - behind.total + travel
     if expected < time {
-      absentees.push(Absentee { expected, closes: last + 1, behind })
+      wait = Wait.unit(job_id, id, other_id)
+      absentees.push(Absentee { wait, expected, closes: last + 1, behind })
     }
   }
 
@@ -221,9 +257,7 @@ fn Blame.last_closing(self, job: Job, kind: KindId, until: Int) -> Int {
     if unit.kind != kind { continue }
     for shift in unit.shifts {
       time = last_start(shift, job) else continue
-      was_busy = @latest[id] is some(other)
-        and time < @played.jobs[other].end
-        and @played.jobs[other].assignment_of(id).shift == shift
+      was_busy = @job_in_shift(id, shift) is some(other) and time < @played.jobs[other].end
       if time < until and not was_busy { latest = max(latest, time) }
     }
   }

@@ -1,8 +1,9 @@
-// The root causes of delay.
+// The root causes of delay, and the waits that carry it from one task or flight to another.
 import ./apron { PlaceId }
 import ./day { Day, FlightId, PlanId }
 import ./plan { TaskId }
-import ./roster { KindId }
+import ./roster { KindId, UnitId }
+import ./schedule { JobId }
 
 pub type Cause =
   | late_arrival(FlightId)
@@ -12,6 +13,12 @@ pub type Cause =
   | shortage(KindId)                   // The units were busy, with work that wasn't running late.
   | travel(KindId)
   | off_shift(KindId)  // No shift had room for the task.
+
+// Each case names who waited, and then who held them up. A unit that was off shift has no holder.
+pub type Wait =
+  | gate(flight: FlightId, holder: FlightId)
+  | excluded(job: JobId, holder: JobId)
+  | unit(job: JobId, unit: UnitId, holder: JobId?)
 
 // Different causes have different descriptions, so these also match causes between two days.
 pub fn Cause.describe(self, day: Day) -> Text {

@@ -1,9 +1,11 @@
 // The arithmetic of blame: how a wait changes the ledger of the one who waits.
+import ./cause { Wait }
 import ./ledger { Ledger, Share }
 
 // A wait for a gate, a unit or an excluded task. Its two ledgers together explain why that wasn't
 // available at the time when the waiter would have used it on a day without holdups.
 pub data Holdup {
+  wait: Wait,
   until: Int,
   standing: Ledger,  // The minutes that would remain if whoever had it had been on schedule.
   holder: Ledger,    // Why they weren't.
@@ -13,7 +15,7 @@ pub data Holdup {
 
 // Another unit, which could have begun the task from `expected` until just before `closes` if its
 // last job hadn't been behind schedule.
-pub data Absentee { expected: Int, closes: Int, behind: Ledger }
+pub data Absentee { wait: Wait, expected: Int, closes: Int, behind: Ledger }
 
 // Returns the ledger of something that was due at `due`, was already behind by `own`, and then had
 // to wait.
@@ -34,10 +36,12 @@ pub fn after_wait(own: Ledger, due: Int, holdup: Holdup) -> Ledger {
   to = from + unexplained - inherited.total
   absence = holdup.longest_absence(own, from, to)
   var result = kept
-  result.add_all(holdup.standing.top(to - from - absence.total))
+  result.add_all(
+    holdup.standing.top(to - from - absence.total).via(holdup.wait, is_inherited: false)
+  )
   result.add_all(absence)
   result.add_all(common)
-  result.add_all(inherited)
+  result.add_all(inherited.via(holdup.wait, is_inherited: true))
   result
 }
 
@@ -45,11 +49,13 @@ pub fn after_wait(own: Ledger, due: Int, holdup: Holdup) -> Ledger {
 // returns the causes that kept one away for the most of `from..to`, and that aren't counted yet.
 fn Holdup.longest_absence(self, own: Ledger, from: Int, to: Int) -> Ledger {
   var longest = Ledger()
-  for Absentee { expected, closes, behind } in @absentees {
+  for Absentee { wait, expected, closes, behind } in @absentees {
     kept_away = behind.without(own).without(@holder)
     low = max(from - expected, 0)
     high = min(min(to, closes) - expected, kept_away.total)
-    if high - low > longest.total { longest = kept_away.slice(low, high) }
+    if high - low > longest.total {
+      longest = kept_away.slice(low, high).via(wait, is_inherited: true)
+    }
   }
 
   longest

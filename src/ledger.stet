@@ -1,7 +1,9 @@
 // A stack of minutes, each with one root cause, that says why something is behind schedule.
-import ./cause { Cause }
+import ./cause { Cause, Wait }
 
-pub data Share { cause: Cause, minutes: Int }
+// `via` is the wait that brought these minutes to the aircraft, unless they began with its own
+// arrival or schedule. They're inherited if they came from the ledger of whoever held it up.
+pub data Share { cause: Cause, minutes: Int, via: Wait? = none, is_inherited: Bool = false }
 
 // The shares go from the bottom up. Slack in the schedule absorbs the minutes at the bottom first.
 pub type Ledger { pub readonly shares: List<Share> = [], pub readonly total: Int = 0 }
@@ -77,6 +79,20 @@ pub fn Ledger.top(self, minutes: Int) -> Ledger {
   claim result.total == minutes
 
   @slice(@total - minutes, @total)
+}
+
+// Returns the same minutes, marked as having come by this wait.
+pub fn Ledger.via(self, via: Wait, is_inherited: Bool) -> Ledger {
+  claim result.total == @total
+
+  var marked = Ledger()
+  for at, share in @shares {
+    invariant marked.total == minutes_in(@shares[..at])
+
+    marked.add(Share { ..share, via, is_inherited })
+  }
+
+  marked
 }
 
 // Returns the minutes that `other` can match, cause for cause, and then the rest.

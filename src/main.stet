@@ -4,6 +4,7 @@ import io
 import system
 import ./day { Day, Files }
 import ./dispatch
+import ./explain
 import ./sheet { Mistake }
 import ./summary
 import ./timeline
@@ -13,6 +14,7 @@ import ./timeline
 type Command =
   | run(day: cli.File)                          // list the flights, and the causes of their delays
   | timeline(day: cli.File, names: List<Text>)  // show what these flights and units did, or all
+  | explain(day: cli.File, flight: Text)        // follow one flight's delay back to its causes
 
 Command is cli.Cli
 
@@ -51,6 +53,13 @@ fn carry_out(command: Command) -> Outcome {
       }
 
       Outcome { text, is_complete: played.is_complete() }
+    }
+    :explain(folder, name) => {
+      given = load(folder.path())
+      flight = given.find_flight(name)
+        else fail Refusal { message: "there's no flight called {name}" }
+      played = dispatch.play(given)
+      Outcome { text: explain.report(given, played, flight), is_complete: played.is_complete() }
     }
   }
 }

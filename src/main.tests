@@ -72,6 +72,13 @@ test "timeline shows everything, or just what's named" with scenarios {
   })
 }
 
+test "explain takes a flight's name" with scenarios {
+  with_day(() => {
+    expect run_command("explain day F2").stdout.contains("because F1 arrived at 10:15, not 10:00")
+    expect run_command("explain day T1") == refusal("there's no flight called T1")
+  })
+}
+
 test "a day may have no flights" with scenarios {
   with_day(() => {
     save_day("quiet", [])

@@ -1,0 +1,97 @@
+// One flight's delay, with the chain of waits behind each share of it.
+import ./blame { Blame }
+import ./cause { Cause, Wait }
+import ./clock
+import ./day { Day, FlightId }
+import ./layout
+import ./ledger { Ledger, Share }
+import ./schedule { JobId, Schedule }
+import ./timeline
+
+pub fn report(day: Day, played: Schedule, flight: FlightId) -> Text {
+  var parts: List<Text> = [timeline.of_flight(day, played, flight)]
+  if played.turns[flight].departed is not none {
+    traced = blame.trace(day, played)
+    delay = traced.delay(flight)
+    for (cause, minutes) in delay.ranked() {
+      chains = routes(delay, cause).map(share => {
+        part = if share.minutes < minutes { "{share.minutes} min: " } else { "" }
+        "{part}{steps(day, played, traced, share).join("\n  because ")}\n"
+      })
+
+      parts.push("{minutes} min: {cause.describe(day)}\n{layout.indented(chains.join(""))}")
+    }
+  }
+
+  layout.sections(parts)
+}
+
+// One share for each way that the cause reached the flight.
+fn routes(delay: Ledger, cause: Cause) -> List<Share> {
+  var found = List<Share>()
+  for share in delay.shares {
+    if share.cause != cause { continue }
+    if edit found.first_where(each => each == Share { ..share, minutes: each.minutes })
+        is some(same) {
+      same.minutes += share.minutes
+    } else {
+      found.push(share)
+    }
+  }
+
+  found
+}
+
+fn steps(day: Day, played: Schedule, traced: Blame, share: Share) -> List<Text> {
+  var texts = traced.chain(share).map(wait => wait_text(day, played, wait))
+  if origin_text(day, share.cause) is some(origin) { texts.push(origin) }
+  texts
+}
+
+fn wait_text(day: Day, played: Schedule, wait: Wait) -> Text {
+  match wait {
+    :gate(flight, holder) => {
+      gate = day.apron.name(day.flights[flight].gate)
+      left = played.turns[holder].departed else panic("the gate was vacated")
+      taken = "{day.flights[holder].name} had until {clock.text(left)}"
+      "{day.flights[flight].name} waited for gate {gate}, which {taken}"
+    }
+    :excluded(job, holder) => {
+      "{job_name(day, played, job)} couldn't overlap {job_until(day, played, holder)}"
+    }
+    :unit(job, unit, holder) => {
+      waited = "{job_name(day, played, job)} waited for {day.roster.units[unit].name}"
+      if holder is some(other) {
+        return "{waited}, which was on {job_until(day, played, other)}"
+      }
+
+      shift = played.jobs[job].assignment_of(unit).shift
+      "{waited}, whose shift began at {clock.text(shift.start)}"
+    }
+  }
+}
+
+fn job_name(day: Day, played: Schedule, id: JobId) -> Text {
+  job = played.jobs[id]
+  "{day.flights[job.flight].name} {day.task(job.flight, job.task).name}"
+}
+
+fn job_until(day: Day, played: Schedule, id: JobId) -> Text {
+  "{job_name(day, played, id)} until {clock.text(played.jobs[id].end)}"
+}
+
+// The end of the chain, for the causes that aren't themselves a wait.
+fn origin_text(day: Day, cause: Cause) -> Text? {
+  match cause {
+    :late_arrival(id) => {
+      flight = day.flights[id]
+      "{flight.name} arrived at {clock.text(flight.arrival)}, not {clock.text(flight.due_in)}"
+    }
+    :short_turn(id) => {
+      flight = day.flights[id]
+      given = flight.due_out - flight.due_in
+      "{flight.name} was given {given} min for {day.plan_of(id).shortest_turn()} min of tasks"
+    }
+    :gate_clash(_) | :exclusion(_, _, _) | :shortage(_) | :travel(_) | :off_shift(_) => none
+  }
+}
