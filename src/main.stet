@@ -11,12 +11,20 @@ import ./timeline
 
 // Plays out a day of aircraft turnarounds, and traces each minute of delay to its root cause.
 // DAY is a folder with flights.csv, tasks.csv, exclusions.csv, units.csv and travel.csv.
+data Options {
+  add: List<Text>,     // add a copy of this unit, or of the first unit of this kind
+  remove: List<Text>,  // do without this unit
+  command: Command,
+}
+
 type Command =
   | run(day: cli.File)                          // list the flights, and the causes of their delays
   | timeline(day: cli.File, names: List<Text>)  // show what these flights and units did, or all
   | explain(day: cli.File, flight: Text)        // follow one flight's delay back to its causes
 
-Command is cli.Cli
+Options is cli.Cli {
+  add as "--add UNIT", remove as "--remove UNIT", command as "COMMAND"
+}
 
 // What to print, and whether every flight departed.
 type Outcome { text: Text, is_complete: Bool }
@@ -38,15 +46,31 @@ fn load(folder: Path) -> Day {
   day.parse(files) catch Mistake(mistake) { fail Refusal { message: "{folder}/{mistake}" } }
 }
 
-fn carry_out(command: Command) -> Outcome {
-  match command {
+fn Options.applied_to(self, take given: Day) -> Day {
+  for name in @add {
+    if not given.roster.add_like(name) {
+      fail Refusal { message: "--add: there's no unit or kind called {name}" }
+    }
+  }
+
+  for name in @remove {
+    if not given.roster.remove(name) {
+      fail Refusal { message: "--remove: there's no unit called {name}" }
+    }
+  }
+
+  given
+}
+
+fn carry_out(options: Options) -> Outcome {
+  match options.command {
     :run(folder) => {
-      given = load(folder.path())
+      given = options.applied_to(load(folder.path()))
       played = dispatch.play(given)
       Outcome { text: summary.report(given, played), is_complete: played.is_complete() }
     }
     :timeline(folder, names) => {
-      given = load(folder.path())
+      given = options.applied_to(load(folder.path()))
       played = dispatch.play(given)
       text = timeline.report(given, played, names) catch unknown {
         fail Refusal { message: "there's no flight or unit called {unknown.name}" }
@@ -55,7 +79,7 @@ fn carry_out(command: Command) -> Outcome {
       Outcome { text, is_complete: played.is_complete() }
     }
     :explain(folder, name) => {
-      given = load(folder.path())
+      given = options.applied_to(load(folder.path()))
       flight = given.find_flight(name)
         else fail Refusal { message: "there's no flight called {name}" }
       played = dispatch.play(given)
@@ -65,8 +89,8 @@ fn carry_out(command: Command) -> Outcome {
 }
 
 fn main() -> u8 {
-  command = cli.read<Command>("turnaround") catch e { return cli.report(e) }
-  outcome = carry_out(command) catch refusal {
+  options = cli.read<Options>("turnaround") catch e { return cli.report(e) }
+  outcome = carry_out(options) catch refusal {
     return io.report(2, "turnaround: {system.unquoted_line(refusal.message)}")
   }
 

@@ -79,6 +79,16 @@ test "explain takes a flight's name" with scenarios {
   })
 }
 
+test "units can be added and removed for one run" with scenarios {
+  with_day(() => {
+    expect run_command("run day --add truck").stdout.ends_with("Total delay: 12 min.\n")
+    expect run_command("timeline day --add T1 T1#2").stdout.contains("F2 fuel at B")
+    expect run_command("run day --remove T1").exit_code == 1
+    expect run_command("run day --add tug") == refusal("--add: there's no unit or kind called tug")
+    expect run_command("run day --remove T2") == refusal("--remove: there's no unit called T2")
+  })
+}
+
 test "a day may have no flights" with scenarios {
   with_day(() => {
     save_day("quiet", [])

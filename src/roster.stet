@@ -84,3 +84,22 @@ fn parse_shift(row: Row) -> Shift {
 
   Shift { start, end }
 }
+
+// Adds a copy of the unit with this name, or else of the first unit of this kind. Returns false if
+// there's neither.
+pub fn Roster.add_like(edit self, name: Str) -> Bool {
+  model = @units.first_where(unit => unit.name == name)
+    else @units.first_where(unit => @kinds[unit.kind] == name)
+    else return false
+  var number = 2
+  while @find_unit("{model.name}#{number}") is not none { number += 1 }
+  @units.push(Unit { ..model, name: "{model.name}#{number}" })
+  true
+}
+
+// Returns false if there's no such unit. This renumbers the units, so do it before playing the day.
+pub fn Roster.remove(edit self, name: Str) -> Bool {
+  id = @find_unit(name) else return false
+  _ = @units.remove(Int(id))
+  true
+}

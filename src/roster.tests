@@ -30,3 +30,12 @@ test "a row that contradicts itself or another is refused" {
   )
   expect roster_of("R1,crew,A,06:00,12:00\n{second}") fails Mistake { line: 3, .. }
 }
+
+test "a unit can be copied, by its name or its kind, or removed" {
+  var roster = roster_of("T1,truck,A,06:00,12:00\nT2,truck,B,,")
+  expect roster.add_like("truck") and roster.add_like("T2") and roster.add_like("T1")
+  expect roster.units[2] == Unit { ..roster.units[0], name: "T1#2" }
+  expect roster.units[3] == Unit { ..roster.units[1], name: "T2#2" }
+  expect roster.remove("T1") and not roster.remove("T1") and not roster.add_like("tug")
+  expect roster.units.map(unit => unit.name) == ["T2", "T1#2", "T2#2", "T1#3"]
+}
