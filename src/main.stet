@@ -2,6 +2,7 @@
 import cli
 import io
 import system
+import ./compare { Run }
 import ./day { Day, Files }
 import ./dispatch
 import ./explain
@@ -21,6 +22,8 @@ type Command =
   | run(day: cli.File)                          // list the flights, and the causes of their delays
   | timeline(day: cli.File, names: List<Text>)  // show what these flights and units did, or all
   | explain(day: cli.File, flight: Text)        // follow one flight's delay back to its causes
+  // compare DAY with OTHER, or with --add and --remove applied
+  | compare(day: cli.File, other: cli.File?)
 
 Options is cli.Cli {
   add as "--add UNIT", remove as "--remove UNIT", command as "COMMAND"
@@ -84,6 +87,20 @@ fn carry_out(options: Options) -> Outcome {
         else fail Refusal { message: "there's no flight called {name}" }
       played = dispatch.play(given)
       Outcome { text: explain.report(given, played, flight), is_complete: played.is_complete() }
+    }
+    :compare(folder, other) => {
+      if other is none and options.add.is_empty() and options.remove.is_empty() {
+        fail Refusal { message: "compare needs a second day, --add or --remove" }
+      }
+
+      before = load(folder.path())
+      after = options.applied_to(if other is some(named) { load(named.path()) } else { before })
+      first = dispatch.play(before)
+      second = dispatch.play(after)
+      Outcome {
+        text: compare.report(Run(before, first), Run(after, second)),
+        is_complete: first.is_complete() and second.is_complete(),
+      }
     }
   }
 }

@@ -89,6 +89,16 @@ test "units can be added and removed for one run" with scenarios {
   })
 }
 
+test "compare sets a day beside another, or beside itself with one more truck" with scenarios {
+  with_day(() => {
+    expect run_command("compare day --add truck").stdout.ends_with("both: 15 min less delay.\n")
+    save_day("punctual", ["F1,jet,A,10:00,,10:30", "F2,jet,B,10:20,,10:45"])
+    expect run_command("compare punctual day").stdout.ends_with("both: 21 min more delay.\n")
+    expect run_command("compare day --remove T1").exit_code == 1
+    expect run_command("compare day") == refusal("compare needs a second day, --add or --remove")
+  })
+}
+
 test "a day may have no flights" with scenarios {
   with_day(() => {
     save_day("quiet", [])
