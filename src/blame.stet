@@ -115,7 +115,10 @@ fn Blame.trace_job(self, id: JobId) -> Traced {
   kinds = Set.of(task.needs).keys()
   var holdups = kinds.map(kind => @unit_holdup(id, kind))
   for excluded in task.excludes {
-    if turn.jobs[excluded] is some(other) and other < id {
+    other = turn.jobs[excluded] else continue
+
+    // One that was booked later only went first if it was in nobody's way.
+    if other < id and @played.jobs[other].end <= job.start {
       holdups.push(@exclusion_holdup(id, other))
     }
   }

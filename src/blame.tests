@@ -129,6 +129,12 @@ test "an exclusion is blamed only for what the schedule didn't allow for" {
     == "5 fuel can't overlap board on the jet, 20 late arrival of F1"
 }
 
+test "an excluded task that slipped in while the truck was on its way gets no blame" {
+  tasks = [fuel, "jet,board,5,,"]
+  day = day_of(["F1,jet,A,10:00,,10:20"], tasks, ["T1,truck,B,10:00,"], ["jet,fuel,board"], "A,B,5")
+  expect causes(day) == "5 truck travel time"
+}
+
 test "a wait for a gate goes to whatever kept the aircraft ahead there" {
   flights = ["F1,jet,A,10:00,10:18,10:30", "F2,jet,A,10:25,,10:45"]
   expect causes(day_of(flights, [fuel], [truck]))

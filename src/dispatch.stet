@@ -140,10 +140,16 @@ fn Dispatcher.staff(
   Request { flight, task: task_id, ready } = request
   task = day.task(flight, task_id)
   if task.needs.any(kind => idle[kind].is_empty()) { return none }
-  if task.excludes.any(other => @schedule.job_for(flight, other) is some(job) and job.end > now) {
-    return none
+
+  // An excluded task may be booked but still waiting for its units, and this one may fit before it.
+  var deadline = Int.max_value()
+  for other in task.excludes {
+    if @schedule.job_for(flight, other) is some(job) and job.end > now {
+      deadline = min(deadline, job.start)
+    }
   }
 
+  if now + task.minutes > deadline { return none }
   offers = task.needs.map(kind => idle[kind].map(each => @offer(day, each, flight)))
   var starts = offers.flat_map(some_offers => some_offers.map(offer => offer.arrives))
   starts.retain(start => start > now)
@@ -151,6 +157,7 @@ fn Dispatcher.staff(
   starts.sort()
   for start in starts {
     end = start + task.minutes
+    if end > deadline { break }
     assignments = choose(offers, ready, start, end) else continue
     return Job { flight, task: task_id, ready, booked: now, start, end, assignments }
   }

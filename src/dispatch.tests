@@ -33,6 +33,17 @@ test "an excluded pair take turns, and the one that can start goes first" {
     == ["F1 board 10:00", "F1 fuel 10:15 T1"]
 }
 
+test "a task goes ahead while an excluded one waits for its truck, if it ends in time" {
+  flights = ["F1,jet,A,10:00,,10:30"]
+  tasks = [fuel, "jet,board,5,,"]
+  units = ["T1,truck,B,10:00,"]
+  pair = ["jet,fuel,board"]
+  expect jobs(day_of(flights, tasks, units, pair, "A,B,5"))
+    == ["F1 fuel 10:05 T1", "F1 board 10:00"]
+  expect jobs(day_of(flights, tasks, units, pair, "A,B,4"))
+    == ["F1 fuel 10:04 T1", "F1 board 10:24"]
+}
+
 test "the longest wait goes first, then the earliest departure, and each trip takes its time" {
   flights = ["F1,jet,A,10:00,,12:00", "F2,jet,B,10:00,,11:00", "F3,jet,C,10:01,,10:30"]
   expect jobs(day_of(flights, [fuel], ["T1,truck,A,,"], travel: "A,B,5\nB,C,2"))
@@ -105,14 +116,13 @@ fn could_be_booked(day: Day, played: Schedule, flight: FlightId, task: Task, now
     return false
   }
 
-  if task.excludes.any(
-    id => played.job_for(flight, id) is some(job) and job.booked <= now < job.end
-  ) {
-    return false
-  }
+  excluded = played.jobs.filter(job => {
+    job.flight == flight and task.excludes.has(job.task) and job.booked <= now < job.end
+  })
 
   // No trip on a random day takes more than 16 minutes.
   for start in now..=now + 16 {
+    if excluded.any(job => job.start < start + task.minutes) { return false }
     var able = List<KindId>()
     for id: UnitId, unit in day.roster.units {
       if could_work(day, played, id, day.flights[flight].gate, now, start, start + task.minutes) {
@@ -147,7 +157,8 @@ test "a job starts as soon as the last thing that it needs is there" (seed: u32)
     excluded = day.task(job.flight, job.task).excludes
     partners =
       played.jobs[..at].filter(other => other.flight == job.flight and excluded.has(other.task))
-    times = partners.map(other => other.end) + job.assignments.map(each => each.arrives)
+    ends = partners.filter(other => other.start < job.start).map(other => other.end)
+    times = ends + job.assignments.map(each => each.arrives)
     expect job.start == max(job.ready, times.max() else 0)
   }
 }

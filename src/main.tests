@@ -93,7 +93,7 @@ test "compare sets a day beside another, or beside itself with one more truck" w
   with_day(() => {
     expect run_command("compare day --add truck").stdout.ends_with("both: 15 min less delay.\n")
     save_day("punctual", ["F1,jet,A,10:00,,10:30", "F2,jet,B,10:20,,10:45"])
-    expect run_command("compare punctual day").stdout.ends_with("both: 21 min more delay.\n")
+    expect run_command("compare punctual day").stdout.ends_with("both: 26 min more delay.\n")
     expect run_command("compare day --remove T1").exit_code == 1
     expect run_command("compare day") == refusal("compare needs a second day, --add or --remove")
   })
