@@ -1,0 +1,98 @@
+#!/usr/bin/env python3
+"""Runs $PROGRAM on a day larger than any real airport's, and checks what it prints.
+
+The day is played twice: with enough units, and with so few that the queues last for days.
+"""
+import os
+import random
+import re
+import shutil
+import subprocess
+from collections import defaultdict
+from pathlib import Path
+
+FLIGHTS = 2000
+GATES = 200
+KINDS = ["ramp crew", "cleaning crew", "loader", "fuel truck"]
+EXAMPLE = Path(__file__).resolve().parent.parent / "examples" / "morning"
+
+
+def clock(minutes):
+    return f"{minutes // 60:02}:{minutes % 60:02}"
+
+
+def minutes_of(text):
+    hours, minutes = text.split(":")
+    return int(hours) * 60 + int(minutes)
+
+
+def travel(gate, other):
+    return abs(int(gate[1:]) // 10 - int(other[1:]) // 10)
+
+
+def write_day(folder, units_per_kind):
+    rng = random.Random(1)
+    folder.mkdir()
+    for name in ["tasks.csv", "exclusions.csv"]:
+        shutil.copy(EXAMPLE / name, folder)
+
+    flights = ["flight,aircraft,gate,due_in,actual_in,due_out"]
+    for number in range(FLIGHTS):
+        due_in = 300 + number // GATES * 100 + rng.randrange(45)
+        times = [due_in, due_in + rng.choice([-5, 0, 0, 5, 20, 70]), due_in + 55]
+        aircraft = rng.choice(["A320", "ATR72"])
+        flights.append(f"F{number},{aircraft},G{number % GATES}," + ",".join(map(clock, times)))
+
+    units = ["unit,kind,base,start,end"] + [
+        f"U{index}_{number},{kind},G{rng.randrange(GATES)},,"
+        for index, kind in enumerate(KINDS)
+        for number in range(units_per_kind)
+    ]
+    trips = ["from,to,minutes"] + [
+        f"G{a},G{b},{travel(f'G{a}', f'G{b}')}" for a in range(GATES) for b in range(a)
+    ]
+    for name, rows in [("flights", flights), ("units", units), ("travel", trips)]:
+        (folder / f"{name}.csv").write_text("\n".join(rows) + "\n")
+
+
+def run(*arguments):
+    command = [os.environ["PROGRAM"], *map(str, arguments)]
+    return subprocess.run(command, check=True, stdout=subprocess.PIPE, text=True).stdout
+
+
+def check_shares(report):
+    flights, breakdowns, causes, _ = (part.splitlines()[1:] for part in report.split("\n\n"))
+    delays = {row.split()[0]: int(row.split()[-1]) for row in flights}
+    assert len(delays) == FLIGHTS
+    shares = dict.fromkeys(delays, 0)
+    for row in breakdowns:
+        name, share = re.match(r"(?:(F\d+) +\d+)? +(\d+)  ", row).groups()
+        flight = name or flight
+        shares[flight] += int(share)
+    assert shares == delays
+    assert sum(int(row.split()[-2]) for row in causes) == sum(delays.values())
+
+
+def check_units(timelines):
+    """Each unit has time to get between the jobs that the flights' timelines give it."""
+    jobs = defaultdict(list)
+    for line in timelines.splitlines():
+        if heading := re.match(r"F\d+ \(\w+, gate (G\d+)\)", line):
+            gate = heading[1]
+        elif units := re.findall(r"U\d+_\d+", line) if "█" in line else []:
+            _, start, end = map(minutes_of, re.findall(r"\d+:\d\d", line))
+            for unit in units:
+                jobs[unit].append((start, end, gate))
+    assert sum(map(len, jobs.values())) > FLIGHTS * 4
+    for stops in map(sorted, jobs.values()):
+        for (_, end, here), (start, _, there) in zip(stops, stops[1:]):
+            assert end + travel(here, there) <= start
+
+
+for name, units_per_kind in [("staffed", 70), ("swamped", 5)]:
+    write_day(Path(name), units_per_kind)
+    check_shares(run("run", name))
+    check_units(run("timeline", name))
+
+assert "because" in run("explain", "swamped", f"F{FLIGHTS - 1}")
+assert run("compare", "swamped", "staffed").endswith("min less delay.\n")
