@@ -19,43 +19,80 @@ type Traced {
   handed_on: Map<KindId, Ledger>,  // The same minutes, as they concern its units' next jobs.
 }
 
-// `latest` and `last_spare` describe the jobs that have been traced so far.
+// A ledger that can pass minutes on: a flight's delay, a job's own, or the one that a job hands on.
+type Holder = flight(FlightId) | job(JobId) | units(JobId, KindId)
+
+// On a swamped day each ledger is as long as the queue, so a job's are dropped once they're used.
 pub type Blame {
   day: read Day,
   played: read Schedule,
-  traced: SideTable<JobId, Traced>,
-  latest: SideTable<UnitId, JobId?>,   // Each unit's last job.
-  last_spare: SideTable<KindId, Int>,  // The last minute that a unit had no job to go to.
+  delays: Map<FlightId, Ledger> = Map(),
+  main_shares: Map<(Holder, Cause), Share> = Map(),  // Each holder's largest share of each cause.
+
+  // These describe the jobs that have been traced so far.
+  behind: Map<JobId, Ledger> = Map(),    // For the flights that have work left.
+  latest: SideTable<UnitId, JobId?>,     // Each unit's last job.
+  handed_on: SideTable<UnitId, Ledger>,  // What that job hands on to the next.
+  last_spare: SideTable<KindId, Int>,    // The last minute that a unit had no job to go to.
 }
 
 pub fn trace(day: Day, played: Schedule) -> Blame {
-  latest = SideTable<UnitId, JobId?>.filled(day.roster.units, none)
-  last_spare = SideTable<KindId, Int>.filled(day.roster.kinds, before_the_day)
-  var blame = Blame { day, played, traced: SideTable.new(), latest, last_spare }
+  var blame = Blame {
+    day,
+    played,
+    latest: SideTable<UnitId, JobId?>.filled(day.roster.units, none),
+    handed_on: SideTable<UnitId, Ledger>.filled(day.roster.units, Ledger()),
+    last_spare: SideTable<KindId, Int>.filled(day.roster.kinds, before_the_day),
+  }
+
   for id: JobId, job in played.jobs {
-    traced = blame.trace_job(id)
-    blame.traced.push(traced)
-    for assignment in job.assignments {
-      blame.latest[assignment.unit] = id
-      edit spare = blame.last_spare[day.roster.units[assignment.unit].kind]
-      if assignment.free < job.ready { spare = max(spare, job.ready - 1) }
+    blame.record_job(id, blame.trace_job(id))
+    if played.turns[job.flight].jobs.items.all(each => each is some(other) and other <= id) {
+      blame.record_departure(job.flight)
     }
   }
 
   blame
 }
 
-// Returns the root causes of a flight's delay, which has to be one that departed.
+fn Blame.record_job(edit self, id: JobId, traced: Traced) {
+  job = @played.jobs[id]
+  @record_main_shares(:job(id), traced.behind)
+  @behind[id] = traced.behind
+  for kind, ledger in traced.handed_on { @record_main_shares(:units(id, kind), ledger) }
+  for assignment in job.assignments {
+    kind = @day.roster.units[assignment.unit].kind
+    @latest[assignment.unit] = id
+    @handed_on[assignment.unit] = traced.handed_on[kind]
+    if assignment.free < job.ready { @last_spare[kind] = max(@last_spare[kind], job.ready - 1) }
+  }
+}
+
+fn Blame.record_departure(edit self, id: FlightId) {
+  flight = @day.flights[id]
+  jobs = @played.turns[id].jobs.items
+  delay = @played.delay(@day, id) else panic("a flight departs once its work is done")
+  due = max(flight.due_out, flight.due_in + @day.plan_of(id).shortest_turn())
+  var shares = Ledger.of(:short_turn(id), min(delay, due - flight.due_out))
+  shares.add_all(holdup.after_all(jobs.map(job => @branch(job)), due))
+  @record_main_shares(:flight(id), shares)
+  @delays[id] = shares
+  for job in jobs.filter_map(job => job) { _ = @behind.swap_remove(job) }
+}
+
+fn Blame.record_main_shares(edit self, holder: Holder, ledger: Ledger) {
+  for share in ledger.shares {
+    edit main = @main_shares.get_or_insert((holder, share.cause), share)
+    if share.minutes > main.minutes { main = share }
+  }
+}
+
+// Returns the root causes of a flight's delay. The flight has to be one that departed.
 pub fn Blame.delay(self, id: FlightId) -> Ledger {
   claim @played.delay(@day, id) == result.total
 
-  flight = @day.flights[id]
-  delay = @played.delay(@day, id) else panic("the flight departed")
-  due = max(flight.due_out, flight.due_in + @day.plan_of(id).shortest_turn())
-  var shares = Ledger.of(:short_turn(id), min(delay, due - flight.due_out))
-  work = @played.turns[id].jobs.items.map(job => @branch(job))
-  shares.add_all(holdup.after_all(work, due))
-  if shares.total != delay { panic("a late flight leaves as its last task ends") }
+  shares = @delays[id]
+  if @played.delay(@day, id) != shares.total { panic("the shares don't add up to the delay") }
   shares
 }
 
@@ -73,27 +110,25 @@ pub fn Blame.chain(self, share: Share) -> List<Wait> {
   while link.via is some(wait) {
     waits.push(wait)
     if not link.is_inherited { break }
-    sources = @holder_ledger(wait).shares.filter(each => each.cause == share.cause)
-    link = sources.max_by(each => each.minutes) else panic("the holder had what it passed on")
+    link = @main_shares[(@holder_in(wait), share.cause)]
   }
 
   waits
 }
 
-fn Blame.holder_ledger(self, wait: Wait) -> Ledger {
+fn Blame.holder_in(self, wait: Wait) -> Holder {
   match wait {
-    :gate(_, holder) => @delay(holder)
-    :excluded(_, holder) => @traced[holder].behind
+    :gate(_, holder) => :flight(holder)
+    :excluded(_, holder) => :job(holder)
     :unit(_, unit, holder) => {
-      job = holder else panic("only a job passes minutes on")
-      @traced[job].handed_on[@day.roster.units[unit].kind]
+      :units(holder else panic("only a job passes minutes on"), @day.roster.units[unit].kind)
     }
   }
 }
 
 fn Blame.branch(self, job: JobId?) -> Branch {
   id = job else panic("what was waited for was done")
-  Branch { end: @played.jobs[id].end, behind: @traced[id].behind }
+  Branch { end: @played.jobs[id].end, behind: @behind[id] }
 }
 
 fn Blame.due(self, job: Job) -> Int {
@@ -161,7 +196,7 @@ fn Blame.last_to_outrank(self, flight: FlightId, other: FlightId, joined: Int) -
 fn Blame.exclusion_holdup(self, id: JobId, other_id: JobId) -> Holdup {
   job = @played.jobs[id]
   other = @played.jobs[other_id]
-  holder = @traced[other_id].behind
+  holder = @behind[other_id]
   plan = @day.flights[job.flight].plan
   pair = Cause.exclusion(plan, min(job.task, other.task), max(job.task, other.task))
   standing = Ledger.of(pair, max(other.end - holder.total - @due(job), 0))
@@ -175,7 +210,7 @@ fn Blame.unit_holdup(self, id: JobId, kind: KindId) -> Holdup {
   of_kind = job.assignments.filter(each => @day.roster.units[each.unit].kind == kind)
   assignment = of_kind.max_by(each => each.arrives) else panic("the job has what it needs")
   previous = @job_in_shift(assignment.unit, assignment.shift)
-  holder = if previous is some(other) { @traced[other].handed_on[kind] } else { Ledger() }
+  holder = if previous is none { Ledger() } else { @handed_on[assignment.unit] }
 
   // These are the times that the unit would have kept if its last job had been on schedule.
   free = assignment.free - holder.total
@@ -212,7 +247,7 @@ fn Blame.absentees(self, job_id: JobId, kind: KindId, time: Int) -> List<Absente
     other_id = @latest[id] else continue
     other = @played.jobs[other_id]
     last = last_start(other.assignment_of(id).shift, job) else continue
-    behind = @traced[other_id].handed_on[kind]
+    behind = @handed_on[id]
     travel = @day.apron.travel(@day.flights[other.flight].gate, @day.flights[job.flight].gate)
     expected = other.end - behind.total + travel
     if expected < time {
