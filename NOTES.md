@@ -5,6 +5,12 @@
   can keep the next arrival off its gate, and blame follows that chain too.
 - **What if the shifts run out before the work does?** Here nobody works overtime. The flight never
   departs and keeps its gate, and it's reported apart from the delays, which it has no part in.
+- **When did a holdup not "affect departure"?** Here, when slack absorbed it, when it was off the
+  path to departure, or when a later wait would have lasted just as long without it. That's judged
+  from the day as it was played, and not by playing it again. So a holdup keeps its blame if it cost
+  a task its turn, even where a second obstacle, which never came into play, would have cost as
+  much. On small, crowded random days, about 1 in 20 of the shares for late arrivals are like that
+  or are exact ties: with that flight on time, the departure is no different.
 
 ## Rules that must always hold
 1. No crew or vehicle is in two places at once. It has the time to travel between its jobs, and it
@@ -18,3 +24,34 @@
    arrival is the cause, though never of more minutes than it was late.
 6. A holdup that didn't affect a departure gets no blame for it.
 7. The same files always give the same day, so two runs differ only by what the planner changed.
+
+## Other rules
+### Dispatch
+- Tasks get units in the order that they became ready, and flights get gates in the order that they
+  arrived. Ties go to the earlier due_out, then the earlier row.
+- A task is booked only when all of its units are free. Until then it holds none, and others may pass
+  it. Once booked, it's never interrupted.
+- It gets the free unit that can be there first, or the nearest if several can be there in time.
+- An idle unit sets out early enough to meet its next task, even a late aircraft.
+- A trip and its task have to fit in one shift. A unit starts the day at its base, and stays where
+  it last worked, even over a break.
+- A task may go ahead of an excluded one that's waiting for its units to arrive, if it ends in time.
+- Work starts as soon as it can, even on an early arrival. A gate is free as its flight departs.
+
+### Blame
+- Slack absorbs the earliest holdups first. But a wait that would have come anyway, such as an
+  exclusion, is absorbed before a cause that delayed both sides of it.
+- If the aircraft and a unit or gate become ready in the same minute, the aircraft's causes get the
+  blame. Of two tasks that end together, the earlier row's do, and of two kinds of unit, the first
+  that the task lists.
+- If a late flight then has to wait for a unit that's busy on schedule, that wait is a shortage.
+- A wait isn't a shortage while another unit would have come but for its own holdup. Those minutes
+  go to that holdup's causes.
+
+### Files
+- Names are case-sensitive, but column headings aren't. Extra columns are ignored.
+- Times go up to 99:59, durations are under 100 hours, and a task takes at least a minute.
+- An actual_in that's 12 hours or more before due_in is refused, as a likely slip at midnight.
+- Every gate and base has to be in travel.csv, and connected to the rest. A listed time stands even
+  if there's a quicker way round.
+- `--add` is applied before `--remove`, and names its copy of Truck1 `Truck1#2`.

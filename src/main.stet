@@ -22,8 +22,7 @@ type Command =
   | run(day: cli.File)                          // list the flights, and the causes of their delays
   | timeline(day: cli.File, names: List<Text>)  // show what these flights and units did, or all
   | explain(day: cli.File, flight: Text)        // follow one flight's delay back to its causes
-  // compare DAY with OTHER, or with --add and --remove applied
-  | compare(day: cli.File, other: cli.File?)
+  | compare(day: cli.File, other: cli.File?)    // show what OTHER, --add or --remove changes
 
 Options is cli.Cli {
   add as "--add UNIT", remove as "--remove UNIT", command as "COMMAND"

@@ -21,7 +21,19 @@ expect_text() {
 morning=$(dirname "$0")/../examples/morning
 
 expect_exit 0 "$PROGRAM" run "$morning"
-expect_text out '8 flights'
+expect_text out '8 flights: 1 on time, 7 late. Total delay: 170 min.'
+
+expect_exit 0 "$PROGRAM" timeline "$morning" NW205 Truck1
+expect_text out '07:47-08:05  NW205 fuel at A2'
+
+expect_exit 0 "$PROGRAM" explain "$morning" NW205
+expect_text out 'because NW101 arrived at 06:55, not 06:30'
+
+expect_exit 0 "$PROGRAM" compare "$morning" --add 'fuel truck'
+expect_text out '133 min less delay'
+
+expect_exit 1 "$PROGRAM" run "$morning" --remove Truck1
+expect_text out 'NW101 never departs'
 
 expect_exit 2 "$PROGRAM" run missing
 expect_text err 'no such file or folder'
