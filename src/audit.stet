@@ -66,14 +66,11 @@ fn units_have_time(day: Day, jobs: [Job]) -> Bool {
   var places = SideTable<UnitId, PlaceId>.filled_by(day.roster.units, unit => unit.base)
   var free = SideTable<UnitId, Int>.filled(day.roster.units, 0)
   for at, job in jobs {
-    invariant no_unit_has_two_jobs_at_once(jobs[..at])
     invariant every done in jobs[..at] { is_noted(done.assignments, done.end, free.items) }
 
     gate = day.flights[job.flight].gate
     if job.end <= job.start { return false }
     for seen, assignment in job.assignments {
-      invariant every done in jobs[..at] { is_noted(done.assignments, done.end, free.items) }
-      invariant is_noted(job.assignments[..seen], job.end, free.items)
       invariant every done in jobs[..at] {
         every each in job.assignments[..seen] {
           if uses_unit(done, each.unit) { done.end <= job.start }
