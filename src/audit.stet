@@ -2,7 +2,7 @@
 // mistake there can't be repeated here.
 import ./apron { PlaceId }
 import ./day { Day, FlightId }
-import ./plan { Task }
+import ./plan { Task, TaskId }
 import ./roster { UnitId }
 import ./schedule { Assignment, Job, JobId, Schedule }
 
@@ -107,7 +107,7 @@ fn waits_its_turn(day: Day, played: Schedule, job: Job) -> Bool {
   task = day.task(job.flight, job.task)
   for earlier in task.after {
     other = played.job_for(job.flight, earlier) else return false
-    if other.end > job.start { return false }
+    if other.flight != job.flight or other.task != earlier or other.end > job.start { return false }
   }
 
   for excluded in task.excludes {
@@ -135,7 +135,11 @@ fn flights_are_in_order(day: Day, played: Schedule) -> Bool {
   for id: FlightId, flight in day.flights {
     turn = played.turns[id]
     if turn.departed is some(departed) {
-      if departed < flight.due_out or turn.jobs.items.has(none) { return false }
+      if departed < flight.due_out { return false }
+      for task: TaskId, _ in day.plan_of(id).tasks {
+        job = played.job_for(id, task) else return false
+        if job.flight != id or job.task != task { return false }
+      }
     }
 
     docked = turn.docked else continue

@@ -1,5 +1,4 @@
 import ./dispatch
-import ./plan { TaskId }
 import ./samples { day_of }
 
 // The jobs are F1's fuel at 10:00, F1's board at 10:20, F2's fuel at 10:25, F1's close at 10:30 and
@@ -42,6 +41,7 @@ type Fault =
   | wrong_kind
   | done_twice
   | work_undone
+  | work_borrowed
   | leaves_early
   | docks_before_arriving
   | shared_gate
@@ -64,6 +64,10 @@ test "the audit catches each way to break a rule" {
     :work_undone => {
       _ = played.jobs.pop()
       played.turns[FlightId(2)].jobs[TaskId(0)] = none
+    }
+    :work_borrowed => {
+      _ = played.jobs.pop()
+      played.turns[FlightId(2)].jobs[TaskId(0)] = JobId(0)
     }
     :leaves_early => played.turns[FlightId(1)].departed = 659
     :docks_before_arriving => played.turns[FlightId(1)].docked = 604
