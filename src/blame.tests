@@ -141,6 +141,36 @@ test "a wait for a gate goes to whatever kept the aircraft ahead there" {
     == "5 two flights need gate A, 8 late arrival of F1"
 }
 
+test "a late arrival gets no blame if all of its tasks waited for the crew's shift" {
+  tasks = ["jet,water,5,crew,", "jet,toilets,25,crew,"]
+  flights = ["F1,jet,A,10:00,10:20,10:30", "F2,jet,B,10:30,,11:00"]
+  count = each(1, 2)
+  expect causes(day_of(flights[..count], tasks, ["S1,crew,A,10:45,18:00"])) == "45 no crew on shift"
+  expect causes(day_of(flights[..count], tasks, ["S1,crew,A,10:00,18:00"]))
+    == "20 late arrival of F1"
+}
+
+// The truck is 8 minutes from the gate, and has a break from `pause` until 11:00.
+fn day_with_break(arrival: Str, pause: Str) -> Day {
+  shifts = ["T1,truck,B,10:00,{pause}", "T1,truck,B,11:00,18:00"]
+  day_of(["F1,jet,A,10:00,{arrival},10:25"], [fuel], shifts, travel: "A,B,8")
+}
+
+test "the end of a shift was only a chance if it had room for the trip too" {
+  expect causes(day_with_break("10:15", "10:28"))
+    == "10 late arrival of F1, 45 no truck on shift, 8 truck travel time"
+  expect not causes(day_with_break("10:15", each("10:25", "10:27"))).contains("late arrival")
+}
+
+test "an excluded task gets no blame if the truck had gone before it began" {
+  tasks = [fuel, "prop,fuel,10,truck,", "prop,load,8,,", "prop,board,8,,load"]
+  flights = ["F1,prop,A,09:55,10:00,11:00", "F2,jet,B,10:05,,11:00", "F3,jet,C,10:10,,10:30"]
+  pairs = ["prop,fuel,load", "prop,fuel,board"]
+  day = day_of(flights, tasks, ["T1,truck,A,10:01,"], pairs)
+  expect not causes(day).contains("fuel can't overlap board")
+  expect causes(day) == causes(day_of(flights, tasks, ["T1,truck,A,10:01,"], pairs[..1]))
+}
+
 test "the shares add up, and no flight is blamed for more than it did" (seed: u32) {
   expect_fair_shares(random_day(seed))
 }

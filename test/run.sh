@@ -22,6 +22,11 @@ morning=$(dirname "$0")/../examples/morning
 
 expect_exit 0 "$PROGRAM" run "$morning"
 expect_text out '8 flights: 1 on time, 7 late. Total delay: 170 min.'
+expect_text out 'NW209      32'
+if grep "fuel can't overlap board on the ATR72" out; then
+  echo "that pair held up no flight"
+  exit 1
+fi
 
 expect_exit 0 "$PROGRAM" timeline "$morning" NW205 Truck1
 expect_text out '07:47-08:05  NW205 fuel at A2'
