@@ -1,6 +1,8 @@
 import ./clock
-import ./plan { TaskId }
-import ./samples { day_of, random_day, slices }
+import ./day { PlanId }
+import ./plan { Plan, Task, TaskId }
+import ./replay
+import ./samples { choppy_day, day_of, random_day, slices }
 
 const fuel = "jet,fuel,20,truck,"
 const truck = "T1,truck,A,,"
@@ -196,6 +198,50 @@ fn expect_fair_shares(day: Day) {
         expect minutes <= day.plan_of(tight).shortest_turn() - ground_time
       }
     }
+  }
+}
+
+// The shares that a replay shows to have made no difference.
+fn idle_shares(day: Day) -> List<Text> {
+  played = dispatch.play(day)
+  blame = trace(day, played)
+  played.late_flights(day).flat_map(flight => {
+    blamed = blame.delay(flight).by_cause().keys()
+    idle = blamed.filter(each => replay.changed_nothing(day, played, flight, each))
+    idle.map(each => "{day.flights[flight].name}: {each.describe(day)}")
+  })
+}
+
+// The seeds are fixed, since blame isn't judged by replay, and misses the rare days that README.md
+// gives a figure for.
+test "no flight blames a cause that the same waits would have outlasted" {
+  set_time_limit(120s)
+  for seed in u32(0)..2000 {
+    expect (seed, idle_shares(random_day(seed)), idle_shares(choppy_day(seed))) == (seed, [], [])
+  }
+}
+
+test "with one truck and no slack, a late flight that would leave sooner on time keeps the blame" (
+  seed: u32,
+  late: Lateness,
+) {
+  var day = choppy_day(seed)
+  day.roster.units.truncate(1)
+  day.plans = [
+    Plan { aircraft: "jet", tasks: [Task { name: "fuel", minutes: 10, needs: [KindId(0)] }] },
+  ]
+  for at in 0..day.flights.size {
+    edit flight = day.flights[at]
+    flight.plan = PlanId(0)
+    flight.arrival = flight.due_in + if at == 0 { late } else { 0 }
+    flight.due_out = flight.due_in + 10
+  }
+
+  first = FlightId(0)
+  played = dispatch.play(day)
+  punctual = dispatch.play(replay.without(day, :late_arrival(first)) else panic("it can be edited"))
+  if (punctual.delay(day, first) else panic("it left")) < (played.delay(day, first) else 0) {
+    expect trace(day, played).delay(first).by_cause().has(:late_arrival(first))
   }
 }
 

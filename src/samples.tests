@@ -2,6 +2,7 @@
 import random
 import ./clock
 import ./day { Day, Files }
+import ./roster { Shift }
 
 // Three gates with no travel time between them.
 pub const side_by_side = "A,B,0\nB,C,0"
@@ -85,3 +86,21 @@ fn random_units(edit rng: random.Rng) -> List<Text> {
 }
 
 pub fn slices(texts: [Text]) -> List<Str> { texts.map(text => text[..]) }
+
+// A random day whose units work several short shifts, which often have no room for a task.
+pub fn choppy_day(seed: u32) -> Day {
+  var day = random_day(seed), rng = random.new(seed ^ 1)
+  for edit unit in day.roster.units {
+    var start = rng.between(590, 640)
+    unit.shifts.clear()
+    for _ in 0..rng.below(4) {
+      end = start + rng.between(5, 35)
+      unit.shifts.push(Shift { start, end })
+      start = end + rng.below(30)
+    }
+
+    unit.shifts.push(Shift { start, end: none })
+  }
+
+  day
+}
