@@ -1,16 +1,7 @@
 # Notes
 
 ## Open questions about the spec
-- **Can a gate hold two aircraft?** The spec doesn't say. Here it holds one, so a late departure
-  can keep the next arrival off its gate, and blame follows that chain too.
-- **What if the shifts run out before the work does?** Here nobody works overtime. The flight never
-  departs and keeps its gate, and it's reported apart from the delays, which it has no part in.
-- **When did a holdup not "affect departure"?** Here, when slack absorbed it, when it was off the
-  path to departure, or when a later wait would have lasted just as long without it. That's judged
-  from the day as it was played, and not by playing it again. So a holdup keeps its blame if it cost
-  a task its turn, even where a second obstacle, which never came into play, would have cost as
-  much. On small, crowded random days, about 1 in 20 of the shares for late arrivals are like that
-  or are exact ties: with that flight on time, the departure is no different.
+None.
 
 ## Rules that must always hold
 1. No crew or vehicle is in two places at once. It has the time to travel between its jobs, and it
@@ -22,7 +13,9 @@
    delay.
 5. Blame follows the chain back. If a truck was held up by another flight's late arrival, that
    arrival is the cause, though never of more minutes than it was late.
-6. A holdup that didn't affect a departure gets no blame for it.
+6. A holdup that didn't affect a departure gets no blame for it. So it gets none when a wait that
+   really happened would have lasted just as long without it, whatever its cause, and however far
+   down the chain the flight is. One that did delay a departure keeps its blame.
 7. The same files always give the same day, so two runs differ only by what the planner changed.
 
 ## Other rules
@@ -36,9 +29,16 @@
 - A trip and its task have to fit in one shift. A unit starts the day at its base, and stays where
   it last worked, even over a break.
 - A task may go ahead of an excluded one that's waiting for its units to arrive, if it ends in time.
+- A gate holds one aircraft, so a late departure can keep the next arrival off it.
+- Nobody works overtime. If the shifts run out, the flight never departs and keeps its gate, and
+  it's reported apart from the delays, which it has no part in.
 - Work starts as soon as it can, even on an early arrival. A gate is free as its flight departs.
 
 ### Blame
+- Blame is judged from the day as it was played. A holdup that's followed by a wait keeps its blame
+  if the task could otherwise have had all of its units sooner, with room in their shifts for the
+  trip and the work. Each holdup is judged alone, so if either of two would have lost the task that
+  chance, the wait takes the blame from both.
 - Slack absorbs the earliest holdups first. But a wait that would have come anyway, such as an
   exclusion, is absorbed before a cause that delayed both sides of it.
 - If the aircraft and a unit or gate become ready in the same minute, the aircraft's causes get the

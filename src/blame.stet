@@ -7,6 +7,7 @@
 import ./cause { Cause, Wait }
 import ./day { Day, FlightId }
 import ./dispatch
+import ./hindsight { Effect, Hindsight }
 import ./holdup { Absentee, Branch, Holdup }
 import ./ledger { Ledger, Share }
 import ./roster { KindId, Shift, UnitId }
@@ -34,6 +35,7 @@ pub type Blame {
   latest: SideTable<UnitId, JobId?>,     // Each unit's last job.
   handed_on: SideTable<UnitId, Ledger>,  // What that job hands on to the next.
   last_spare: SideTable<KindId, Int>,    // The last minute that a unit had no job to go to.
+  hindsight: Hindsight,
 }
 
 pub fn trace(day: Day, played: Schedule) -> Blame {
@@ -43,10 +45,12 @@ pub fn trace(day: Day, played: Schedule) -> Blame {
     latest: SideTable<UnitId, JobId?>.filled(day.roster.units, none),
     handed_on: SideTable<UnitId, Ledger>.filled(day.roster.units, Ledger()),
     last_spare: SideTable<KindId, Int>.filled(day.roster.kinds, before_the_day),
+    hindsight: Hindsight(day, played),
   }
 
   for id: JobId, job in played.jobs {
-    blame.record_job(id, blame.trace_job(id))
+    traced = blame.trace_job(id)
+    blame.record_job(id, traced)
     if played.turns[job.flight].jobs.items.all(each => each is some(other) and other <= id) {
       blame.record_departure(job.flight)
     }
@@ -135,7 +139,7 @@ fn Blame.due(self, job: Job) -> Int {
   @day.flights[job.flight].due_in + @day.task(job.flight, job.task).earliest
 }
 
-fn Blame.trace_job(self, id: JobId) -> Traced {
+fn Blame.trace_job(edit self, id: JobId) -> Traced {
   job = @played.jobs[id]
   task = @day.task(job.flight, job.task)
   turn = @played.turns[job.flight]
@@ -158,19 +162,22 @@ fn Blame.trace_job(self, id: JobId) -> Traced {
     }
   }
 
-  behind = holdup.after_waits(ready, due, holdups)
+  behind = holdup.after_waits(ready, due, holdups, cause => @hindsight.effect(id, cause))
   if behind.total != max(job.start - due, 0) { panic("a job starts when its last wait ends") }
 
   // Losing its place in a queue delays a job, but not the jobs behind it, which have the same work
   // ahead of them either way. They only lose by its missing a unit that was going spare.
-  var handed_on = Map<KindId, Ledger>()
+  var handed_on = Map<KindId, Ledger>(), causes = ready.by_cause().keys()
   for at, kind in kinds {
     var for_next = copy holdups
     closing = @last_closing(job, kind, holdups[at].until)
     for_next[at].last_chance = max(@last_spare[kind], closing)
-    handed_on[kind] = holdup.after_waits(ready, due, for_next)
+    ledger = holdup.after_waits(ready, due, for_next, cause => @hindsight.effect(id, cause, kind))
+    causes.append(ledger.by_cause().keys())
+    handed_on[kind] = ledger
   }
 
+  @hindsight.record(id, causes + behind.by_cause().keys())
   Traced { behind, handed_on }
 }
 
@@ -184,7 +191,8 @@ fn Blame.docking(self, id: FlightId) -> Ledger {
   standing = Ledger.of(:gate_clash(flight.gate), clash)
   last_chance = @last_to_outrank(id, ahead, @day.flights[ahead].arrival)
   gate = Holdup { wait: :gate(id, ahead), until, standing, holder: @delay(ahead), last_chance }
-  holdup.after_wait(own, flight.due_in, gate)
+  lateness = if flight.due_in <= last_chance { Effect.cost_a_chance } else { :harmless }
+  holdup.after_wait(own, flight.due_in, gate, _ => lateness)
 }
 
 // The latest that a flight can join a queue and be ahead of another, which joined it at `joined`.
@@ -197,11 +205,10 @@ fn Blame.exclusion_holdup(self, id: JobId, other_id: JobId) -> Holdup {
   job = @played.jobs[id]
   other = @played.jobs[other_id]
   holder = @behind[other_id]
-  plan = @day.flights[job.flight].plan
-  pair = Cause.exclusion(plan, min(job.task, other.task), max(job.task, other.task))
+  pair = cause.pair(@day, job.flight, job.task, other.task)
   standing = Ledger.of(pair, max(other.end - holder.total - @due(job), 0))
   wait = Wait.excluded(id, other_id)
-  Holdup { wait, until: other.end, standing, holder, last_chance: other.booked - 1 }
+  Holdup { wait, until: other.end, standing, holder, last_chance: other.booked }
 }
 
 // If the job has several units of this kind, only the last to arrive held it up.
@@ -260,7 +267,8 @@ fn Blame.absentees(self, job_id: JobId, kind: KindId, time: Int) -> List<Absente
 }
 
 // The latest that the job could have been ready, and got a unit of this kind before `until`. That's
-// before the unit went to another job, or before its shift ran out.
+// before the unit went to another job, or before its shift ran out. It's only a first sieve, which
+// knows nothing of trips or of the job's other needs, so hindsight has to confirm the chance.
 fn Blame.last_chance(self, job: Job, kind: KindId, until: Int) -> Int {
   var latest = @last_closing(job, kind, until)
   for id: UnitId, unit in @day.roster.units {

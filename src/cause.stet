@@ -14,6 +14,11 @@ pub type Cause =
   | travel(KindId)
   | off_shift(KindId)  // No shift had room for the task.
 
+// The exclusion between two of a flight's tasks, in either order.
+pub fn pair(day: Day, flight: FlightId, task: TaskId, other: TaskId) -> Cause {
+  :exclusion(day.flights[flight].plan, min(task, other), max(task, other))
+}
+
 // Each case names who waited, and then who held them up. A unit that was off shift has no holder.
 pub type Wait =
   | gate(flight: FlightId, holder: FlightId)

@@ -151,15 +151,26 @@ fn Dispatcher.staff(
 
   if now + task.minutes > deadline { return none }
   offers = task.needs.map(kind => idle[kind].map(each => @offer(day, each, flight)))
+  (start, assignments) = try soonest(offers, ready, now, task.minutes, deadline)
+  Job { flight, task: task_id, ready, booked: now, start, end: start + task.minutes, assignments }
+}
+
+// Returns the first start from `now` on that ends by the deadline, and the offers that it takes.
+pub fn soonest(
+  offers: [List<Assignment>],
+  ready: Int,
+  now: Int,
+  minutes: Int,
+  deadline: Int,
+) -> (Int, List<Assignment>)? {
   var starts = offers.flat_map(some_offers => some_offers.map(offer => offer.arrives))
   starts.retain(start => start > now)
   starts.push(now)
   starts.sort()
   for start in starts {
-    end = start + task.minutes
+    end = start + minutes
     if end > deadline { break }
-    assignments = choose(offers, ready, start, end) else continue
-    return Job { flight, task: task_id, ready, booked: now, start, end, assignments }
+    if choose(offers, ready, start, end) is some(assignments) { return (start, assignments) }
   }
 
   none

@@ -1,5 +1,6 @@
 // The arithmetic of blame: how a wait changes the ledger of the one who waits.
-import ./cause { Wait }
+import ./cause { Cause, Wait }
+import ./hindsight { Effect }
 import ./ledger { Ledger, Share }
 
 // A wait for a gate, a unit or an excluded task. Its two ledgers together explain why that wasn't
@@ -18,8 +19,9 @@ pub data Holdup {
 pub data Absentee { wait: Wait, expected: Int, closes: Int, behind: Ledger }
 
 // Returns the ledger of something that was due at `due`, was already behind by `own`, and then had
-// to wait.
-pub fn after_wait(own: Ledger, due: Int, holdup: Holdup) -> Ledger {
+// to wait. Of its own causes, only those that cost it a chance keep their blame. The wait would
+// have lasted just as long without any other, so it takes the blame for those minutes.
+pub fn after_wait(own: Ledger, due: Int, holdup: Holdup, effect_of: fn(Cause) -> Effect) -> Ledger {
   claim result.total == max(own.total, holdup.until - due)
 
   behind = holdup.until - due
@@ -28,13 +30,20 @@ pub fn after_wait(own: Ledger, due: Int, holdup: Holdup) -> Ledger {
   // A cause that delayed both sides counts once. It goes above the standing minutes, since the
   // schedule may have allowed for those.
   (common, apart) = own.split(holdup.holder)
-  kept = without_harmless(apart, due + own.total - holdup.last_chance)
+  in_reach = without_harmless(apart, due + own.total - holdup.last_chance).by_cause()
+
+  // A late arrival needn't be in reach by its minutes, since a lost turn can make them count for
+  // more.
+  kept = apart.only(cause => {
+    (in_reach.has(cause) or cause is :late_arrival(_)) and effect_of(cause) is :cost_a_chance
+  })
+
   passed_on = holdup.holder.without(own)
   unexplained = behind - common.total - kept.total
   inherited = passed_on.top(min(unexplained, passed_on.total))
   from = due + kept.total
   to = from + unexplained - inherited.total
-  absence = holdup.longest_absence(own, from, to)
+  absence = holdup.longest_absence(own, from, to, effect_of)
   var result = kept
   result.add_all(
     holdup.standing.top(to - from - absence.total).via(holdup.wait, is_inherited: false)
@@ -47,12 +56,21 @@ pub fn after_wait(own: Ledger, due: Int, holdup: Holdup) -> Ledger {
 
 // A wait isn't a shortage while another unit would have been there but for its own holdup. This
 // returns the causes that kept one away for the most of `from..to`, and that aren't counted yet.
-fn Holdup.longest_absence(self, own: Ledger, from: Int, to: Int) -> Ledger {
+fn Holdup.longest_absence(
+  self,
+  own: Ledger,
+  from: Int,
+  to: Int,
+  effect_of: fn(Cause) -> Effect,
+) -> Ledger {
   var longest = Ledger()
   for Absentee { wait, expected, closes, behind } in @absentees {
-    kept_away = behind.without(own).without(@holder)
     low = max(from - expected, 0)
-    high = min(min(to, closes) - expected, kept_away.total)
+    limit = min(to, closes) - expected
+    if min(limit, behind.total) - low <= longest.total { continue }
+    kept_away =
+      behind.without(own).without(@holder).only(cause => effect_of(cause) is not :harmless)
+    high = min(limit, kept_away.total)
     if high - low > longest.total {
       longest = kept_away.slice(low, high).via(wait, is_inherited: true)
     }
@@ -63,9 +81,17 @@ fn Holdup.longest_absence(self, own: Ledger, from: Int, to: Int) -> Ledger {
 
 // Applies `after_wait` to waits that ran side by side. Each adds its minutes to those that ended
 // before it.
-pub fn after_waits(own: Ledger, due: Int, holdups: [Holdup]) -> Ledger {
+pub fn after_waits(
+  own: Ledger,
+  due: Int,
+  holdups: [Holdup],
+  effect_of: fn(Cause) -> Effect,
+) -> Ledger {
   var behind = own
-  for holdup in holdups.sorted_by(each => each.until) { behind = after_wait(behind, due, holdup) }
+  for holdup in holdups.sorted_by(each => each.until) {
+    behind = after_wait(behind, due, holdup, effect_of)
+  }
+
   behind
 }
 

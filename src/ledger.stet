@@ -117,6 +117,20 @@ pub fn Ledger.common_with(self, other: Ledger) -> Ledger { @split(other).0 }
 
 pub fn Ledger.without(self, other: Ledger) -> Ledger { @split(other).1 }
 
+// Returns the minutes of the causes that pass the test.
+pub fn Ledger.only(self, test: fn(Cause) -> Bool) -> Ledger {
+  claim result.total <= @total
+
+  var part = Ledger()
+  for at, share in @shares {
+    invariant part.total <= minutes_in(@shares[..at])
+
+    if test(share.cause) { part.add(share) }
+  }
+
+  part
+}
+
 pub fn Ledger.by_cause(self) -> Map<Cause, Int> {
   claim result.values().sum() == @total
   claim every _, minutes in result { minutes > 0 }

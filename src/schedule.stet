@@ -35,12 +35,19 @@ pub data Schedule { jobs: List<Job>, turns: SideTable<FlightId, Turn> }
 
 pub fn Assignment.travel(self) -> Int { @arrives - @free }
 
+pub fn Job.minutes(self) -> Int { @end - @start }
+
 pub fn Job.assignment_of(self, unit: UnitId) -> Assignment {
   @assignments.first_where(each => each.unit == unit) else panic("the unit worked on the job")
 }
 
 pub fn Schedule.job_for(self, flight: FlightId, task: TaskId) -> read Job? {
   @jobs[try @turns[flight].jobs[task]]
+}
+
+// The jobs for those of the tasks that were done.
+pub fn Schedule.jobs_for(self, flight: FlightId, tasks: [TaskId]) -> List<JobId> {
+  tasks.filter_map(task => @turns[flight].jobs[task])
 }
 
 // Returns none if the flight never departs.

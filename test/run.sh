@@ -23,6 +23,7 @@ morning=$(dirname "$0")/../examples/morning
 expect_exit 0 "$PROGRAM" run "$morning"
 expect_text out '8 flights: 1 on time, 7 late. Total delay: 170 min.'
 expect_text out 'NW209      32'
+expect_text out 'NW431      17     12  late arrival of NW101'
 if grep "fuel can't overlap board on the ATR72" out; then
   echo "that pair held up no flight"
   exit 1

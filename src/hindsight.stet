@@ -1,0 +1,390 @@
+// Judges whether a cause held a job up, by working out when the job would have started without it.
+//
+// The day isn't played again. The job is fitted in among the ones that were booked before it. They
+// keep their units and their order, and only move up by as much as the same cause held them back.
+import ./cause { Cause }
+import ./day { Day, FlightId }
+import ./dispatch
+import ./plan { TaskId }
+import ./roster { KindId, Shift, UnitId }
+import ./schedule { Assignment, Job, JobId, Schedule }
+
+pub type Effect =
+  | harmless       // It would have started just as late.
+  | delayed        // It would have waited for the same things, but they'd have come sooner.
+  | cost_a_chance  // It would have had another unit, an earlier shift or a better place in line.
+
+// A job's times without a cause.
+type Times {
+  ready: Int,
+  booked: Int,
+  start: Int,
+  in_turn: Int,              // Its start with the units that it had, and its place in each queue.
+  passed: List<Passed>,      // Those that it, or a job that it follows, would have gone ahead of.
+  spare: List<KindId> = [],  // The kinds that it would have got in time that was going spare.
+}
+
+// A flight that's been put back, so that its jobs that were ready from `since` on are later too.
+type Passed { flight: FlightId, since: Int }
+
+// One cause's Times, by job. It's read too often for a Map, which made a busy day much slower.
+type Timetable { first: Int = 0, positions: List<u32?> = [], times: List<Times> = [] }
+
+const unchanged = Timetable {}
+
+fn Timetable.get(self, id: JobId) -> read Times? {
+  position = try @positions.get(Int(id) - @first)
+  @times[try position]
+}
+
+fn Timetable.push(edit self, id: JobId, take times: Times) {
+  if @times.is_empty() { @first = Int(id) }
+  @positions.grow_to(Int(id) - @first, none)
+  @positions.push(u32(@times.size))
+  @times.push(times)
+}
+
+// It takes the jobs in the order of booking. Ask about each one, and then record it.
+pub type Hindsight {
+  day: read Day,
+  played: read Schedule,
+  timetables: Map<Cause, Timetable> = Map(),
+  worked: SideTable<UnitId, List<JobId>>,
+  last_spare: SideTable<KindId, Int?>,  // The last minute that a unit had nowhere to be.
+}
+
+pub fn Hindsight.new(day: Day, played: Schedule) -> Hindsight {
+  Hindsight {
+    day,
+    played,
+    worked: SideTable<UnitId, List<JobId>>.filled(day.roster.units, []),
+    last_spare: SideTable<KindId, Int?>.filled(day.roster.kinds, none),
+  }
+}
+
+// With `for_next`, this asks on behalf of the next job for a unit of that kind. A chance then only
+// counts if such a unit was going spare, since that job has the same work ahead of it either way.
+pub fn Hindsight.effect(edit self, id: JobId, cause: Cause, for_next: KindId? = none) -> Effect {
+  @work_out(id, cause)
+  times = @timetables[cause].get(id) else panic("they were worked out")
+  start = times.start_for(for_next)
+  if start < times.in_turn { return :cost_a_chance }
+  if start < @played.jobs[id].start { :delayed } else { :harmless }
+}
+
+fn Times.start_for(self, next: KindId?) -> Int {
+  if next is some(kind) and not @spare.has(kind) { max(@start, @in_turn) } else { @start }
+}
+
+// Later jobs will take it that this one was only held back by `causes`, and the ones asked about.
+pub fn Hindsight.record(edit self, id: JobId, causes: [Cause]) {
+  job = @played.jobs[id]
+  for each in causes { @work_out(id, each) }
+
+  // A pair can hold a job back without making it late, as on a flight that's in early.
+  for task_id: TaskId, task in @day.plan_of(job.flight).tasks {
+    for other in task.excludes { @work_out(id, cause.pair(@day, job.flight, task_id, other)) }
+  }
+
+  for assignment in job.assignments {
+    @worked[assignment.unit].push(id)
+    edit last = @last_spare[@day.roster.units[assignment.unit].kind]
+    if assignment.arrives < job.ready {
+      last = max(last else 0, job.ready - assignment.travel() - 1)
+    }
+  }
+}
+
+// Whether a unit of this kind had nowhere to be at some time from `since` until the job was booked,
+// or went off shift in that time with room for it.
+fn Hindsight.had_spare_time(self, job: Job, kind: KindId, since: Int) -> Bool {
+  if @last_spare[kind] is some(last) and since <= last { return true }
+  for id: UnitId, unit in @day.roster.units {
+    if unit.kind != kind { continue }
+    if job.assignments.any(each => each.unit == id and each.arrives < job.ready) { return true }
+    for shift in unit.shifts {
+      end = shift.end else continue
+      last_job = @worked[id].last_where(other => @played.jobs[other].start < end)
+      free = max(last_job.map(other => @played.jobs[other].end) else 0, shift.start)
+      if max(free, since) <= end - job.minutes() < job.booked { return true }
+    }
+  }
+
+  false
+}
+
+fn Hindsight.work_out(edit self, id: JobId, cause: Cause) {
+  timetable = @timetables.get(cause) else unchanged
+  if timetable.get(id) is not none { return }
+  var times = Without { known: self, cause, timetable, lifted: cause }.fit_in(id)
+
+  // If this job's own wait has the same cause as an earlier one, lifting it hides whether that cost
+  // the job a chance.
+  job = @played.jobs[id]
+  if times.ready < job.ready
+      and times.start >= times.in_turn
+      and cause is :shortage(kind) | :travel(kind) | :off_shift(kind)
+      and @day.task(job.flight, job.task).needs.has(kind) {
+    earlier_only = Without { known: self, cause, timetable, lifted: none }.fit_in(id)
+    if earlier_only.start < earlier_only.in_turn {
+      times = Times { ..earlier_only, start: min(times.start, earlier_only.start) }
+    }
+  }
+
+  @timetables.get_or_insert(cause, unchanged).push(id, times)
+}
+
+// The day so far, without one cause. If that's `lifted`, the job being fitted in is rid of it too.
+type Without { known: read Hindsight, cause: Cause, timetable: read Timetable, lifted: Cause? }
+
+fn Without.job(self, id: JobId) -> read Job { @known.played.jobs[id] }
+
+fn Without.start(self, id: JobId) -> Int { @timetable.get(id)?.start else @job(id).start }
+
+fn Without.end(self, id: JobId) -> Int { @start(id) + @job(id).minutes() }
+
+// When the next job could have this one's unit of that kind.
+fn Without.release(self, id: JobId, kind: KindId) -> Int {
+  times = @timetable.get(id) else return @job(id).end
+  times.start_for(kind) + @job(id).minutes()
+}
+
+fn Without.departure(self, id: FlightId) -> Int {
+  flight = @known.day.flights[id]
+  jobs = @known.played.turns[id].jobs.items.filter_map(job => job)
+  var done = jobs.map(job => @end(job)).max() else panic("a plan has a task")
+  if @cause == :short_turn(id) {
+    done -= flight.due_in + @known.day.plan_of(id).shortest_turn() - flight.due_out
+  }
+
+  max(done, flight.due_out)
+}
+
+// A job that's ready, and has to wait for its units and for the excluded jobs that are `partners`.
+type Seeker { job: read Job, ready: Int, passed: List<Passed>, partners: List<JobId> }
+
+fn Without.seeker(self, id: JobId) -> Seeker {
+  job = @job(id)
+  task = @known.day.task(job.flight, job.task)
+  excluded =
+    task.excludes.filter(other => @cause != cause.pair(@known.day, job.flight, job.task, other))
+  partners = @known.played.jobs_for(job.flight, excluded).filter(other => other < id)
+  var ready = 0, passed = List<Passed>()
+  if task.after.is_empty() { ready = @docking(job.flight, edit passed) }
+  for earlier in @known.played.jobs_for(job.flight, task.after) {
+    ready = max(ready, @end(earlier))
+    times = @timetable.get(earlier) else continue
+    for each in times.passed { passed.push_unique(each) }
+  }
+
+  Seeker { job, ready, passed, partners }
+}
+
+// Returns when the flight would have got its gate, and adds those that it would have passed.
+fn Without.docking(self, id: FlightId, edit passed: List<Passed>) -> Int {
+  day = @known.day
+  flight = day.flights[id]
+  arrival = if @cause == :late_arrival(id) { flight.due_in } else { flight.arrival }
+  if @cause == :gate_clash(flight.gate) { return arrival }
+  rank = dispatch.rank(day, id, arrival)
+  var behind = id
+  while @known.played.turns[behind].follows is some(ahead) {
+    if dispatch.rank(day, ahead, day.flights[ahead].arrival) < rank {
+      return max(arrival, @departure(ahead))
+    }
+
+    passed.push(Passed { flight: ahead, since: 0 })
+    behind = ahead
+  }
+
+  arrival
+}
+
+fn Without.fit_in(self, id: JobId) -> Times {
+  job = @job(id)
+  seeker = @seeker(id)
+  ends = @ends_of_waits(seeker)
+  in_turn = ends.map(end => end.sooner).max() else panic("it waited to be ready")
+  booked = ends.map(end => end.free).max() else panic("it waited to be ready")
+  var times = Times { ready: seeker.ready, booked, start: in_turn, in_turn, passed: seeker.passed }
+
+  // If the last wait moves up as far as any, then nothing new comes within reach.
+  gain = job.start - in_turn
+  if in_turn == seeker.ready or gain > 0 and ends.all(end => end.played - end.sooner <= gain) {
+    return times
+  }
+
+  booking = @first_booking(seeker) else return times
+  times.booked = booking.booked
+  times.start = min(booking.start, job.start)
+  if times.start >= times.in_turn { return times }
+  rivals = booking.rivals.map(other => @job(other))
+  times.spare = @known.day.task(job.flight, job.task).needs.filter(kind => {
+    is_wanted = rivals.any(rival => @known.day.task(rival.flight, rival.task).needs.has(kind))
+    not is_wanted or @known.had_spare_time(job, kind, booking.booked)
+  })
+
+  for rival in rivals.filter(other => other.flight != job.flight) {
+    times.passed.push_unique(Passed { flight: rival.flight, since: rival.end })
+  }
+
+  times
+}
+
+// When a wait really ended, when it would have, and when it would have let the job be booked.
+type WaitEnd { played: Int, sooner: Int, free: Int }
+
+// The waits for the job to be ready, for the partners that went first and for the units it had.
+fn Without.ends_of_waits(self, seeker: Seeker) -> List<WaitEnd> {
+  job = seeker.job
+  var ends = List<WaitEnd>()
+  ends.push(WaitEnd { played: job.ready, sooner: seeker.ready, free: seeker.ready })
+  for other in seeker.partners.filter(each => @job(each).end <= job.start) {
+    ends.push(WaitEnd { played: @job(other).end, sooner: @end(other), free: @end(other) })
+  }
+
+  for assignment in job.assignments {
+    kind = @known.day.roster.units[assignment.unit].kind
+    var free = if @lifted == :off_shift(kind) { 0 } else { assignment.shift.start }
+    if @lifted != :shortage(kind) and @known.worked[assignment.unit].last() is some(previous) {
+      free = max(free, @release(previous, kind))
+    }
+
+    trip = if @lifted == :travel(kind) { 0 } else { assignment.travel() }
+    ends.push(WaitEnd { played: assignment.arrives, sooner: free + trip, free })
+  }
+
+  ends
+}
+
+// The `rivals` are the jobs that really had its units next, in those shifts.
+type Booking { booked: Int, start: Int, rivals: List<JobId> }
+
+// Books the job as the dispatcher would have, in the first minute that all it needs is to be had.
+fn Without.first_booking(self, seeker: Seeker) -> Booking? {
+  job = seeker.job
+
+  // Without a shortage, there are as many like the first unit of that kind as the job needs.
+  var needs = List<KindId>()
+  for kind in @known.day.task(job.flight, job.task).needs {
+    if @lifted == :shortage(kind) { needs.push_unique(kind) } else { needs.push(kind) }
+  }
+
+  var now = seeker.ready
+  while now <= job.booked {
+    openings = needs.map(kind => @openings(seeker, kind, now))
+    var all_open = now
+    for of_kind in openings {
+      all_open = max(all_open, try of_kind.map(each => each.offer.free).min())
+    }
+
+    if all_open > now {
+      now = all_open
+      continue
+    }
+
+    if @booking_at(seeker, openings, now) is some(booking) { return booking }
+    var changes = seeker.partners.map(other => @end(other))
+    for of_kind in openings {
+      for each in of_kind { changes.extend([each.offer.free, each.closes + 1]) }
+    }
+
+    now = try changes.filter(time => time > now).min()
+  }
+
+  none
+}
+
+fn Without.booking_at(self, seeker: Seeker, openings: [List<Opening>], now: Int) -> Booking? {
+  ahead = seeker.partners.filter(other => {
+    @last_minute(seeker, other, @booked(other)) < now < @end(other)
+  })
+
+  deadline = ahead.map(other => @start(other)).min() else Int.max_value()
+  open = openings.map(of_kind => of_kind.filter(each => each.offer.free <= now))
+  offers = open.map(of_kind => of_kind.map(each => each.offer))
+  (start, chosen) = try dispatch.soonest(offers, seeker.ready, now, seeker.job.minutes(), deadline)
+  taken = open.flat_map(of_kind => of_kind.filter(each => chosen.has(each.offer)))
+  Booking { booked: now, start, rivals: taken.filter_map(each => each.rival) }
+}
+
+// A unit could have been booked from `offer.free` to `closes`, ahead of its `rival` in that shift.
+type Opening { offer: Assignment, closes: Int, rival: JobId? }
+
+// The next opening of each unit of this kind.
+fn Without.openings(self, seeker: Seeker, kind: KindId, now: Int) -> List<Opening> {
+  var found = List<Opening>()
+  for id: UnitId, unit in @known.day.roster.units {
+    if unit.kind != kind { continue }
+    if @next_opening(seeker, id, @known.worked[id], now) is some(opening) { found.push(opening) }
+
+    // Without a shortage, there's another like it that has no other work.
+    if @lifted == :shortage(kind) and @next_opening(seeker, id, [], now) is some(opening) {
+      found.push(opening)
+    }
+  }
+
+  found
+}
+
+// Looks before each of the unit's `jobs` that's still to end, and then after the last.
+fn Without.next_opening(self, seeker: Seeker, id: UnitId, jobs: [JobId], now: Int) -> Opening? {
+  kind = @known.day.roster.units[id].kind
+  first = jobs.partition_point(other => @job(other).end <= now or @release(other, kind) <= now)
+  for at in first..=jobs.size {
+    previous = jobs.get(at - 1)
+    released = previous.map(other => @release(other, kind)) else 0
+    var taken = seeker.job.booked
+    if jobs.get(at) is some(next) {
+      was_waiting = previous is some(other) and @job(other).end == @job(next).booked
+      taken = @last_minute(seeker, next, max(@booked(next, was_waiting), released))
+    }
+
+    if taken < max(released, now) { continue }
+    for offer in @offers(seeker.job, id, previous, released) {
+      closes = min(taken, offer.shift.end.map(end => end - seeker.job.minutes()) else taken)
+      if closes < max(offer.free, now) { continue }
+      is_rival = jobs.get(at) is some(next) and offer.shift.covers(@job(next).start, @job(next).end)
+      return Opening { offer, closes, rival: if is_rival { jobs.get(at) } else { none } }
+    }
+  }
+
+  none
+}
+
+const all_day = [Shift { start: 0, end: none }]
+
+// What the unit could offer after its `previous` job, in each shift with room for the trip and
+// task.
+fn Without.offers(self, job: Job, id: UnitId, previous: JobId?, released: Int) -> List<Assignment> {
+  day = @known.day
+  unit = day.roster.units[id]
+  from = previous.map(other => day.flights[@job(other).flight].gate) else unit.base
+  gate = day.flights[job.flight].gate
+  trip = if @lifted == :travel(unit.kind) { 0 } else { day.apron.travel(from, gate) }
+  shifts = if @lifted == :off_shift(unit.kind) { all_day[..] } else { unit.shifts[..] }
+  shifts.filter_map(shift => {
+    free = max(released, shift.start)
+    offer = Assignment { unit: id, shift, from, free, arrives: free + trip }
+    if shift.covers(free, offer.arrives + job.minutes()) { offer } else { none }
+  })
+}
+
+// A job that `was_waiting` for a unit would have taken it as soon as it could, even if it isn't
+// known to have been held back by this cause.
+fn Without.booked(self, id: JobId, was_waiting: Bool = false) -> Int {
+  @timetable.get(id)?.booked else if was_waiting { @job(id).ready } else { @job(id).booked }
+}
+
+// The last minute in which the job could get in ahead of a rival that's booked at `booked`.
+fn Without.last_minute(self, seeker: Seeker, id: JobId, booked: Int) -> Int {
+  rival = @job(id)
+  if seeker.passed.any(each => each.flight == rival.flight and each.since <= rival.ready) {
+    return max(booked, seeker.ready)
+  }
+
+  ready = @timetable.get(id)?.ready else rival.ready
+  ours = (dispatch.rank(@known.day, seeker.job.flight, seeker.ready), seeker.job.task)
+  theirs = (dispatch.rank(@known.day, rival.flight, ready), rival.task)
+  if ours < theirs { booked } else { booked - 1 }
+}
