@@ -161,7 +161,13 @@ fn day_with_break(arrival: Str, pause: Str) -> Day {
 test "the end of a shift was only a chance if it had room for the trip too" {
   expect causes(day_with_break("10:15", "10:28"))
     == "10 late arrival of F1, 45 no truck on shift, 8 truck travel time"
-  expect not causes(day_with_break("10:15", each("10:25", "10:27"))).contains("late arrival")
+  expect causes(day_with_break("10:15", each("10:25", "10:27")))
+    == "55 no truck on shift, 8 truck travel time"
+}
+
+test "a truck with no other job is no shortage, though its shift is too short for the trip" {
+  expect causes(day_with_break("", each("10:25", "10:27")))
+    == "55 no truck on shift, 8 truck travel time"
 }
 
 test "an excluded task gets no blame if the truck had gone before it began" {
