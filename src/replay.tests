@@ -16,6 +16,9 @@ pub fn without(take day: Day, cause: Cause) -> Day? {
       day.plans[plan].tasks[task].excludes.retain(each => each != other)
       day.plans[plan].tasks[other].excludes.retain(each => each != task)
     }
+    :shortage(kind) => for unit in day.roster.units.filter(each => each.kind == kind) {
+      day.roster.units.grow_by(day.flights.size * 4, unit)
+    }
     :off_shift(kind) => for edit unit in day.roster.units {
       if unit.kind == kind { unit.shifts = [Shift { start: 0, end: none }] }
     }
@@ -25,7 +28,7 @@ pub fn without(take day: Day, cause: Cause) -> Day? {
       rows = List.filled_by(last + 1, place => "0,{place},0")
       day.apron = apron.parse("from,to,minutes\n{rows.join("\n")}")
     }
-    :shortage(_) | :gate_clash(_) | :short_turn(_) => return none
+    :gate_clash(_) | :short_turn(_) => return none
   }
 
   day
