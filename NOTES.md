@@ -45,6 +45,8 @@ None.
   blame. Of two tasks that end together, the earlier row's do, and of two kinds of unit, the first
   that the task lists.
 - If a late flight then has to wait for a unit that's busy on schedule, that wait is a shortage.
+- A wait for a later shift is a shortage only while an earlier shift had time for the task but its
+  unit was busy, or was one of too few, and only if more units would have helped.
 - A wait isn't a shortage while another unit would have come but for its own holdup. Those minutes
   go to that holdup's causes.
 

@@ -212,7 +212,7 @@ fn Blame.exclusion_holdup(self, id: JobId, other_id: JobId) -> Holdup {
 }
 
 // If the job has several units of this kind, only the last to arrive held it up.
-fn Blame.unit_holdup(self, id: JobId, kind: KindId) -> Holdup {
+fn Blame.unit_holdup(edit self, id: JobId, kind: KindId) -> Holdup {
   job = @played.jobs[id]
   of_kind = job.assignments.filter(each => @day.roster.units[each.unit].kind == kind)
   assignment = of_kind.max_by(each => each.arrives) else panic("the job has what it needs")
@@ -222,7 +222,7 @@ fn Blame.unit_holdup(self, id: JobId, kind: KindId) -> Holdup {
   // These are the times that the unit would have kept if its last job had been on schedule.
   free = assignment.free - holder.total
   arrives = assignment.arrives - holder.total
-  busy_until = if previous is none { min(free, @staffed_until(job, kind, free)) } else { free }
+  busy_until = if previous is none { min(free, @short_until(id, kind, free)) } else { free }
   due = @due(job)
   var standing = Ledger()
   standing.fill_to(busy_until - due, :shortage(kind))
@@ -318,8 +318,23 @@ fn last_start(shift: Shift, job: Job) -> Int? {
   if time >= shift.start { time } else { none }
 }
 
-// Returns when the shifts that began before `time` ran out of room for the job.
-fn Blame.staffed_until(self, job: Job, kind: KindId, time: Int) -> Int {
-  earlier = @day.roster.shifts_of(kind).filter(shift => shift.start < time)
-  (earlier.filter_map(shift => last_start(shift, job)).max() else before_the_day) + 1
+// A wait for a shift that begins at `time` is a shortage while an earlier one had room for the job,
+// but its unit was busy or wasn't enough. Returns when that ended.
+fn Blame.short_until(edit self, id: JobId, kind: KindId, time: Int) -> Int {
+  job = @played.jobs[id]
+  needs_several = @day.task(job.flight, job.task).needs.count(each => each == kind) > 1
+  due = @due(job)
+  var until = before_the_day
+  for unit_id: UnitId, unit in @day.roster.units {
+    if unit.kind != kind { continue }
+    for shift in unit.shifts {
+      last = last_start(shift, job) else continue
+      if shift.start >= time or last < due { continue }
+      was_busy = @hindsight.done_with(unit_id, shift) > max(due, shift.start)
+      if was_busy or needs_several { until = max(until, last + 1) }
+    }
+  }
+
+  if until > due and @hindsight.effect(id, :shortage(kind)) is :harmless { return before_the_day }
+  until
 }

@@ -92,7 +92,13 @@ test "a late arrival is blamed if it cost the flight its turn, or the end of a s
 test "the end of a shift was no chance if its truck was busy until then" {
   flights = ["F1,jet,A,09:55,,11:00", "F2,jet,B,10:00,10:10,10:20"]
   shifts = ["T1,truck,A,,10:25", "T1,truck,A,11:00,"]
-  expect causes(day_of(flights, [fuel], shifts)) == "6 truck shortage, 54 no truck on shift"
+  expect causes(day_of(flights, [fuel], shifts)) == "60 no truck on shift"
+}
+
+test "a busy truck is a shortage if the flight was in time for its shift" {
+  flights: List<Text> = ["F1,jet,A,09:55,,11:00", "F2,jet,B,10:00,{each("", "10:05")},10:20"]
+  shifts = ["T1,truck,A,,10:25", "T1,truck,A,11:00,"]
+  expect causes(day_of(slices(flights), [fuel], shifts)) == "6 truck shortage, 54 no truck on shift"
 }
 
 test "a late arrival that only swapped two places in the queue isn't blamed by those behind" {

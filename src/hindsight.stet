@@ -95,6 +95,12 @@ pub fn Hindsight.record(edit self, id: JobId, causes: [Cause]) {
   }
 }
 
+// When the unit's last job so far in the shift ended, or else when the shift began.
+pub fn Hindsight.done_with(self, unit: UnitId, shift: Shift) -> Int {
+  last = @worked[unit].last_where(id => @played.jobs[id].start < (shift.end else Int.max_value()))
+  max(last.map(id => @played.jobs[id].end) else 0, shift.start)
+}
+
 // Whether a unit of this kind had nowhere to be at some time from `since` until the job was booked,
 // or went off shift in that time with room for it.
 fn Hindsight.had_spare_time(self, job: Job, kind: KindId, since: Int) -> Bool {
@@ -104,9 +110,7 @@ fn Hindsight.had_spare_time(self, job: Job, kind: KindId, since: Int) -> Bool {
     if job.assignments.any(each => each.unit == id and each.arrives < job.ready) { return true }
     for shift in unit.shifts {
       end = shift.end else continue
-      last_job = @worked[id].last_where(other => @played.jobs[other].start < end)
-      free = max(last_job.map(other => @played.jobs[other].end) else 0, shift.start)
-      if max(free, since) <= end - job.minutes() < job.booked { return true }
+      if max(@done_with(id, shift), since) <= end - job.minutes() < job.booked { return true }
     }
   }
 

@@ -30,15 +30,6 @@ pub fn Roster.find_unit(self, name: Str) -> UnitId? {
   @units.find_where(unit => unit.name == name).map(at => UnitId(at))
 }
 
-pub fn Roster.shifts_of(self, kind: KindId) -> List<Shift> {
-  var shifts = List<Shift>()
-  for unit in @units {
-    if unit.kind == kind { shifts.extend(unit.shifts) }
-  }
-
-  shifts
-}
-
 // Each row is a shift, so a unit that takes a break has several rows.
 pub fn parse(text: Str, apron: Apron) -> Roster {
   var roster = Roster {}
