@@ -185,6 +185,33 @@ test "an excluded task gets no blame if the truck had gone before it began" {
   expect causes(day) == causes(day_of(flights, tasks, ["T1,truck,A,10:01,"], pairs[..1]))
 }
 
+test "a holdup that only swapped two of a flight's own tasks gets no blame from it" {
+  tasks = [
+    "jet,clean,2,cleaner,", "jet,deplane,4,,", "jet,water,10,crew,deplane",
+    "jet,toilets,10,crew,clean",
+  ]
+  units = ["C1,cleaner,A,10:05,", "S1,crew,A,10:45,"]
+  expect causes(day_of(["F1,jet,A,10:00,,10:14"], tasks, units))
+    == "10 crew shortage, 41 no crew on shift"
+}
+
+test "a swap of an excluded pair is only blamed by those who'd have had the truck sooner" {
+  tasks = [fuel, "jet,board,15,,", "prop,fuel,20,truck,"]
+  flights = ["F1,jet,A,10:00,,10:20", "F2,prop,B,10:20,,10:40"]
+  units = ["T1,truck,A,10:05,"]
+  pair = ["jet,fuel,board"]
+  expect causes(day_of(flights[..1], tasks, units, pair))
+    == "15 fuel can't overlap board on the jet"
+  expect causes(day_of(flights, tasks, units, pair))
+    == "5 no truck on shift, 10 fuel can't overlap board on the jet"
+}
+
+test "a swap is blamed if it put off a task that had more work to follow" {
+  tasks = [fuel, "jet,board,15,,", "jet,sign,10,,fuel"]
+  expect causes(day_of(["F1,jet,A,10:00,,10:30"], tasks, ["T1,truck,A,10:05,"], ["jet,fuel,board"]))
+    == "5 no truck on shift, 10 fuel can't overlap board on the jet"
+}
+
 test "the shares add up, and no flight is blamed for more than it did" (seed: u32) {
   expect_fair_shares(random_day(seed))
 }
