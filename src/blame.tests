@@ -322,3 +322,34 @@ test "a late arrival is only blamed by flights that would leave sooner without i
     }
   }
 }
+
+type Length = Int where 1 <= it <= 20
+data Chore { delay: Length, minutes: Length }
+
+// Each chore waits for its own helper's shift to begin, and then for the one crew.
+test "a holdup is only blamed if the flight's one crew would be done sooner without it" (
+  chores: [Chore; 3],
+  crew_start: Offset,
+) {
+  var tasks = List<Text>(), units: List<Text> = ["S1,crew,A,{clock.text(600 + crew_start)},"]
+  for at, chore in chores {
+    tasks.extend(["jet,open{at},1,helper{at},", "jet,chore{at},{chore.minutes},crew,open{at}"])
+    units.push("H{at},helper{at},A,{clock.text(600 + chore.delay)},")
+  }
+
+  expect_blame_is_earned(day_of(["F1,jet,A,10:00,,10:21"], slices(tasks), slices(units)))
+}
+
+// Every cause that's blamed, unless it's in an exact tie, has to make its flight leave later.
+fn expect_blame_is_earned(day: Day) {
+  played = dispatch.play(day)
+  blame = trace(day, played)
+  for flight in played.late_flights(day) {
+    for each, _ in blame.delay(flight).by_cause() {
+      if replay.last_straws(day, played, flight).has(each) { continue }
+      replayed = dispatch.play(replay.without(day, each) else continue)
+      expect (replayed.delay(day, flight) else panic("it left"))
+        < (played.delay(day, flight) else 0)
+    }
+  }
+}
