@@ -39,6 +39,8 @@ None.
   if the task could otherwise have had all of its units sooner, with room in their shifts for the
   trip and the work. Each holdup is judged alone, so if either of two would have lost the task that
   chance, the wait takes the blame from both.
+- A flight doesn't blame a holdup that only changed which of its own tasks had a unit first, or
+  which of an excluded pair went first, unless the other order would have let it leave sooner.
 - Slack absorbs the earliest holdups first. But a wait that would have come anyway, such as an
   exclusion, is absorbed before a cause that delayed both sides of it.
 - If the aircraft and a unit or gate become ready in the same minute, the aircraft's causes get the

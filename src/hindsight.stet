@@ -19,9 +19,10 @@ type Times {
   ready: Int,
   booked: Int,
   start: Int,
-  in_turn: Int,              // Its start with the units that it had, and its place in each queue.
-  passed: List<Passed>,      // Those that it, or a job that it follows, would have gone ahead of.
+  in_turn: Int,  // Its start with the units that it had, and its place in each queue.
+  passed: List<Passed>,  // Those that it, or a job that it follows, would have gone ahead of.
   spare: List<KindId> = [],  // The kinds that it would have got in time that was going spare.
+  is_swap: Bool = false,  // Whether it would only have changed places with its flight's own jobs.
 }
 
 // A flight that's been put back, so that its jobs that were ready from `since` on are later too.
@@ -72,8 +73,10 @@ pub fn Hindsight.effect(edit self, id: JobId, cause: Cause, for_next: KindId? = 
   if start < @played.jobs[id].start { :delayed } else { :harmless }
 }
 
+// The start that counts for the job's own flight, or for the `next` job of a unit of that kind.
 fn Times.start_for(self, next: KindId?) -> Int {
-  if next is some(kind) and not @spare.has(kind) { max(@start, @in_turn) } else { @start }
+  gains = if next is some(kind) { @spare.has(kind) } else { not @is_swap }
+  if gains { @start } else { max(@start, @in_turn) }
 }
 
 // Later jobs will take it that this one was only held back by `causes`, and the ones asked about.
@@ -143,7 +146,10 @@ type Without { known: read Hindsight, cause: Cause, timetable: read Timetable, l
 
 fn Without.job(self, id: JobId) -> read Job { @known.played.jobs[id] }
 
-fn Without.start(self, id: JobId) -> Int { @timetable.get(id)?.start else @job(id).start }
+fn Without.start(self, id: JobId) -> Int {
+  times = @timetable.get(id) else return @job(id).start
+  times.start_for(none)
+}
 
 fn Without.end(self, id: JobId) -> Int { @start(id) + @job(id).minutes() }
 
@@ -222,6 +228,7 @@ fn Without.fit_in(self, id: JobId) -> Times {
   times.booked = booking.booked
   times.start = min(booking.start, job.start)
   if times.start >= times.in_turn { return times }
+  times.is_swap = @is_swap(id, seeker, booking)
   rivals = booking.rivals.map(other => @job(other))
   times.spare = @known.day.task(job.flight, job.task).needs.filter(kind => {
     is_wanted = rivals.any(rival => @known.day.task(rival.flight, rival.task).needs.has(kind))
@@ -233,6 +240,27 @@ fn Without.fit_in(self, id: JobId) -> Times {
   }
 
   times
+}
+
+// Whether the booking would put back the flight's own jobs so far that it left no sooner.
+fn Without.is_swap(self, id: JobId, seeker: Seeker, booking: Booking) -> Bool {
+  job = seeker.job
+  turn = @known.played.turns[job.flight]
+  departed = turn.departed else return false
+  same_units = job.assignments.map(each => each.unit).filter(unit => booking.units.has(unit))
+  in_the_way = turn.jobs.items.filter_map(other => other).filter(other => {
+    shares_unit = @job(other).assignments.any(each => same_units.has(each.unit))
+    other < id and @end(other) > booking.start and (shares_unit or seeker.partners.has(other))
+  })
+
+  var end = booking.start + job.minutes()
+  for other in in_the_way.sorted_by(each => @start(each)) {
+    if @start(other) >= end { break }
+    end += @job(other).minutes()
+    if end + @known.day.task(job.flight, @job(other).task).remaining >= departed { return true }
+  }
+
+  false
 }
 
 // When a wait really ended, when it would have, and when it would have let the job be booked.
@@ -262,7 +290,7 @@ fn Without.ends_of_waits(self, seeker: Seeker) -> List<WaitEnd> {
 }
 
 // The `rivals` are the jobs that really had its units next, in those shifts.
-type Booking { booked: Int, start: Int, rivals: List<JobId> }
+type Booking { booked: Int, start: Int, units: List<UnitId>, rivals: List<JobId> }
 
 // Books the job as the dispatcher would have, in the first minute that all it needs is to be had.
 fn Without.first_booking(self, seeker: Seeker) -> Booking? {
@@ -309,7 +337,8 @@ fn Without.booking_at(self, seeker: Seeker, openings: [List<Opening>], now: Int)
   offers = open.map(of_kind => of_kind.map(each => each.offer))
   (start, chosen) = try dispatch.soonest(offers, seeker.ready, now, seeker.job.minutes(), deadline)
   taken = open.flat_map(of_kind => of_kind.filter(each => chosen.has(each.offer)))
-  Booking { booked: now, start, rivals: taken.filter_map(each => each.rival) }
+  units = chosen.map(each => each.unit)
+  Booking { booked: now, start, units, rivals: taken.filter_map(each => each.rival) }
 }
 
 // A unit could have been booked from `offer.free` to `closes`, ahead of its `rival` in that shift.

@@ -13,6 +13,7 @@ pub data Task {
   after: List<TaskId> = [],
   excludes: List<TaskId> = [],  // Each of a pair lists the other.
   earliest: Int = 0,  // The minutes from docking to its start, if it only waits for `after`.
+  remaining: Int = 0,  // The minutes of the longest sequence of tasks that has to follow it.
 }
 
 pub data Plan { aircraft: Text, tasks: List<Task> }
@@ -63,9 +64,17 @@ fn parse_plan(aircraft: Str, rows: [Row], roster: Roster) -> Plan {
     }
   }
 
-  for at in plan.work_order(rows) {
+  order = plan.work_order(rows)
+  for at in order {
     ends = plan.tasks[at].after.map(id => plan.tasks[id].earliest + plan.tasks[id].minutes)
     plan.tasks[at].earliest = ends.max() else 0
+  }
+
+  for at in reverse order {
+    task = copy plan.tasks[at]
+    for id in task.after {
+      plan.tasks[id].remaining = max(plan.tasks[id].remaining, task.minutes + task.remaining)
+    }
   }
 
   plan
