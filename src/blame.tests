@@ -212,6 +212,20 @@ test "a swap is blamed if it put off a task that had more work to follow" {
     == "5 no truck on shift, 10 fuel can't overlap board on the jet"
 }
 
+test "a late arrival that only swapped two places at a gate isn't blamed by those behind" {
+  first = each("F1,jet,A,10:00,,11:00", "F1,jet,A,09:00,,10:00")
+  flights = [first, "F2,jet,A,10:10,,10:30", "F3,jet,A,10:05,10:15,10:25", "F4,jet,A,10:20,,10:40"]
+  expect causes(day_of(flights[..3], [fuel], [truck])).contains("10 late arrival of F3")
+
+  // F3 could only have made room for F4 by using the gate while it was empty.
+  expect causes(day_of(flights, [fuel], [truck]))
+    == if first.ends_with("11:00") {
+      "80 two flights need gate A"
+    } else {
+      "20 two flights need gate A, 10 late arrival of F3"
+    }
+}
+
 test "the shares add up, and no flight is blamed for more than it did" (seed: u32) {
   expect_fair_shares(random_day(seed))
 }
