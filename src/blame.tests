@@ -367,3 +367,17 @@ fn expect_blame_is_earned(day: Day) {
     }
   }
 }
+
+test "a late arrival at a crowded gate is only blamed by flights that would leave sooner" (
+  visits: [Visit; 5],
+  late: Lateness,
+) {
+  var flights = List<Text>()
+  for at, visit in visits {
+    due_in = 600 + visit.due_in
+    times = [due_in, due_in + if at == 0 { late } else { 0 }, due_in + 20 + visit.slack / 3]
+    flights.push("F{at},jet,A,{times.map(time => clock.text(time)).join(",")}")
+  }
+
+  expect_blame_is_earned(day_of(slices(flights), ["jet,wash,20,,"], []))
+}
