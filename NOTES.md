@@ -41,6 +41,8 @@ None.
   chance, the wait takes the blame from both.
 - A flight doesn't blame a holdup that only changed which of its own tasks had a unit first, or
   which of an excluded pair went first, unless the other order would have let it leave sooner.
+- Those behind in a queue don't blame a holdup that only changed the order ahead of them, unless the
+  unit or gate went unused meanwhile. At a gate, those minutes go to "two flights need gate G".
 - Slack absorbs the earliest holdups first. But a wait that would have come anyway, such as an
   exclusion, is absorbed before a cause that delayed both sides of it.
 - If the aircraft and a unit or gate become ready in the same minute, the aircraft's causes get the

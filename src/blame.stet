@@ -187,10 +187,15 @@ fn Blame.docking(self, id: FlightId) -> Ledger {
   own = Ledger.of(:late_arrival(id), max(flight.arrival - flight.due_in, 0))
   ahead = @played.turns[id].follows else return own
   until = @played.turns[ahead].departed else panic("the gate was vacated")
-  clash = max(@day.flights[ahead].due_out - flight.due_in, 0)
+  var holder = @delay(ahead)
+  if @hindsight.only_reordered_gate(ahead) {
+    holder = holder.only(cause => cause != :late_arrival(ahead))
+  }
+
+  clash = max(until - holder.total - flight.due_in, 0)
   standing = Ledger.of(:gate_clash(flight.gate), clash)
   last_chance = @last_to_outrank(id, ahead, @day.flights[ahead].arrival)
-  gate = Holdup { wait: :gate(id, ahead), until, standing, holder: @delay(ahead), last_chance }
+  gate = Holdup { wait: :gate(id, ahead), until, standing, holder, last_chance }
   lateness = if flight.due_in <= last_chance { Effect.cost_a_chance } else { :harmless }
   holdup.after_wait(own, flight.due_in, gate, _ => lateness)
 }

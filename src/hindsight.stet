@@ -79,6 +79,14 @@ fn Times.start_for(self, next: KindId?) -> Int {
   if gains { @start } else { max(@start, @in_turn) }
 }
 
+// Whether a flight's lateness cost it its turn at the gate, but made no difference to the next.
+pub fn Hindsight.only_reordered_gate(self, id: FlightId) -> Bool {
+  cause = Cause.late_arrival(id)
+  timetable = @timetables.get(cause) else unchanged
+  on_time = Without { known: self, cause, timetable, lifted: none }
+  not on_time.passed_at_gate(id).is_empty() and on_time.vacated(id) == @played.turns[id].departed
+}
+
 // Later jobs will take it that this one was only held back by `causes`, and the ones asked about.
 pub fn Hindsight.record(edit self, id: JobId, causes: [Cause]) {
   job = @played.jobs[id]
@@ -170,6 +178,40 @@ fn Without.departure(self, id: FlightId) -> Int {
   max(done, flight.due_out)
 }
 
+fn Without.arrival(self, id: FlightId) -> Int {
+  flight = @known.day.flights[id]
+  if @cause == :late_arrival(id) { flight.due_in } else { flight.arrival }
+}
+
+// The flights that had the gate before this one, but would have had it after, from last to first.
+fn Without.passed_at_gate(self, id: FlightId) -> List<FlightId> {
+  day = @known.day
+  rank = dispatch.rank(day, id, @arrival(id))
+  var passed = List<FlightId>()
+  while @known.played.turns[passed.last() else id].follows is some(ahead)
+      and rank < dispatch.rank(day, ahead, day.flights[ahead].arrival) {
+    passed.push(ahead)
+  }
+
+  passed
+}
+
+fn Without.docking(self, id: FlightId) -> Int {
+  if @cause == :gate_clash(@known.day.flights[id].gate) { return @arrival(id) }
+  ahead = @known.played.turns[@passed_at_gate(id).last() else id].follows else return @arrival(id)
+  max(@arrival(id), @vacated(ahead))
+}
+
+// When the next flight could have the gate. Any that this one would have passed still come first.
+fn Without.vacated(self, id: FlightId) -> Int {
+  var time = @departure(id)
+  for other in reverse @passed_at_gate(id) {
+    time = max(time + @known.played.minutes_worked(other), @known.day.flights[other].due_out)
+  }
+
+  min(time, @known.played.turns[id].departed else panic("the gate was vacated"))
+}
+
 // A job that's ready, and has to wait for its units and for the excluded jobs that are `partners`.
 type Seeker { job: read Job, ready: Int, passed: List<Passed>, partners: List<JobId> }
 
@@ -180,7 +222,11 @@ fn Without.seeker(self, id: JobId) -> Seeker {
     task.excludes.filter(other => @cause != cause.pair(@known.day, job.flight, job.task, other))
   partners = @known.played.jobs_for(job.flight, excluded).filter(other => other < id)
   var ready = 0, passed = List<Passed>()
-  if task.after.is_empty() { ready = @docking(job.flight, edit passed) }
+  if task.after.is_empty() {
+    ready = @docking(job.flight)
+    passed = @passed_at_gate(job.flight).map(flight => Passed { flight, since: 0 })
+  }
+
   for earlier in @known.played.jobs_for(job.flight, task.after) {
     ready = max(ready, @end(earlier))
     times = @timetable.get(earlier) else continue
@@ -188,26 +234,6 @@ fn Without.seeker(self, id: JobId) -> Seeker {
   }
 
   Seeker { job, ready, passed, partners }
-}
-
-// Returns when the flight would have got its gate, and adds those that it would have passed.
-fn Without.docking(self, id: FlightId, edit passed: List<Passed>) -> Int {
-  day = @known.day
-  flight = day.flights[id]
-  arrival = if @cause == :late_arrival(id) { flight.due_in } else { flight.arrival }
-  if @cause == :gate_clash(flight.gate) { return arrival }
-  rank = dispatch.rank(day, id, arrival)
-  var behind = id
-  while @known.played.turns[behind].follows is some(ahead) {
-    if dispatch.rank(day, ahead, day.flights[ahead].arrival) < rank {
-      return max(arrival, @departure(ahead))
-    }
-
-    passed.push(Passed { flight: ahead, since: 0 })
-    behind = ahead
-  }
-
-  arrival
 }
 
 fn Without.fit_in(self, id: JobId) -> Times {

@@ -50,6 +50,17 @@ pub fn Schedule.jobs_for(self, flight: FlightId, tasks: [TaskId]) -> List<JobId>
   tasks.filter_map(task => @turns[flight].jobs[task])
 }
 
+// The minutes in which any work was being done on the flight.
+pub fn Schedule.minutes_worked(self, flight: FlightId) -> Int {
+  var minutes = 0, counted_to = 0
+  for id in @turns[flight].jobs.items.filter_map(job => job).sorted_by(job => @jobs[job].start) {
+    minutes += max(@jobs[id].end - max(@jobs[id].start, counted_to), 0)
+    counted_to = max(counted_to, @jobs[id].end)
+  }
+
+  minutes
+}
+
 // Returns none if the flight never departs.
 pub fn Schedule.delay(self, day: Day, flight: FlightId) -> Int? {
   (try @turns[flight].departed) - day.flights[flight].due_out
