@@ -370,12 +370,16 @@ fn Without.booking_at(self, seeker: Seeker, openings: [List<Opening>], now: Int)
 // A unit could have been booked from `offer.free` to `closes`, ahead of its `rival` in that shift.
 type Opening { offer: Assignment, closes: Int, rival: JobId? }
 
-// The next opening of each unit of this kind.
+// The next opening of each unit of this kind, or of enough that are at the gate with nothing to do.
 fn Without.openings(self, seeker: Seeker, kind: KindId, now: Int) -> List<Opening> {
-  var found = List<Opening>()
+  var found = List<Opening>(), idle = 0
   for id: UnitId, unit in @known.day.roster.units {
     if unit.kind != kind { continue }
-    if @next_opening(seeker, id, @known.worked[id], now) is some(opening) { found.push(opening) }
+    if @next_opening(seeker, id, @known.worked[id], now) is some(opening) {
+      found.push(opening)
+      if opening.offer.arrives <= now and opening.closes == seeker.job.booked { idle += 1 }
+      if idle == seeker.job.assignments.size { break }
+    }
 
     // Without a shortage, there's another like it that has no other work.
     if @lifted == :shortage(kind) and @next_opening(seeker, id, [], now) is some(opening) {
@@ -389,7 +393,8 @@ fn Without.openings(self, seeker: Seeker, kind: KindId, now: Int) -> List<Openin
 // Looks before each of the unit's `jobs` that's still to end, and then after the last.
 fn Without.next_opening(self, seeker: Seeker, id: UnitId, jobs: [JobId], now: Int) -> Opening? {
   kind = @known.day.roster.units[id].kind
-  first = jobs.partition_point(other => @job(other).end <= now or @release(other, kind) <= now)
+  last_done = jobs.find_last_where(other => @job(other).end <= now or @release(other, kind) <= now)
+  first = (last_done else -1) + 1
   for at in first..=jobs.size {
     previous = jobs.get(at - 1)
     released = previous.map(other => @release(other, kind)) else 0
