@@ -38,7 +38,8 @@ None.
 - Blame is judged from the day as it was played. A holdup that's followed by a wait keeps its blame
   if the task could otherwise have had all of its units sooner, with room in their shifts for the
   trip and the work. Each holdup is judged alone, so if either of two would have lost the task that
-  chance, the wait takes the blame from both.
+  chance, the wait takes the blame from both. A holdup other than a late arrival can also lose its
+  blame if it has too few minutes of its own to reach back to that chance.
 - A flight doesn't blame a holdup that only changed which of its own tasks had a unit first, or
   which of an excluded pair went first, unless the other order would have let it leave sooner.
 - Those behind in a queue don't blame a holdup that only changed the order ahead of them, unless the

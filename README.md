@@ -45,10 +45,20 @@ Gates and units go to whoever has waited longest. NOTES.md has the details.
 | late arrival of F | F came in late. That may have delayed F, or a unit or gate that others needed. |
 | too little ground time scheduled for F | F's longest sequence of tasks doesn't fit between due_in and due_out. |
 | A can't overlap B | One of an excluded pair had to wait for the other. |
-| two flights need gate G | The aircraft ahead was still within its own time there. |
-| KIND shortage | The units were busy, and would have been even if their jobs had run to schedule. |
+| two flights need gate G | The aircraft ahead was still within its own time there, or was late only in its place in the queue. |
+| KIND shortage | The units were too few or busy, and would have been even if their jobs had run to schedule. |
 | KIND travel time | The unit was on its way. |
-| no KIND on shift | No shift had room for the task. |
+| no KIND on shift | No shift had room for the trip and the task. |
+
+A holdup gets no blame if a wait that really happened would have lasted just as long without it. A
+late arrival gets none, for example, if the crew's shift hadn't begun anyway.
+
+That's judged from the day as it was played, and not by playing it again. So a cause can keep its
+blame in an exact tie, or where a second obstacle, which never came into play, would have cost as
+much. On 6,000 small, crowded random days, 5.8% of the shares for late arrivals (346 of 5,979) were
+for a flight that leaves no sooner with that arrival on time. It leaves at the same minute in 1.8%,
+and later in the other 3.9%. The other way round, a cause that mattered can go without a share, as
+when slack absorbed its minutes, or it only mattered through the way that the queues fell.
 
 The shares say what happened, and aren't a forecast. Removing a cause can reorder the queues, or
 uncover a wait that it was hiding, so use `compare` to see what a change would save.
@@ -65,7 +75,14 @@ uncover a wait that it was hiding, so use `compare` to see what a change would s
 **Only tested:** which cause gets each minute, that no task waits needlessly, reading the files, and
 the printed reports. Blame is tested on worked examples, and on random days for never charging a late
 arrival more minutes than it was late. That a harmless holdup gets no blame is tested on examples,
-and against replays of days with one truck and one late flight. On more tangled days it has limits,
-which NOTES.md gives.
+and by playing days again without each cause that they blame:
+- On days with one truck, one crew or one gate, the flight has to leave sooner, ties apart.
+- On 4,000 tangled days, it has to leave sooner unless there's a tie or the order of work changes.
+  That's not exact: a longer run found 9 shares that failed it among 420,000 late flights. Gate
+  clashes and short ground times aren't replayed.
 
-A day of 2,000 flights takes a fraction of a second, or about a second if it's badly understaffed.
+That a late arrival which did delay its flight keeps the blame is tested by replay on days with one
+truck. For other causes, and for flights down the chain, that's only tested on examples.
+
+A day of 2,000 flights takes a fraction of a second, or a few seconds if it's understaffed. With one
+unit of each kind it takes over ten, and 600 MB.

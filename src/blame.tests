@@ -158,6 +158,12 @@ test "a late arrival gets no blame if all of its tasks waited for the crew's shi
     == "20 late arrival of F1"
 }
 
+test "a wait for the gate gets no blame if the crew wasn't there yet" {
+  tasks = ["jet,water,5,crew,", "jet,toilets,25,crew,", "prop,wash,5,,"]
+  flights = ["F1,prop,A,09:50,,10:20", "F2,jet,A,10:00,,10:30"]
+  expect causes(day_of(flights, tasks, ["S1,crew,A,10:45,"])) == "45 no crew on shift"
+}
+
 // The truck is 8 minutes from the gate, and has a break from `pause` until 11:00.
 fn day_with_break(arrival: Str, pause: Str) -> Day {
   shifts = ["T1,truck,B,10:00,{pause}", "T1,truck,B,11:00,18:00"]
@@ -272,6 +278,28 @@ test "no flight blames a cause that the same waits would have outlasted" {
   for seed in u32(0)..2000 {
     expect (seed, idle_shares(random_day(seed)), idle_shares(choppy_day(seed))) == (seed, [], [])
   }
+}
+
+// README.md quotes these figures for the limit of judging from the day as it was played.
+test "few shares for late arrivals are ones that a full replay wouldn't bear out" {
+  set_time_limit(120s)
+  var shares = 0, same = 0, later = 0
+  for seed in u32(0)..6000 {
+    day = random_day(seed)
+    played = dispatch.play(day)
+    blame = trace(day, played)
+    for flight in played.late_flights(day) {
+      delay = blame.delay(flight)
+      for each in delay.by_cause().keys().filter(blamed => blamed is :late_arrival(_)) {
+        punctual = dispatch.play(replay.without(day, each) else panic("it can be edited"))
+        shares += 1
+        if punctual.delay(day, flight) == delay.total { same += 1 }
+        if (punctual.delay(day, flight) else Int.max_value()) > delay.total { later += 1 }
+      }
+    }
+  }
+
+  expect (shares, same, later) == (5979, 110, 236)
 }
 
 test "with one truck and no slack, a late flight that would leave sooner on time keeps the blame" (
