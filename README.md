@@ -75,9 +75,10 @@ uncover a wait that it was hiding, so use `compare` to see what a change would s
 **Only tested:** which cause gets each minute, that no task waits needlessly, reading the files, and
 the printed reports. Blame is tested on worked examples, and on random days for never charging a late
 arrival more minutes than it was late. That a harmless holdup gets no blame is tested on examples,
-and by playing days again without each cause that they blame:
-- On days with one truck, one crew or one gate, the flight has to leave sooner, ties apart.
-- On 4,000 tangled days, it has to leave sooner unless there's a tie or the order of work changes.
+and by playing days again without a cause that they blame:
+- A late arrival in a queue for one truck or one gate has to make the flight later, ties apart. So
+  does any holdup of a lone flight whose tasks share one crew.
+- On 4,000 tangled days, any cause has to, unless there's a tie or it changes the order of work.
   That's not exact: a longer run found 9 shares that failed it among 420,000 late flights. Gate
   clashes and short ground times aren't replayed.
 
