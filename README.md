@@ -86,4 +86,4 @@ That a late arrival which did delay its flight keeps the blame is tested by repl
 truck. For other causes, and for flights down the chain, that's only tested on examples.
 
 A day of 2,000 flights takes a fraction of a second, or a few seconds if it's understaffed. With one
-unit of each kind it takes over ten, and 600 MB.
+unit of each kind it takes about ten, and 600 MB.
