@@ -2,51 +2,16 @@
 // mistake there can't be repeated here.
 import ./apron { PlaceId }
 import ./day { Day, FlightId }
-import ./plan { Task, TaskId }
+import ./plan { TaskId }
 import ./roster { UnitId }
+import ./rules { uses_unit }
 import ./schedule { Assignment, Job, JobId, Schedule }
 
-spec fn uses_unit(job: Job, unit: UnitId) -> Bool {
-  any assignment in job.assignments { assignment.unit == unit }
-}
-
-pub spec fn no_unit_has_two_jobs_at_once(jobs: [Job]) -> Bool {
-  every later in 0..jobs.size {
-    every earlier in 0..later {
-      every assignment in jobs[later].assignments {
-        if uses_unit(jobs[earlier], assignment.unit) { jobs[earlier].end <= jobs[later].start }
-      }
-    }
-  }
-}
-
-// Whether `other`, on the same aircraft, is at a time that the task of `job` allows.
-spec fn respects(task: Task, job: Job, other: Job) -> Bool {
-  if task.after.has(other.task) { return other.end <= job.start }
-  if task.excludes.has(other.task) { return other.end <= job.start or job.end <= other.start }
-  true
-}
-
-spec fn task_of(day: Day, job: Job) -> Task? {
-  flight = try day.flights.get(Int(job.flight))
-  plan = try day.plans.get(Int(flight.plan))
-  plan.tasks.get(Int(job.task))
-}
-
-pub spec fn no_order_or_exclusion_is_bent(day: Day, jobs: [Job]) -> Bool {
-  every job in jobs { bends_nothing(day, job, jobs) }
-}
-
-spec fn bends_nothing(day: Day, job: Job, jobs: [Job]) -> Bool {
-  task = task_of(day, job) else return false
-  every other in jobs {
-    if other.flight == job.flight { respects(task, job, other) }
-  }
-}
-
 pub fn keeps_rules(day: Day, played: Schedule) -> Bool {
-  claim if result { no_unit_has_two_jobs_at_once(played.jobs) }
-  claim if result { no_order_or_exclusion_is_bent(day, played.jobs) }
+  claim if result { rules.no_unit_has_two_jobs_at_once(played.jobs) }
+  claim if result { rules.no_task_is_done_twice(played.jobs) }
+  claim if result { rules.no_order_or_exclusion_is_bent(day, played.jobs) }
+  claim if result { rules.no_earlier_task_is_skipped(day, played.jobs) }
 
   units_have_time(day, played.jobs)
     and tasks_are_in_order(day, played)
@@ -61,7 +26,7 @@ spec fn is_noted(assignments: [Assignment], end: Int, free: [Int]) -> Bool {
 
 // Follows each unit through its jobs, to see that it gets to each one and ends it in one shift.
 fn units_have_time(day: Day, jobs: [Job]) -> Bool {
-  claim if result { no_unit_has_two_jobs_at_once(jobs) }
+  claim if result { rules.no_unit_has_two_jobs_at_once(jobs) }
 
   var places = SideTable<UnitId, PlaceId>.filled_by(day.roster.units, unit => unit.base)
   var free = SideTable<UnitId, Int>.filled(day.roster.units, 0)
@@ -93,7 +58,9 @@ fn units_have_time(day: Day, jobs: [Job]) -> Bool {
 }
 
 fn tasks_are_in_order(day: Day, played: Schedule) -> Bool {
-  claim if result { no_order_or_exclusion_is_bent(day, played.jobs) }
+  claim if result { rules.no_task_is_done_twice(played.jobs) }
+  claim if result { rules.no_order_or_exclusion_is_bent(day, played.jobs) }
+  claim if result { rules.no_earlier_task_is_skipped(day, played.jobs) }
 
   // This shows that no task is done twice, so `job_for` finds all that there is to compare with.
   for id: JobId, job in played.jobs {

@@ -76,3 +76,13 @@ test "the audit catches each way to break a rule" {
 
   expect not keeps_rules(day, played)
 }
+
+// Nothing else is wrong with this schedule, since a flight that never departs may have work undone.
+test "the audit catches a task whose earlier task was never done" {
+  day = day_of(["F1,jet,A,10:00,,11:00"], ["jet,close,5,,board", "jet,board,10,,"], [])
+  var played = dispatch.play(day)
+  _ = played.jobs.remove(0)
+  played.turns[FlightId(0)].departed = none
+  played.turns[FlightId(0)].jobs.items = [JobId(0), each(none, some(JobId(0)))]
+  expect not keeps_rules(day, played)
+}

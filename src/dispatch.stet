@@ -4,6 +4,7 @@ import ./audit
 import ./day { Day, FlightId }
 import ./plan { Task, TaskId }
 import ./roster { KindId, Shift, UnitId }
+import ./rules
 import ./schedule { Assignment, Job, JobId, Schedule, Turn }
 
 // A place in the queue for a gate or for units, where the least goes first.
@@ -32,8 +33,10 @@ type Dispatcher {
 }
 
 pub fn play(day: Day) -> Schedule {
-  claim audit.no_unit_has_two_jobs_at_once(result.jobs)
-  claim audit.no_order_or_exclusion_is_bent(day, result.jobs)
+  claim rules.no_unit_has_two_jobs_at_once(result.jobs)
+  claim rules.no_task_is_done_twice(result.jobs)
+  claim rules.no_order_or_exclusion_is_bent(day, result.jobs)
+  claim rules.no_earlier_task_is_skipped(day, result.jobs)
 
   var dispatcher = Dispatcher.new(day)
   dispatcher.open_gates(day)
