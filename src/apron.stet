@@ -18,6 +18,11 @@ pub fn Apron.name(self, place: PlaceId) -> Str { @places[place] }
 
 pub fn Apron.travel(self, from: PlaceId, to: PlaceId) -> Int { @minutes[Int(from)][Int(to)] }
 
+// The same, for claims. It's none for a place that isn't on this apron.
+pub spec fn Apron.trip(self, from: PlaceId, to: PlaceId) -> Int? {
+  (try @minutes.get(Int(from))).get(Int(to))
+}
+
 // A row gives the time in both directions, unless the way back has a row of its own. A pair with no
 // row takes the quickest route through other places.
 pub fn parse(text: Str) -> Apron {

@@ -9,6 +9,8 @@ import ./schedule { Assignment, Job, JobId, Schedule }
 
 pub fn keeps_rules(day: Day, played: Schedule) -> Bool {
   claim if result { rules.no_unit_has_two_jobs_at_once(played.jobs) }
+  claim if result { rules.no_unit_fills_two_places(played.jobs) }
+  claim if result { rules.units_travel_and_work_on_shift(day, played.jobs) }
   claim if result { rules.no_task_is_done_twice(played.jobs) }
   claim if result { rules.no_order_or_exclusion_is_bent(day, played.jobs) }
   claim if result { rules.no_earlier_task_is_skipped(day, played.jobs) }
@@ -27,11 +29,25 @@ spec fn is_noted(assignments: [Assignment], end: Int, free: [Int]) -> Bool {
 // Follows each unit through its jobs, to see that it gets to each one and ends it in one shift.
 fn units_have_time(day: Day, jobs: [Job]) -> Bool {
   claim if result { rules.no_unit_has_two_jobs_at_once(jobs) }
+  claim if result { rules.no_unit_fills_two_places(jobs) }
+  claim if result { rules.units_travel_and_work_on_shift(day, jobs) }
 
   var places = SideTable<UnitId, PlaceId>.filled_by(day.roster.units, unit => unit.base)
   var free = SideTable<UnitId, Int>.filled(day.roster.units, 0)
   for at, job in jobs {
     invariant every done in jobs[..at] { is_noted(done.assignments, done.end, free.items) }
+    invariant rules.no_unit_fills_two_places(jobs[..at])
+    invariant every done in 0..at {
+      every each in jobs[done].assignments { rules.gets_there(day, jobs[..done], jobs[done], each) }
+    }
+
+    invariant free.items.size == day.roster.units.size and places.items.size == free.items.size
+    invariant every unit: UnitId {
+      if Int(unit) < free.items.size {
+        free[unit] == rules.free_after(jobs[..at], unit)
+          and places[unit] == rules.place_after(day, jobs[..at], unit)
+      }
+    }
 
     gate = day.flights[job.flight].gate
     if job.end <= job.start { return false }
@@ -42,13 +58,30 @@ fn units_have_time(day: Day, jobs: [Job]) -> Bool {
         }
       }
 
-      unit = assignment.unit
-      leaves = job.start - day.apron.travel(places[unit], gate)
-      if not free[unit] <= leaves <= job.start { return false }
-      if not day.roster.units[unit].shifts.any(shift => shift.covers(leaves, job.end)) {
-        return false
+      invariant rules.are_different_units(job.assignments[..seen])
+      invariant every each in job.assignments[..seen] {
+        rules.gets_there(day, jobs[..at], job, each)
       }
 
+      invariant free.items.size == day.roster.units.size and places.items.size == free.items.size
+      invariant every unit: UnitId {
+        if Int(unit) < free.items.size {
+          if any each in job.assignments[..seen] { each.unit == unit } {
+            free[unit] == job.end and places[unit] == gate
+          } else {
+            free[unit] == rules.free_after(jobs[..at], unit)
+              and places[unit] == rules.place_after(day, jobs[..at], unit)
+          }
+        }
+      }
+
+      unit = assignment.unit
+      trip = day.apron.travel(places[unit], gate)
+      leaves = job.start - trip
+      if not free[unit] <= leaves <= job.start { return false }
+      if assignment.from != places[unit] or assignment.travel() != trip { return false }
+      if not day.roster.units[unit].shifts.has(assignment.shift) { return false }
+      if not assignment.shift.covers(leaves, job.end) { return false }
       places[unit] = gate
       free[unit] = job.end
     }

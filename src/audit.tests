@@ -33,6 +33,9 @@ type Fault =
   | no_time_to_travel
   | two_places
   | overtime
+  | shift_made_up
+  | trip_misrecorded
+  | origin_misrecorded
   | before_docking
   | excluded_overlap
   | out_of_order
@@ -54,6 +57,9 @@ test "the audit catches each way to break a rule" {
     :no_time_to_travel => played.move(625, -1)
     :two_places => played.move(625, -10)
     :overtime => played.move(625, 6)
+    :shift_made_up => played.job_at(625).assignments[0].shift.end = none
+    :trip_misrecorded => played.job_at(625).assignments[0].free += 1
+    :origin_misrecorded => played.job_at(625).assignments[0].from = day.flights[1].gate
     :before_docking => played.move(600, -1)
     :excluded_overlap => played.move(620, -1)
     :out_of_order => played.move(630, -1)
@@ -84,5 +90,13 @@ test "the audit catches a task whose earlier task was never done" {
   _ = played.jobs.remove(0)
   played.turns[FlightId(0)].departed = none
   played.turns[FlightId(0)].jobs.items = [JobId(0), each(none, some(JobId(0)))]
+  expect not keeps_rules(day, played)
+}
+
+test "the audit catches one unit in both of a job's places" {
+  units = ["T1,truck,A,,", "T2,truck,A,,"]
+  day = day_of(["F1,heavy,A,10:00,,11:00"], ["heavy,fuel,30,truck + truck,"], units)
+  var played = dispatch.play(day)
+  played.jobs[0].assignments[1] = played.jobs[0].assignments[0]
   expect not keeps_rules(day, played)
 }

@@ -34,6 +34,8 @@ type Dispatcher {
 
 pub fn play(day: Day) -> Schedule {
   claim rules.no_unit_has_two_jobs_at_once(result.jobs)
+  claim rules.no_unit_fills_two_places(result.jobs)
+  claim rules.units_travel_and_work_on_shift(day, result.jobs)
   claim rules.no_task_is_done_twice(result.jobs)
   claim rules.no_order_or_exclusion_is_bent(day, result.jobs)
   claim rules.no_earlier_task_is_skipped(day, result.jobs)
