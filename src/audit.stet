@@ -5,7 +5,7 @@ import ./day { Day, FlightId }
 import ./plan { TaskId }
 import ./roster { UnitId }
 import ./rules { uses_unit }
-import ./schedule { Assignment, Job, JobId, Schedule }
+import ./schedule { Assignment, Job, JobId, Schedule, Turn }
 
 pub fn keeps_rules(day: Day, played: Schedule) -> Bool {
   claim if result { rules.no_unit_has_two_jobs_at_once(played.jobs) }
@@ -14,11 +14,16 @@ pub fn keeps_rules(day: Day, played: Schedule) -> Bool {
   claim if result { rules.no_task_is_done_twice(played.jobs) }
   claim if result { rules.no_order_or_exclusion_is_bent(day, played.jobs) }
   claim if result { rules.no_earlier_task_is_skipped(day, played.jobs) }
+  claim if result { rules.tasks_are_done_in_full(day, played.jobs) }
+  claim if result { rules.work_is_done_at_the_gate(day, played) }
+  claim if result { rules.no_flight_leaves_early_or_unfinished(day, played) }
+  claim if result { rules.no_gate_holds_two_aircraft(day, played) }
 
   units_have_time(day, played.jobs)
     and tasks_are_in_order(day, played)
     and played.jobs.all(job => is_done_properly(day, played, job))
     and flights_are_in_order(day, played)
+    and gates_are_free(day, played)
 }
 
 // Whether `free` has each of these units as busy until at least `end`.
@@ -120,6 +125,8 @@ fn waits_its_turn(day: Day, played: Schedule, job: Job) -> Bool {
 
 // Whether the job takes its full time, with the right units, while its aircraft is at the gate.
 fn is_done_properly(day: Day, played: Schedule, job: Job) -> Bool {
+  claim if result { rules.has_its_time_and_units(day, job) }
+
   task = day.task(job.flight, job.task)
   turn = played.turns[job.flight]
   kinds = job.assignments.map(assignment => day.roster.units[assignment.unit].kind)
@@ -129,26 +136,59 @@ fn is_done_properly(day: Day, played: Schedule, job: Job) -> Bool {
     and job.end <= (turn.departed else job.end)
 }
 
-// Whether each flight docks after it arrives, at an empty gate, and leaves with its work done.
+// Whether each flight docks once it has arrived, and leaves once it's due out with its work done.
 fn flights_are_in_order(day: Day, played: Schedule) -> Bool {
-  var stays = List<(PlaceId, Int, Int)>()
   for id: FlightId, flight in day.flights {
     turn = played.turns[id]
-    if turn.departed is some(departed) {
-      if departed < flight.due_out { return false }
-      for task: TaskId, _ in day.plan_of(id).tasks {
-        job = played.job_for(id, task) else return false
-        if job.flight != id or job.task != task { return false }
+    if turn.docked is some(docked) and docked < flight.arrival { return false }
+    departed = turn.departed else continue
+    if departed < flight.due_out { return false }
+    for task: TaskId, _ in day.plan_of(id).tasks {
+      job = played.job_for(id, task) else return false
+      if job.flight != id or job.task != task { return false }
+    }
+  }
+
+  true
+}
+
+// Whether `vacated` has the gate as taken until at least the end of this turn.
+spec fn is_noted_at_gate(turn: Turn, vacated: Int??) -> Bool {
+  if turn.docked is none { return true }
+  latest = vacated else return false
+  if latest is some(time) { rules.has_left_by(turn, time) }
+}
+
+// Takes the flights in the order that they dock, to see that each finds its gate vacated.
+fn gates_are_free(day: Day, played: Schedule) -> Bool {
+  claim if result { rules.no_gate_holds_two_aircraft(day, played) }
+
+  var vacated = Map<PlaceId, Int?>()  // It's none if the last aircraft there never leaves.
+  order = day.flight_ids().sorted_by(each => played.turns[each].docked else 0)
+  for at, id in order {
+    invariant every done in order[..at] {
+      Int(done) < played.turns.items.size
+        and is_noted_at_gate(played.turns[done], vacated.get(day.flights[done].gate))
+    }
+
+    invariant every one in order[..at] {
+      every other in order[..at] {
+        if one != other { rules.take_turns(day, played, Int(one), Int(other)) }
       }
     }
 
+    turn = played.turns[id]
     docked = turn.docked else continue
-    if docked < flight.arrival { return false }
-    stays.push((flight.gate, docked, turn.departed else Int.max_value()))
+    if turn.departed is some(departed) and departed < docked { return false }
+    gate = day.flights[id].gate
+    if vacated.get(gate) is some(latest) and not (latest is some(time) and time <= docked) {
+      return false
+    }
+
+    vacated[gate] = turn.departed
   }
 
-  stays.sort_by(((gate, docked, _)) => (Int(gate), docked))
-  every at in 1..stays.size {
-    stays[at - 1].0 != stays[at].0 or stays[at - 1].2 <= stays[at].1
-  }
+  prove every at in 0..day.flights.size { order.has(day.flight_ids()[at]) }
+
+  true
 }

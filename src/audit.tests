@@ -100,3 +100,10 @@ test "the audit catches one unit in both of a job's places" {
   played.jobs[0].assignments[1] = played.jobs[0].assignments[0]
   expect not keeps_rules(day, played)
 }
+
+test "the audit catches a flight that docks at a gate that's never vacated" {
+  day = sample()
+  var played = dispatch.play(day)
+  played.turns[FlightId(0)].departed = none
+  expect not keeps_rules(day, played)
+}

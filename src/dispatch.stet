@@ -39,6 +39,10 @@ pub fn play(day: Day) -> Schedule {
   claim rules.no_task_is_done_twice(result.jobs)
   claim rules.no_order_or_exclusion_is_bent(day, result.jobs)
   claim rules.no_earlier_task_is_skipped(day, result.jobs)
+  claim rules.tasks_are_done_in_full(day, result.jobs)
+  claim rules.work_is_done_at_the_gate(day, result)
+  claim rules.no_flight_leaves_early_or_unfinished(day, result)
+  claim rules.no_gate_holds_two_aircraft(day, result)
 
   var dispatcher = Dispatcher.new(day)
   dispatcher.open_gates(day)

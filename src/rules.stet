@@ -3,8 +3,8 @@
 import ./apron { PlaceId }
 import ./day { Day, FlightId }
 import ./plan { Task, TaskId }
-import ./roster { Shift, UnitId }
-import ./schedule { Assignment, Job }
+import ./roster { KindId, Shift, UnitId }
+import ./schedule { Assignment, Job, Schedule, Turn }
 
 pub spec fn uses_unit(job: Job, unit: UnitId) -> Bool {
   any assignment in job.assignments { assignment.unit == unit }
@@ -115,4 +115,66 @@ pub spec fn no_earlier_task_is_skipped(day: Day, jobs: [Job]) -> Bool {
 pub spec fn skips_nothing(day: Day, job: Job, jobs: [Job]) -> Bool {
   task = task_of(day, job) else return false
   every earlier in task.after { is_done_by(jobs, job.flight, earlier, job.start) }
+}
+
+pub spec fn tasks_are_done_in_full(day: Day, jobs: [Job]) -> Bool {
+  every job in jobs { has_its_time_and_units(day, job) }
+}
+
+pub spec fn has_its_time_and_units(day: Day, job: Job) -> Bool {
+  task = task_of(day, job) else return false
+  job.end - job.start == task.minutes
+    and job.assignments.size == task.needs.size
+    and every at in 0..task.needs.size { kind_of(day, job.assignments[at].unit) == task.needs[at] }
+}
+
+spec fn kind_of(day: Day, unit: UnitId) -> KindId? { (try day.roster.units.get(Int(unit))).kind }
+
+pub spec fn work_is_done_at_the_gate(day: Day, played: Schedule) -> Bool {
+  every job in played.jobs { has_its_aircraft(day, played, job) }
+}
+
+// Whether the aircraft has arrived and docked by the start of the job, and stays until its end.
+spec fn has_its_aircraft(day: Day, played: Schedule, job: Job) -> Bool {
+  flight = day.flights.get(Int(job.flight)) else return false
+  turn = played.turns.items.get(Int(job.flight)) else return false
+  docked = turn.docked else return false
+  flight.arrival <= docked <= job.start
+    and if turn.departed is some(departed) { job.end <= departed }
+}
+
+pub spec fn no_flight_leaves_early_or_unfinished(day: Day, played: Schedule) -> Bool {
+  every at in 0..day.flights.size { leaves_properly(day, played, at) }
+}
+
+pub spec fn leaves_properly(day: Day, played: Schedule, at: Int) -> Bool {
+  flight = day.flights.get(at) else return false
+  turn = played.turns.items.get(at) else return false
+  departed = turn.departed else return true
+  plan = day.plans.get(Int(flight.plan)) else return false
+  flight.due_out <= departed and every task in 0..plan.tasks.size {
+    any job in played.jobs {
+      Int(job.flight) == at and Int(job.task) == task and job.end <= departed
+    }
+  }
+}
+
+pub spec fn no_gate_holds_two_aircraft(day: Day, played: Schedule) -> Bool {
+  every one in 0..day.flights.size {
+    every other in 0..one { take_turns(day, played, one, other) }
+  }
+}
+
+// Whether these two flights, if they dock at one gate, are there one after the other.
+pub spec fn take_turns(day: Day, played: Schedule, one: Int, other: Int) -> Bool {
+  if day.flights.get(one)?.gate != day.flights.get(other)?.gate { return true }
+  first = played.turns.items.get(one) else return false
+  second = played.turns.items.get(other) else return false
+  first_docks = first.docked else return true
+  second_docks = second.docked else return true
+  has_left_by(first, second_docks) or has_left_by(second, first_docks)
+}
+
+pub spec fn has_left_by(turn: Turn, time: Int) -> Bool {
+  turn.departed is some(left) and left <= time
 }
