@@ -18,9 +18,11 @@ pub fn keeps_rules(day: Day, played: Schedule) -> Bool {
   claim if result { rules.work_is_done_at_the_gate(day, played) }
   claim if result { rules.no_flight_leaves_early_or_unfinished(day, played) }
   claim if result { rules.no_gate_holds_two_aircraft(day, played) }
+  claim if result { rules.turns_list_their_jobs(played) }
 
   units_have_time(day, played.jobs)
-    and tasks_are_in_order(day, played)
+    and jobs_are_listed(played)
+    and played.jobs.all(job => waits_its_turn(day, played, job))
     and played.jobs.all(job => is_done_properly(day, played, job))
     and flights_are_in_order(day, played)
     and gates_are_free(day, played)
@@ -95,24 +97,29 @@ fn units_have_time(day: Day, jobs: [Job]) -> Bool {
   true
 }
 
-fn tasks_are_in_order(day: Day, played: Schedule) -> Bool {
-  claim if result { rules.no_task_is_done_twice(played.jobs) }
-  claim if result { rules.no_order_or_exclusion_is_bent(day, played.jobs) }
-  claim if result { rules.no_earlier_task_is_skipped(day, played.jobs) }
+// This shows that `job_for` finds each job that was done, and never another in its place.
+fn jobs_are_listed(played: Schedule) -> Bool {
+  claim if result { rules.turns_list_their_jobs(played) }
 
-  // This shows that no task is done twice, so `job_for` finds all that there is to compare with.
   for id: JobId, job in played.jobs {
     if played.turns[job.flight].jobs[job.task] != id { return false }
   }
 
-  played.jobs.all(job => waits_its_turn(day, played, job))
+  for flight, turn in played.turns.items {
+    for task, entry in turn.jobs.items {
+      job = played.jobs[entry else continue]
+      if Int(job.flight) != flight or Int(job.task) != task { return false }
+    }
+  }
+
+  true
 }
 
 fn waits_its_turn(day: Day, played: Schedule, job: Job) -> Bool {
   task = day.task(job.flight, job.task)
   for earlier in task.after {
     other = played.job_for(job.flight, earlier) else return false
-    if other.flight != job.flight or other.task != earlier or other.end > job.start { return false }
+    if other.end > job.start { return false }
   }
 
   for excluded in task.excludes {
@@ -144,8 +151,7 @@ fn flights_are_in_order(day: Day, played: Schedule) -> Bool {
     departed = turn.departed else continue
     if departed < flight.due_out { return false }
     for task: TaskId, _ in day.plan_of(id).tasks {
-      job = played.job_for(id, task) else return false
-      if job.flight != id or job.task != task { return false }
+      if turn.jobs[task] is none { return false }
     }
   }
 

@@ -45,6 +45,7 @@ type Fault =
   | done_twice
   | work_undone
   | work_borrowed
+  | stranded_with_borrowed_work
   | leaves_early
   | docks_before_arriving
   | shared_gate
@@ -74,6 +75,11 @@ test "the audit catches each way to break a rule" {
     :work_borrowed => {
       _ = played.jobs.pop()
       played.turns[FlightId(2)].jobs[TaskId(0)] = JobId(0)
+    }
+    :stranded_with_borrowed_work => {
+      _ = played.jobs.pop()
+      played.turns[FlightId(2)].jobs[TaskId(0)] = JobId(0)
+      played.turns[FlightId(2)].departed = none
     }
     :leaves_early => played.turns[FlightId(1)].departed = 659
     :docks_before_arriving => played.turns[FlightId(1)].docked = 604

@@ -43,6 +43,7 @@ pub fn play(day: Day) -> Schedule {
   claim rules.work_is_done_at_the_gate(day, result)
   claim rules.no_flight_leaves_early_or_unfinished(day, result)
   claim rules.no_gate_holds_two_aircraft(day, result)
+  claim rules.turns_list_their_jobs(result)
 
   var dispatcher = Dispatcher.new(day)
   dispatcher.open_gates(day)

@@ -4,7 +4,7 @@ import ./apron { PlaceId }
 import ./day { Day, FlightId }
 import ./plan { Task, TaskId }
 import ./roster { KindId, Shift, UnitId }
-import ./schedule { Assignment, Job, Schedule, Turn }
+import ./schedule { Assignment, Job, JobId, Schedule, Turn }
 
 pub spec fn uses_unit(job: Job, unit: UnitId) -> Bool {
   any assignment in job.assignments { assignment.unit == unit }
@@ -177,4 +177,24 @@ pub spec fn take_turns(day: Day, played: Schedule, one: Int, other: Int) -> Bool
 
 pub spec fn has_left_by(turn: Turn, time: Int) -> Bool {
   turn.departed is some(left) and left <= time
+}
+
+// The reports find a flight's jobs through its turn, so that has to list the jobs that the other
+// rules are about, and no others.
+pub spec fn turns_list_their_jobs(played: Schedule) -> Bool {
+  (every at, job in played.jobs { listed(played, job) is some(id) and Int(id) == at })
+    and every flight, turn in played.turns.items { lists_its_own_jobs(turn, flight, played.jobs) }
+}
+
+pub spec fn listed(played: Schedule, job: Job) -> JobId? {
+  turn = try played.turns.items.get(Int(job.flight))
+  try turn.jobs.items.get(Int(job.task))
+}
+
+pub spec fn lists_its_own_jobs(turn: Turn, flight: Int, jobs: [Job]) -> Bool {
+  every task, entry in turn.jobs.items {
+    if entry is some(id) {
+      jobs.get(Int(id)) is some(job) and Int(job.flight) == flight and Int(job.task) == task
+    }
+  }
 }
