@@ -44,6 +44,9 @@ None.
   which of an excluded pair went first, unless the other order would have let it leave sooner.
 - Those behind in a queue don't blame a holdup that only changed the order ahead of them, unless the
   unit or gate went unused meanwhile. At a gate, those minutes go to "two flights need gate G".
+- Too little ground time always gets its minutes of the flight's own delay, since a later due_out
+  would save them. The next flight at the gate only blames it if the departure waited for one of the
+  tasks that don't fit.
 - Slack absorbs the earliest holdups first. But a wait that would have come anyway, such as an
   exclusion, is absorbed before a cause that delayed both sides of it.
 - If the aircraft and a unit or gate become ready in the same minute, the aircraft's causes get the

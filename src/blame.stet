@@ -20,7 +20,8 @@ type Traced {
   handed_on: Map<KindId, Ledger>,  // The same minutes, as they concern its units' next jobs.
 }
 
-// A ledger that can pass minutes on: a flight's delay, a job's own, or the one that a job hands on.
+// A ledger that can pass minutes on: a flight's overstay, a job's own, or the one that a job hands
+// on.
 type Holder = flight(FlightId) | job(JobId) | units(JobId, KindId)
 
 // On a swamped day each ledger is as long as the queue, so a job's are dropped once they're used.
@@ -28,6 +29,7 @@ pub type Blame {
   day: read Day,
   played: read Schedule,
   delays: Map<FlightId, Ledger> = Map(),
+  overstays: Map<FlightId, Ledger> = Map(),  // For the next at the gate, where that differs.
   main_shares: Map<(Holder, Cause), Share> = Map(),  // Each holder's largest share of each cause.
 
   // These describe the jobs that have been traced so far.
@@ -79,9 +81,50 @@ fn Blame.record_departure(edit self, id: FlightId) {
   due = max(flight.due_out, flight.due_in + @day.plan_of(id).shortest_turn())
   var shares = Ledger.of(:short_turn(id), min(delay, due - flight.due_out))
   shares.add_all(holdup.after_all(jobs.map(job => @branch(job)), due))
-  @record_main_shares(:flight(id), shares)
+  if @overstay(id) is some(overstay) {
+    @record_main_shares(:flight(id), overstay)
+    @overstays[id] = overstay
+  } else {
+    @record_main_shares(:flight(id), shares)
+  }
+
   @delays[id] = shares
   for job in jobs.filter_map(job => job) { _ = @behind.swap_remove(job) }
+}
+
+// Too little ground time always adds to a flight's own delay. But it only kept the gate from the
+// next flight if the departure waited for one of the tasks that don't fit. If it didn't, this
+// returns what did keep the gate.
+fn Blame.overstay(self, id: FlightId) -> Ledger? {
+  flight = @day.flights[id]
+  ground_time = flight.due_out - flight.due_in
+  jobs = @played.turns[id].jobs.items.filter_map(job => job)
+  fitting = jobs.filter(job => @day.task(id, @played.jobs[job].task).fits_in(ground_time))
+  if fitting.size == jobs.size or @last_run_of_work(id, jobs).any(job => not fitting.has(job)) {
+    return none
+  }
+
+  holdup.after_all(fitting.map(job => @branch(job)), flight.due_out)
+}
+
+// Those of a flight's jobs that ended last, and in turn those that they had to start right after.
+fn Blame.last_run_of_work(self, id: FlightId, jobs: [JobId]) -> List<JobId> {
+  by_end = jobs.sorted_by(job => @played.jobs[job].end)
+  var run = List<JobId>()
+  for job_id in reverse by_end {
+    job = @played.jobs[job_id]
+    held_up_another = run.any(later_id => {
+      later = @played.jobs[later_id]
+      task = @day.task(id, later.task)
+      shares_unit = later.assignments.any(each => job.assignments.any(own => own.unit == each.unit))
+      later.start == job.end
+        and (task.after.has(job.task) or task.excludes.has(job.task) or shares_unit)
+    })
+
+    if held_up_another or job.end == @played.jobs[by_end[jobs.size - 1]].end { run.push(job_id) }
+  }
+
+  run
 }
 
 fn Blame.record_main_shares(edit self, holder: Holder, ledger: Ledger) {
@@ -187,7 +230,7 @@ fn Blame.docking(self, id: FlightId) -> Ledger {
   own = Ledger.of(:late_arrival(id), max(flight.arrival - flight.due_in, 0))
   ahead = @played.turns[id].follows else return own
   until = @played.turns[ahead].departed else panic("the gate was vacated")
-  var holder = @delay(ahead)
+  var holder = if @overstays.get(ahead) is some(overstay) { copy overstay } else { @delay(ahead) }
   if @hindsight.only_reordered_gate(ahead) {
     holder = holder.only(cause => cause != :late_arrival(ahead))
   }

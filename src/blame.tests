@@ -149,6 +149,24 @@ test "a wait for a gate goes to whatever kept the aircraft ahead there" {
     == "5 two flights need gate A, 8 late arrival of F1"
 }
 
+// F1's cleaning can't end before 10:30, and F2 needs the gate from 10:25, when F1 is due out.
+fn day_with_short_turn(truck_start: Str, exclusions: [Str] = []) -> Day {
+  flights = ["F1,jet,A,10:00,,10:25", "F2,prop,A,10:25,,10:30"]
+  tasks = ["jet,clean,30,,", "jet,fuel,5,truck,", "prop,wash,5,,"]
+  day_of(flights, tasks, ["T1,truck,A,{truck_start},"], exclusions)
+}
+
+test "a short ground time is blamed by the next flight if its tasks kept the gate" {
+  expect causes(day_with_short_turn(each("10:00", "10:25")))
+    == "5 too little ground time scheduled for F1"
+  expect causes(day_with_short_turn("10:00", ["jet,clean,fuel"]))
+    == "5 too little ground time scheduled for F1, 5 clean can't overlap fuel on the jet"
+}
+
+test "a short ground time isn't blamed by the next flight if another wait outlasted its tasks" {
+  expect causes(day_with_short_turn("10:40")) == "20 no truck on shift"
+}
+
 test "a late arrival gets no blame if all of its tasks waited for the crew's shift" {
   tasks = ["jet,water,5,crew,", "jet,toilets,25,crew,"]
   flights = ["F1,jet,A,10:00,10:20,10:30", "F2,jet,B,10:30,,11:00"]

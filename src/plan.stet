@@ -16,6 +16,9 @@ pub data Task {
   remaining: Int = 0,  // The minutes of the longest sequence of tasks that has to follow it.
 }
 
+// Whether the longest sequence that has this task takes no more than these minutes.
+pub fn Task.fits_in(self, minutes: Int) -> Bool { @earliest + @minutes + @remaining <= minutes }
+
 pub data Plan { aircraft: Text, tasks: List<Task> }
 
 // The minutes that the longest sequence of tasks takes.
