@@ -278,12 +278,13 @@ fn expect_fair_shares(day: Day) {
   }
 }
 
-// The shares that a replay shows to have made no difference.
+// The shares that a replay shows to have made no difference. A flight's own ground time sets when
+// it's due out as well as when it leaves, so that has a test of its own.
 fn idle_shares(day: Day) -> List<Text> {
   played = dispatch.play(day)
   blame = trace(day, played)
   played.late_flights(day).flat_map(flight => {
-    blamed = blame.delay(flight).by_cause().keys()
+    blamed = blame.delay(flight).by_cause().keys().filter(each => each != :short_turn(flight))
     idle = blamed.filter(each => replay.changed_nothing(day, played, flight, each))
     idle.map(each => "{day.flights[flight].name}: {each.describe(day)}")
   })
@@ -298,6 +299,23 @@ test "no flight blames a cause that the same waits would have outlasted" {
   }
 }
 
+test "a flight's own short ground time gets the minutes that a later due_out would save" (
+  seed: u32,
+) {
+  day = random_day(seed)
+  played = dispatch.play(day)
+  blame = trace(day, played)
+  for id in played.late_flights(day) {
+    var edited = copy day
+    edit flight = edited.flights[id]
+    flight.due_out = max(flight.due_out, flight.due_in + day.plan_of(id).shortest_turn())
+    replayed = dispatch.play(edited)
+    if not replay.is_in_same_order(edited, played, replayed) { continue }
+    saved = blame.delay(id).total - (replayed.delay(edited, id) else panic("it left"))
+    expect (blame.delay(id).by_cause().get(:short_turn(id)) else 0) == saved
+  }
+}
+
 // README.md quotes these figures for the limit of judging from the day as it was played.
 test "few shares for late arrivals are ones that a full replay wouldn't bear out" {
   set_time_limit(120s)
@@ -309,7 +327,7 @@ test "few shares for late arrivals are ones that a full replay wouldn't bear out
     for flight in played.late_flights(day) {
       delay = blame.delay(flight)
       for each in delay.by_cause().keys().filter(blamed => blamed is :late_arrival(_)) {
-        punctual = dispatch.play(replay.without(day, each) else panic("it can be edited"))
+        punctual = dispatch.play(replay.without(day, each))
         shares += 1
         if punctual.delay(day, flight) == delay.total { same += 1 }
         if (punctual.delay(day, flight) else Int.max_value()) > delay.total { later += 1 }
@@ -338,7 +356,7 @@ test "with one truck and no slack, a late flight that would leave sooner on time
 
   first = FlightId(0)
   played = dispatch.play(day)
-  punctual = dispatch.play(replay.without(day, :late_arrival(first)) else panic("it can be edited"))
+  punctual = dispatch.play(replay.without(day, :late_arrival(first)))
   if (punctual.delay(day, first) else panic("it left")) < (played.delay(day, first) else 0) {
     expect trace(day, played).delay(first).by_cause().has(:late_arrival(first))
   }
@@ -406,8 +424,9 @@ fn expect_blame_is_earned(day: Day) {
   blame = trace(day, played)
   for flight in played.late_flights(day) {
     for each, _ in blame.delay(flight).by_cause() {
+      if each == :short_turn(flight) { continue }
       if replay.last_straws(day, played, flight).has(each) { continue }
-      replayed = dispatch.play(replay.without(day, each) else continue)
+      replayed = dispatch.play(replay.without(day, each))
       expect (replayed.delay(day, flight) else panic("it left"))
         < (played.delay(day, flight) else 0)
     }
@@ -426,4 +445,26 @@ test "a late arrival at a crowded gate is only blamed by flights that would leav
   }
 
   expect_blame_is_earned(day_of(slices(flights), ["jet,wash,20,,"], []))
+}
+
+// With nothing to wait for but the gate there are no ties, so no share is let off.
+test "a crowded gate or a short ground time is only blamed by flights that would leave sooner" (
+  visits: [Visit; 5],
+) {
+  var flights = List<Text>()
+  for at, visit in visits {
+    due_in = 600 + visit.due_in
+    flights.push("F{at},jet,A,{clock.text(due_in)},,{clock.text(due_in + 10 + visit.slack / 3)}")
+  }
+
+  day = day_of(slices(flights), ["jet,wash,20,,"], [])
+  played = dispatch.play(day)
+  blame = trace(day, played)
+  for flight in played.late_flights(day) {
+    for each, minutes in blame.delay(flight).by_cause() {
+      replayed = dispatch.play(replay.without(day, each))
+      saved = blame.delay(flight).total - (replayed.delay(day, flight) else panic("it left"))
+      expect saved >= minutes
+    }
+  }
 }

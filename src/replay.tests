@@ -1,15 +1,15 @@
 // Judges blame by playing a day again without one cause. It knows nothing of how blame is traced.
+import ./apron { PlaceId }
 import ./cause { Cause }
-import ./apron
-import ./day { Day, FlightId }
+import ./day { Day, FlightId, PlanId }
 import ./dispatch
-import ./plan { TaskId }
+import ./plan { Task, TaskId }
 import ./roster { KindId, Shift, UnitId }
 import ./schedule { Assignment, Job, Schedule }
 
-// The day as the planner would edit it to be rid of the cause, if there's one such edit. Travel
-// time can only be taken from every kind of unit at once.
-pub fn without(take day: Day, cause: Cause) -> Day? {
+// The day as the planner would edit it to be rid of the cause. Travel time can only be taken from
+// every kind of unit at once.
+pub fn without(take day: Day, cause: Cause) -> Day {
   match cause {
     :late_arrival(flight) => day.flights[flight].arrival = day.flights[flight].due_in
     :exclusion(plan, task, other) => {
@@ -22,26 +22,67 @@ pub fn without(take day: Day, cause: Cause) -> Day? {
     :off_shift(kind) => for edit unit in day.roster.units {
       if unit.kind == kind { unit.shifts = [Shift { start: 0, end: none }] }
     }
-    :travel(_) => {
-      places = day.flights.map(flight => flight.gate) + day.roster.units.map(unit => unit.base)
-      last = places.map(place => Int(place)).max() else 0
-      rows = List.filled_by(last + 1, place => "0,{place},0")
-      day.apron = apron.parse("from,to,minutes\n{rows.join("\n")}")
+    :travel(_) => redraw(edit day, places_of(day), _ => 0)
+    :gate_clash(gate) => {
+      // Each of the gate's flights gets a stand of its own, in the same spot.
+      var spots = places_of(day)
+      for edit flight in day.flights {
+        if flight.gate != gate { continue }
+        flight.gate = PlaceId(spots.size)
+        spots.push(gate)
+      }
+
+      redraw(edit day, spots, minutes => minutes)
     }
-    :gate_clash(_) | :short_turn(_) => return none
+    :short_turn(id) => {
+      // The flight's tasks are cut to fit. A later due_out would keep its gate just as long.
+      var plan = copy day.plans[day.flights[id].plan]
+      for edit task in plan.tasks { task.minutes = max(task.minutes - overrun(day, id, task), 1) }
+      day.flights[id].plan = PlanId(day.plans.size)
+      day.plans.push(plan)
+    }
   }
 
   day
+}
+
+// The minutes by which the longest sequence that has this task is too long for the flight.
+fn overrun(day: Day, id: FlightId, task: Task) -> Int {
+  ground_time = day.flights[id].due_out - day.flights[id].due_in
+  max(task.earliest + task.minutes + task.remaining - ground_time, 0)
+}
+
+// The places up to the last that the day uses.
+pub fn places_of(day: Day) -> List<PlaceId> {
+  used = day.flights.map(flight => flight.gate) + day.roster.units.map(unit => unit.base)
+  List.filled_by((used.map(place => Int(place)).max() else 0) + 1, at => PlaceId(at))
+}
+
+// Makes an apron with a place at each of these spots on the old one, and changes each trip's time.
+pub fn redraw(edit day: Day, spots: [PlaceId], changed: fn(Int) -> Int) {
+  var rows = "from,to,minutes\n"
+  for from, here in spots {
+    for to, there in spots {
+      rows.add("{from},{to},{changed(day.apron.travel(here, there))}\n")
+    }
+  }
+
+  day.apron = apron.parse(rows)
 }
 
 // Whether the flight leaves just as late without the cause, after the very waits that it really
 // had. That leaves out exact ties, and days on which the cause changed who was served first.
 pub fn changed_nothing(day: Day, played: Schedule, flight: FlightId, cause: Cause) -> Bool {
   if last_straws(day, played, flight).has(cause) { return false }
-  edited = without(day, cause) else return false
+  edited = without(day, cause)
   replayed = dispatch.play(edited)
   replayed.turns[flight].departed == played.turns[flight].departed
-    and order_of(edited, replayed) == order_of(edited, played)
+    and is_in_same_order(edited, played, replayed)
+}
+
+// Whether everyone was served in the same order, once the day had been edited.
+pub fn is_in_same_order(edited: Day, played: Schedule, replayed: Schedule) -> Bool {
+  order_of(edited, replayed) == order_of(edited, played)
 }
 
 // Who came before whom, with no times.
@@ -53,7 +94,11 @@ type Order {
 }
 
 fn order_of(day: Day, played: Schedule) -> Order {
-  gates = played.turns.items.map(turn => turn.follows)
+  gates = day.flight_ids().map(id => {
+    ahead = try played.turns[id].follows
+    if day.flights[ahead].gate == day.flights[id].gate { some(ahead) } else { none }
+  })
+
   var order = Order { gates, queues: Map(), shifts: Map(), pairs: Set() }
   for job in played.jobs {
     for Assignment { unit, .. } in job.assignments {
@@ -89,8 +134,10 @@ fn last_straws_of_job(day: Day, played: Schedule, job: Job) -> Set<Cause> {
   flight = day.flights[job.flight]
   task = day.task(job.flight, job.task)
   var causes = Set<Cause>()
+  if overrun(day, job.flight, task) > 0 { causes.add(:short_turn(job.flight)) }
   if flight.arrival == job.start { causes.add(:late_arrival(job.flight)) }
   if played.turns[job.flight].follows is some(ahead) and played.turns[ahead].departed == job.start {
+    causes.add(:gate_clash(flight.gate))
     causes.add_all(last_straws(day, played, ahead))
   }
 
