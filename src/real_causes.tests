@@ -2,12 +2,13 @@
 import random
 import ./blame
 import ./cause { Cause }
+import ./clock
 import ./day { Day, Flight, FlightId }
 import ./dispatch
 import ./plan { Plan, Task, TaskId }
 import ./replay
 import ./roster { KindId, Shift, Unit, UnitId }
-import ./samples { random_day }
+import ./samples { day_of, random_day, slices }
 import ./schedule { Schedule }
 
 fn is_due_during(task: Task, other: Task) -> Bool {
@@ -176,4 +177,112 @@ test "a mishap that changes the order is seldom left with no share" {
 
   expect tallies.map(tally => (tally.in_order, tally.reordered, tally.unblamed))
     == [(2052, 1047, 96), (834, 406, 19), (1410, 936, 35), (1438, 1055, 0), (392, 135, 9)]
+}
+
+// A day with no slack to absorb a cause, and plenty of shortages to hide one. Every flight is due
+// in within one task's length of the others, and goes through the same units with no minute to
+// spare. It begins with two inspections, which `has_pair` keeps apart.
+fn rush_day(seed: u32, has_pair: Bool) -> Day {
+  var rng = random.new(seed), units = List<Text>(), flights = List<Text>(), ground_time = 3
+  var tasks: List<Text> = ["jet,left,3,,", "jet,right,3,,"], after = "left + right"
+  for step in 0..rng.between(2, 3) {
+    minutes = rng.between(10, 15)
+    tasks.push("jet,t{step},{minutes},kind{step},{after}")
+    units.push("U{step},kind{step},G{rng.below(4)},{clock.text(rng.between(570, 625))},")
+    ground_time += minutes
+    after = "t{step}"
+  }
+
+  for number in 0..rng.between(2, 4) {
+    due_in = 600 + 3 * number
+    arrival = due_in
+      + if rng.chance(0.4) {
+        0
+      } else {
+        rng.between(1, if rng.chance(0.5) { 5 } else { 40 })
+      }
+
+    times = [due_in, arrival, due_in + ground_time].map(time => clock.text(time))
+    flights.push("F{number},jet,G{number},{times.join(",")}")
+  }
+
+  pairs: List<Str> = if has_pair { ["jet,left,right"] } else { [] }
+  travel = List.filled_by(3, at => "G{rng.below(at + 1)},G{at + 1},{rng.below(4)}")
+  day_of(slices(flights), slices(tasks), slices(units), pairs, travel.join("\n"))
+}
+
+// A flight's share for a cause, beside the minutes that it would save if that were gone.
+type Saving { flight: FlightId, cause: Cause, saved: Int, share: Int, is_in_order: Bool }
+
+// Replays the day without each of its late arrivals and pairs.
+fn savings(day: Day) -> List<Saving> {
+  var suspects = List<Cause>(), found = List<Saving>()
+  for id: FlightId, flight in day.flights {
+    if flight.arrival > flight.due_in { suspects.push(:late_arrival(id)) }
+    for task_id: TaskId, task in day.plan_of(id).tasks {
+      for other in task.excludes { suspects.push_unique(cause.pair(day, id, task_id, other)) }
+    }
+  }
+
+  played = dispatch.play(day)
+  traced = blame.trace(day, played)
+  for suspect in suspects {
+    edited = replay.without(day, suspect)
+    replayed = dispatch.play(edited)
+    is_in_order = rounds_of(edited, replayed) == rounds_of(edited, played)
+    for flight in played.late_flights(day) {
+      delay = traced.delay(flight)
+      saved = delay.total - (replayed.delay(edited, flight) else continue)
+      share = delay.by_cause().get(suspect) else 0
+      if saved > 0 {
+        found.push(Saving { flight, cause: suspect, saved, share, is_in_order })
+      }
+    }
+  }
+
+  found
+}
+
+test "with no slack, a flight's own late arrival and its pair keep their blame among other waits" (
+  seed: u32,
+  has_pair: Bool,
+) {
+  for each in savings(rush_day(seed, has_pair)) {
+    if each.cause is :late_arrival(late) and late != each.flight { continue }
+    expect each.share >= if each.is_in_order { each.saved } else { 1 }
+  }
+}
+
+// With several late flights, one's lateness can absorb another's, as slack does.
+test "with no slack, the one late arrival keeps its blame all down the chain" (
+  seed: u32,
+  has_pair: Bool,
+) {
+  var day = rush_day(seed, has_pair)
+  late = day.flights.find_where(flight => flight.arrival > flight.due_in)
+  for at in 0..day.flights.size {
+    if at != late { day.flights[at].arrival = day.flights[at].due_in }
+  }
+
+  for each in savings(day).filter(saving => saving.is_in_order) { expect each.share >= each.saved }
+}
+
+// Returns how many of the savings there are, and how many of those have no share.
+fn losses(all: [Saving]) -> (Int, Int) { (all.size, all.count(each => each.share == 0)) }
+
+// README.md quotes these figures. There's slack on these days, and often more than one cause that
+// would save the same minutes, so no exact rule holds.
+test "on tangled days, no more real causes go without a share than is known" {
+  set_time_limit(120s)
+  var own = List<Saving>(), others = List<Saving>(), pairs = List<Saving>()
+  for seed in u32(0)..2000 {
+    for each in savings(random_day(seed)).filter(saving => saving.is_in_order) {
+      match each.cause {
+        :late_arrival(late) => if late == each.flight { own.push(each) } else { others.push(each) }
+        else => pairs.push(each)
+      }
+    }
+  }
+
+  expect [losses(own), losses(others), losses(pairs)] == [(418, 3), (98, 9), (459, 222)]
 }
