@@ -56,7 +56,8 @@ None.
 - A wait for a later shift is a shortage only while an earlier shift had time for the task but its
   unit was busy, or was one of too few, and only if more units would have helped.
 - A wait isn't a shortage while another unit would have come but for its own holdup. Those minutes
-  go to that holdup's causes.
+  go to that holdup's causes. `explain` says that the task waited for that unit, or, if the unit
+  could have been there by the time that the task was ready, that it missed its chance to have it.
 
 ### Files
 - Names are case-sensitive, but column headings aren't. Extra columns are ignored.

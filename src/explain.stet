@@ -5,7 +5,7 @@ import ./clock
 import ./day { Day, FlightId }
 import ./layout
 import ./ledger { Ledger, Share }
-import ./schedule { JobId, Schedule }
+import ./schedule { Job, JobId, Schedule }
 import ./timeline
 
 pub fn report(day: Day, played: Schedule, flight: FlightId) -> Text {
@@ -60,7 +60,10 @@ fn wait_text(day: Day, played: Schedule, wait: Wait) -> Text {
       "{job_name(day, played, job)} couldn't overlap {job_until(day, played, holder)}"
     }
     :unit(job, unit, holder) => {
-      waited = "{job_name(day, played, job)} waited for {day.roster.units[unit].name}"
+      is_missed =
+        holder is some(other) and was_done_in_time(day, played.jobs[other], played.jobs[job])
+      verb = if is_missed { "missed its chance to have" } else { "waited for" }
+      waited = "{job_name(day, played, job)} {verb} {day.roster.units[unit].name}"
       if holder is some(other) {
         return "{waited}, which was on {job_until(day, played, other)}"
       }
@@ -69,6 +72,13 @@ fn wait_text(day: Day, played: Schedule, wait: Wait) -> Text {
       "{waited}, whose shift began at {clock.text(shift.start)}"
     }
   }
+}
+
+// Whether a unit could have come from `earlier` by the time that `job` was ready. A holdup can
+// still have cost the job that unit, as when it used up the unit's shift.
+fn was_done_in_time(day: Day, earlier: Job, job: Job) -> Bool {
+  trip = day.apron.travel(day.flights[earlier.flight].gate, day.flights[job.flight].gate)
+  earlier.end + trip <= job.ready
 }
 
 fn job_name(day: Day, played: Schedule, id: JobId) -> Text {

@@ -52,6 +52,25 @@ test "a cause that came by two routes shows both" {
     """
 }
 
+// T1's shift would have had room for both flights, if the crew had been there at 10:30.
+test "a unit that was done before the task was ready isn't said to have been waited for" {
+  day = day_of(
+    ["F1,jet,A,10:00,,10:45", "F2,jet,A,10:05,,10:50"],
+    ["jet,fuel,10,truck + crew,", "jet,close,5,,fuel"],
+    ["T1,truck,A,10:30,10:55", "T2,truck,A,11:10,", "R1,crew,A,10:45,"],
+  )
+
+  expect explanation(day) == """
+    30 min: no crew on shift
+      F2 fuel missed its chance to have T1, which was on F1 fuel until 10:55
+        because F1 fuel waited for R1, whose shift began at 10:45
+
+    5 min: no truck on shift
+      F2 fuel waited for T2, whose shift began at 11:10
+
+    """
+}
+
 test "a punctual flight has nothing to explain" {
   expect explanation(day_of(["F1,jet,A,10:00,,11:00"], ["jet,wash,5,,"], [])) == ""
 }
