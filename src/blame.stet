@@ -15,6 +15,27 @@ import ./schedule { Job, JobId, Schedule }
 
 const before_the_day = -1
 
+// How late the flight came in. One that isn't in the day can't be blamed at all.
+pub spec fn minutes_late(day: Day, id: FlightId) -> Int {
+  flight = day.flights.get(Int(id)) else return 0
+  max(flight.arrival - flight.due_in, 0)
+}
+
+// Whether no late arrival is the cause of more minutes than it was late.
+pub spec fn is_fair(day: Day, ledger: Ledger) -> Bool {
+  every id: FlightId { ledger.charged(:late_arrival(id)) <= minutes_late(day, id) }
+}
+
+spec fn is_fair_holdup(day: Day, wait: Holdup) -> Bool {
+  every id: FlightId {
+    wait.passes_at_most(:late_arrival(id), minutes_late(day, id))
+  }
+}
+
+spec fn is_fair_trace(day: Day, traced: Traced) -> Bool {
+  is_fair(day, traced.behind) and every _, ledger in traced.handed_on { is_fair(day, ledger) }
+}
+
 type Traced {
   behind: Ledger,
   handed_on: Map<KindId, Ledger>,  // The same minutes, as they concern its units' next jobs.
@@ -39,8 +60,14 @@ pub type Blame {
   last_spare: SideTable<KindId, Int>,    // The last minute that a unit had no job to go to.
   hindsight: Hindsight,
 }
+  claim every _, ledger in @delays { is_fair(@day, ledger) }
+  claim every _, ledger in @overstays { is_fair(@day, ledger) }
+  claim every _, ledger in @behind { is_fair(@day, ledger) }
+  claim every ledger in @handed_on.items { is_fair(@day, ledger) }
 
 pub fn trace(day: Day, played: Schedule) -> Blame {
+  claim identical(result.day, day) and identical(result.played, played)
+
   var blame = Blame {
     day,
     played,
@@ -62,6 +89,8 @@ pub fn trace(day: Day, played: Schedule) -> Blame {
 }
 
 fn Blame.record_job(edit self, id: JobId, traced: Traced) {
+  proved require is_fair_trace(@day, traced)
+
   job = @played.jobs[id]
   @record_main_shares(:job(id), traced.behind)
   @behind[id] = traced.behind
@@ -96,6 +125,8 @@ fn Blame.record_departure(edit self, id: FlightId) {
 // next flight if the departure waited for one of the tasks that don't fit. If it didn't, this
 // returns what did keep the gate.
 fn Blame.overstay(self, id: FlightId) -> Ledger? {
+  claim if result is some(ledger) { is_fair(@day, ledger) }
+
   flight = @day.flights[id]
   ground_time = flight.due_out - flight.due_in
   jobs = @played.turns[id].jobs.items.filter_map(job => job)
@@ -136,7 +167,9 @@ fn Blame.record_main_shares(edit self, holder: Holder, ledger: Ledger) {
 
 // Returns the root causes of a flight's delay. The flight has to be one that departed.
 pub fn Blame.delay(self, id: FlightId) -> Ledger {
-  claim @played.delay(@day, id) == result.total
+  claim @played.turns[id].departed is some(departed)
+    and result.total == departed - @day.flights[id].due_out
+  claim is_fair(@day, result)
 
   shares = @delays[id]
   if @played.delay(@day, id) != shares.total { panic("the shares don't add up to the delay") }
@@ -183,6 +216,8 @@ fn Blame.due(self, job: Job) -> Int {
 }
 
 fn Blame.trace_job(edit self, id: JobId) -> Traced {
+  claim is_fair_trace(@day, result)
+
   job = @played.jobs[id]
   task = @day.task(job.flight, job.task)
   turn = @played.turns[job.flight]
@@ -193,10 +228,14 @@ fn Blame.trace_job(edit self, id: JobId) -> Traced {
     holdup.after_all(task.after.map(earlier => @branch(turn.jobs[earlier])), due)
   }
 
+  prove is_fair(@day, ready)
+
   // These begin with one for each of `kinds`.
   kinds = Set.of(task.needs).keys()
   var holdups = kinds.map(kind => @unit_holdup(id, kind))
   for excluded in task.excludes {
+    invariant every each in holdups { is_fair_holdup(@day, each) }
+
     other = turn.jobs[excluded] else continue
 
     // One that was booked later only went first if it was in nobody's way.
@@ -211,11 +250,16 @@ fn Blame.trace_job(edit self, id: JobId) -> Traced {
   // Losing its place in a queue delays a job, but not the jobs behind it, which have the same work
   // ahead of them either way. They only lose by its missing a unit that was going spare.
   var handed_on = Map<KindId, Ledger>(), causes = ready.by_cause().keys()
+  prove is_fair(@day, behind)
   for at, kind in kinds {
+    invariant every _, each in handed_on { is_fair(@day, each) }
+
     var for_next = copy holdups
     closing = @last_closing(job, kind, holdups[at].until)
     for_next[at].last_chance = max(@last_spare[kind], closing)
+    prove every each in for_next { is_fair_holdup(@day, each) }
     ledger = holdup.after_waits(ready, due, for_next, cause => @hindsight.effect(id, cause, kind))
+    prove is_fair(@day, ledger)
     causes.append(ledger.by_cause().keys())
     handed_on[kind] = ledger
   }
@@ -226,6 +270,8 @@ fn Blame.trace_job(edit self, id: JobId) -> Traced {
 
 // Why the flight wasn't at its gate when it was due in.
 fn Blame.docking(self, id: FlightId) -> Ledger {
+  claim is_fair(@day, result)
+
   flight = @day.flights[id]
   own = Ledger.of(:late_arrival(id), max(flight.arrival - flight.due_in, 0))
   ahead = @played.turns[id].follows else return own
@@ -240,6 +286,8 @@ fn Blame.docking(self, id: FlightId) -> Ledger {
   last_chance = @last_to_outrank(id, ahead, @day.flights[ahead].arrival)
   gate = Holdup { wait: :gate(id, ahead), until, standing, holder, last_chance }
   lateness = if flight.due_in <= last_chance { Effect.cost_a_chance } else { :harmless }
+  prove is_fair(@day, own) and is_fair(@day, gate.holder)
+  prove is_fair_holdup(@day, gate)
   holdup.after_wait(own, flight.due_in, gate, _ => lateness)
 }
 
@@ -250,6 +298,8 @@ fn Blame.last_to_outrank(self, flight: FlightId, other: FlightId, joined: Int) -
 }
 
 fn Blame.exclusion_holdup(self, id: JobId, other_id: JobId) -> Holdup {
+  claim is_fair_holdup(@day, result)
+
   job = @played.jobs[id]
   other = @played.jobs[other_id]
   holder = @behind[other_id]
@@ -261,6 +311,8 @@ fn Blame.exclusion_holdup(self, id: JobId, other_id: JobId) -> Holdup {
 
 // If the job has several units of this kind, only the last to arrive held it up.
 fn Blame.unit_holdup(edit self, id: JobId, kind: KindId) -> Holdup {
+  claim is_fair_holdup(@day, result)
+
   job = @played.jobs[id]
   of_kind = job.assignments.filter(each => @day.roster.units[each.unit].kind == kind)
   assignment = of_kind.max_by(each => each.arrives) else panic("the job has what it needs")
@@ -295,6 +347,8 @@ fn Blame.job_in_shift(self, unit: UnitId, shift: Shift) -> JobId? {
 // The other units of this kind that would have been at the gate before `time`, if their last jobs
 // had been on schedule.
 fn Blame.absentees(self, job_id: JobId, kind: KindId, time: Int) -> List<Absentee> {
+  claim every absentee in result { is_fair(@day, absentee.behind) }
+
   job = @played.jobs[job_id]
   var absentees = List<Absentee>()
   for id: UnitId, unit in @day.roster.units {

@@ -18,11 +18,26 @@ pub data Holdup {
 // last job hadn't been behind schedule.
 pub data Absentee { wait: Wait, expected: Int, closes: Int, behind: Ledger }
 
+// Whether the wait has no minutes of its own for the cause, and none that it could pass on has more
+// than `limit`.
+pub spec fn Holdup.passes_at_most(self, cause: Cause, limit: Int) -> Bool {
+  @standing.charged(cause) == 0
+    and @holder.charged(cause) <= limit
+    and every absentee in @absentees { absentee.behind.charged(cause) <= limit }
+}
+
 // Returns the ledger of something that was due at `due`, was already behind by `own`, and then had
 // to wait. Of its own causes, only those that cost it a chance keep their blame. The wait would
 // have lasted just as long without any other, so it takes the blame for those minutes.
 pub fn after_wait(own: Ledger, due: Int, holdup: Holdup, effect_of: fn(Cause) -> Effect) -> Ledger {
   claim result.total == max(own.total, holdup.until - due)
+
+  // A cause that reaches the waiter by several ways is counted once.
+  claim every cause: Cause, limit: Int {
+    if own.charged(cause) <= limit and holdup.passes_at_most(cause, limit) {
+      result.charged(cause) <= limit
+    }
+  }
 
   behind = holdup.until - due
   if behind <= own.total { return own }
@@ -63,8 +78,20 @@ fn Holdup.longest_absence(
   to: Int,
   effect_of: fn(Cause) -> Effect,
 ) -> Ledger {
+  claim every cause: Cause, limit: Int {
+    if @passes_at_most(cause, limit) {
+      result.charged(cause) <= max(limit - own.charged(cause) - @holder.charged(cause), 0)
+    }
+  }
+
   var longest = Ledger()
   for Absentee { wait, expected, closes, behind } in @absentees {
+    invariant every cause: Cause, most: Int {
+      if @passes_at_most(cause, most) {
+        longest.charged(cause) <= max(most - own.charged(cause) - @holder.charged(cause), 0)
+      }
+    }
+
     low = max(from - expected, 0)
     limit = min(to, closes) - expected
     if min(limit, behind.total) - low <= longest.total { continue }
@@ -87,8 +114,21 @@ pub fn after_waits(
   holdups: [Holdup],
   effect_of: fn(Cause) -> Effect,
 ) -> Ledger {
+  claim every cause: Cause, limit: Int {
+    if own.charged(cause) <= limit and every each in holdups { each.passes_at_most(cause, limit) } {
+      result.charged(cause) <= limit
+    }
+  }
+
   var behind = own
   for holdup in holdups.sorted_by(each => each.until) {
+    invariant every cause: Cause, limit: Int {
+      if own.charged(cause) <= limit
+          and every each in holdups { each.passes_at_most(cause, limit) } {
+        behind.charged(cause) <= limit
+      }
+    }
+
     behind = after_wait(behind, due, holdup, effect_of)
   }
 
@@ -116,6 +156,10 @@ pub data Branch { end: Int, behind: Ledger }
 pub fn after_all(branches: [Branch], due: Int) -> Ledger {
   claim every branch in branches { result.total >= branch.end - due }
   claim result.total == 0 or any branch in branches { result.total == branch.end - due }
+  claim every cause: Cause {
+    result.charged(cause) == 0
+      or any branch in branches { result.charged(cause) <= branch.behind.charged(cause) }
+  }
 
   last = branches.max_by(branch => branch.end) else return Ledger()
   if last.end <= due { return Ledger() }
