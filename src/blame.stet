@@ -65,7 +65,7 @@ pub type Blame {
   claim every _, ledger in @behind { is_fair(@day, ledger) }
   claim every ledger in @handed_on.items { is_fair(@day, ledger) }
 
-pub fn trace(day: Day, played: Schedule) -> Blame {
+pub fn trace(day: Day, played: Schedule) -> Blame uses nothing {
   claim identical(result.day, day) and identical(result.played, played)
 
   var blame = Blame {

@@ -8,7 +8,7 @@ import ./summary
 // What's compared of one run. A flight's delay is none if it never departs.
 pub type Run { delays: Map<Text, Int?>, causes: Map<Text, Int>, totals: Text }
 
-pub fn Run.new(day: Day, played: Schedule) -> Run {
+pub fn Run.new(day: Day, played: Schedule) -> Run uses nothing {
   var delays = Map<Text, Int?>(), causes = Map<Text, Int>()
   for id: FlightId, flight in day.flights { delays[flight.name] = played.delay(day, id) }
   for (cause, minutes) in blame.trace(day, played).whole_day().ranked() {
@@ -18,7 +18,7 @@ pub fn Run.new(day: Day, played: Schedule) -> Run {
   Run { delays, causes, totals: summary.totals(day, played) }
 }
 
-pub fn report(before: Run, after: Run) -> Text {
+pub fn report(before: Run, after: Run) -> Text uses nothing {
   layout.sections([flight_table(before, after), cause_table(before, after), verdict(before, after)])
 }
 

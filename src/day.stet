@@ -29,7 +29,7 @@ pub fn Day.find_flight(self, name: Str) -> FlightId? {
   @flights.find_where(flight => flight.name == name).map(at => FlightId(at))
 }
 
-pub fn parse(files: Files) -> Day {
+pub fn parse(files: Files) -> Day uses nothing {
   places = apron.parse(files.travel)
   units = roster.parse(files.units, places)
   plans = plan.parse(files.tasks, files.exclusions, units)

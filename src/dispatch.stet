@@ -32,7 +32,7 @@ type Dispatcher {
   wakeups: Heap<Int>,         // The times at which a request may become possible.
 }
 
-pub fn play(day: Day) -> Schedule {
+pub fn play(day: Day) -> Schedule uses nothing {
   claim rules.no_unit_has_two_jobs_at_once(result.jobs)
   claim rules.no_unit_fills_two_places(result.jobs)
   claim rules.units_travel_and_work_on_shift(day, result.jobs)

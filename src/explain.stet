@@ -8,7 +8,7 @@ import ./ledger { Ledger, Share }
 import ./schedule { Job, JobId, Schedule }
 import ./timeline
 
-pub fn report(day: Day, played: Schedule, flight: FlightId) -> Text {
+pub fn report(day: Day, played: Schedule, flight: FlightId) -> Text uses nothing {
   var parts: List<Text> = [timeline.of_flight(day, played, flight)]
   if played.turns[flight].departed is not none {
     traced = blame.trace(day, played)

@@ -48,7 +48,7 @@ fn load(folder: Path) -> Day {
   day.parse(files) catch Mistake(mistake) { fail Refusal { message: "{folder}/{mistake}" } }
 }
 
-fn Options.applied_to(self, take given: Day) -> Day {
+fn Options.applied_to(self, take given: Day) -> Day uses nothing {
   for name in @add {
     if not given.roster.add_like(name) {
       fail Refusal { message: "--add: there's no unit or kind called {name}" }

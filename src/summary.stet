@@ -7,7 +7,7 @@ import ./layout
 import ./plan { TaskId }
 import ./schedule { Schedule }
 
-pub fn report(day: Day, played: Schedule) -> Text {
+pub fn report(day: Day, played: Schedule) -> Text uses nothing {
   traced = blame.trace(day, played)
   layout.sections([
     flight_table(day, played),

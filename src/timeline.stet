@@ -120,7 +120,7 @@ fn shift_text(shift: Shift) -> Text {
 pub data UnknownName { name: Text }
 
 // Prints the flights and units that have these names, or all of them if there are no names.
-pub fn report(day: Day, played: Schedule, names: [Text]) -> Text {
+pub fn report(day: Day, played: Schedule, names: [Text]) -> Text uses nothing {
   for name in names {
     if day.find_flight(name) is none and day.roster.find_unit(name) is none {
       fail UnknownName { name }
