@@ -1,3 +1,4 @@
+import random
 import ./apron
 import ./sheet { Mistake }
 
@@ -41,4 +42,55 @@ test "a misspelled exclusion is refused, and not skipped" {
     "jet,a,5,,\njet,b,5,,",
     each("jet,a,c", "jet,c,a", "prop,a,b", "jet,a,a"),
   ) fails Mistake { file: "exclusions.csv", line: 2, .. }
+}
+
+// A task as the planner means it. It's named by its number, and only follows lower numbers.
+type Meant { minutes: Int, crews: Int, after: List<Int> }
+
+fn longest_to_end_of(meant: [Meant], number: Int) -> Int {
+  before = meant[number].after.map(earlier => longest_to_end_of(meant, earlier))
+  (before.max() else 0) + meant[number].minutes
+}
+
+fn longest_after(meant: [Meant], number: Int) -> Int {
+  var longest = 0
+  for later, task in meant {
+    if task.after.has(number) {
+      longest = max(longest, task.minutes + longest_after(meant, later))
+    }
+  }
+
+  longest
+}
+
+// The claims about order and exclusions take the plan as given.
+test "a plan has just the links that its rows name, whatever their order" (seed: u32) {
+  var rng = random.new(seed), meant = List<Meant>(), pairs = List<(Int, Int)>(), rows = List<Text>()
+  for number in 0..rng.between(1, 6) {
+    var task = Meant { minutes: rng.between(1, 20), crews: rng.below(3), after: [] }
+    for earlier in 0..number {
+      if rng.chance(0.4) { task.after.push(earlier) }
+      if rng.chance(0.2) { pairs.push((number, earlier)) }
+      if rng.chance(0.2) { pairs.push((earlier, number)) }
+    }
+
+    needs = List.filled(task.crews, "crew").join("+")
+    rows.push("jet,{number},{task.minutes},{needs},{task.after.map(each => "{each}").join("+")}")
+    meant.push(task)
+  }
+
+  rng.shuffle(edit rows)
+  exclusions = pairs.map(((one, other)) => "jet,{one},{other}")
+  [plan] = plans_of(rows.join("\n"), exclusions.join("\n")) else panic("there's one aircraft")
+  numbers = plan.tasks.map(task => task.name.to_int() else panic("it's named by its number"))
+  expect numbers.sorted() == List.filled_by(meant.size, number => number)
+  for at, task in plan.tasks {
+    number = numbers[at]
+    expect (task.minutes, task.needs.size) == (meant[number].minutes, meant[number].crews)
+    expect task.after.map(id => numbers[Int(id)]) == meant[number].after
+    expect task.excludes.map(id => numbers[Int(id)]).sorted()
+      == numbers.filter(other => pairs.has((number, other)) or pairs.has((other, number))).sorted()
+    expect task.earliest + task.minutes == longest_to_end_of(meant, number)
+    expect task.remaining == longest_after(meant, number)
+  }
 }
