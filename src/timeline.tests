@@ -1,5 +1,5 @@
 import ./dispatch
-import ./samples { day_of, random_day }
+import ./samples { choppy_day, day_of, random_day }
 
 fn timelines(day: Day, names: List<Text> = []) -> Text { report(day, dispatch.play(day), names) }
 
@@ -45,4 +45,57 @@ test "every job has a bar, however short it is" (seed: u32) {
   day = random_day(seed)
   bars = timelines(day).lines().count(line => line.starts_with("  ") and line.contains("█"))
   expect bars == dispatch.play(day).jobs.size
+}
+
+// The rows of a timeline, without its heading or its bars, and with one space between their words.
+fn rows_of(printed: Str) -> List<Text> {
+  printed.lines().filter(line => line.starts_with("  ")).map(line => {
+    line.words().filter(word => not ["█", "·", "|"].any(mark => word.contains(mark))).join(" ")
+  })
+}
+
+// The claims stop at the schedule, so this follows it to what's printed.
+test "a flight's timeline has its times, and each job's times and units" (seed: u32) {
+  day = choppy_day(seed)
+  played = dispatch.play(day)
+  for id: FlightId, flight in day.flights {
+    departed = played.turns[id].departed else continue
+    docked = played.turns[id].docked else panic("it departed")
+    printed = report(day, played, [flight.name])
+    expect printed.contains("arrived {clock.text(flight.arrival)} ")
+    expect printed.contains("got its gate {clock.text(docked)},") == (docked > flight.arrival)
+    expect printed.contains("departed {clock.text(departed)} ")
+    expected: List<Text> = played.jobs.filter(job => job.flight == id).map(job => {
+      times = [job.ready, job.start, job.end].map(time => clock.text(time)).join(" ")
+      units = job.assignments.map(each => day.roster.units[each.unit].name).join(" + ")
+      copy "{day.task(id, job.task).name} {times} {units}".trim_end()
+    })
+
+    expect rows_of(printed)[1..].sorted() == expected.sorted()
+  }
+}
+
+test "a unit's timeline goes from its base through each of its jobs, by the apron's times" (
+  seed: u32,
+) {
+  day = choppy_day(seed)
+  played = dispatch.play(day)
+  for id: UnitId, unit in day.roster.units {
+    var expected = List<Text>(), place = unit.base
+    for job in played.jobs.filter(job => job.assignments.any(each => each.unit == id)) {
+      flight = day.flights[job.flight]
+      gate = day.apron.name(flight.gate)
+      start = clock.text(job.start)
+      leaves = job.start - day.apron.travel(place, flight.gate)
+      if leaves < job.start {
+        expected.push("{clock.text(leaves)}-{start} travel from {day.apron.name(place)} to {gate}")
+      }
+
+      task = day.task(job.flight, job.task)
+      expected.push("{start}-{clock.text(job.end)} {flight.name} {task.name} at {gate}")
+      place = flight.gate
+    }
+
+    expect rows_of(report(day, played, [unit.name])) == expected
+  }
 }
