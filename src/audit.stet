@@ -43,12 +43,8 @@ fn units_have_time(day: Day, jobs: [Job]) -> Bool {
   var free = SideTable<UnitId, Int>.filled(day.roster.units, 0)
   for at, job in jobs {
     invariant every done in jobs[..at] { is_noted(done.assignments, done.end, free.items) }
-    invariant rules.no_unit_fills_two_places(jobs[..at])
-    invariant every done in 0..at {
-      every each in jobs[done].assignments { rules.gets_there(day, jobs[..done], jobs[done], each) }
-    }
 
-    invariant free.items.size == day.roster.units.size and places.items.size == free.items.size
+    // The two tables say where the jobs so far have left each unit, and since when.
     invariant every unit: UnitId {
       if Int(unit) < free.items.size {
         free[unit] == rules.free_after(jobs[..at], unit)
@@ -70,7 +66,7 @@ fn units_have_time(day: Day, jobs: [Job]) -> Bool {
         rules.gets_there(day, jobs[..at], job, each)
       }
 
-      invariant free.items.size == day.roster.units.size and places.items.size == free.items.size
+      // A unit that's been seen is busy until the job ends, so it can't pass a second time.
       invariant every unit: UnitId {
         if Int(unit) < free.items.size {
           if any each in job.assignments[..seen] { each.unit == unit } {

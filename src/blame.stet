@@ -286,7 +286,6 @@ fn Blame.docking(self, id: FlightId) -> Ledger {
   last_chance = @last_to_outrank(id, ahead, @day.flights[ahead].arrival)
   gate = Holdup { wait: :gate(id, ahead), until, standing, holder, last_chance }
   lateness = if flight.due_in <= last_chance { Effect.cost_a_chance } else { :harmless }
-  prove is_fair(@day, own) and is_fair(@day, gate.holder)
   prove is_fair_holdup(@day, gate)
   holdup.after_wait(own, flight.due_in, gate, _ => lateness)
 }

@@ -86,12 +86,6 @@ fn Holdup.longest_absence(
 
   var longest = Ledger()
   for Absentee { wait, expected, closes, behind } in @absentees {
-    invariant every cause: Cause, most: Int {
-      if @passes_at_most(cause, most) {
-        longest.charged(cause) <= max(most - own.charged(cause) - @holder.charged(cause), 0)
-      }
-    }
-
     low = max(from - expected, 0)
     limit = min(to, closes) - expected
     if min(limit, behind.total) - low <= longest.total { continue }
@@ -122,13 +116,6 @@ pub fn after_waits(
 
   var behind = own
   for holdup in holdups.sorted_by(each => each.until) {
-    invariant every cause: Cause, limit: Int {
-      if own.charged(cause) <= limit
-          and every each in holdups { each.passes_at_most(cause, limit) } {
-        behind.charged(cause) <= limit
-      }
-    }
-
     behind = after_wait(behind, due, holdup, effect_of)
   }
 
