@@ -1,7 +1,11 @@
 # Notes
 
 ## Open questions about the spec
-None.
+- When several causes would each save the same minutes, or slack absorbs one of them, should each
+  still get a share? Rule 6 says that a real cause keeps its blame, but a minute has only one cause.
+  Today the earliest goes without. README.md says how often.
+- Should a flight blame its own short ground time when another wait set its departure? Today it does,
+  since the delay is measured from due_out.
 
 ## Rules that must always hold
 1. No crew or vehicle is in two places at once. It has the time to travel between its jobs, and it
@@ -51,7 +55,7 @@ None.
   exclusion, is absorbed before a cause that delayed both sides of it.
 - If the aircraft and a unit or gate become ready in the same minute, the aircraft's causes get the
   blame. Of two tasks that end together, the earlier row's do, and of two kinds of unit, the first
-  that the task lists.
+  that the task lists. A unit that comes just as an excluded task ends is blamed before the pair.
 - If a late flight then has to wait for a unit that's busy on schedule, that wait is a shortage.
 - A wait for a later shift is a shortage only while an earlier shift had time for the task but its
   unit was busy, or was one of too few, and only if more units would have helped.

@@ -64,26 +64,58 @@ The shares say what happened, and aren't a forecast. Removing a cause can reorde
 uncover a wait that it was hiding, so use `compare` to see what a change would save.
 
 ## How far to trust it
-**Checked on every run,** which stops before printing anything if a check fails:
-- An audit of the finished schedule checks travel, shifts, task order, exclusions, durations, each
-  task's units, gates and departures. It's proved that a schedule which passes has no unit on two
-  jobs at once, no task starting before one that it follows has ended, and no excluded pair
-  overlapping. The audit's other checks are only tested.
-- Each flight's shares add up to its delay. It's proved that grouping and ranking them by cause
-  keeps that total, and gives no cause zero minutes or less.
+**Checked on every run,** which stops before printing anything if a check fails. The dispatcher isn't
+proved right, but an audit checks each schedule that it makes, and it's proved that in one which passes:
+- No unit is on two jobs at once, or fills two places in one job. It has the time to come from its
+  base or its last job, and that trip and the job fit in one of its shifts.
+- No task starts until each task that it follows has been done and has ended. No excluded pair
+  overlaps, and no task is done twice.
+- Each task takes its full time, with a unit of the right kind for each need, while its aircraft is at
+  the gate.
+- No flight leaves early or with work undone, and no gate holds two aircraft at once.
 
-**Only tested:** which cause gets each minute, that no task waits needlessly, reading the files, and
-the printed reports. Blame is tested on worked examples, and on random days for never charging a late
-arrival more minutes than it was late. That a harmless holdup gets no blame is tested on examples,
-and by playing days again without a cause that they blame:
+It's also checked on every run that each flight's shares add up to its delay.
+
+**Proved:**
+- No flight's share for a late arrival is more minutes than that arrival was late.
+- Grouping and ranking a flight's shares keeps each cause's minutes, lists no cause twice, and gives
+  none zero minutes or less.
+
+The compiler also sees to it that parsing, playing and reporting a day use no clock, random numbers
+or other outside input.
+
+The proofs begin with the day as it was parsed, and end before anything is printed. They don't show
+that a run never stops at a check, and a schedule in which nothing happens would pass the audit.
+
+**Only tested,** on examples and on small random days:
+- Reading the files. Task links, pairs and travel times are compared with plain models.
+- Who is served first, which unit is sent, and that nothing waits needlessly. The dispatcher is
+  compared with a model that plays a minute at a time.
+- The printed reports. Timelines are read back and compared with the schedule. So is each step of
+  `explain`, which has to follow from the one before and end in its cause, with the minutes of `run`.
+- Which cause gets each minute, as follows.
+
+That a harmless holdup gets no blame is tested by playing days again without a cause that they blame:
 - A late arrival in a queue for one truck or one gate has to make the flight later, ties apart. So
-  does any holdup of a lone flight whose tasks share one crew.
-- On 4,000 tangled days, any cause has to, unless there's a tie or it changes the order of work.
-  That's not exact: a longer run found 9 shares that failed it among 420,000 late flights. Gate
-  clashes and short ground times aren't replayed.
+  does any holdup of a lone flight whose tasks share one crew, and a clash or a short ground time at
+  one crowded gate.
+- A flight's own short ground time has to get just the minutes that a later due_out would save.
+- On 4,000 tangled days, any other cause has to make the flight later, unless there's a tie or it
+  changes the order of work. That's not exact. In longer runs, 5 of 32,000 shares for a gate clash or
+  another flight's ground time failed it, and 9 for other causes did among 420,000 late flights.
 
-That a late arrival which did delay its flight keeps the blame is tested by replay on days with one
-truck. For other causes, and for flights down the chain, that's only tested on examples.
+That a cause which did delay a flight keeps its blame is tested by replay too:
+- On a day when nothing would wait, one late arrival, new pair, late shift, slower apron or longer
+  stay at a gate gets every minute of every flight's delay, if it leaves the order of work alone.
+- On crowded days with no slack, a flight's own late arrival always has a share. If the order of work
+  is the same without it, it gets at least the minutes that its removal saves. So does a pair, and so
+  does the day's only late arrival for each flight down the chain.
+
+Elsewhere a real cause can go without a share, and tests pin how often. Where the one mishap changed
+the order of work, 159 of 3,579 late flights gave it none (96 of 1,047 for a late arrival). On
+tangled days with slack, a cause whose removal saves time in the same order had no share in 3 of 418
+cases for a flight's own late arrival, 9 of 98 for another's, and 222 of 459 for a pair, which slack
+absorbs first. That a real shortage keeps its blame is only tested on examples.
 
 A day of 2,000 flights takes a fraction of a second, or a few seconds if it's understaffed. With one
 unit of each kind it takes about ten, and 600 MB.
