@@ -65,13 +65,14 @@ uncover a wait that it was hiding, so use `compare` to see what a change would s
 
 ## How far to trust it
 **Checked on every run,** which stops before printing anything if a check fails. The dispatcher isn't
-proved right, but an audit checks each schedule that it makes, and it's proved that in one which passes:
+proved right, but an audit checks each schedule that it makes, and it's proved that in one which
+passes:
 - No unit is on two jobs at once, or fills two places in one job. It has the time to come from its
   base or its last job, and that trip and the job fit in one of its shifts.
 - No task starts until each task that it follows has been done and has ended. No excluded pair
   overlaps, and no task is done twice.
-- Each task takes its full time, with a unit of the right kind for each need, while its aircraft is at
-  the gate.
+- Each task takes its full time, with a unit of the right kind for each need, while its aircraft is
+  at the gate.
 - No flight leaves early or with work undone, and no gate holds two aircraft at once.
 
 It's also checked on every run that each flight's shares add up to its delay.
