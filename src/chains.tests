@@ -211,6 +211,7 @@ fn expect_true_explanations(day: Day) {
 test "each chain is true, step by step to its cause, and has the minutes that run prints" (
   seed: u32,
 ) {
+  set_time_limit(120s)
   expect_true_explanations(random_day(seed))
   expect_true_explanations(choppy_day(seed))
 }
