@@ -89,6 +89,19 @@ test "a late arrival is blamed if it cost the flight its turn, or the end of a s
     == "5 late arrival of F1, 25 no truck on shift"
 }
 
+test "a late arrival that cost a turn or a shift is blamed, though there was slack for its minutes" {
+  flights = ["F1,jet,A,10:04,,11:00", "F2,jet,B,10:00,10:05,10:30"]
+  expect causes(day_of(flights, [fuel], [truck])) == "13 truck shortage, 1 late arrival of F2"
+  shifts = ["T1,truck,A,,10:20", "T1,truck,A,11:00,"]
+  expect causes(day_of(["F1,jet,A,10:00,10:05,10:30"], [fuel], shifts))
+    == "49 no truck on shift, 1 late arrival of F1"
+}
+
+test "a late flight that lost its turn is blamed by the next to wait for its truck" {
+  flights = ["F1,jet,A,10:00,10:25,11:30", "F2,jet,B,10:20,,11:30", "F3,jet,C,10:50,,11:10"]
+  expect causes(day_of(flights, [fuel], [truck])) == "9 truck shortage, 1 late arrival of F1"
+}
+
 test "the end of a shift was no chance if its truck was busy until then" {
   flights = ["F1,jet,A,09:55,,11:00", "F2,jet,B,10:00,10:10,10:20"]
   shifts = ["T1,truck,A,,10:25", "T1,truck,A,11:00,"]
