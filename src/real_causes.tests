@@ -179,6 +179,52 @@ test "a mishap that changes the order is seldom left with no share" {
     == [(2052, 1047, 96), (834, 406, 19), (1410, 936, 35), (1438, 1055, 0), (392, 135, 9)]
 }
 
+// Flights with slack share three gates and one truck, which may take a break. Nothing waits, until
+// one of them comes in late. Returns the day and that flight.
+fn day_with_one_late_flight(seed: u32, has_break: Bool) -> (Day, FlightId) {
+  var rng = random.new(seed), units: List<Text> = ["T1,truck,A,,"]
+  if has_break {
+    pause = rng.between(620, 680)
+    resume = pause + rng.below(40)
+    units = ["T1,truck,A,,{clock.text(pause)}", "T1,truck,A,{clock.text(resume)},"]
+  }
+
+  flights = List.filled_by(8, number => {
+    due_in = if number == 0 { 600 } else { rng.between(600, 700) }
+    gate = ["A", "B", "C"][rng.below(3)]
+    "F{number},jet,{gate},{clock.text(due_in)},,{clock.text(due_in + rng.between(10, 30))}"
+  })
+
+  var day = day_of(slices(flights), ["jet,fuel,10,truck,"], slices(units))
+  for flight in replace(edit day.flights, []) {
+    day.flights.push(flight)
+    if not is_calm(day) { _ = day.flights.pop() }
+  }
+
+  late = FlightId(rng.below(day.flights.size))
+  day.flights[late].arrival += rng.between(1, 30)
+  (day, late)
+}
+
+// The late flights that give this one's arrival no share.
+fn not_blaming(day: Day, late: FlightId) -> List<FlightId> {
+  played = dispatch.play(day)
+  traced = blame.trace(day, played)
+  played.late_flights(day)
+    .filter(flight => { not traced.delay(flight).by_cause().has(:late_arrival(late)) })
+}
+
+// Every flight would be on time without it, so neither slack nor a change of order is an excuse.
+test "a late arrival that's the only reason for any delay keeps a share, whatever wait it led to" (
+  seed: u32,
+  has_break: Bool,
+) {
+  (day, late) = day_with_one_late_flight(seed, has_break)
+  unaware = not_blaming(day, late)
+  expect not unaware.has(late)
+  if not has_break { expect unaware == [] }
+}
+
 // A day with no slack to absorb a cause, and plenty of shortages to hide one. Every flight is due
 // in within one task's length of the others, and goes through the same units with no minute to
 // spare. It begins with two inspections, which `has_pair` keeps apart.
