@@ -52,7 +52,8 @@
   would save them. The next flight at the gate only blames it if the departure waited for one of the
   tasks that don't fit.
 - Slack absorbs the earliest holdups first. But a wait that would have come anyway, such as an
-  exclusion, is absorbed before a cause that delayed both sides of it.
+  exclusion, is absorbed before a cause that delayed both sides of it. And a holdup that cost a
+  turn or a shift keeps its last minute until the wait's own minutes have been absorbed.
 - If the aircraft and a unit or gate become ready in the same minute, the aircraft's causes get the
   blame. Of two tasks that end together, the earlier row's do, and of two kinds of unit, the first
   that the task lists. A unit that comes just as an excluded task ends is blamed before the pair.

@@ -13,12 +13,16 @@ Build it with `stet release -o out/turnaround`, and try it on the example day:
 
 `explain` prints the flight's timeline, and then:
 
-    15 min: late arrival of NW101
+    16 min: late arrival of NW101
       NW205 fuel waited for Truck1, which was on NW101 fuel until 07:37
         because NW101 arrived at 06:55, not 06:30
 
-    8 min: fuel can't overlap board on the A320
+    6 min: fuel can't overlap board on the A320
       NW205 fuel couldn't overlap NW205 board until 07:47
+
+    1 min: fuel truck shortage
+      NW205 fuel waited for Truck1, which was on NW101 fuel until 07:37
+        because NW101 fuel waited for Truck1, which was on RG310 fuel until 07:11
 
 A *unit* is a crew or a vehicle. Every command takes `--add UNIT`, which copies that unit or the
 first of that kind, and `--remove UNIT`. `compare DAY OTHER` compares two folders, and applies those
@@ -55,9 +59,9 @@ late arrival gets none, for example, if the crew's shift hadn't begun anyway.
 
 That's judged from the day as it was played, and not by playing it again. So a cause can keep its
 blame in an exact tie, or where a second obstacle, which never came into play, would have cost as
-much. On 6,000 small, crowded random days, 5.8% of the shares for late arrivals (346 of 5,979) were
-for a flight that leaves no sooner with that arrival on time. It leaves at the same minute in 1.8%,
-and later in the other 3.9%. The other way round, a cause that mattered can go without a share, as
+much. On 6,000 small, crowded random days, 6.4% of the shares for late arrivals (425 of 6,670) were
+for a flight that leaves no sooner with that arrival on time. It leaves at the same minute in 2.2%,
+and later in the other 4.2%. The other way round, a cause that mattered can go without a share, as
 when slack absorbed its minutes, or it only mattered through the way that the queues fell.
 
 The shares say what happened, and aren't a forecast. Removing a cause can reorder the queues, or
@@ -111,11 +115,14 @@ That a cause which did delay a flight keeps its blame is tested by replay too:
 - On crowded days with no slack, a flight's own late arrival always has a share. If the order of work
   is the same without it, it gets at least the minutes that its removal saves. So does a pair, and so
   does the day's only late arrival for each flight down the chain.
+- Where flights with slack share three gates and one truck, and nothing would wait but for one late
+  arrival, every late flight gives that a share, whatever the order of work. If the truck takes a
+  break, that's only tested for the flight itself.
 
 Elsewhere a real cause can go without a share, and tests pin how often. Where the one mishap changed
-the order of work, 159 of 3,579 late flights gave it none (96 of 1,047 for a late arrival). On
-tangled days with slack, a cause whose removal saves time in the same order had no share in 3 of 418
-cases for a flight's own late arrival, 9 of 98 for another's, and 222 of 459 for a pair, which slack
+the order of work, 46 of 3,579 late flights gave it none (18 of 1,047 for a late arrival). On
+tangled days with slack, a cause whose removal saves time in the same order had no share in 0 of 418
+cases for a flight's own late arrival, 6 of 98 for another's, and 220 of 459 for a pair, which slack
 absorbs first. That a real shortage keeps its blame is only tested on examples.
 
 A day of 2,000 flights takes a fraction of a second, or a few seconds if it's understaffed. With one

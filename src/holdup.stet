@@ -59,14 +59,25 @@ pub fn after_wait(own: Ledger, due: Int, holdup: Holdup, effect_of: fn(Cause) ->
   from = due + kept.total
   to = from + unexplained - inherited.total
   absence = holdup.longest_absence(own, from, to, effect_of)
-  var result = kept
+
+  // A cause that cost a chance has its last minute above the wait that it led to, so that slack
+  // can't absorb all of the cause and leave the wait.
+  (earlier, last_minutes) = kept.split(a_minute_less_of_each(kept))
+  var result = earlier
   result.add_all(
     holdup.standing.top(to - from - absence.total).via(holdup.wait, is_inherited: false)
   )
+  result.add_all(last_minutes)
   result.add_all(absence)
   result.add_all(common)
   result.add_all(inherited.via(holdup.wait, is_inherited: true))
   result
+}
+
+fn a_minute_less_of_each(ledger: Ledger) -> Ledger {
+  var less = Ledger()
+  for cause, minutes in ledger.by_cause() { less.add(Share { cause, minutes: minutes - 1 }) }
+  less
 }
 
 // A wait isn't a shortage while another unit would have been there but for its own holdup. This

@@ -176,7 +176,7 @@ test "a mishap that changes the order is seldom left with no share" {
   }
 
   expect tallies.map(tally => (tally.in_order, tally.reordered, tally.unblamed))
-    == [(2052, 1047, 96), (834, 406, 19), (1410, 936, 35), (1438, 1055, 0), (392, 135, 9)]
+    == [(2052, 1047, 18), (834, 406, 11), (1410, 936, 13), (1438, 1055, 0), (392, 135, 4)]
 }
 
 // Flights with slack share three gates and one truck, which may take a break. Nothing waits, until
@@ -330,5 +330,5 @@ test "on tangled days, no more real causes go without a share than is known" {
     }
   }
 
-  expect [losses(own), losses(others), losses(pairs)] == [(418, 3), (98, 9), (459, 222)]
+  expect [losses(own), losses(others), losses(pairs)] == [(418, 0), (98, 6), (459, 220)]
 }
