@@ -44,6 +44,13 @@ test "a truck that was held up passes the blame on, even if another truck does t
     == "10 truck shortage, 5 late arrival of F1"
 }
 
+test "a truck that was held up until its break passes the blame on, though it does the job later" {
+  flights = ["F1,jet,A,10:00,10:15,11:00", "F2,jet,B,10:20,,10:40"]
+  shifts: List<Text> = ["T1,truck,A,,10:50", "{each("T2", "T1")},truck,A,11:00,"]
+  expect causes(day_of(flights, [fuel], slices(shifts)))
+    == "29 no truck on shift, 11 late arrival of F1"
+}
+
 test "a very late flight keeps the blame for its lateness when it also has a short wait" {
   flights = ["F1,jet,A,12:42,,14:00", "F2,jet,B,10:00,13:00,10:20"]
   expect causes(day_of(flights, [fuel], [truck])) == "180 late arrival of F2, 2 truck shortage"
