@@ -207,8 +207,7 @@ fn day_with_one_late_flight(seed: u32, has_break: Bool) -> (Day, FlightId) {
 }
 
 // The late flights that give this one's arrival no share.
-fn not_blaming(day: Day, late: FlightId) -> List<FlightId> {
-  played = dispatch.play(day)
+fn not_blaming(day: Day, played: Schedule, late: FlightId) -> List<FlightId> {
   traced = blame.trace(day, played)
   played.late_flights(day)
     .filter(flight => { not traced.delay(flight).by_cause().has(:late_arrival(late)) })
@@ -220,9 +219,21 @@ test "a late arrival that's the only reason for any delay keeps a share, whateve
   has_break: Bool,
 ) {
   (day, late) = day_with_one_late_flight(seed, has_break)
-  unaware = not_blaming(day, late)
+  unaware = not_blaming(day, dispatch.play(day), late)
   expect not unaware.has(late)
   if not has_break { expect unaware == [] }
+}
+
+// If the late flight had to wait too, the minutes that cross the break can be that wait's.
+test "a late flight that's served at once is blamed by all that it delays, across a break" (
+  seeds: [u32; 20],
+) {
+  for seed in seeds {
+    (day, late) = day_with_one_late_flight(seed, has_break: true)
+    played = dispatch.play(day)
+    if played.job_for(late, TaskId(0))?.start != day.flights[late].arrival { continue }
+    expect not_blaming(day, played, late) == []
+  }
 }
 
 // A day with no slack to absorb a cause, and plenty of shortages to hide one. Every flight is due
