@@ -63,6 +63,7 @@
 - A wait isn't a shortage while another unit would have come but for its own holdup. Those minutes
   go to that holdup's causes. `explain` says that the task waited for that unit, or, if the unit
   could have been there by the time that the task was ready, that it missed its chance to have it.
+  The same goes for the task's own unit, if its holdup put the task off until after its break.
 
 ### Files
 - Names are case-sensitive, but column headings aren't. Extra columns are ignored.

@@ -59,8 +59,8 @@ late arrival gets none, for example, if the crew's shift hadn't begun anyway.
 
 That's judged from the day as it was played, and not by playing it again. So a cause can keep its
 blame in an exact tie, or where a second obstacle, which never came into play, would have cost as
-much. On 6,000 small, crowded random days, 6.4% of the shares for late arrivals (425 of 6,670) were
-for a flight that leaves no sooner with that arrival on time. It leaves at the same minute in 2.2%,
+much. On 6,000 small, crowded random days, 6.5% of the shares for late arrivals (435 of 6,715) were
+for a flight that leaves no sooner with that arrival on time. It leaves at the same minute in 2.3%,
 and later in the other 4.2%. The other way round, a cause that mattered can go without a share, as
 when slack absorbed its minutes, or it only mattered through the way that the queues fell.
 
@@ -117,12 +117,12 @@ That a cause which did delay a flight keeps its blame is tested by replay too:
   does the day's only late arrival for each flight down the chain.
 - Where flights with slack share three gates and one truck, and nothing would wait but for one late
   arrival, every late flight gives that a share, whatever the order of work. If the truck takes a
-  break, that's only tested for the flight itself.
+  break and the late flight has to wait too, that's only tested for the flight itself.
 
 Elsewhere a real cause can go without a share, and tests pin how often. Where the one mishap changed
 the order of work, 46 of 3,579 late flights gave it none (18 of 1,047 for a late arrival). On
 tangled days with slack, a cause whose removal saves time in the same order had no share in 0 of 418
-cases for a flight's own late arrival, 6 of 98 for another's, and 220 of 459 for a pair, which slack
+cases for a flight's own late arrival, 5 of 98 for another's, and 220 of 459 for a pair, which slack
 absorbs first. That a real shortage keeps its blame is only tested on examples.
 
 A day of 2,000 flights takes a fraction of a second, or a few seconds if it's understaffed. With one

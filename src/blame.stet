@@ -344,17 +344,19 @@ fn Blame.job_in_shift(self, unit: UnitId, shift: Shift) -> JobId? {
 }
 
 // The other units of this kind that would have been at the gate before `time`, if their last jobs
-// had been on schedule.
+// had been on schedule. A unit that only came in a later shift was absent from its earlier one.
 fn Blame.absentees(self, job_id: JobId, kind: KindId, time: Int) -> List<Absentee> {
   claim every absentee in result { is_fair(@day, absentee.behind) }
 
   job = @played.jobs[job_id]
   var absentees = List<Absentee>()
   for id: UnitId, unit in @day.roster.units {
-    if unit.kind != kind or job.assignments.any(each => each.unit == id) { continue }
+    if unit.kind != kind { continue }
     other_id = @latest[id] else continue
     other = @played.jobs[other_id]
-    last = last_start(other.assignment_of(id).shift, job) else continue
+    shift = other.assignment_of(id).shift
+    if job.assignments.any(each => each.unit == id and each.shift == shift) { continue }
+    last = last_start(shift, job) else continue
     behind = @handed_on[id]
     travel = @day.apron.travel(@day.flights[other.flight].gate, @day.flights[job.flight].gate)
     expected = other.end - behind.total + travel

@@ -108,7 +108,7 @@ fn add_busy_wait(edit facts: Map<Text, Fact>, day: Day, job: Job, id: UnitId, ot
     if got_it { causes.push("{kind} shortage") }
     if got_it and trip > 0 { causes.push("{kind} travel time") }
     facts["{label(day, job)} waited for {busy}"] = held_by(job, other, causes)
-  } else if not got_it {
+  } else if not got_it or job.assignment_of(id).shift != other.assignment_of(id).shift {
     facts["{label(day, job)} missed its chance to have {busy}"] = held_by(job, other, [])
   }
 }
