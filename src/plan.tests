@@ -37,6 +37,15 @@ test "a task that can't be understood is refused" {
   expect plans_of("jet,a,5,,\n{second}") fails Mistake { file: "tasks.csv", line: 3, .. }
 }
 
+test "a list that could mean a task with a + in its name is refused" {
+  tasks = "jet,fuel,5,,\njet,load,5,,\njet,fuel+load,50,,\njet,close,1,,fuel+load"
+  expect plans_of(tasks) fails Mistake {
+    line: 5,
+    message: "after can't name fuel+load, since + joins a list (rename it)",
+    ..,
+  }
+}
+
 test "a misspelled exclusion is refused, and not skipped" {
   expect plans_of(
     "jet,a,5,,\njet,b,5,,",
