@@ -46,6 +46,40 @@ test "a list that could mean a task with a + in its name is refused" {
   }
 }
 
+// Each name is made of a few of the same words, so one is often a list of the others.
+fn names_with_plus_signs(seed: u32) -> List<Text> {
+  var rng = random.new(seed), names: List<Text> = ["a", "b", "c"]
+  for _ in 0..rng.below(3) {
+    words = List.filled_by(rng.between(2, 3), _ => ["a", "b", "c"][rng.below(3)])
+    names.push_unique(words.join(["+", " + "][rng.below(2)]))
+  }
+
+  rng.shuffle(edit names)
+  names
+}
+
+test "a task follows and needs just what it names, unless a + makes that unclear" (seed: u32) {
+  names = names_with_plus_signs(seed)
+  rows = names.map(name => "{name},{name},A,,\n").join("")
+  units = roster.parse("unit,kind,base,start,end\n{rows}", apron.parse("from,to,minutes\nA,B,5"))
+  listed = names[..2].join(" + ")
+  cells = each("{listed},", ",{listed}")
+  tasks = names.map(name => "jet,{name},5,,\n").join("") + "jet,last,5,{cells}"
+  plans = parse(
+    "aircraft,task,minutes,needs,after\n{tasks}",
+    "aircraft,task,other",
+    units,
+  ) catch _ {
+    expect names.any(
+      name => name.has('+') and listed.replace(" ", "").contains(name.replace(" ", ""))
+    )
+    return
+  }
+
+  last = plans[0].tasks[names.size]
+  expect last.needs.map(id => Int(id)) + last.after.map(id => Int(id)) == [0, 1]
+}
+
 test "a misspelled exclusion is refused, and not skipped" {
   expect plans_of(
     "jet,a,5,,\njet,b,5,,",
