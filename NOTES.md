@@ -67,6 +67,7 @@
 
 ### Files
 - Names are case-sensitive, but column headings aren't. Extra columns are ignored.
+- A task or kind may have a + in its name, but a list that could be naming it is refused.
 - Times go up to 99:59, durations are under 100 hours, and a task takes at least a minute.
 - An actual_in that's 12 hours or more before due_in is refused, as a likely slip at midnight.
 - Every gate and base has to be in travel.csv, and connected to the rest. A listed time stands even

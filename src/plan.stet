@@ -60,8 +60,9 @@ fn parse_plan(aircraft: Str, rows: [Row], roster: Roster) -> Plan {
     plan.tasks.push(task)
   }
 
+  task_names = plan.tasks.map(task => copy task.name)
   for at, row in rows {
-    for name in row.names("after") {
+    for name in row.names("after", task_names) {
       earlier = plan.task_named(name, row)
       plan.tasks[at].after.push_unique(earlier)
     }
@@ -87,7 +88,7 @@ fn parse_task(row: Row, roster: Roster) -> Task {
   minutes = row.minutes("minutes")
   if minutes == 0 { fail row.mistake("a task takes at least 1 minute") }
   var needs = List<KindId>()
-  for name in row.names("needs") {
+  for name in row.names("needs", roster.kinds) {
     needs.push(roster.find_kind(name) else fail row.mistake("there's no {name} in units.csv"))
   }
 

@@ -59,13 +59,22 @@ pub fn Row.name(self, column: Str) -> Text {
   @cell(column)
 }
 
-// Reads a list such as "ramp crew + loader". A blank cell is an empty list.
-pub fn Row.names(self, column: Str) -> List<Text> {
+// Reads a list such as "ramp crew + loader". A blank cell is an empty list. It's refused if it
+// could be naming one of the `known` names that has a + of its own.
+pub fn Row.names(self, column: Str, known: [Text]) -> List<Text> {
   if @is_blank(column) { return [] }
-  names: List<Text> = @cell(column).split('+').map(name => copy name.trim())
+  names = split_list(@cell(column))
   if names.has("") { fail @mistake("{column} needs a name on each side of a +") }
+  for name in known.filter(each => each.has('+')) {
+    if "+{names.join("+")}+".contains("+{split_list(name).join("+")}+") {
+      fail @mistake("{column} can't name {name}, since + joins a list (rename it)")
+    }
+  }
+
   names
 }
+
+fn split_list(text: Str) -> List<Text> { text.split('+').map(name => copy name.trim()) }
 
 pub fn Row.time(self, column: Str) -> Minutes {
   clock.parse(@cell(column)) else fail @mistake("{column} must be a time, such as 06:30")

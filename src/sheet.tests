@@ -16,9 +16,9 @@ test "a mistake names its file and line" {
 }
 
 test "a list is joined by plus signs" {
-  expect cell_row("ramp crew + loader").names("x") == ["ramp crew", "loader"]
-  expect cell_row("").names("x").is_empty()
-  expect cell_row("a +").names("x") fails Mistake { .. }
+  expect cell_row("ramp crew + loader").names("x", []) == ["ramp crew", "loader"]
+  expect cell_row("").names("x", []).is_empty()
+  expect cell_row("a +").names("x", []) fails Mistake { .. }
 }
 
 test "a cell has to fit its column" {
