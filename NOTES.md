@@ -1,11 +1,21 @@
 # Notes
 
 ## Open questions about the spec
-- When several causes would each save the same minutes, or slack absorbs one of them, should each
-  still get a share? Rule 6 says that a real cause keeps its blame, but a minute has only one cause.
-  Today the earliest goes without. README.md says how often.
+- How much should a holdup get when it cost a turn or a shift? A flight that's 5 minutes late, with
+  10 of slack, misses the truck and leaves 50 late. Today its arrival gets 1 minute and the roster
+  49, since slack takes the holdup's minutes first. It could get its 5, or, without rule 5's limit,
+  all 50. Either would change the owner's example, where 15 minutes late gets 10.
+- When several causes would each save the same minutes, should each still get a share? Rule 6 says
+  that a real cause keeps its blame, but a minute has only one cause. Today slack absorbs the
+  earliest, so a pair that the ground time allows for gets nothing. README.md says how often.
+- Should an early arrival be a root cause, or wait for its time? Today it takes a gate or a unit
+  from a punctual flight, which then blames "two flights need gate G" or a shortage.
+- If both tasks of a pair need the same crew, which is the cause? Today that tie goes to the
+  shortage, though another crew would save nothing. It could go to the pair.
 - Should a flight blame its own short ground time when another wait set its departure? Today it does,
   since the delay is measured from due_out.
+- Should an actual_in that's 12 hours or more after due_in be refused too? Today 23:55 for a flight
+  that's due at 00:05 counts as nearly a day late, and not as 10 minutes early.
 
 ## Rules that must always hold
 1. No crew or vehicle is in two places at once. It has the time to travel between its jobs, and it
@@ -66,7 +76,8 @@
   The same goes for the task's own unit, if its holdup put the task off until after its break.
 
 ### Files
-- Names are case-sensitive, but column headings aren't. Extra columns are ignored.
+- Names are case-sensitive, but column headings aren't. Extra columns are ignored, though no two
+  columns may have the same heading.
 - A task or kind may have a + in its name, but a list that could be naming it is refused.
 - Times go up to 99:59, durations are under 100 hours, and a task takes at least a minute.
 - An actual_in that's 12 hours or more before due_in is refused, as a likely slip at midnight.

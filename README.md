@@ -27,7 +27,7 @@ Build it with `stet release -o out/turnaround`, and try it on the example day:
 A *unit* is a crew or a vehicle. Every command takes `--add UNIT`, which copies that unit or the
 first of that kind, and `--remove UNIT`. `compare DAY OTHER` compares two folders, and applies those
 options to the second. The exit code is 0 if every flight departs, 1 if one never does, 2 for a
-mistake in the files or the command, and 3 if the output couldn't be written.
+mistake in the files or the command, 3 if the output couldn't be written, and 141 for a closed pipe.
 
 ## The files
 A day is a folder with five CSV files, each with a header row. Times are HH:MM, and go past 24:00
@@ -50,7 +50,7 @@ Gates and units go to whoever has waited longest. NOTES.md has the details.
 | too little ground time scheduled for F | F's longest sequence of tasks doesn't fit between due_in and due_out. |
 | A can't overlap B | One of an excluded pair had to wait for the other. |
 | two flights need gate G | The aircraft ahead was still within its own time there, or was late only in its place in the queue. |
-| KIND shortage | The units were too few or busy, and would have been even if their jobs had run to schedule. |
+| KIND shortage | The units were too few or busy, and would have been even if none of their jobs had run late. |
 | KIND travel time | The unit was on its way. |
 | no KIND on shift | No shift had room for the trip and the task. |
 
@@ -90,7 +90,8 @@ The compiler also sees to it that parsing, playing and reporting a day use no cl
 or other outside input.
 
 The proofs begin with the day as it was parsed, and end before anything is printed. They don't show
-that a run never stops at a check, and a schedule in which nothing happens would pass the audit.
+that a run never stops at a check, and a schedule in which nothing happens would pass the audit. Nor
+do they show that any cause is the right one: calling every minute a shortage would satisfy them.
 
 **Only tested,** on examples and on small random days:
 - Reading the files. Task links, pairs and travel times are compared with plain models.
@@ -106,8 +107,8 @@ That a harmless holdup gets no blame is tested by playing days again without a c
   one crowded gate.
 - A flight's own short ground time has to get just the minutes that a later due_out would save.
 - On 4,000 tangled days, any other cause has to make the flight later, unless there's a tie or it
-  changes the order of work. That's not exact. In longer runs, 5 of 32,000 shares for a gate clash or
-  another flight's ground time failed it, and 9 for other causes did among 420,000 late flights.
+  changes the order of work. That's not exact. In a longer run, 35 shares failed it, on 28 of
+  240,000 days.
 
 That a cause which did delay a flight keeps its blame is tested by replay too:
 - On a day when nothing would wait, one late arrival, new pair, late shift, slower apron or longer
