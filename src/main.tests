@@ -116,6 +116,16 @@ test "a missing or mistaken file is refused" with scenarios {
   })
 }
 
+test "an arrival that's 20 hours late is refused, as a slip at midnight" with scenarios {
+  with_day(() => {
+    save_day("late", ["F1,jet,A,00:05,20:04,00:31"], "T1,truck,A,,")
+    expect run_command("run late").stdout.contains("F1       1199   1199  late arrival of F1")
+    save_day("slip", ["F1,jet,A,00:05,{each("20:05", "23:55")},00:31"], "T1,truck,A,,")
+    reason = "actual_in is 20 hours or more after due_in (write 01:00 next day as 25:00)"
+    expect run_command("run slip") == refusal("slip/flights.csv, line 2: {reason}")
+  })
+}
+
 test "a reader that goes away ends the tool with 141" with scenarios {
   with_day(() => {
     process = start_command("run day")
