@@ -1,3 +1,4 @@
+import ./clock
 import ./samples { day_of }
 import ./sheet { Mistake }
 
@@ -24,5 +25,23 @@ test "a flight that can't be understood is refused" {
     file: "flights.csv",
     line: 3,
     ..,
+  }
+}
+
+type NearMidnight = Int where 22 * 60 <= it <= 26 * 60
+
+// Either time may be written as a clock shows it, with no hours past 24.
+test "an arrival near midnight is as late or as early as was meant, or it's refused" (
+  due_in: NearMidnight,
+  arrival: NearMidnight,
+) {
+  written_due_in = each(due_in, due_in % (24 * 60))
+  written_arrival = each(arrival, arrival % (24 * 60))
+  times = [written_due_in, written_arrival, written_due_in + 30].map(time => clock.text(time))
+  row = "F1,jet,A,{times.join(",")}"
+  if written_arrival - written_due_in == arrival - due_in {
+    expect flights_of([row]).map(flight => flight.arrival - flight.due_in) == [arrival - due_in]
+  } else {
+    expect flights_of([row]) fails Mistake { file: "flights.csv", line: 2, .. }
   }
 }
