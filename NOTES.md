@@ -14,8 +14,6 @@
   shortage, though another crew would save nothing. It could go to the pair.
 - Should a flight blame its own short ground time when another wait set its departure? Today it does,
   since the delay is measured from due_out.
-- Should an actual_in that's 12 hours or more after due_in be refused too? Today 23:55 for a flight
-  that's due at 00:05 counts as nearly a day late, and not as 10 minutes early.
 
 ## Rules that must always hold
 1. No crew or vehicle is in two places at once. It has the time to travel between its jobs, and it
@@ -80,7 +78,8 @@
   columns may have the same heading.
 - A task or kind may have a + in its name, but a list that could be naming it is refused.
 - Times go up to 99:59, durations are under 100 hours, and a task takes at least a minute.
-- An actual_in that's 12 hours or more before due_in is refused, as a likely slip at midnight.
+- An actual_in that's 12 hours or more before due_in, or 20 hours or more after it, is refused, as a
+  likely slip at midnight.
 - Every gate and base has to be in travel.csv, and connected to the rest. A listed time stands even
   if there's a quicker way round.
 - `--add` is applied before `--remove`, and names its copy of Truck1 `Truck1#2`.

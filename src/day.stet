@@ -15,8 +15,10 @@ pub data Day { apron: Apron, roster: Roster, plans: List<Plan>, flights: List<Fl
 // The contents of the five CSV files.
 pub data Files { flights: Text, tasks: Text, exclusions: Text, units: Text, travel: Text }
 
-// An arrival that's this early is taken for one just after midnight, with the wrong hour.
+// If an arrival is this far from its due_in, one of them is taken to be just after midnight, with
+// the wrong hour.
 const implausibly_early = 12 * 60
+const implausibly_late = 20 * 60
 const midnight_hint = "(write 01:00 next day as 25:00)"
 
 pub fn Day.flight_ids(self) -> List<FlightId> { List.filled_by(@flights.size, at => FlightId(at)) }
@@ -55,6 +57,10 @@ fn parse_flight(row: Row, places: Apron, plans: [Plan]) -> Flight {
 
   if due_in - arrival >= implausibly_early {
     fail row.mistake("actual_in is 12 hours or more before due_in {midnight_hint}")
+  }
+
+  if arrival - due_in >= implausibly_late {
+    fail row.mistake("actual_in is 20 hours or more after due_in {midnight_hint}")
   }
 
   Flight {
