@@ -169,6 +169,13 @@ test "a wait for a gate goes to whatever kept the aircraft ahead there" {
     == "5 two flights need gate A, 8 late arrival of F1"
 }
 
+test "an early arrival makes no clash at its gate, and blames what kept the flight ahead there" {
+  early = "F2,jet,A,10:35,09:55,10:55"
+  expect causes(day_of([early, "F1,jet,A,10:00,,10:30"], [fuel], [truck])) == ""
+  expect causes(day_of(["F1,jet,A,10:00,10:30,10:30", early], [fuel], [truck]))
+    == "15 late arrival of F1"
+}
+
 // F1's cleaning can't end before 10:30, and F2 needs the gate from 10:25, when F1 is due out.
 fn day_with_short_turn(truck_start: Str, exclusions: [Str] = []) -> Day {
   flights = ["F1,jet,A,10:00,,10:25", "F2,prop,A,10:25,,10:30"]

@@ -79,6 +79,17 @@ test "a gate holds one aircraft, in the order that they arrive" {
   expect departures(day_of(flights, [fuel], ["T1,truck,A,,"])) == ["10:50", "10:30"]
 }
 
+test "an early flight waits for those ahead of it at its gate, but not for its due_in" {
+  flights = [
+    "F1,jet,A,10:00,,10:40", "F2,jet,A,10:45,09:55,11:45", "F3,jet,B,10:00,10:30,10:30",
+    "F4,jet,B,10:35,10:05,10:55", "F5,jet,C,10:00,11:15,10:30", "F6,jet,C,10:40,10:20,10:50",
+  ]
+  day = day_of(flights, [fuel], ["T1,truck,A,,", "T2,truck,A,,", "T3,truck,A,,"])
+  expect departures(day) == ["10:40", "11:45", "10:50", "11:10", "11:35", "10:50"]
+  expect play(day).turns.items.filter_map(turn => turn.docked).map(time => clock.text(time))
+    == ["10:00", "10:40", "10:30", "10:50", "11:15", "10:20"]
+}
+
 test "a flight that outlasts the shifts never leaves, and keeps its gate" {
   flights = ["F1,jet,A,10:00,,10:30", "F2,glider,A,11:00,,11:30", "F3,glider,B,11:00,,11:30"]
   day = day_of(flights, [fuel, "glider,wash,5,,"], ["T1,truck,A,06:00,10:10"])
