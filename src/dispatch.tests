@@ -173,3 +173,36 @@ test "a job starts as soon as the last thing that it needs is there" (seed: u32)
     expect job.start == max(job.ready, times.max() else 0)
   }
 }
+
+// Whether `one` had its gate before `other`, which may never have had it.
+fn docked_first(played: Schedule, one: FlightId, other: FlightId) -> Bool {
+  played.turns[one].docked is some(time) and time < (played.turns[other].docked else (time + 1))
+}
+
+type Earliness = Int where 0 <= it <= 60
+
+// The flights share two gates, and their times are rounded so that many tie.
+test "coming in early never changes which flight has a gate first" (
+  seed: u32,
+  early: [Earliness; 7],
+) {
+  var day = random_day(seed)
+  for edit flight in day.flights {
+    flight.gate = PlaceId(Int(flight.gate) % 2)
+    flight.due_in -= flight.due_in % 10
+    flight.arrival = max(flight.arrival - flight.arrival % 10, flight.due_in)
+  }
+
+  none_early = play(day)
+  for at in 0..day.flights.size {
+    edit flight = day.flights[at]
+    if flight.arrival == flight.due_in { flight.arrival -= early[at] }
+  }
+
+  played = play(day)
+  for one in day.flight_ids() {
+    for other in day.flight_ids().filter(id => day.flights[id].gate == day.flights[one].gate) {
+      expect not (docked_first(none_early, one, other) and docked_first(played, other, one))
+    }
+  }
+}
