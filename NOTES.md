@@ -8,8 +8,6 @@
 - When several causes would each save the same minutes, should each still get a share? Rule 6 says
   that a real cause keeps its blame, but a minute has only one cause. Today slack absorbs the
   earliest, so a pair that the ground time allows for gets nothing. README.md says how often.
-- Should an early arrival be a root cause, or wait for its time? Today it takes a gate or a unit
-  from a punctual flight, which then blames "two flights need gate G" or a shortage.
 - If both tasks of a pair need the same crew, which is the cause? Today that tie goes to the
   shortage, though another crew would save nothing. It could go to the pair.
 - Should a flight blame its own short ground time when another wait set its departure? Today it does,
@@ -29,11 +27,14 @@
    really happened would have lasted just as long without it, whatever its cause, and however far
    down the chain the flight is. One that did delay a departure keeps its blame.
 7. The same files always give the same day, so two runs differ only by what the planner changed.
+8. Coming in early never changes which flight has a gate first.
 
 ## Other rules
 ### Dispatch
-- Tasks get units in the order that they became ready, and flights get gates in the order that they
-  arrived. Ties go to the earlier due_out, then the earlier row.
+- Tasks get units in the order that they became ready. A flight's place in its gate's queue goes by
+  the later of its arrival and its due_in. Ties go to the earlier due_out, then the earlier row.
+- A flight gets its gate once it has arrived and those ahead of it have departed, even before its
+  due_in.
 - A task is booked only when all of its units are free. Until then it holds none, and others may pass
   it. Once booked, it's never interrupted.
 - It gets the free unit that can be there first, or the nearest if several can be there in time.
@@ -65,6 +66,7 @@
 - If the aircraft and a unit or gate become ready in the same minute, the aircraft's causes get the
   blame. Of two tasks that end together, the earlier row's do, and of two kinds of unit, the first
   that the task lists. A unit that comes just as an excluded task ends is blamed before the pair.
+- Being early is no root cause. A wait for a unit that an early flight took is a shortage.
 - If a late flight then has to wait for a unit that's busy on schedule, that wait is a shortage.
 - A wait for a later shift is a shortage only while an earlier shift had time for the task but its
   unit was busy, or was one of too few, and only if more units would have helped.

@@ -41,7 +41,8 @@ for the next morning. Lists are joined by `+`.
 | units.csv | unit, kind, base, start, end | One row for each shift. Leave start and end blank for all day. |
 | travel.csv | from, to, minutes | A row holds both ways, unless the way back has its own. A pair with no row takes the quickest route. |
 
-Gates and units go to whoever has waited longest. NOTES.md has the details.
+Gates and units go to whoever has waited longest, but an early flight's wait for its gate only counts
+from its due_in. NOTES.md has the details.
 
 ## Root causes
 | Cause | Means |

@@ -1,4 +1,5 @@
-// Plays out a day. Gates and units both go to whoever has waited longest.
+// Plays out a day. Gates and units both go to whoever has waited longest, though a wait for a gate
+// only counts from the flight's due_in.
 import ./apron { PlaceId }
 import ./audit
 import ./day { Day, FlightId }
@@ -13,6 +14,11 @@ pub type Rank = (Int, Int, Int)
 // Those that are ready in the same minute go by scheduled departure, and then by row.
 pub fn rank(day: Day, flight: FlightId, ready: Int) -> Rank {
   (ready, day.flights[flight].due_out, Int(flight))
+}
+
+// The flight's place in the queue for its gate.
+pub fn gate_rank(day: Day, flight: FlightId) -> Rank {
+  rank(day, flight, day.flights[flight].joins_gate_queue())
 }
 
 // A task whose aircraft is at the gate, and whose earlier tasks have ended, from `ready` on.
@@ -78,7 +84,7 @@ fn Dispatcher.next_wakeup(edit self) -> Int? {
 // Lines the flights up for their gates, and docks the first at each.
 fn Dispatcher.open_gates(edit self, day: Day) {
   var arrivals = day.flight_ids()
-  arrivals.sort_by(flight => rank(day, flight, day.flights[flight].arrival))
+  arrivals.sort_by(flight => gate_rank(day, flight))
   var last_at_gate = Map<PlaceId, FlightId>()
   for flight in arrivals {
     gate = day.flights[flight].gate

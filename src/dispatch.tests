@@ -74,7 +74,7 @@ test "work that won't fit in a shift waits for the next, and the trip is on shif
     == ["F1 fuel 09:59 T1"]
 }
 
-test "a gate holds one aircraft, in the order that they arrive" {
+test "a gate holds one aircraft, and a late flight loses its place" {
   flights = ["F1,jet,A,09:00,10:10,09:30", "F2,jet,A,10:00,,10:30"]
   expect departures(day_of(flights, [fuel], ["T1,truck,A,,"])) == ["10:50", "10:30"]
 }

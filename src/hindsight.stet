@@ -185,11 +185,12 @@ fn Without.arrival(self, id: FlightId) -> Int {
 
 // The flights that had the gate before this one, but would have had it after, from last to first.
 fn Without.passed_at_gate(self, id: FlightId) -> List<FlightId> {
+  if @cause != :late_arrival(id) { return [] }
   day = @known.day
-  rank = dispatch.rank(day, id, @arrival(id))
+  rank = dispatch.rank(day, id, day.flights[id].due_in)
   var passed = List<FlightId>()
   while @known.played.turns[passed.last() else id].follows is some(ahead)
-      and rank < dispatch.rank(day, ahead, day.flights[ahead].arrival) {
+      and rank < dispatch.gate_rank(day, ahead) {
     passed.push(ahead)
   }
 

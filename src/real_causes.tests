@@ -341,5 +341,5 @@ test "on tangled days, no more real causes go without a share than is known" {
     }
   }
 
-  expect [losses(own), losses(others), losses(pairs)] == [(418, 0), (98, 5), (459, 220)]
+  expect [losses(own), losses(others), losses(pairs)] == [(419, 0), (102, 5), (456, 217)]
 }
