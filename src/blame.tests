@@ -236,6 +236,14 @@ test "an excluded task gets no blame if the truck had gone before it began" {
   expect causes(day) == causes(day_of(flights, tasks, ["T1,truck,A,10:01,"], pairs[..1]))
 }
 
+test "a shift gets no blame if an excluded task would have waited as long for its truck" {
+  tasks = ["jet,water,10,crew,", "jet,fuel,10,truck,", "jet,board,5,,water"]
+  units = ["S1,crew,A,10:30,", "T1,truck,B,10:36,"]
+  pairs = ["jet,water,fuel", "jet,fuel,board"]
+  expect causes(day_of(["F1,jet,A,10:00,10:28,10:15"], tasks, units, pairs, "A,B,5"))
+    == "36 no truck on shift, 5 truck travel time"
+}
+
 test "a holdup that only swapped two of a flight's own tasks gets no blame from it" {
   tasks = [
     "jet,clean,2,cleaner,", "jet,deplane,4,,", "jet,water,10,crew,deplane",
@@ -324,6 +332,10 @@ test "no flight blames a cause that the same waits would have outlasted" {
   for seed in u32(0)..2000 {
     expect (seed, idle_shares(random_day(seed)), idle_shares(choppy_day(seed))) == (seed, [], [])
   }
+}
+
+test "a shift that only put off a booking isn't blamed down the chain" {
+  expect idle_shares(choppy_day(45046)) == []
 }
 
 test "a flight's own short ground time gets the minutes that a later due_out would save" (
