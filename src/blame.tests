@@ -2,7 +2,7 @@ import ./clock
 import ./day { PlanId }
 import ./plan { Plan, Task, TaskId }
 import ./replay
-import ./samples { choppy_day, day_of, random_day, slices }
+import ./samples { choppy_day, day_of, day_of_trips, random_day, slices }
 
 const fuel = "jet,fuel,20,truck,"
 const truck = "T1,truck,A,,"
@@ -332,6 +332,15 @@ test "no flight blames a cause that the same waits would have outlasted" {
   for seed in u32(0)..2000 {
     expect (seed, idle_shares(random_day(seed)), idle_shares(choppy_day(seed))) == (seed, [], [])
   }
+}
+
+// On these days, a task is often booked well before its unit can be there.
+test "no flight blames a cause that a unit's trip to an excluded task would have outlasted" {
+  set_time_limit(120s)
+  for seed in u32(0)..4000 { expect (seed, idle_shares(day_of_trips(seed))) == (seed, []) }
+
+  // Here the cause reaches the task with the trip through another excluded task.
+  for seed in [u32(23700), 58225] { expect (seed, idle_shares(day_of_trips(seed))) == (seed, []) }
 }
 
 test "a shift that only put off a booking isn't blamed down the chain" {

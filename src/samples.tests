@@ -104,3 +104,24 @@ pub fn choppy_day(seed: u32) -> Day {
 
   day
 }
+
+// One flight with many pairs. Most of its tasks have a unit of their own, which comes on shift at
+// about the time that it's wanted, and has a trip to make.
+pub fn day_of_trips(seed: u32) -> Day {
+  var rng = random.new(seed), tasks = List<Text>(), units = List<Text>(), pairs = List<Text>()
+  for task in 0..rng.between(3, 4) {
+    var after = List<Text>()
+    for earlier in 0..task {
+      if rng.chance(0.25) { after.push("t{earlier}") }
+      if rng.chance(0.7) { pairs.push("jet,t{task},t{earlier}") }
+    }
+
+    needs = if rng.chance(0.7) { "kind{task}" } else { "" }
+    tasks.push("jet,t{task},{rng.between(2, 10)},{needs},{after.join("+")}")
+    base = ["A", "B", "C"][rng.below(3)]
+    units.push("U{task},kind{task},{base},{clock.text(rng.between(600, 620))},")
+  }
+
+  flight = "F1,jet,A,10:00,{clock.text(rng.between(600, 615))},10:15"
+  day_of([flight], slices(tasks), slices(units), slices(pairs), "A,B,5\nB,C,5")
+}
