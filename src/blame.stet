@@ -264,6 +264,11 @@ fn Blame.trace_job(edit self, id: JobId) -> Traced {
     handed_on[kind] = ledger
   }
 
+  // What held back an excluded task held this one back too, even if it gets no minutes here.
+  for wait in holdups[kinds.size..] {
+    if wait.until > job.ready { causes.append(wait.holder.by_cause().keys()) }
+  }
+
   @hindsight.record(id, causes + behind.by_cause().keys())
   Traced { behind, handed_on }
 }

@@ -240,7 +240,7 @@ fn Without.seeker(self, id: JobId) -> Seeker {
 fn Without.fit_in(self, id: JobId) -> Times {
   job = @job(id)
   seeker = @seeker(id)
-  ends = @ends_of_waits(seeker)
+  ends = @ends_of_waits(id, seeker)
   in_turn = ends.map(end => end.sooner).max() else panic("it waited to be ready")
   booked = ends.map(end => end.free).max() else panic("it waited to be ready")
   var times = Times { ready: seeker.ready, booked, start: in_turn, in_turn, passed: seeker.passed }
@@ -294,7 +294,7 @@ fn Without.is_swap(self, id: JobId, seeker: Seeker, booking: Booking) -> Bool {
 type WaitEnd { played: Int, sooner: Int, free: Int }
 
 // The waits for the job to be ready, for the partners that went first and for the units it had.
-fn Without.ends_of_waits(self, seeker: Seeker) -> List<WaitEnd> {
+fn Without.ends_of_waits(self, id: JobId, seeker: Seeker) -> List<WaitEnd> {
   job = seeker.job
   var ends = List<WaitEnd>()
   ends.push(WaitEnd { played: job.ready, sooner: seeker.ready, free: seeker.ready })
@@ -305,8 +305,9 @@ fn Without.ends_of_waits(self, seeker: Seeker) -> List<WaitEnd> {
   for assignment in job.assignments {
     kind = @known.day.roster.units[assignment.unit].kind
     var free = if @lifted == :off_shift(kind) { 0 } else { assignment.shift.start }
-    if @lifted != :shortage(kind) and @known.worked[assignment.unit].last() is some(previous) {
-      free = max(free, @release(previous, kind))
+    previous = @known.worked[assignment.unit].last_where(other => other < id)
+    if @lifted != :shortage(kind) and previous is some(other) {
+      free = max(free, @release(other, kind))
     }
 
     trip = if @lifted == :travel(kind) { 0 } else { assignment.travel() }
@@ -356,7 +357,9 @@ fn Without.first_booking(self, seeker: Seeker) -> Booking? {
 
 fn Without.booking_at(self, seeker: Seeker, openings: [List<Opening>], now: Int) -> Booking? {
   ahead = seeker.partners.filter(other => {
-    @last_minute(seeker, other, @booked(other)) < now < @end(other)
+    now < @end(other)
+      and (@last_minute(seeker, other, @queueing(other)) < now
+        or @outlasted(other) is some(sooner) and @last_minute(seeker, other, sooner) < now)
   })
 
   deadline = ahead.map(other => @start(other)).min() else Int.max_value()
@@ -402,7 +405,10 @@ fn Without.next_opening(self, seeker: Seeker, id: UnitId, jobs: [JobId], now: In
     var taken = seeker.job.booked
     if jobs.get(at) is some(next) {
       was_waiting = previous is some(other) and @job(other).end == @job(next).booked
-      taken = @last_minute(seeker, next, max(@booked(next, was_waiting), released))
+      taken = @last_minute(seeker, next, @queueing(next, was_waiting), released)
+      if taken >= max(released, now) and @outlasted(next) is some(sooner) {
+        taken = min(taken, @last_minute(seeker, next, sooner, released))
+      }
     }
 
     if taken < max(released, now) { continue }
@@ -435,21 +441,48 @@ fn Without.offers(self, job: Job, id: UnitId, previous: JobId?, released: Int) -
   })
 }
 
+// When a job would have joined the queue, and left it.
+type Queueing { ready: Int, booked: Int }
+
 // A job that `was_waiting` for a unit would have taken it as soon as it could, even if it isn't
 // known to have been held back by this cause.
-fn Without.booked(self, id: JobId, was_waiting: Bool = false) -> Int {
-  @timetable.get(id)?.booked else if was_waiting { @job(id).ready } else { @job(id).booked }
+fn Without.queueing(self, id: JobId, was_waiting: Bool = false) -> Queueing {
+  if @timetable.get(id) is some(times) {
+    return Queueing { ready: times.ready, booked: times.booked }
+  }
+
+  job = @job(id)
+  Queueing { ready: job.ready, booked: if was_waiting { job.ready } else { job.booked } }
 }
 
-// The last minute in which the job could get in ahead of a rival that's booked at `booked`.
-fn Without.last_minute(self, seeker: Seeker, id: JobId, booked: Int) -> Int {
+// A job isn't known to have been held back if one of its waits outlasted the cause. But it may
+// still have been ready or booked sooner, which keeps others from going first. This is slow to work
+// out.
+fn Without.outlasted(self, id: JobId) -> Queueing? {
+  if @timetable.get(id) is not none { return none }
+  seeker = @seeker(id)
+  ends = @ends_of_waits(id, seeker)
+  if ends.all(end => end.sooner < @job(id).start) { return none }
+  booked = ends.map(end => end.free).max() else panic("it waited to be ready")
+  Queueing { ready: seeker.ready, booked }
+}
+
+// The last minute in which the job could get in ahead of a rival, for a unit that's `released`
+// then.
+fn Without.last_minute(
+  self,
+  seeker: Seeker,
+  id: JobId,
+  queueing: Queueing,
+  released: Int = 0,
+) -> Int {
   rival = @job(id)
+  booked = max(queueing.booked, released)
   if seeker.passed.any(each => each.flight == rival.flight and each.since <= rival.ready) {
     return max(booked, seeker.ready)
   }
 
-  ready = @timetable.get(id)?.ready else rival.ready
   ours = (dispatch.rank(@known.day, seeker.job.flight, seeker.ready), seeker.job.task)
-  theirs = (dispatch.rank(@known.day, rival.flight, ready), rival.task)
+  theirs = (dispatch.rank(@known.day, rival.flight, queueing.ready), rival.task)
   if ours < theirs { booked } else { booked - 1 }
 }
