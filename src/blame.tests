@@ -104,6 +104,15 @@ test "a late arrival that cost a turn or a shift is blamed, though there was sla
     == "49 no truck on shift, 1 late arrival of F1"
 }
 
+test "a late arrival that cost a turn is blamed, though the flight's tasks are a pair" {
+  flights = ["F1,prop,A,10:05,,10:40", "F2,jet,B,10:00,10:15,10:10"]
+  tasks = ["jet,water,10,crew,", "jet,toilets,5,crew,", "prop,water,10,crew,"]
+  units = ["S1,crew,A,11:00,"]
+  expect causes(day_of(flights, tasks, units)).contains("15 late arrival of F2")
+  expect causes(day_of(flights, tasks, units, ["jet,water,toilets"]))
+    .contains("15 late arrival of F2")
+}
+
 test "a late flight that lost its turn is blamed by the next to wait for its truck" {
   flights = ["F1,jet,A,10:00,10:25,11:30", "F2,jet,B,10:20,,11:30", "F3,jet,C,10:50,,11:10"]
   expect causes(day_of(flights, [fuel], [truck])) == "9 truck shortage, 1 late arrival of F1"
