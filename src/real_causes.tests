@@ -3,12 +3,12 @@ import random
 import ./blame
 import ./cause { Cause }
 import ./clock
-import ./day { Day, Flight, FlightId }
+import ./day { Day, Flight, FlightId, PlanId }
 import ./dispatch
 import ./plan { Plan, Task, TaskId }
 import ./replay
 import ./roster { KindId, Shift, Unit, UnitId }
-import ./samples { day_of, random_day, slices }
+import ./samples { day_of, random_day, slices, with_pair }
 import ./schedule { Schedule }
 
 fn is_due_during(task: Task, other: Task) -> Bool {
@@ -342,4 +342,71 @@ test "on tangled days, no more real causes go without a share than is known" {
   }
 
   expect [losses(own), losses(others), losses(pairs)] == [(419, 0), (102, 5), (456, 217)]
+}
+
+// A few flights queue for crews that come on shift late, and the first of them is late too. Most of
+// their tasks need the same kind of crew, and none is in a pair.
+fn day_of_crew_queues(seed: u32) -> Day {
+  var rng = random.new(seed), tasks = List<Text>()
+  for aircraft in ["type0", "type1"] {
+    for task in 0..rng.between(if aircraft == "type0" { 2 } else { 1 }, 3) {
+      needs = if rng.chance(0.8) { "crew" } else { ["", "truck", "truck + crew"][rng.below(3)] }
+      after = if task > 0 and rng.chance(0.2) { "t{rng.below(task)}" } else { "" }
+      tasks.push("{aircraft},t{task},{rng.between(3, 15)},{needs},{after}")
+    }
+  }
+
+  flights = List.filled_by(rng.between(2, 3), at => {
+    due_in = rng.between(600, 615)
+    arrival = due_in + if at == 0 { rng.between(1, 25) } else { 0 }
+    times = [due_in, arrival, due_in + rng.between(10, 40)].map(time => clock.text(time))
+    "F{at},type{min(at, 1)},{["A", "B", "C"][at]},{times.join(",")}"
+  })
+
+  units = List.filled_by(if rng.chance(0.8) { 2 } else { 3 }, at => {
+    "U{at},{if at == 0 { "truck" } else { "crew" }},A,{clock.text(rng.between(590, 660))},"
+  })
+
+  day_of(slices(flights), slices(tasks), slices(units), travel: "A,B,{rng.below(3)}\nB,C,0")
+}
+
+// If the first flight rightly blames its lateness, this names each pair that changes no timeline,
+// with or without that lateness. Returns whether the blame is kept, for each of those pairs.
+fn kept_with_idle_pairs(day: Day) -> List<Bool> {
+  late = FlightId(0)
+  played = dispatch.play(day)
+  punctual = dispatch.play(replay.without(day, :late_arrival(late)))
+  is_real = (punctual.delay(day, late) else panic("it left")) < (played.delay(day, late) else 0)
+  if not is_real or not_blaming(day, played, late).has(late) { return [] }
+
+  var kept = List<Bool>()
+  for one in 0..day.plan_of(late).tasks.size {
+    for other in 0..one {
+      paired = with_pair(copy day, PlanId(0), TaskId(one), TaskId(other))
+      if dispatch.play(paired) != played { continue }
+      if dispatch.play(replay.without(paired, :late_arrival(late))) != punctual { continue }
+      kept.push(not not_blaming(paired, played, late).has(late))
+    }
+  }
+
+  kept
+}
+
+// README.md quotes the figures for days with several units at work, where this isn't exact.
+test "naming a pair that changes no timeline doesn't take a late arrival's blame away" {
+  set_time_limit(120s)
+  var one_unit = 0, several = List<Bool>()
+  for seed in u32(0)..4000 {
+    day = day_of_crew_queues(seed)
+    kept = kept_with_idle_pairs(day)
+    if rounds_of(day, dispatch.play(day)).units.size == 1 {
+      expect (seed, kept.has(false)) == (seed, false)
+      one_unit += kept.size
+    } else {
+      several.append(kept)
+    }
+  }
+
+  expect one_unit > 500
+  expect [several.size, several.count(is_kept => not is_kept)] == [1022, 3]
 }

@@ -1,7 +1,8 @@
 // Days for the tests of the other modules.
 import random
 import ./clock
-import ./day { Day, Files }
+import ./day { Day, Files, PlanId }
+import ./plan { TaskId }
 import ./roster { Shift }
 
 // Three gates with no travel time between them.
@@ -124,4 +125,11 @@ pub fn day_of_trips(seed: u32) -> Day {
 
   flight = "F1,jet,A,10:00,{clock.text(rng.between(600, 615))},10:15"
   day_of([flight], slices(tasks), slices(units), slices(pairs), "A,B,5\nB,C,5")
+}
+
+// The day with these two tasks named as a pair.
+pub fn with_pair(take day: Day, plan: PlanId, one: TaskId, other: TaskId) -> Day {
+  day.plans[plan].tasks[one].excludes.push_unique(other)
+  day.plans[plan].tasks[other].excludes.push_unique(one)
+  day
 }
