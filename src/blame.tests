@@ -392,7 +392,7 @@ test "few shares for late arrivals are ones that a full replay wouldn't bear out
     }
   }
 
-  expect [shares, same, later] == [6748, 160, 276]
+  expect [shares, same, later] == [6755, 161, 278]
 }
 
 test "with one truck and no slack, a late flight that would leave sooner on time keeps the blame" (

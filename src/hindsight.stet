@@ -358,6 +358,7 @@ fn Without.first_booking(self, seeker: Seeker) -> Booking? {
 fn Without.booking_at(self, seeker: Seeker, openings: [List<Opening>], now: Int) -> Booking? {
   ahead = seeker.partners.filter(other => {
     now < @end(other)
+      and not @jumps_same_queue(other, seeker.job)
       and (@last_minute(seeker, other, @queueing(other)) < now
         or @outlasted(other) is some(sooner) and @last_minute(seeker, other, sooner) < now)
   })
@@ -369,6 +370,15 @@ fn Without.booking_at(self, seeker: Seeker, openings: [List<Opening>], now: Int)
   taken = open.flat_map(of_kind => of_kind.filter(each => chosen.has(each.offer)))
   units = chosen.map(each => each.unit)
   Booking { booked: now, start, units, rivals: taken.filter_map(each => each.rival) }
+}
+
+// Whether the partner would only have gone ahead of others for a kind of unit that the job needs
+// too. It frees that unit no sooner, so the job has to try for the same place, as if they were no
+// pair.
+fn Without.jumps_same_queue(self, partner: JobId, job: Job) -> Bool {
+  needs = @known.day.task(job.flight, job.task).needs
+  theirs = @known.day.task(job.flight, @job(partner).task).needs
+  theirs.any(kind => needs.has(kind) and @end(partner) < @release(partner, kind))
 }
 
 // A unit could have been booked from `offer.free` to `closes`, ahead of its `rival` in that shift.
