@@ -110,7 +110,7 @@ test "a late arrival that cost a turn is blamed, though the flight's tasks are a
   units = ["S1,crew,A,11:00,"]
   expect causes(day_of(flights, tasks, units)).contains("15 late arrival of F2")
   expect causes(day_of(flights, tasks, units, ["jet,water,toilets"]))
-    .contains("15 late arrival of F2")
+    == "5 water can't overlap toilets on the jet, 15 late arrival of F2, 55 no crew on shift"
 }
 
 test "a late flight that lost its turn is blamed by the next to wait for its truck" {
@@ -164,6 +164,42 @@ test "an exclusion is blamed only for what the schedule didn't allow for" {
     == "20 late arrival of F1"
   expect causes(day_of(["F1,jet,A,10:00,10:20,10:30"], tasks, [truck], pair))
     == "5 fuel can't overlap board on the jet, 20 late arrival of F1"
+}
+
+// The jet's water and toilets are a pair, and both need the one crew.
+fn day_with_shared_crew(flights: [Str], other_tasks: [Str]) -> Day {
+  pair: List<Str> = ["jet,water,10,crew,", "jet,toilets,15,crew,"]
+  day_of(flights, other_tasks + pair, ["S1,crew,A,,", truck], ["jet,water,toilets"])
+}
+
+test "a pair whose tasks share a crew is blamed, and so is what made the first of them late" {
+  flights = ["F1,jet,A,10:00,,10:15"]
+  expect causes(day_with_shared_crew(flights, [])) == "10 water can't overlap toilets on the jet"
+  expect causes(day_with_shared_crew(flights, ["jet,cater,12,crew,"]))
+    == "10 water can't overlap toilets on the jet, 12 crew shortage"
+}
+
+test "a pair whose tasks share a crew is a shortage to another flight that waits for that crew" {
+  first = "F1,jet,A,10:00,,10:15"
+  water = "prop,water,10,crew,"
+  expect causes(day_with_shared_crew([first, "F2,prop,B,10:18,,10:28"], [water]))
+    == "7 crew shortage"
+  expect causes(
+    day_with_shared_crew([first, "F2,prop,B,10:26,,10:36"], [water, "jet,sign,5,crew,toilets"])
+  ) == "4 crew shortage"
+}
+
+test "a pair whose tasks share a crew is blamed by a flight that waits for the gate or a truck" {
+  second = each("F2,prop,A,10:26,,10:36", "F2,prop,B,10:26,,10:36")
+  tasks = ["prop,fuel,10,truck,", "jet,fuel,5,truck,toilets"]
+  expect causes(day_with_shared_crew(["F1,jet,A,10:00,,10:20", second], tasks))
+    == "4 water can't overlap toilets on the jet"
+}
+
+test "a truck that comes from elsewhere just as an excluded task ends is blamed before the pair" {
+  tasks = [fuel, "jet,board,15,,"]
+  expect causes(day_of(["F1,jet,A,10:00,,10:20"], tasks, ["T1,truck,A,10:15,"], ["jet,fuel,board"]))
+    == "15 no truck on shift"
 }
 
 test "an excluded task that slipped in while the truck was on its way gets no blame" {
