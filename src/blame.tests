@@ -1,3 +1,4 @@
+import random
 import ./clock
 import ./day { PlanId }
 import ./plan { Plan, Task, TaskId }
@@ -560,4 +561,63 @@ test "a crowded gate or a short ground time is only blamed by flights that would
       expect saved >= minutes
     }
   }
+}
+
+// All of F1's tasks need the one crew, and no two of them may overlap. F2 comes to another gate
+// after the last of them is ready, and F3 needs only F1's gate.
+fn day_of_crew_work(seed: u32, is_held_up: Bool) -> Day {
+  var rng = random.new(seed), pairs = List<Text>()
+  var tasks: List<Text> = ["prop,water,10,crew,", "glider,wash,10,,"]
+  arrival = if is_held_up { rng.between(601, 620) } else { 600 }
+  crew_start = rng.between(580, if is_held_up { 620 } else { 600 })
+  var done = max(arrival, crew_start)
+  for task in 0..rng.between(2, 4) {
+    var after = List<Text>()
+    for earlier in 0..task {
+      if rng.chance(0.3) { after.push("t{earlier}") } else { pairs.push("jet,t{task},t{earlier}") }
+    }
+
+    minutes = rng.between(4, 15)
+    needs = if rng.chance(0.3) { "crew + truck" } else { "crew" }
+    tasks.push("jet,t{task},{minutes},{needs},{after.join("+")}")
+    done += minutes
+  }
+
+  times = "{clock.text(done - 3)},,{clock.text(done + 7)}"
+  flights = [
+    "F1,jet,A,10:00,{clock.text(arrival)},10:01",
+    "F2,prop,B,{times}",
+    "F3,glider,A,{times}",
+  ]
+  units = ["S1,crew,A,{clock.text(crew_start)},", truck]
+  day_of(slices(flights), slices(tasks), units, slices(pairs))
+}
+
+test "tasks that can't overlap anyway are only a shortage to a flight that waits for their crew" (
+  seed: u32,
+  is_held_up: Bool,
+) {
+  expect_pairs_win_ties(seed, is_held_up)
+}
+
+test "a holdup keeps its blame through several pairs that share a crew" {
+  expect_pairs_win_ties(each(2701, 8632), is_held_up: true)
+  tasks = ["jet,cater,12,crew,", "jet,water,10,crew,", "jet,toilets,15,crew,"]
+  pairs = ["jet,cater,water", "jet,water,toilets"]
+  expect causes(day_of(["F1,jet,A,10:00,10:05,10:37"], tasks, ["S1,crew,A,,"], pairs))
+    == "5 late arrival of F1"
+}
+
+fn expect_pairs_win_ties(seed: u32, is_held_up: Bool) {
+  day = day_of_crew_work(seed, is_held_up)
+  blame = trace(day, dispatch.play(day))
+  [own, for_crew, for_gate] = day.flight_ids().map(id => blame.delay(id)) else panic("it has three")
+  expect own.only(each => each is :shortage(_)).total == 0
+  expect for_gate.only(each => each is :shortage(_)).total == 0
+  expect for_crew.only(each => each is :exclusion(_, _, _)).total == 0
+  if not is_held_up { expect for_crew.ranked() == [(Cause.shortage(KindId(0)), 3)] }
+
+  // What held up the first task held up all the others.
+  holdups = own.only(each => each is :late_arrival(_) | :off_shift(_))
+  expect (holdups.total > 0) == is_held_up
 }
