@@ -8,8 +8,6 @@
 - When several causes would each save the same minutes, should each still get a share? Rule 6 says
   that a real cause keeps its blame, but a minute has only one cause. Today slack absorbs the
   earliest, so a pair that the ground time allows for gets nothing. README.md says how often.
-- If both tasks of a pair need the same crew, which is the cause? Today that tie goes to the
-  shortage, though another crew would save nothing. It could go to the pair.
 - Should a flight blame its own short ground time when another wait set its departure? Today it does,
   since the delay is measured from due_out.
 
@@ -65,7 +63,11 @@
   turn or a shift keeps its last minute until the wait's own minutes have been absorbed.
 - If the aircraft and a unit or gate become ready in the same minute, the aircraft's causes get the
   blame. Of two tasks that end together, the earlier row's do, and of two kinds of unit, the first
-  that the task lists. A unit that comes just as an excluded task ends is blamed before the pair.
+  that the task lists.
+- If a task waits both for the other task of its pair and for that task's unit, the pair is blamed,
+  and whatever made the other task late keeps its blame. To any other task that waits for that
+  unit, it's still a shortage. A unit of another kind that comes in that very minute is blamed
+  before the pair.
 - Being early is no root cause. A wait for a unit that an early flight took is a shortage.
 - If a late flight then has to wait for a unit that's busy on schedule, that wait is a shortage.
 - A wait for a later shift is a shortage only while an earlier shift had time for the task but its

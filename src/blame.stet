@@ -33,12 +33,19 @@ spec fn is_fair_holdup(day: Day, wait: Holdup) -> Bool {
 }
 
 spec fn is_fair_trace(day: Day, traced: Traced) -> Bool {
-  is_fair(day, traced.behind) and every _, ledger in traced.handed_on { is_fair(day, ledger) }
+  is_fair(day, traced.behind)
+    and (every _, ledger in traced.handed_on { is_fair(day, ledger) })
+    and every _, ledger in traced.as_shortage { is_fair(day, ledger) }
 }
 
 type Traced {
   behind: Ledger,
   handed_on: Map<KindId, Ledger>,  // The same minutes, as they concern its units' next jobs.
+  causes: List<Cause>,             // All that are known to have held the job back.
+
+  // A pair wins a tie with a unit that its tasks share, but to that unit's next jobs it's still a
+  // shortage. So for each such kind, this is what `behind` would be if the unit won.
+  as_shortage: Map<KindId, Ledger> = Map(),
 }
 
 // A ledger that can pass minutes on: a flight's overstay, a job's own, or the one that a job hands
@@ -58,11 +65,13 @@ pub type Blame {
   latest: SideTable<UnitId, JobId?>,     // Each unit's last job.
   handed_on: SideTable<UnitId, Ledger>,  // What that job hands on to the next.
   last_spare: SideTable<KindId, Int>,    // The last minute that a unit had no job to go to.
+  as_shortage: Map<(JobId, KindId), Ledger> = Map(),
   hindsight: Hindsight,
 }
   claim every _, ledger in @delays { is_fair(@day, ledger) }
   claim every _, ledger in @overstays { is_fair(@day, ledger) }
   claim every _, ledger in @behind { is_fair(@day, ledger) }
+  claim every _, ledger in @as_shortage { is_fair(@day, ledger) }
   claim every ledger in @handed_on.items { is_fair(@day, ledger) }
 
 pub fn trace(day: Day, played: Schedule) -> Blame uses nothing {
@@ -94,6 +103,11 @@ fn Blame.record_job(edit self, id: JobId, traced: Traced) {
   job = @played.jobs[id]
   @record_main_shares(:job(id), traced.behind)
   @behind[id] = traced.behind
+  for kind, ledger in traced.as_shortage {
+    @record_main_shares(:job(id), ledger)
+    @as_shortage[(id, kind)] = ledger
+  }
+
   for kind, ledger in traced.handed_on { @record_main_shares(:units(id, kind), ledger) }
   for assignment in job.assignments {
     kind = @day.roster.units[assignment.unit].kind
@@ -118,7 +132,11 @@ fn Blame.record_departure(edit self, id: FlightId) {
   }
 
   @delays[id] = shares
-  for job in jobs.filter_map(job => job) { _ = @behind.swap_remove(job) }
+  shared_kinds = @day.plan_of(id).kinds_shared_by_pairs()
+  for job in jobs.filter_map(job => job) {
+    _ = @behind.swap_remove(job)
+    for kind in shared_kinds { _ = @as_shortage.swap_remove((job, kind)) }
+  }
 }
 
 // Too little ground time always adds to a flight's own delay. But it only kept the gate from the
@@ -206,9 +224,11 @@ fn Blame.holder_in(self, wait: Wait) -> Holder {
   }
 }
 
-fn Blame.branch(self, job: JobId?) -> Branch {
+// Here and below, `winner` is the kind of unit that wins its ties with a pair, if any does.
+fn Blame.branch(self, job: JobId?, winner: KindId? = none) -> Branch {
   id = job else panic("what was waited for was done")
-  Branch { end: @played.jobs[id].end, behind: @behind[id] }
+  behind = if winner is some(kind) { @as_shortage[(id, kind)] } else { @behind[id] }
+  Branch { end: @played.jobs[id].end, behind }
 }
 
 fn Blame.due(self, job: Job) -> Int {
@@ -218,6 +238,21 @@ fn Blame.due(self, job: Job) -> Int {
 fn Blame.trace_job(edit self, id: JobId) -> Traced {
   claim is_fair_trace(@day, result)
 
+  var traced = @trace_waits(id, none)
+  for kind in @day.plan_of(@played.jobs[id].flight).kinds_shared_by_pairs() {
+    for_kind = @trace_waits(id, kind)
+    traced.causes.extend(for_kind.causes)
+    traced.as_shortage[kind] = for_kind.behind
+    if for_kind.handed_on.get(kind) is some(ledger) { traced.handed_on[kind] = ledger }
+  }
+
+  @hindsight.record(id, traced.causes)
+  traced
+}
+
+fn Blame.trace_waits(edit self, id: JobId, winner: KindId?) -> Traced {
+  claim is_fair_trace(@day, result)
+
   job = @played.jobs[id]
   task = @day.task(job.flight, job.task)
   turn = @played.turns[job.flight]
@@ -225,14 +260,14 @@ fn Blame.trace_job(edit self, id: JobId) -> Traced {
   ready = if task.after.is_empty() {
     @docking(job.flight)
   } else {
-    holdup.after_all(task.after.map(earlier => @branch(turn.jobs[earlier])), due)
+    holdup.after_all(task.after.map(earlier => @branch(turn.jobs[earlier], winner)), due)
   }
 
   prove is_fair(@day, ready)
 
   // These begin with one for each of `kinds`.
   kinds = Set.of(task.needs).keys()
-  var holdups = kinds.map(kind => @unit_holdup(id, kind))
+  var holdups = kinds.map(kind => @unit_holdup(id, kind, winner))
   for excluded in task.excludes {
     invariant every each in holdups { is_fair_holdup(@day, each) }
 
@@ -240,7 +275,7 @@ fn Blame.trace_job(edit self, id: JobId) -> Traced {
 
     // One that was booked later only went first if it was in nobody's way.
     if other < id and @played.jobs[other].end <= job.start {
-      holdups.push(@exclusion_holdup(id, other))
+      holdups.push(@exclusion_holdup(id, other, winner))
     }
   }
 
@@ -269,8 +304,8 @@ fn Blame.trace_job(edit self, id: JobId) -> Traced {
     if wait.until > job.ready { causes.append(wait.holder.by_cause().keys()) }
   }
 
-  @hindsight.record(id, causes + behind.by_cause().keys())
-  Traced { behind, handed_on }
+  causes.append(behind.by_cause().keys())
+  Traced { behind, handed_on, causes }
 }
 
 // Why the flight wasn't at its gate when it was due in.
@@ -301,20 +336,24 @@ fn Blame.last_to_outrank(self, flight: FlightId, other: FlightId, joined: Int) -
   if wins_tie { joined } else { joined - 1 }
 }
 
-fn Blame.exclusion_holdup(self, id: JobId, other_id: JobId) -> Holdup {
+fn Blame.exclusion_holdup(self, id: JobId, other_id: JobId, winner: KindId?) -> Holdup {
   claim is_fair_holdup(@day, result)
 
   job = @played.jobs[id]
   other = @played.jobs[other_id]
-  holder = @behind[other_id]
+  holder = @branch(other_id, winner).behind
   pair = cause.pair(@day, job.flight, job.task, other.task)
   standing = Ledger.of(pair, max(other.end - holder.total - @due(job), 0))
   wait = Wait.excluded(id, other_id)
-  Holdup { wait, until: other.end, standing, holder, last_chance: other.booked }
+  shares_unit = job.assignments.any(each => {
+    other.has_unit(each.unit) and @day.roster.units[each.unit].kind != winner
+  })
+
+  Holdup { wait, until: other.end, standing, holder, last_chance: other.booked, shares_unit }
 }
 
 // If the job has several units of this kind, only the last to arrive held it up.
-fn Blame.unit_holdup(edit self, id: JobId, kind: KindId) -> Holdup {
+fn Blame.unit_holdup(edit self, id: JobId, kind: KindId, winner: KindId?) -> Holdup {
   claim is_fair_holdup(@day, result)
 
   job = @played.jobs[id]
@@ -339,7 +378,16 @@ fn Blame.unit_holdup(edit self, id: JobId, kind: KindId) -> Holdup {
     holder,
     last_chance: @last_chance(job, kind, assignment.arrives),
     absentees: if standing.total > 0 { @absentees(id, kind, arrives) } else { [] },
+    loses_ties: kind != winner
+      and of_kind.any(each => @comes_from_partner(job, each.unit, assignment.arrives)),
   }
+}
+
+// Whether the unit was on a task that the job can't overlap, until this very minute.
+fn Blame.comes_from_partner(self, job: Job, unit: UnitId, time: Int) -> Bool {
+  @day.task(job.flight, job.task).excludes.any(task => {
+    @played.job_for(job.flight, task) is some(other) and other.end == time and other.has_unit(unit)
+  })
 }
 
 // The unit's latest job, if that was in this shift.

@@ -12,6 +12,8 @@ pub data Holdup {
   holder: Ledger,    // Why they weren't.
   last_chance: Int,  // A waiter who was ready any later than this had to wait just as long.
   absentees: List<Absentee> = [],
+  loses_ties: Bool = false,   // To the other waits that end in the same minute.
+  shares_unit: Bool = false,  // Whether it's for an excluded task, whose unit the waiter needs too.
 }
 
 // Another unit, which could have begun the task from `expected` until just before `closes` if its
@@ -63,15 +65,29 @@ pub fn after_wait(own: Ledger, due: Int, holdup: Holdup, effect_of: fn(Cause) ->
   // A cause that cost a chance has its last minute above the wait that it led to, so that slack
   // can't absorb all of the cause and leave the wait.
   (earlier, last_minutes) = kept.split(a_minute_less_of_each(kept))
+  (pairs, others) = holdup.split_off_pairs(inherited.via(holdup.wait, is_inherited: true))
   var result = earlier
   result.add_all(
     holdup.standing.top(to - from - absence.total).via(holdup.wait, is_inherited: false)
   )
+  result.add_all(pairs)
   result.add_all(last_minutes)
   result.add_all(absence)
   result.add_all(common)
-  result.add_all(inherited.via(holdup.wait, is_inherited: true))
+  result.add_all(others)
   result
+}
+
+// Tasks that share a unit would have taken turns anyway, so slack absorbs their pairs before what
+// held them up. This returns the minutes of those pairs, and then the rest.
+fn Holdup.split_off_pairs(self, take inherited: Ledger) -> (Ledger, Ledger) {
+  claim result.0.total + result.1.total == inherited.total
+  claim every cause: Cause {
+    result.0.charged(cause) + result.1.charged(cause) == inherited.charged(cause)
+  }
+
+  if not @shares_unit { return (Ledger(), inherited) }
+  inherited.split(inherited.only(cause => cause is :exclusion(_, _, _)))
 }
 
 fn a_minute_less_of_each(ledger: Ledger) -> Ledger {
@@ -126,7 +142,7 @@ pub fn after_waits(
   }
 
   var behind = own
-  for holdup in holdups.sorted_by(each => each.until) {
+  for holdup in holdups.sorted_by(each => (each.until, each.loses_ties)) {
     behind = after_wait(behind, due, holdup, effect_of)
   }
 

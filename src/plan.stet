@@ -26,6 +26,13 @@ pub fn Plan.shortest_turn(self) -> Int {
   @tasks.map(task => task.earliest + task.minutes).max() else panic("a plan has a task")
 }
 
+// The kinds of unit that both tasks of some pair need.
+pub fn Plan.kinds_shared_by_pairs(self) -> List<KindId> {
+  Set.of(@tasks.flat_map(task => {
+    task.needs.filter(kind => task.excludes.any(other => @tasks[other].needs.has(kind)))
+  })).keys()
+}
+
 pub fn parse(tasks: Str, exclusions: Str, roster: Roster) -> List<Plan> {
   var rows_by_aircraft = Map<Text, List<Row>>()
   for row in sheet.rows("tasks.csv", tasks, ["aircraft", "task", "minutes", "needs", "after"]) {

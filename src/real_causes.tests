@@ -176,7 +176,7 @@ test "a mishap that changes the order is seldom left with no share" {
   }
 
   expect tallies.map(tally => (tally.in_order, tally.reordered, tally.unblamed))
-    == [(2052, 1047, 18), (834, 406, 11), (1410, 936, 13), (1438, 1055, 0), (392, 135, 4)]
+    == [(2052, 1047, 18), (834, 406, 4), (1410, 936, 13), (1438, 1055, 0), (392, 135, 4)]
 }
 
 // Flights with slack share three gates and one truck, which may take a break. Nothing waits, until
@@ -341,7 +341,7 @@ test "on tangled days, no more real causes go without a share than is known" {
     }
   }
 
-  expect [losses(own), losses(others), losses(pairs)] == [(419, 0), (102, 5), (456, 217)]
+  expect [losses(own), losses(others), losses(pairs)] == [(419, 0), (102, 5), (456, 219)]
 }
 
 // A few flights queue for crews that come on shift late, and the first of them is late too. Most of

@@ -37,6 +37,8 @@ pub fn Assignment.travel(self) -> Int { @arrives - @free }
 
 pub fn Job.minutes(self) -> Int { @end - @start }
 
+pub fn Job.has_unit(self, unit: UnitId) -> Bool { @assignments.any(each => each.unit == unit) }
+
 pub fn Job.assignment_of(self, unit: UnitId) -> Assignment {
   @assignments.first_where(each => each.unit == unit) else panic("the unit worked on the job")
 }
