@@ -70,6 +70,12 @@ test "a wait for the next shift is a shortage while an earlier shift has room fo
     == "10 truck shortage, 45 no truck on shift"
 }
 
+test "a wait for the next shift is a shortage while the crews on shift are too few for the task" {
+  units = ["R1,crew,A,,", "R2,crew,A,10:20,"]
+  expect causes(day_of(["F1,jet,A,10:00,,10:10"], ["jet,load,10,crew + crew,"], units))
+    == "20 crew shortage"
+}
+
 test "a holdup off the path to departure gets no blame" {
   tasks = [fuel, "jet,clean,15,cleaner,"]
   units = ["T1,truck,A,10:10,", "C1,cleaner,A,10:12,"]

@@ -410,3 +410,56 @@ test "naming a pair that changes no timeline doesn't take a late arrival's blame
   expect one_unit > 500
   expect [several.size, several.count(is_kept => not is_kept)] == [1022, 3]
 }
+
+// A punctual flight with no slack needs up to three crews at once. Some crews have an early shift,
+// which may be too short, and the others only come later. Another flight may have one of them
+// first.
+fn day_with_few_crews(seed: u32) -> Day {
+  var rng = random.new(seed), units = List<Text>()
+  for number in 0..3 {
+    start = clock.text(rng.between(620, 650))
+    if rng.chance(0.5) {
+      units.push("R{number},crew,A,,{clock.text(rng.between(595, 620))}")
+    }
+
+    units.push("R{number},crew,A,{start},")
+  }
+
+  if rng.chance(0.3) { units.push("R3,crew,A,,") }
+  needs = List.filled(rng.between(1, 3), "crew").join("+")
+  tasks = ["jet,load,10,{needs},", "prop,load,{rng.between(5, 20)},crew,"]
+  flights = ["F0,jet,A,10:00,,10:10", "F1,prop,B,09:55,,12:00"]
+  day_of(flights[..rng.between(1, 2)], tasks, slices(units))
+}
+
+// The minutes sooner that the flight would leave without the cause.
+fn minutes_saved(day: Day, flight: FlightId, cause: Cause) -> Int {
+  delay = dispatch.play(day).delay(day, flight) else panic("it left")
+  delay - (dispatch.play(replay.without(day, cause)).delay(day, flight) else panic("it left"))
+}
+
+fn expect_real_shortage_is_blamed(seed: u32) {
+  day = day_with_few_crews(seed)
+  (flight, crew) = (FlightId(0), KindId(0))
+  delay = blame.trace(day, dispatch.play(day)).delay(flight)
+  share = delay.by_cause().get(:shortage(crew)) else 0
+  saved = minutes_saved(day, flight, :shortage(crew))
+  if day.roster.units.any(unit => unit.shifts == [Shift { start: 0, end: none }]) {
+    expect (seed, share) == (seed, saved)
+  } else if share == 0 and delay.shares.any(each => each.is_inherited) {
+    // What held up the other flight may take the minutes, if mending it would save them too.
+    expect (seed, minutes_saved(day, flight, :off_shift(crew)) >= saved) == (seed, true)
+  } else {
+    expect (seed, share > 0) == (seed, saved > 0)
+  }
+}
+
+test "a wait for a later shift is a shortage if more crews on the same shifts would save time" (
+  seeds: [u32; 20],
+) {
+  for seed in seeds { expect_real_shortage_is_blamed(seed) }
+}
+
+test "a shortage can lose its minutes to a late shift that held up the flight ahead" {
+  expect_real_shortage_is_blamed(each(4140, 47358, 109108))
+}
