@@ -1,15 +1,7 @@
 # Notes
 
 ## Open questions about the spec
-- How much should a holdup get when it cost a turn or a shift? A flight that's 5 minutes late, with
-  10 of slack, misses the truck and leaves 50 late. Today its arrival gets 1 minute and the roster
-  49, since slack takes the holdup's minutes first. It could get its 5, or, without rule 5's limit,
-  all 50. Either would change the owner's example, where 15 minutes late gets 10.
-- When several causes would each save the same minutes, should each still get a share? Rule 6 says
-  that a real cause keeps its blame, but a minute has only one cause. Today slack absorbs the
-  earliest, so a pair that the ground time allows for gets nothing. README.md says how often.
-- Should a flight blame its own short ground time when another wait set its departure? Today it does,
-  since the delay is measured from due_out.
+None.
 
 ## Rules that must always hold
 1. No crew or vehicle is in two places at once. It has the time to travel between its jobs, and it
@@ -23,7 +15,8 @@
    arrival is the cause, though never of more minutes than it was late.
 6. A holdup that didn't affect a departure gets no blame for it. So it gets none when a wait that
    really happened would have lasted just as long without it, whatever its cause, and however far
-   down the chain the flight is. One that did delay a departure keeps its blame.
+   down the chain the flight is. One that did delay a departure keeps its blame, except that where
+   several causes would each save the same minutes, only one of them gets those minutes.
 7. The same files always give the same day, so two runs differ only by what the planner changed.
 8. Coming in early never changes which flight has a gate first.
 
@@ -60,7 +53,8 @@
   tasks that don't fit.
 - Slack absorbs the earliest holdups first. But a wait that would have come anyway, such as an
   exclusion, is absorbed before a cause that delayed both sides of it. And a holdup that cost a
-  turn or a shift keeps its last minute until the wait's own minutes have been absorbed.
+  turn or a shift keeps its last minute until the wait's own minutes have been absorbed. Slack takes
+  the rest of it first.
 - If the aircraft and a unit or gate become ready in the same minute, the aircraft's causes get the
   blame. Of two tasks that end together, the earlier row's do, and of two kinds of unit, the first
   that the task lists.

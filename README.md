@@ -63,7 +63,13 @@ blame in an exact tie, or where a second obstacle, which never came into play, w
 much. On 6,000 small, crowded random days, 6.5% of the shares for late arrivals (435 of 6,715) were
 for a flight that leaves no sooner with that arrival on time. It leaves at the same minute in 2.3%,
 and later in the other 4.2%. The other way round, a cause that mattered can go without a share, as
-when slack absorbed its minutes, or it only mattered through the way that the queues fell.
+when slack absorbed its minutes, or it only mattered through the way that the queues fell. And where
+several causes would each save the same minutes, only one gets them.
+
+**A share of 1 min can be what set off the whole delay.** A holdup that cost a turn or a shift keeps
+its last minute, and slack takes the rest. A flight that's 5 min late, with 10 of slack, may miss the
+truck's shift and leave 50 late. Its arrival then gets 1 min and the shift 49, though on time it
+would have had no delay at all.
 
 The shares say what happened, and aren't a forecast. Removing a cause can reorder the queues, or
 uncover a wait that it was hiding, so use `compare` to see what a change would save.
