@@ -31,7 +31,8 @@ mistake in the files or the command, 3 if the output couldn't be written, and 14
 
 ## The files
 A day is a folder with five CSV files, each with a header row. Times are HH:MM, and go past 24:00
-for the next morning. Lists are joined by `+`.
+for the next morning. An actual_in that's 12 hours or more before due_in, or 20 or more after it, is
+refused as a slip at midnight. Lists are joined by `+`.
 
 | File | Columns | |
 |-|-|-|
@@ -49,7 +50,7 @@ from its due_in. NOTES.md has the details.
 |-|-|
 | late arrival of F | F came in late. That may have delayed F, or a unit or gate that others needed. |
 | too little ground time scheduled for F | F's longest sequence of tasks doesn't fit between due_in and due_out. |
-| A can't overlap B | One of an excluded pair had to wait for the other. |
+| A can't overlap B | One of an excluded pair had to wait for the other, even if it was waiting for that task's unit too. |
 | two flights need gate G | The aircraft ahead was still within its own time there, or was late only in its place in the queue. |
 | KIND shortage | The units were too few or busy, and would have been even if none of their jobs had run late. |
 | KIND travel time | The unit was on its way. |
@@ -60,9 +61,9 @@ late arrival gets none, for example, if the crew's shift hadn't begun anyway.
 
 That's judged from the day as it was played, and not by playing it again. So a cause can keep its
 blame in an exact tie, or where a second obstacle, which never came into play, would have cost as
-much. On 6,000 small, crowded random days, 6.5% of the shares for late arrivals (435 of 6,715) were
-for a flight that leaves no sooner with that arrival on time. It leaves at the same minute in 2.3%,
-and later in the other 4.2%. The other way round, a cause that mattered can go without a share, as
+much. On 6,000 small, crowded random days, 6.5% of the shares for late arrivals (437 of 6,761) were
+for a flight that leaves no sooner with that arrival on time. It leaves at the same minute in 2.4%,
+and later in the other 4.1%. The other way round, a cause that mattered can go without a share, as
 when slack absorbed its minutes, or it only mattered through the way that the queues fell. And where
 several causes would each save the same minutes, only one gets them.
 
@@ -104,6 +105,7 @@ do they show that any cause is the right one: calling every minute a shortage wo
 - Reading the files. Task links, pairs and travel times are compared with plain models.
 - Who is served first, which unit is sent, and that nothing waits needlessly. The dispatcher is
   compared with a model that plays a minute at a time.
+- That coming in early never changes which flight has a gate first.
 - The printed reports. Timelines are read back and compared with the schedule. So is each step of
   `explain`, which has to follow from the one before and end in its cause, with the minutes of `run`.
 - Which cause gets each minute, as follows.
@@ -113,9 +115,9 @@ That a harmless holdup gets no blame is tested by playing days again without a c
   does any holdup of a lone flight whose tasks share one crew, and a clash or a short ground time at
   one crowded gate.
 - A flight's own short ground time has to get just the minutes that a later due_out would save.
-- On 4,000 tangled days, any other cause has to make the flight later, unless there's a tie or it
-  changes the order of work. That's not exact. In a longer run, 35 shares failed it, on 28 of
-  240,000 days.
+- On 4,000 tangled days, and 4,000 of one flight with many pairs, any other cause has to make the
+  flight later, unless there's a tie or it changes the order of work. That's not exact. In a longer
+  run, 20 shares failed it, on 14 of 240,000 tangled days.
 
 That a cause which did delay a flight keeps its blame is tested by replay too:
 - On a day when nothing would wait, one late arrival, new pair, late shift, slower apron or longer
@@ -126,12 +128,18 @@ That a cause which did delay a flight keeps its blame is tested by replay too:
 - Where flights with slack share three gates and one truck, and nothing would wait but for one late
   arrival, every late flight gives that a share, whatever the order of work. If the truck takes a
   break and the late flight has to wait too, that's only tested for the flight itself.
+- Naming a pair that changes no timeline leaves a late flight's arrival its share, if one unit does
+  all the work. With several at work, it lost its share in 3 of 1,022 cases.
+- Where one task waits for up to three crews, a shortage has a share just when more crews on the same
+  shifts would save time, unless a shift that held up the flight ahead would save as much. If one
+  crew is on all day, the share is exactly the minutes saved.
 
 Elsewhere a real cause can go without a share, and tests pin how often. Where the one mishap changed
-the order of work, 46 of 3,579 late flights gave it none (18 of 1,047 for a late arrival). On
-tangled days with slack, a cause whose removal saves time in the same order had no share in 0 of 418
-cases for a flight's own late arrival, 5 of 98 for another's, and 220 of 459 for a pair, which slack
-absorbs first. That a real shortage keeps its blame is only tested on examples.
+the order of work, 39 of 3,579 late flights gave it none (18 of 1,047 for a late arrival). On
+tangled days with slack, a cause whose removal saves time in the same order had no share in 0 of 419
+cases for a flight's own late arrival, 5 of 102 for another's, and 219 of 456 for a pair, which slack
+absorbs first. For a shortage on tangled days, that isn't counted.
 
 A day of 2,000 flights takes a fraction of a second, or a few seconds if it's understaffed. With one
-unit of each kind it takes about ten, and 600 MB.
+unit of each kind it takes about ten, and 600 MB. Pairs whose tasks share a crew can add half as
+much again.
