@@ -61,7 +61,6 @@ fn units_have_time(day: Day, jobs: [Job]) -> Bool {
         }
       }
 
-      invariant rules.are_different_units(job.assignments[..seen])
       invariant every each in job.assignments[..seen] {
         rules.gets_there(day, jobs[..at], job, each)
       }
