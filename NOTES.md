@@ -1,7 +1,10 @@
 # Notes
 
 ## Open questions about the spec
-None.
+- When a return's actual_in is later than its aircraft could have been back, the ticket makes the
+  lateness its own late arrival, "as today". Should that keep its blame for a lost turn or shift that
+  the aircraft was too late for anyway? For now it doesn't, since rule 6 forbids it: the wait would
+  have lasted just as long with actual_in blank. In an exact tie it does, as the ticket settles ties.
 
 ## Rules that must always hold
 1. No crew or vehicle is in two places at once. It has the time to travel between its jobs, and it
@@ -12,20 +15,26 @@ None.
 4. Each minute of a flight's delay belongs to exactly one root cause, so the shares add up to the
    delay.
 5. Blame follows the chain back. If a truck was held up by another flight's late arrival, that
-   arrival is the cause, though never of more minutes than it was late.
+   arrival is the cause, though never of more minutes than its own actual_in was late. Lateness that
+   an aircraft brought back is never a new root cause.
 6. A holdup that didn't affect a departure gets no blame for it. So it gets none when a wait that
    really happened would have lasted just as long without it, whatever its cause, and however far
    down the chain the flight is. One that did delay a departure keeps its blame, except that where
    several causes would each save the same minutes, only one of them gets those minutes.
 7. The same files always give the same day, so two runs differ only by what the planner changed.
-8. Coming in early never changes which flight has a gate first.
+8. Coming in early never changes which flight has a gate first, except by changing when some aircraft
+   comes back.
+9. No aircraft comes back before it has left and had its time away.
 
 ## Other rules
 ### Dispatch
 - Tasks get units in the order that they became ready. A flight's place in its gate's queue goes by
   the later of its arrival and its due_in. Ties go to the earlier due_out, then the earlier row.
 - A flight gets its gate once it has arrived and those ahead of it have departed, even before its
-  due_in.
+  due_in. But an early flight is held off, until its due_in at most, while one that would be ahead of
+  it there by actual_in and due_in alone is still waiting for its previous flight to depart.
+- A flight whose previous flight never departs never arrives, and counts as never departed. It keeps
+  nobody from its gate once they're due in.
 - A task is booked only when all of its units are free. Until then it holds none, and others may pass
   it. Once booked, it's never interrupted.
 - It gets the free unit that can be there first, or the nearest if several can be there in time.
@@ -42,15 +51,20 @@ None.
 - Blame is judged from the day as it was played. A holdup that's followed by a wait keeps its blame
   if the task could otherwise have had all of its units sooner, with room in their shifts for the
   trip and the work. Each holdup is judged alone, so if either of two would have lost the task that
-  chance, the wait takes the blame from both. A holdup other than a late arrival can also lose its
-  blame if it has too few minutes of its own to reach back to that chance.
+  chance, the wait takes the blame from both. A holdup can also lose its blame if it has too few
+  minutes of its own to reach back to that chance, unless it's a late arrival or an aircraft brought
+  it back.
+- A return's lateness is its own late arrival if its actual_in is the later time, or they tie.
+  Otherwise it all goes to the causes of the previous flight's delay, less what the slack in the gap
+  absorbs. Those minutes travel on as a late arrival's do, and a cause that reaches a flight in two
+  ways counts once.
 - A flight doesn't blame a holdup that only changed which of its own tasks had a unit first, or
   which of an excluded pair went first, unless the other order would have let it leave sooner.
 - Those behind in a queue don't blame a holdup that only changed the order ahead of them, unless the
   unit or gate went unused meanwhile. At a gate, those minutes go to "two flights need gate G".
 - Too little ground time always gets its minutes of the flight's own delay, since a later due_out
-  would save them. The next flight at the gate only blames it if the departure waited for one of the
-  tasks that don't fit.
+  would save them. The next flight at the gate, or the aircraft's return, only blames it if the
+  departure waited for one of the tasks that don't fit.
 - Slack absorbs the earliest holdups first. But a wait that would have come anyway, such as an
   exclusion, is absorbed before a cause that delayed both sides of it. And a holdup that cost a
   turn or a shift keeps its last minute until the wait's own minutes have been absorbed. Slack takes
@@ -78,6 +92,9 @@ None.
 - Times go up to 99:59, durations are under 100 hours, and a task takes at least a minute.
 - An actual_in that's 12 hours or more before due_in, or 20 hours or more after it, is refused, as a
   likely slip at midnight.
+- A `previous` is refused if there's no such flight, it's another type of aircraft, an earlier row
+  names it too, or its due_out isn't before this due_in. An `away` is refused without a `previous`,
+  or if it isn't a whole number from 1 up to the scheduled gap.
 - Every gate and base has to be in travel.csv, and connected to the rest. A listed time stands even
   if there's a quicker way round.
 - `--add` is applied before `--remove`, and names its copy of Truck1 `Truck1#2`.
