@@ -142,7 +142,7 @@ fn is_done_properly(day: Day, played: Schedule, job: Job) -> Bool {
 fn flights_are_in_order(day: Day, played: Schedule) -> Bool {
   for id: FlightId, flight in day.flights {
     turn = played.turns[id]
-    if turn.docked is some(docked) and docked < flight.arrival { return false }
+    if turn.docked is some(docked) and docked < flight.actual_in { return false }
     departed = turn.departed else continue
     if departed < flight.due_out { return false }
     for task: TaskId, _ in day.plan_of(id).tasks {

@@ -18,7 +18,7 @@ const before_the_day = -1
 // How late the flight came in. One that isn't in the day can't be blamed at all.
 pub spec fn minutes_late(day: Day, id: FlightId) -> Int {
   flight = day.flights.get(Int(id)) else return 0
-  max(flight.arrival - flight.due_in, 0)
+  max(flight.actual_in - flight.due_in, 0)
 }
 
 // Whether no late arrival is the cause of more minutes than it was late.
@@ -313,7 +313,7 @@ fn Blame.docking(self, id: FlightId) -> Ledger {
   claim is_fair(@day, result)
 
   flight = @day.flights[id]
-  own = Ledger.of(:late_arrival(id), max(flight.arrival - flight.due_in, 0))
+  own = Ledger.of(:late_arrival(id), max(flight.actual_in - flight.due_in, 0))
   ahead = @played.turns[id].follows else return own
   until = @played.turns[ahead].departed else panic("the gate was vacated")
   var holder = if @overstays.get(ahead) is some(overstay) { copy overstay } else { @delay(ahead) }

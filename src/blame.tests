@@ -354,7 +354,7 @@ fn expect_fair_shares(day: Day) {
     expect shares.values().sum() == departed - flight.due_out
     for cause, minutes in shares {
       if cause is :late_arrival(late) {
-        expect minutes <= day.flights[late].arrival - day.flights[late].due_in
+        expect minutes <= day.flights[late].actual_in - day.flights[late].due_in
       }
 
       if cause is :short_turn(tight) {
@@ -450,7 +450,7 @@ test "with one truck and no slack, a late flight that would leave sooner on time
   for at in 0..day.flights.size {
     edit flight = day.flights[at]
     flight.plan = PlanId(0)
-    flight.arrival = flight.due_in + if at == 0 { late } else { 0 }
+    flight.actual_in = flight.due_in + if at == 0 { late } else { 0 }
     flight.due_out = flight.due_in + 10
   }
 

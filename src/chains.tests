@@ -41,8 +41,9 @@ fn facts_of(day: Day, played: Schedule) -> Map<Text, Fact> {
 
 fn add_origins(edit facts: Map<Text, Fact>, day: Day, id: FlightId) {
   flight = day.flights[id]
-  if flight.arrival > flight.due_in {
-    text = "{flight.name} arrived at {clock.text(flight.arrival)}, not {clock.text(flight.due_in)}"
+  if flight.actual_in > flight.due_in {
+    text =
+      "{flight.name} arrived at {clock.text(flight.actual_in)}, not {clock.text(flight.due_in)}"
     facts[text] = Fact { flight: id, causes: ["late arrival of {flight.name}"] }
   }
 
@@ -60,7 +61,7 @@ fn add_origins(edit facts: Map<Text, Fact>, day: Day, id: FlightId) {
 fn add_gate_waits(edit facts: Map<Text, Fact>, day: Day, played: Schedule, id: FlightId) {
   flight = day.flights[id]
   docked = played.turns[id].docked else return
-  if docked == flight.arrival { return }
+  if docked == flight.actual_in { return }
   gate = day.apron.name(flight.gate)
   for holder: FlightId, other in day.flights {
     if other.gate != flight.gate or played.turns[holder].departed != docked { continue }

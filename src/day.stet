@@ -7,8 +7,15 @@ import ./sheet { Row }
 pub type FlightId = index of Day.flights
 pub type PlanId = index of Day.plans
 
-// One visit by an aircraft. It's scheduled from `due_in` to `due_out`, and turns up at `arrival`.
-pub data Flight { name: Text, plan: PlanId, gate: PlaceId, due_in: Int, arrival: Int, due_out: Int }
+// One visit by an aircraft. It's scheduled from `due_in` to `due_out`, and turns up at `actual_in`.
+pub data Flight {
+  name: Text,
+  plan: PlanId,
+  gate: PlaceId,
+  due_in: Int,
+  actual_in: Int,
+  due_out: Int,
+}
 
 pub data Day { apron: Apron, roster: Roster, plans: List<Plan>, flights: List<Flight> }
 
@@ -24,9 +31,9 @@ const midnight_hint = "(write 01:00 next day as 25:00)"
 // The time that sets the flight's place in the queue for its gate.
 pub fn Flight.joins_gate_queue(self) -> Int {
   // An early flight has the place that it would have had on time.
-  claim if @arrival <= @due_in { result == @due_in }
+  claim if @actual_in <= @due_in { result == @due_in }
 
-  max(@arrival, @due_in)
+  max(@actual_in, @due_in)
 }
 
 pub fn Day.flight_ids(self) -> List<FlightId> { List.filled_by(@flights.size, at => FlightId(at)) }
@@ -58,16 +65,16 @@ pub fn parse(files: Files) -> Day uses nothing {
 fn parse_flight(row: Row, places: Apron, plans: [Plan]) -> Flight {
   due_in = row.time("due_in")
   due_out = row.time("due_out")
-  arrival = if row.is_blank("actual_in") { due_in } else { row.time("actual_in") }
+  actual_in = if row.is_blank("actual_in") { due_in } else { row.time("actual_in") }
   if due_out <= due_in {
     fail row.mistake("due_out must be after due_in {midnight_hint}")
   }
 
-  if due_in - arrival >= implausibly_early {
+  if due_in - actual_in >= implausibly_early {
     fail row.mistake("actual_in is 12 hours or more before due_in {midnight_hint}")
   }
 
-  if arrival - due_in >= implausibly_late {
+  if actual_in - due_in >= implausibly_late {
     fail row.mistake("actual_in is 20 hours or more after due_in {midnight_hint}")
   }
 
@@ -76,7 +83,7 @@ fn parse_flight(row: Row, places: Apron, plans: [Plan]) -> Flight {
     plan: PlanId(plan.position_in(row, plans)),
     gate: places.place_in(row, "gate"),
     due_in,
-    arrival,
+    actual_in,
     due_out,
   }
 }

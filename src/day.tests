@@ -8,7 +8,7 @@ fn flights_of(rows: [Str]) -> List<Flight> {
 
 test "a flight is punctual unless it has an actual arrival" {
   flights = flights_of(["F1,jet,A,10:00,,11:00", "F2,jet,B,23:50,24:10,24:30"])
-  expect flights.map(flight => (flight.due_in, flight.arrival, flight.due_out))
+  expect flights.map(flight => (flight.due_in, flight.actual_in, flight.due_out))
     == [(600, 600, 660), (1430, 1450, 1470)]
 }
 
@@ -40,7 +40,7 @@ test "an arrival near midnight is as late or as early as was meant, or it's refu
   times = [written_due_in, written_arrival, written_due_in + 30].map(time => clock.text(time))
   row = "F1,jet,A,{times.join(",")}"
   if written_arrival - written_due_in == arrival - due_in {
-    expect flights_of([row]).map(flight => flight.arrival - flight.due_in) == [arrival - due_in]
+    expect flights_of([row]).map(flight => flight.actual_in - flight.due_in) == [arrival - due_in]
   } else {
     expect flights_of([row]) fails Mistake { file: "flights.csv", line: 2, .. }
   }

@@ -92,7 +92,7 @@ fn Dispatcher.open_gates(edit self, day: Day) {
       @next_at_gate[previous] = flight
       @schedule.turns[flight].follows = previous
     } else {
-      @dock(day, flight, day.flights[flight].arrival)
+      @dock(day, flight, day.flights[flight].actual_in)
     }
 
     last_at_gate[gate] = flight
@@ -253,5 +253,7 @@ fn Dispatcher.depart(edit self, day: Day, flight: FlightId) {
   }
 
   @schedule.turns[flight].departed = time
-  if @next_at_gate[flight] is some(next) { @dock(day, next, max(time, day.flights[next].arrival)) }
+  if @next_at_gate[flight] is some(next) {
+    @dock(day, next, max(time, day.flights[next].actual_in))
+  }
 }

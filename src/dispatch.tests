@@ -190,13 +190,13 @@ test "coming in early never changes which flight has a gate first" (
   for edit flight in day.flights {
     flight.gate = PlaceId(Int(flight.gate) % 2)
     flight.due_in -= flight.due_in % 10
-    flight.arrival = max(flight.arrival - flight.arrival % 10, flight.due_in)
+    flight.actual_in = max(flight.actual_in - flight.actual_in % 10, flight.due_in)
   }
 
   none_early = play(day)
   for at in 0..day.flights.size {
     edit flight = day.flights[at]
-    if flight.arrival == flight.due_in { flight.arrival -= early[at] }
+    if flight.actual_in == flight.due_in { flight.actual_in -= early[at] }
   }
 
   played = play(day)

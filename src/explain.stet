@@ -95,7 +95,7 @@ fn origin_text(day: Day, cause: Cause) -> Text? {
   match cause {
     :late_arrival(id) => {
       flight = day.flights[id]
-      "{flight.name} arrived at {clock.text(flight.arrival)}, not {clock.text(flight.due_in)}"
+      "{flight.name} arrived at {clock.text(flight.actual_in)}, not {clock.text(flight.due_in)}"
     }
     :short_turn(id) => {
       flight = day.flights[id]

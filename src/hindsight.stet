@@ -180,7 +180,7 @@ fn Without.departure(self, id: FlightId) -> Int {
 
 fn Without.arrival(self, id: FlightId) -> Int {
   flight = @known.day.flights[id]
-  if @cause == :late_arrival(id) { flight.due_in } else { flight.arrival }
+  if @cause == :late_arrival(id) { flight.due_in } else { flight.actual_in }
 }
 
 // The flights that had the gate before this one, but would have had it after, from last to first.

@@ -34,12 +34,15 @@ fn Model.place_in_line(self, flight: FlightId, since: Int) -> (Int, Int, Int) {
 
 fn Model.place_at_gate(self, id: FlightId) -> (Int, Int, Int) {
   flight = @day.flights[id]
-  @place_in_line(id, if flight.arrival < flight.due_in { flight.due_in } else { flight.arrival })
+  @place_in_line(
+    id,
+    if flight.actual_in < flight.due_in { flight.due_in } else { flight.actual_in },
+  )
 }
 
 fn Model.can_dock(self, id: FlightId, now: Int) -> Bool {
   flight = @day.flights[id]
-  flight.arrival <= now and @day.flight_ids().all(other => {
+  flight.actual_in <= now and @day.flight_ids().all(other => {
     is_ahead =
       @day.flights[other].gate == flight.gate and @place_at_gate(other) < @place_at_gate(id)
     not is_ahead or @departure(other) is some(left) and left <= now

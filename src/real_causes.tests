@@ -52,7 +52,13 @@ fn calm_day(seed: u32) -> Day {
   for flight in replace(edit day.flights, []) {
     ground_time = day.plans[flight.plan].shortest_turn() + rng.below(3)
     loop {
-      day.flights.push(Flight { ..flight, due_in, arrival: due_in, due_out: due_in + ground_time })
+      day.flights.push(Flight {
+        ..flight,
+        due_in,
+        actual_in: due_in,
+        due_out: due_in + ground_time,
+      })
+
       if is_calm(day) { break }
       _ = day.flights.pop()
       due_in += rng.between(1, 3)
@@ -79,7 +85,7 @@ fn spoil(edit day: Day, mishap: Mishap, seed: u32) -> List<Cause> {
   kinds = List.filled_by(day.roster.kinds.size, at => KindId(at))
   match mishap {
     :late_arrival => {
-      day.flights[flight].arrival += minutes
+      day.flights[flight].actual_in += minutes
       [:late_arrival(flight)]
     }
     :new_pair => {
@@ -202,7 +208,7 @@ fn day_with_one_late_flight(seed: u32, has_break: Bool) -> (Day, FlightId) {
   }
 
   late = FlightId(rng.below(day.flights.size))
-  day.flights[late].arrival += rng.between(1, 30)
+  day.flights[late].actual_in += rng.between(1, 30)
   (day, late)
 }
 
@@ -231,7 +237,7 @@ test "a late flight that's served at once is blamed by all that it delays, acros
   for seed in seeds {
     (day, late) = day_with_one_late_flight(seed, has_break: true)
     played = dispatch.play(day)
-    if played.job_for(late, TaskId(0))?.start != day.flights[late].arrival { continue }
+    if played.job_for(late, TaskId(0))?.start != day.flights[late].actual_in { continue }
     expect not_blaming(day, played, late) == []
   }
 }
@@ -275,7 +281,7 @@ type Saving { flight: FlightId, cause: Cause, saved: Int, share: Int, is_in_orde
 fn savings(day: Day) -> List<Saving> {
   var suspects = List<Cause>(), found = List<Saving>()
   for id: FlightId, flight in day.flights {
-    if flight.arrival > flight.due_in { suspects.push(:late_arrival(id)) }
+    if flight.actual_in > flight.due_in { suspects.push(:late_arrival(id)) }
     for task_id: TaskId, task in day.plan_of(id).tasks {
       for other in task.excludes { suspects.push_unique(cause.pair(day, id, task_id, other)) }
     }
@@ -316,9 +322,9 @@ test "with no slack, the one late arrival keeps its blame all down the chain" (
   has_pair: Bool,
 ) {
   var day = rush_day(seed, has_pair)
-  late = day.flights.find_where(flight => flight.arrival > flight.due_in)
+  late = day.flights.find_where(flight => flight.actual_in > flight.due_in)
   for at in 0..day.flights.size {
-    if at != late { day.flights[at].arrival = day.flights[at].due_in }
+    if at != late { day.flights[at].actual_in = day.flights[at].due_in }
   }
 
   for each in savings(day).filter(saving => saving.is_in_order) { expect each.share >= each.saved }

@@ -11,7 +11,7 @@ import ./schedule { Assignment, Job, Schedule }
 // every kind of unit at once.
 pub fn without(take day: Day, cause: Cause) -> Day {
   match cause {
-    :late_arrival(flight) => day.flights[flight].arrival = day.flights[flight].due_in
+    :late_arrival(flight) => day.flights[flight].actual_in = day.flights[flight].due_in
     :exclusion(plan, task, other) => {
       day.plans[plan].tasks[task].excludes.retain(each => each != other)
       day.plans[plan].tasks[other].excludes.retain(each => each != task)
@@ -135,7 +135,7 @@ fn last_straws_of_job(day: Day, played: Schedule, job: Job) -> Set<Cause> {
   task = day.task(job.flight, job.task)
   var causes = Set<Cause>()
   if overrun(day, job.flight, task) > 0 { causes.add(:short_turn(job.flight)) }
-  if flight.arrival == job.start { causes.add(:late_arrival(job.flight)) }
+  if flight.actual_in == job.start { causes.add(:late_arrival(job.flight)) }
   if played.turns[job.flight].follows is some(ahead) and played.turns[ahead].departed == job.start {
     causes.add(:gate_clash(flight.gate))
     causes.add_all(last_straws(day, played, ahead))

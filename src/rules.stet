@@ -139,7 +139,7 @@ spec fn has_its_aircraft(day: Day, played: Schedule, job: Job) -> Bool {
   flight = day.flights.get(Int(job.flight)) else return false
   turn = played.turns.items.get(Int(job.flight)) else return false
   docked = turn.docked else return false
-  flight.arrival <= docked <= job.start
+  flight.actual_in <= docked <= job.start
     and if turn.departed is some(departed) { job.end <= departed }
 }
 

@@ -28,7 +28,7 @@ fn flight_table(day: Day, played: Schedule) -> Text {
       day.plan_of(id).aircraft,
       day.apron.name(flight.gate),
       clock.text(flight.due_in),
-      clock.text(flight.arrival),
+      clock.text(flight.actual_in),
       clock.text(flight.due_out),
       played.turns[id].departed.map(time => clock.text(time)) else "never",
       played.delay(day, id).map(delay => "{delay}") else "-",

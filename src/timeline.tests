@@ -62,8 +62,8 @@ test "a flight's timeline has its times, and each job's times and units" (seed: 
     departed = played.turns[id].departed else continue
     docked = played.turns[id].docked else panic("it departed")
     printed = report(day, played, [flight.name])
-    expect printed.contains("arrived {clock.text(flight.arrival)} ")
-    expect printed.contains("got its gate {clock.text(docked)},") == (docked > flight.arrival)
+    expect printed.contains("arrived {clock.text(flight.actual_in)} ")
+    expect printed.contains("got its gate {clock.text(docked)},") == (docked > flight.actual_in)
     expect printed.contains("departed {clock.text(departed)} ")
     expected: List<Text> = played.jobs.filter(job => job.flight == id).map(job => {
       times = [job.ready, job.start, job.end].map(time => clock.text(time)).join(" ")
