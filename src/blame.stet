@@ -323,7 +323,8 @@ fn Blame.docking(self, id: FlightId) -> Ledger {
 
   clash = max(until - holder.total - flight.due_in, 0)
   standing = Ledger.of(:gate_clash(flight.gate), clash)
-  last_chance = @last_to_outrank(id, ahead, @day.flights[ahead].joins_gate_queue())
+  joined = @day.flights[ahead].joins_gate_queue(@played.arrival(ahead))
+  last_chance = @last_to_outrank(id, ahead, joined)
   gate = Holdup { wait: :gate(id, ahead), until, standing, holder, last_chance }
   lateness = if flight.due_in <= last_chance { Effect.cost_a_chance } else { :harmless }
   prove is_fair_holdup(@day, gate)

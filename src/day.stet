@@ -28,12 +28,12 @@ const implausibly_early = 12 * 60
 const implausibly_late = 20 * 60
 const midnight_hint = "(write 01:00 next day as 25:00)"
 
-// The time that sets the flight's place in the queue for its gate.
-pub fn Flight.joins_gate_queue(self) -> Int {
+// The time that sets the flight's place in the queue for its gate, if it comes in at `arrival`.
+pub fn Flight.joins_gate_queue(self, arrival: Int) -> Int {
   // An early flight has the place that it would have had on time.
-  claim if @actual_in <= @due_in { result == @due_in }
+  claim if arrival <= @due_in { result == @due_in }
 
-  max(@actual_in, @due_in)
+  max(arrival, @due_in)
 }
 
 pub fn Day.flight_ids(self) -> List<FlightId> { List.filled_by(@flights.size, at => FlightId(at)) }

@@ -16,9 +16,9 @@ pub fn rank(day: Day, flight: FlightId, ready: Int) -> Rank {
   (ready, day.flights[flight].due_out, Int(flight))
 }
 
-// The flight's place in the queue for its gate.
-pub fn gate_rank(day: Day, flight: FlightId) -> Rank {
-  rank(day, flight, day.flights[flight].joins_gate_queue())
+// The flight's place in the queue for its gate, if it comes in at `arrival`.
+pub fn gate_rank(day: Day, flight: FlightId, arrival: Int) -> Rank {
+  rank(day, flight, day.flights[flight].joins_gate_queue(arrival))
 }
 
 // A task whose aircraft is at the gate, and whose earlier tasks have ended, from `ready` on.
@@ -30,12 +30,16 @@ type Position { place: PlaceId, free: Int }
 // A unit that's on shift and has no job.
 type Idle { unit: UnitId, shift: Shift }
 
+// The flights that are yet to dock at a gate, and the last that did.
+type Gate { queue: Heap<Rank> = Heap(), last: FlightId? = none }
+
 type Dispatcher {
   schedule: Schedule,
   positions: SideTable<UnitId, Position>,
-  next_at_gate: SideTable<FlightId, FlightId?>,
-  queue: List<Request> = [],  // In order of rank.
-  wakeups: Heap<Int>,         // The times at which a request may become possible.
+  gates: Map<PlaceId, Gate> = Map(),
+  gate_checks: Heap<(Int, PlaceId)> = Heap(),  // The times at which a flight may be able to dock.
+  queue: List<Request> = [],                   // In order of rank.
+  wakeups: Heap<Int>,                          // The times at which a request may become possible.
 }
 
 pub fn play(day: Day) -> Schedule uses nothing {
@@ -52,8 +56,8 @@ pub fn play(day: Day) -> Schedule uses nothing {
   claim rules.turns_list_their_jobs(result)
 
   var dispatcher = Dispatcher.new(day)
-  dispatcher.open_gates(day)
-  while dispatcher.next_wakeup() is some(now) { dispatcher.serve_queue(day, now) }
+  for id: FlightId, flight in day.flights { dispatcher.expect_arrival(day, id, flight.actual_in) }
+  while dispatcher.next_wakeup(day) is some(now) { dispatcher.serve_queue(day, now) }
   if not audit.keeps_rules(day, dispatcher.schedule) { panic("the dispatcher broke a rule") }
   dispatcher.schedule
 }
@@ -68,38 +72,54 @@ fn Dispatcher.new(day: Day) -> Dispatcher {
   Dispatcher {
     schedule: Schedule { jobs: [], turns },
     positions: SideTable.filled_by(units, unit => Position { place: unit.base, free: 0 }),
-    next_at_gate: SideTable<FlightId, FlightId?>.filled(day.flights, none),
     wakeups: Heap.of(shift_starts, (a, b) => a < b),
   }
 }
 
 fn Dispatcher.wake_at(edit self, time: Int) { @wakeups.push(time, (a, b) => a < b) }
 
-fn Dispatcher.next_wakeup(edit self) -> Int? {
+fn Dispatcher.next_wakeup(edit self, day: Day) -> Int? {
+  @fill_gates(day)
   now = try @wakeups.pop((a, b) => a < b)
   while @wakeups.peek() is some(next) and next == now { @wakeups.pop((a, b) => a < b) }
   now
 }
 
-// Lines the flights up for their gates, and docks the first at each.
-fn Dispatcher.open_gates(edit self, day: Day) {
-  var arrivals = day.flight_ids()
-  arrivals.sort_by(flight => gate_rank(day, flight))
-  var last_at_gate = Map<PlaceId, FlightId>()
-  for flight in arrivals {
-    gate = day.flights[flight].gate
-    if last_at_gate.get(gate) is some(previous) {
-      @next_at_gate[previous] = flight
-      @schedule.turns[flight].follows = previous
-    } else {
-      @dock(day, flight, day.flights[flight].actual_in)
-    }
+// Lines the flight up for its gate, as soon as it's known when it arrives.
+fn Dispatcher.expect_arrival(edit self, day: Day, flight: FlightId, time: Int) {
+  @schedule.turns[flight].arrived = time
+  place = day.flights[flight].gate
+  edit gate = @gates.get_or_insert(place, Gate {})
+  gate.queue.push(gate_rank(day, flight, time), (a, b) => a < b)
+  @watch_gate(place)
+}
 
-    last_at_gate[gate] = flight
+// Returns who's next at the gate and when, as things stand, unless that depends on unbooked work.
+fn Dispatcher.next_docking(self, place: PlaceId) -> (FlightId, Int)? {
+  gate = @gates[place]
+  flight = FlightId((try gate.queue.peek()).2)
+  vacated = if gate.last is some(ahead) { try @schedule.turns[ahead].departed } else { 0 }
+  (flight, max(vacated, @schedule.arrival(flight)))
+}
+
+// Call this whenever the gate's next docking may have changed.
+fn Dispatcher.watch_gate(edit self, place: PlaceId) {
+  (_, time) = @next_docking(place) else return
+  @gate_checks.push((time, place), (a, b) => a < b)
+}
+
+// Docks the flights whose time comes by the next wakeup. No booking can change their order now.
+fn Dispatcher.fill_gates(edit self, day: Day) {
+  while @gate_checks.peek() is some((now, place)) and now <= (@wakeups.peek() else now) {
+    @gate_checks.pop((a, b) => a < b)
+    if @next_docking(place) is some((flight, time)) and time <= now { @dock(day, flight, time) }
   }
 }
 
 fn Dispatcher.dock(edit self, day: Day, flight: FlightId, time: Int) {
+  edit gate = @gates[day.flights[flight].gate]
+  gate.queue.pop((a, b) => a < b)
+  @schedule.turns[flight].follows = replace(edit gate.last, flight)
   @schedule.turns[flight].docked = time
   for id: TaskId, task in day.plan_of(flight).tasks {
     if task.after.is_empty() { @enqueue(day, Request { flight, task: id, ready: time }) }
@@ -253,7 +273,5 @@ fn Dispatcher.depart(edit self, day: Day, flight: FlightId) {
   }
 
   @schedule.turns[flight].departed = time
-  if @next_at_gate[flight] is some(next) {
-    @dock(day, next, max(time, day.flights[next].actual_in))
-  }
+  @watch_gate(day.flights[flight].gate)
 }

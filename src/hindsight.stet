@@ -190,7 +190,7 @@ fn Without.passed_at_gate(self, id: FlightId) -> List<FlightId> {
   rank = dispatch.rank(day, id, day.flights[id].due_in)
   var passed = List<FlightId>()
   while @known.played.turns[passed.last() else id].follows is some(ahead)
-      and rank < dispatch.gate_rank(day, ahead) {
+      and rank < dispatch.gate_rank(day, ahead, @known.played.arrival(ahead)) {
     passed.push(ahead)
   }
 

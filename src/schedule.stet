@@ -25,7 +25,8 @@ pub data Job {
 // waiting for its gate never dock.
 pub data Turn {
   jobs: SideTable<TaskId, JobId?>,
-  follows: FlightId? = none,  // The flight that has the gate before this one.
+  arrived: Int? = none,
+  follows: FlightId? = none,  // The flight that had the gate before this one.
   docked: Int? = none,
   departed: Int? = none,
 }
@@ -41,6 +42,11 @@ pub fn Job.has_unit(self, unit: UnitId) -> Bool { @assignments.any(each => each.
 
 pub fn Job.assignment_of(self, unit: UnitId) -> Assignment {
   @assignments.first_where(each => each.unit == unit) else panic("the unit worked on the job")
+}
+
+// The flight has to be one that arrived.
+pub fn Schedule.arrival(self, flight: FlightId) -> Int {
+  @turns[flight].arrived else panic("the flight arrived")
 }
 
 pub fn Schedule.job_for(self, flight: FlightId, task: TaskId) -> read Job? {
