@@ -7,7 +7,11 @@ import ./sheet { Row }
 pub type FlightId = index of Day.flights
 pub type PlanId = index of Day.plans
 
-// One visit by an aircraft. It's scheduled from `due_in` to `due_out`, and turns up at `actual_in`.
+// The flight as which an aircraft last left, and the fewest minutes from then until it's back.
+pub data Previous { flight: FlightId, away: Int }
+
+// One visit by an aircraft. It's scheduled from `due_in` to `due_out`, and turns up at `actual_in`,
+// unless it's still away then. One that has a `previous` is called a return.
 pub data Flight {
   name: Text,
   plan: PlanId,
@@ -15,6 +19,7 @@ pub data Flight {
   due_in: Int,
   actual_in: Int,
   due_out: Int,
+  previous: Previous? = none,
 }
 
 pub data Day { apron: Apron, roster: Roster, plans: List<Plan>, flights: List<Flight> }
@@ -51,15 +56,28 @@ pub fn parse(files: Files) -> Day uses nothing {
   units = roster.parse(files.units, places)
   plans = plan.parse(files.tasks, files.exclusions, units)
   columns = ["flight", "aircraft", "gate", "due_in", "actual_in", "due_out"]
-  var flights = List<Flight>(), names = Set<Text>()
-  for row in sheet.rows("flights.csv", files.flights, columns) {
+  rows = sheet.rows("flights.csv", files.flights, columns, optional: ["previous", "away"])
+  var flights = List<Flight>(), ids = Map<Text, FlightId>()
+  for row in rows {
     flight = parse_flight(row, places, plans)
-    if names.has(flight.name) { fail row.mistake("{flight.name} is listed twice") }
-    names.add(flight.name)
+    if ids.has(flight.name) { fail row.mistake("{flight.name} is listed twice") }
+    ids[flight.name] = FlightId(flights.size)
     flights.push(flight)
   }
 
-  Day { apron: places, roster: units, plans, flights }
+  // A `previous` may be in a later row, so all of the flights are read before any is linked.
+  var day = Day { apron: places, roster: units, plans, flights }, followed = Set<FlightId>()
+  for at, row in rows {
+    previous = day.parse_previous(row, FlightId(at), ids) else continue
+    if followed.has(previous.flight) {
+      fail row.mistake("previous names {row.name("previous")}, but so does an earlier row")
+    }
+
+    followed.add(previous.flight)
+    day.flights[at].previous = previous
+  }
+
+  day
 }
 
 fn parse_flight(row: Row, places: Apron, plans: [Plan]) -> Flight {
@@ -86,4 +104,30 @@ fn parse_flight(row: Row, places: Apron, plans: [Plan]) -> Flight {
     actual_in,
     due_out,
   }
+}
+
+fn Day.parse_previous(self, row: Row, id: FlightId, ids: Map<Text, FlightId>) -> Previous? {
+  if row.is_blank("previous") {
+    if not row.is_blank("away") { fail row.mistake("away is given, but previous is blank") }
+    return none
+  }
+
+  name = row.name("previous")
+  flight = ids.get(name) else fail row.mistake("previous names {name}, but there's no such flight")
+  if @flights[flight].plan != @flights[id].plan {
+    fail row.mistake("previous names {name}, which is another type of aircraft")
+  }
+
+  // This also keeps an aircraft from following itself, however many flights that takes.
+  gap = @flights[id].due_in - @flights[flight].due_out
+  if gap <= 0 {
+    fail row.mistake("previous names {name}, whose due_out isn't before this due_in")
+  }
+
+  if row.is_blank("away") { return Previous { flight, away: gap } }
+
+  out_of_range = row.mistake("away must be a whole number from 1 to {gap}, the scheduled gap")
+  away = row.minutes("away") catch _ { fail out_of_range }
+  if not 1 <= away <= gap { fail out_of_range }
+  Previous { flight, away }
 }

@@ -1,5 +1,5 @@
 import ./clock
-import ./samples { day_of }
+import ./samples { day_of, slices }
 import ./sheet { Mistake }
 
 fn flights_of(rows: [Str]) -> List<Flight> {
@@ -44,4 +44,49 @@ test "an arrival near midnight is as late or as early as was meant, or it's refu
   } else {
     expect flights_of([row]) fails Mistake { file: "flights.csv", line: 2, .. }
   }
+}
+
+test "a previous flight may be in any row, and a blank away is the whole scheduled gap" {
+  flights = flights_of([
+    "F2,jet,A,12:00,,13:00,F1,",
+    "F1,jet,B,10:00,10:30,11:00,,",
+    "F3,jet,A,13:01,,14:00,F2,1",
+    "F4,jet,A,15:00,,16:00,F3,45",
+  ])
+
+  expect flights.map(flight => flight.previous.map(each => (Int(each.flight), each.away)))
+    == [some((1, 60)), none, some((0, 1)), some((2, 45))]
+}
+
+// The mistake in a row for F4, which is due in at 12:00.
+fn mistake_in_return(previous: Str, away: Str) -> Text {
+  flights: List<Text> = [
+    "F1,jet,A,08:00,,09:00,,",
+    "F2,jet,A,10:00,,11:00,F1,",
+    "F3,jet,B,11:00,,12:00,,",
+    "F4,jet,A,12:00,,13:00,{previous},{away}",
+    "P1,prop,C,08:00,,09:00,,",
+  ]
+  _ = day_of(slices(flights), ["jet,wash,5,,", "prop,wash,5,,"], []) catch e { return "{e}" }
+  ""
+}
+
+test "a previous flight that this aircraft can't have left as is refused" {
+  (previous, reason) = each(
+    ("F9", "but there's no such flight"),
+    ("f2", "but there's no such flight"),
+    ("P1", "which is another type of aircraft"),
+    ("F1", "but so does an earlier row"),
+    ("F3", "whose due_out isn't before this due_in"),
+    ("F4", "whose due_out isn't before this due_in"),
+  )
+  expect mistake_in_return(previous, "")
+    == "flights.csv, line 5: previous names {previous}, {reason}"
+}
+
+test "away needs a previous flight, and has to fit in the scheduled gap" {
+  expect mistake_in_return("F2", each("1", "60")) == ""
+  expect mistake_in_return("F2", each("0", "61", "-5", "1.5", "0:30", "99999999999999999999"))
+    == "flights.csv, line 5: away must be a whole number from 1 to 60, the scheduled gap"
+  expect mistake_in_return("", "30") == "flights.csv, line 5: away is given, but previous is blank"
 }

@@ -8,7 +8,8 @@ import ./roster { Shift }
 // Three gates with no travel time between them.
 pub const side_by_side = "A,B,0\nB,C,0"
 
-// Puts each file's header above its rows.
+// Puts each file's header above its rows. Either all of the flights have the optional columns, or
+// none does.
 pub fn files_of(
   flights: [Str],
   tasks: [Str],
@@ -16,8 +17,9 @@ pub fn files_of(
   exclusions: [Str] = [],
   travel: Str = side_by_side,
 ) -> Files {
+  optional = if flights.any(row => row.count(",") > 5) { ",previous,away" } else { "" }
   Files {
-    flights: "flight,aircraft,gate,due_in,actual_in,due_out\n{flights.join("\n")}",
+    flights: "flight,aircraft,gate,due_in,actual_in,due_out{optional}\n{flights.join("\n")}",
     tasks: "aircraft,task,minutes,needs,after\n{tasks.join("\n")}",
     exclusions: "aircraft,task,other\n{exclusions.join("\n")}",
     units: "unit,kind,base,start,end\n{units.join("\n")}",

@@ -12,27 +12,29 @@ pub Mistake is Shown {
 
 pub type Row { file: Text, line: Int, cells: Map<Text, Text> }
 
-// Returns the rows below the header, which has to have all of `columns`. Other columns are ignored.
-pub fn rows(file: Str, text: Str, columns: [Str]) -> List<Row> {
-  read_rows(file, text, columns) catch csv.ParseError(e) {
+// Returns the rows below the header, which has to have all of `columns`. An `optional` column is
+// blank if it's missing, and other columns are ignored.
+pub fn rows(file: Str, text: Str, columns: [Str], optional: [Str] = []) -> List<Row> {
+  read_rows(file, text, columns, optional) catch csv.ParseError(e) {
     fail Mistake { file, line: e.line, message: "{e.kind.message()}" }
   }
 }
 
-fn read_rows(file: Str, text: Str, columns: [Str]) -> List<Row> {
+fn read_rows(file: Str, text: Str, columns: [Str], optional: [Str]) -> List<Row> {
   var reader = csv.named_reader(text, ',')
   reader.rename_columns(name => name.trim().lower_ascii())
   if columns.first_where(column => not reader.names.has(column)) is some(missing) {
     fail Mistake { file, line: none, message: "the header has no column called {missing}" }
   }
 
+  wanted = columns + optional
   var found = List<Row>()
   while reader.next() {
     // Spreadsheets export an empty row as a line of commas.
     if reader.row.all(cell => cell.is_blank()) { continue }
     var row = Row { file, line: reader.line, cells: Map() }
-    for column in columns {
-      cell = (reader.get(column) else panic("the header has every column")).trim()
+    for column in wanted {
+      cell = (reader.get(column) else "").trim()
       if cell.chars.any(c => c.is_unsafe_to_print()) {
         fail row.mistake("{column} has a control character in it")
       }

@@ -29,3 +29,8 @@ test "a cell has to fit its column" {
   expect cell_row(" ").name("x") fails Mistake { message: "x is blank", .. }
   expect cell_row("a\u{1b}[2J") fails Mistake { message: "x has a control character in it", .. }
 }
+
+test "an optional column is blank if the header doesn't have it" {
+  row = rows("a.csv", "x,Y\n1,2\n", ["x"], optional: ["y", "z"])[0]
+  expect row.name("y") == "2" and row.is_blank("z")
+}
