@@ -15,7 +15,7 @@ import ./schedule { Job, JobId, Schedule }
 
 const before_the_day = -1
 
-// How late the flight came in. One that isn't in the day can't be blamed at all.
+// How late the flight's own actual_in was. One that isn't in the day can't be blamed at all.
 pub spec fn minutes_late(day: Day, id: FlightId) -> Int {
   flight = day.flights.get(Int(id)) else return 0
   max(flight.actual_in - flight.due_in, 0)
@@ -57,7 +57,7 @@ pub type Blame {
   day: read Day,
   played: read Schedule,
   delays: Map<FlightId, Ledger> = Map(),
-  overstays: Map<FlightId, Ledger> = Map(),  // For the next at the gate, where that differs.
+  overstays: Map<FlightId, Ledger> = Map(),  // For whoever waits for it, where that differs.
   main_shares: Map<(Holder, Cause), Share> = Map(),  // Each holder's largest share of each cause.
 
   // These describe the jobs that have been traced so far.
@@ -139,9 +139,9 @@ fn Blame.record_departure(edit self, id: FlightId) {
   }
 }
 
-// Too little ground time always adds to a flight's own delay. But it only kept the gate from the
-// next flight if the departure waited for one of the tasks that don't fit. If it didn't, this
-// returns what did keep the gate.
+// Too little ground time always adds to a flight's own delay. But it only held up the gate's next
+// flight, or the aircraft's return, if the departure waited for one of the tasks that don't fit. If
+// it didn't, this returns what did hold them up.
 fn Blame.overstay(self, id: FlightId) -> Ledger? {
   claim if result is some(ledger) { is_fair(@day, ledger) }
 
@@ -216,7 +216,7 @@ pub fn Blame.chain(self, share: Share) -> List<Wait> {
 
 fn Blame.holder_in(self, wait: Wait) -> Holder {
   match wait {
-    :gate(_, holder) => :flight(holder)
+    :aircraft(_, holder) | :gate(_, holder) => :flight(holder)
     :excluded(_, holder) => :job(holder)
     :unit(_, unit, holder) => {
       :units(holder else panic("only a job passes minutes on"), @day.roster.units[unit].kind)
@@ -308,15 +308,35 @@ fn Blame.trace_waits(edit self, id: JobId, winner: KindId?) -> Traced {
   Traced { behind, handed_on, causes }
 }
 
+// What a flight that has departed passes on to those that waited for it to.
+fn Blame.departure(self, id: FlightId) -> Ledger {
+  claim is_fair(@day, result)
+
+  if @overstays.get(id) is some(overstay) { copy overstay } else { @delay(id) }
+}
+
+// Why the flight hadn't arrived when it was due in.
+fn Blame.arrival(self, id: FlightId) -> Ledger {
+  claim is_fair(@day, result)
+
+  flight = @day.flights[id]
+  arrived = @played.arrival(id)
+  late = max(arrived - flight.due_in, 0)
+  if arrived == flight.actual_in { return Ledger.of(:late_arrival(id), late) }
+
+  previous = flight.previous?.flight else panic("only a return arrives after its actual_in")
+  @departure(previous).top(late).via(:aircraft(id, previous), is_inherited: true)
+}
+
 // Why the flight wasn't at its gate when it was due in.
 fn Blame.docking(self, id: FlightId) -> Ledger {
   claim is_fair(@day, result)
 
   flight = @day.flights[id]
-  own = Ledger.of(:late_arrival(id), max(flight.actual_in - flight.due_in, 0))
+  own = @arrival(id)
   ahead = @played.turns[id].follows else return own
   until = @played.turns[ahead].departed else panic("the gate was vacated")
-  var holder = if @overstays.get(ahead) is some(overstay) { copy overstay } else { @delay(ahead) }
+  var holder = @departure(ahead)
   if @hindsight.only_reordered_gate(ahead) {
     holder = holder.only(cause => cause != :late_arrival(ahead))
   }

@@ -21,6 +21,7 @@ pub fn pair(day: Day, flight: FlightId, task: TaskId, other: TaskId) -> Cause {
 
 // Each case names who waited, and then who held them up. A unit that was off shift has no holder.
 pub type Wait =
+  | aircraft(flight: FlightId, previous: FlightId)
   | gate(flight: FlightId, holder: FlightId)
   | excluded(job: JobId, holder: JobId)
   | unit(job: JobId, unit: UnitId, holder: JobId?)

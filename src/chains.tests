@@ -5,7 +5,7 @@ import ./day { Day, FlightId }
 import ./dispatch
 import ./explain
 import ./roster { UnitId }
-import ./samples { choppy_day, random_day }
+import ./samples { choppy_day, random_day, with_returns }
 import ./schedule { Job, Schedule }
 import ./summary
 
@@ -22,7 +22,8 @@ type Fact {
 fn facts_of(day: Day, played: Schedule) -> Map<Text, Fact> {
   var facts = Map<Text, Fact>()
   for id in day.flight_ids() {
-    add_origins(edit facts, day, id)
+    add_origins(edit facts, day, played, id)
+    add_aircraft_wait(edit facts, day, played, id)
     add_gate_waits(edit facts, day, played, id)
   }
 
@@ -39,9 +40,9 @@ fn facts_of(day: Day, played: Schedule) -> Map<Text, Fact> {
   facts
 }
 
-fn add_origins(edit facts: Map<Text, Fact>, day: Day, id: FlightId) {
+fn add_origins(edit facts: Map<Text, Fact>, day: Day, played: Schedule, id: FlightId) {
   flight = day.flights[id]
-  if flight.actual_in > flight.due_in {
+  if flight.actual_in > flight.due_in and played.turns[id].arrived == flight.actual_in {
     text =
       "{flight.name} arrived at {clock.text(flight.actual_in)}, not {clock.text(flight.due_in)}"
     facts[text] = Fact { flight: id, causes: ["late arrival of {flight.name}"] }
@@ -58,10 +59,25 @@ fn add_origins(edit facts: Map<Text, Fact>, day: Day, id: FlightId) {
   }
 }
 
+fn add_aircraft_wait(edit facts: Map<Text, Fact>, day: Day, played: Schedule, id: FlightId) {
+  flight = day.flights[id]
+  previous = flight.previous else return
+  left = played.turns[previous.flight].departed else return
+  back = left + previous.away
+  if back <= max(flight.actual_in, flight.due_in) { return }
+  left_as = "{day.flights[previous.flight].name} at {clock.text(left)}"
+  facts["{flight.name} waited for its aircraft, which left as {left_as}"] = Fact {
+    flight: id,
+    over_by: back,
+    holder: previous.flight,
+    holder_began: left,
+  }
+}
+
 fn add_gate_waits(edit facts: Map<Text, Fact>, day: Day, played: Schedule, id: FlightId) {
   flight = day.flights[id]
   docked = played.turns[id].docked else return
-  if docked == flight.actual_in { return }
+  if played.turns[id].arrived == docked { return }
   gate = day.apron.name(flight.gate)
   for holder: FlightId, other in day.flights {
     if other.gate != flight.gate or played.turns[holder].departed != docked { continue }
@@ -215,6 +231,12 @@ test "each chain is true, step by step to its cause, and has the minutes that ru
   set_time_limit(120s)
   expect_true_explanations(random_day(seed))
   expect_true_explanations(choppy_day(seed))
+}
+
+test "chains are true through aircraft that come back" (seed: u32) {
+  set_time_limit(120s)
+  expect_true_explanations(with_returns(random_day(seed), seed))
+  expect_true_explanations(with_returns(choppy_day(seed), seed))
 }
 
 test "chains are true on days when a task missed a unit that it never waited for" {

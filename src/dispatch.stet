@@ -36,6 +36,7 @@ type Gate { queue: Heap<Rank> = Heap(), last: FlightId? = none }
 type Dispatcher {
   schedule: Schedule,
   positions: SideTable<UnitId, Position>,
+  returns_as: SideTable<FlightId, FlightId?>,
   gates: Map<PlaceId, Gate> = Map(),
   gate_checks: Heap<(Int, PlaceId)> = Heap(),  // The times at which a flight may be able to dock.
   queue: List<Request> = [],                   // In order of rank.
@@ -56,7 +57,7 @@ pub fn play(day: Day) -> Schedule uses nothing {
   claim rules.turns_list_their_jobs(result)
 
   var dispatcher = Dispatcher.new(day)
-  for id: FlightId, flight in day.flights { dispatcher.expect_arrival(day, id, flight.actual_in) }
+  dispatcher.open_gates(day)
   while dispatcher.next_wakeup(day) is some(now) { dispatcher.serve_queue(day, now) }
   if not audit.keeps_rules(day, dispatcher.schedule) { panic("the dispatcher broke a rule") }
   dispatcher.schedule
@@ -72,6 +73,7 @@ fn Dispatcher.new(day: Day) -> Dispatcher {
   Dispatcher {
     schedule: Schedule { jobs: [], turns },
     positions: SideTable.filled_by(units, unit => Position { place: unit.base, free: 0 }),
+    returns_as: SideTable<FlightId, FlightId?>.filled(day.flights, none),
     wakeups: Heap.of(shift_starts, (a, b) => a < b),
   }
 }
@@ -83,6 +85,16 @@ fn Dispatcher.next_wakeup(edit self, day: Day) -> Int? {
   now = try @wakeups.pop((a, b) => a < b)
   while @wakeups.peek() is some(next) and next == now { @wakeups.pop((a, b) => a < b) }
   now
+}
+
+fn Dispatcher.open_gates(edit self, day: Day) {
+  for id: FlightId, flight in day.flights {
+    if flight.previous is some(previous) {
+      @returns_as[previous.flight] = id
+    } else {
+      @expect_arrival(day, id, flight.actual_in)
+    }
+  }
 }
 
 // Lines the flight up for its gate, as soon as it's known when it arrives.
@@ -274,4 +286,8 @@ fn Dispatcher.depart(edit self, day: Day, flight: FlightId) {
 
   @schedule.turns[flight].departed = time
   @watch_gate(day.flights[flight].gate)
+  if @returns_as[flight] is some(next) {
+    away = day.flights[next].previous?.away else panic("it's a return")
+    @expect_arrival(day, next, max(day.flights[next].actual_in, time + away))
+  }
 }

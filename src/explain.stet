@@ -50,6 +50,11 @@ fn steps(day: Day, played: Schedule, traced: Blame, share: Share) -> List<Text> 
 
 fn wait_text(day: Day, played: Schedule, wait: Wait) -> Text {
   match wait {
+    :aircraft(flight, previous) => {
+      left = played.turns[previous].departed else panic("the aircraft left")
+      left_as = "{day.flights[previous].name} at {clock.text(left)}"
+      "{day.flights[flight].name} waited for its aircraft, which left as {left_as}"
+    }
     :gate(flight, holder) => {
       gate = day.apron.name(day.flights[flight].gate)
       left = played.turns[holder].departed else panic("the gate was vacated")

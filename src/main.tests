@@ -12,7 +12,10 @@ fn with_day(scene: fn()) {
 
 fn save_day(folder: Str, flights: [Str], truck: Str = "T1,truck,A,06:00,12:00") {
   tasks = ["jet,fuel,20,truck,", "jet,board,5,,", "jet,close,1,,fuel + board"]
-  files = files_of(flights, tasks, [truck], ["jet,fuel,board"], "A,B,5")
+  save_files(folder, files_of(flights, tasks, [truck], ["jet,fuel,board"], "A,B,5"))
+}
+
+fn save_files(folder: Str, files: Files) {
   write_file("{folder}/flights.csv", files.flights)
   write_file("{folder}/tasks.csv", files.tasks)
   write_file("{folder}/exclusions.csv", files.exclusions)
@@ -131,5 +134,148 @@ test "a reader that goes away ends the tool with 141" with scenarios {
     process = start_command("run day")
     process.close_output()
     expect process.wait_for_exit(1m) == 141
+  })
+}
+
+const all_day_truck = "Truck1,fuel truck,A1,,"
+
+// These flights have the columns previous and away. A prop needs a tug, which goes off at 06:05.
+fn with_day_of(flights: [Str], trucks: [Str], scene: fn()) {
+  tasks = ["jet,fuel,20,fuel truck,", "jet,board,10,,fuel", "prop,tow,10,tug,"]
+  units = trucks + ["Tug1,tug,A1,05:00,06:05"]
+  scenarios.run(main, autostart: false, () => {
+    save_files("day", files_of(flights, tasks, units, travel: "A1,A2,0"))
+    scene()
+  })
+}
+
+test "each side of compare works out its own arrivals" with scenarios {
+  flights = [
+    "F3,jet,A2,08:00,,08:30,F2,85",
+    "F1,jet,A2,05:55,,06:35,,",
+    "F2,jet,A1,06:00,,06:30,,",
+  ]
+  stdout = """
+    Flight  Before  After  Change
+    F3          10      0     -10
+    F1           0      0
+    F2          15      0     -15
+
+    Root cause           Before  After  Change
+    fuel truck shortage      25      0     -25
+
+    Before: 3 flights: 1 on time, 2 late. Total delay: 25 min.
+    After:  3 flights: 3 on time, 0 late. Total delay: 0 min.
+    Over the 3 flights that departed in both: 25 min less delay.
+
+    """
+  with_day_of(flights, [all_day_truck], () => {
+    expect run_command("compare day --add 'fuel truck'") == CommandResult { stdout }
+  })
+}
+
+test "explain follows a chain through an aircraft's return" with scenarios {
+  flights = [
+    "F1,jet,A1,06:00,06:30,06:30,,",
+    "F2,jet,A1,08:00,,08:30,F1,80",
+    "F3,jet,A2,08:25,,08:55,,",
+  ]
+  stdout = """
+    F3 (jet, gate A2): arrived 08:25 (on time), departed 09:10 (15 min late)
+      Task   Ready  Start  End    With    08:25, 2 min a column
+      fuel   08:25  08:40  09:00  Truck1  ·······██████████
+      board  09:00  09:00  09:10                         | █████
+
+    15 min: late arrival of F1
+      F3 fuel waited for Truck1, which was on F2 fuel until 08:40
+        because F2 waited for its aircraft, which left as F1 at 07:00
+        because F1 arrived at 06:30, not 06:00
+
+    """
+  with_day_of(flights, [all_day_truck], () => {
+    expect run_command("explain day F3") == CommandResult { stdout }
+  })
+}
+
+test "a return is its own late arrival if its actual_in is later, or they tie" with scenarios {
+  flights = [
+    "F1,jet,A1,06:00,06:20,06:30,,",
+    "F2,jet,A1,08:00,08:20,08:30,F1,",
+    "F3,jet,A2,09:00,09:21,09:30,,",
+    "F4,jet,A2,11:00,11:05,11:30,F3,",
+    "F5,jet,A1,12:00,12:22,12:30,,",
+    "F6,jet,A1,14:00,,14:30,F5,",
+  ]
+  stdout = """
+    Flight  Aircraft  Gate  Due in  Arrived  Due out  Departed  Delay
+    F1      jet       A1    06:00   06:20    06:30    06:50        20
+    F2      jet       A1    08:00   08:20    08:30    08:50        20
+    F3      jet       A2    09:00   09:21    09:30    09:51        21
+    F4      jet       A2    11:00   11:21    11:30    11:51        21
+    F5      jet       A1    12:00   12:22    12:30    12:52        22
+    F6      jet       A1    14:00   14:22    14:30    14:55        25
+
+    Flight  Delay  Share  Root cause
+    F1         20     20  late arrival of F1
+    F2         20     20  late arrival of F2
+    F3         21     21  late arrival of F3
+    F4         21     21  late arrival of F3
+    F5         22     22  late arrival of F5
+    F6         25     25  no fuel truck on shift
+
+    Root cause              Minutes  Flights
+    late arrival of F3           42        2
+    no fuel truck on shift       25        1
+    late arrival of F5           22        1
+    late arrival of F1           20        1
+    late arrival of F2           20        1
+
+    6 flights: 0 on time, 6 late. Total delay: 129 min.
+
+    """
+  shifts = ["Truck1,fuel truck,A1,,13:00", "Truck1,fuel truck,A1,14:25,"]
+  with_day_of(flights, shifts, () => { expect run_command("run day") == CommandResult { stdout } })
+}
+
+test "an aircraft that never leaves never comes back" with scenarios {
+  flights = [
+    "F1,prop,A1,06:00,,06:30,,",
+    "F2,prop,A2,08:00,,08:30,F1,60",
+    "F3,jet,A2,08:10,,08:40,,",
+  ]
+  stdout = """
+    Flight  Aircraft  Gate  Due in  Arrived  Due out  Departed  Delay
+    F1      prop      A1    06:00   06:00    06:30    never         -
+    F2      prop      A2    08:00   never    08:30    never         -
+    F3      jet       A2    08:10   08:10    08:40    08:40         0
+
+    F1 never departs: the shifts leave nobody to do tow (tug).
+    F2 never departs: its aircraft never leaves as F1.
+
+    3 flights: 1 on time, 0 late, 2 never departed. Total delay: 0 min.
+
+    """
+  with_day_of(flights, [all_day_truck], () => {
+    expect run_command("run day") == CommandResult { exit_code: 1, stdout }
+    unseen =
+      "F2 (prop, gate A2): never arrived\n  F2 never departs: its aircraft never leaves as F1.\n"
+    expect run_command("explain day F2") == CommandResult { exit_code: 1, stdout: unseen }
+    expect run_command("timeline day F2").stdout.starts_with(unseen)
+  })
+}
+
+test "a mistake in previous or away is refused, with its line and its column" with scenarios {
+  first = "F1,jet,A1,06:00,,06:30,,"
+  with_day_of([first, "F2,jet,A1,08:00,,08:30,F1,91"], [all_day_truck], () => {
+    reason = "away must be a whole number from 1 to 90, the scheduled gap"
+    expect run_command("run day") == refusal("day/flights.csv, line 3: {reason}")
+  })
+}
+
+test "an aircraft can't come back as two flights" with scenarios {
+  flights = ["F1,jet,A1,06:00,,06:30,,", "F2,jet,A1,08:00,,08:30,F1,", "F3,jet,A2,10:00,,10:30,F1,"]
+  with_day_of(flights, [all_day_truck], () => {
+    reason = "previous names F1, but so does an earlier row"
+    expect run_command("run day") == refusal("day/flights.csv, line 4: {reason}")
   })
 }

@@ -1,7 +1,7 @@
 // Days for the tests of the other modules.
 import random
 import ./clock
-import ./day { Day, Files, PlanId }
+import ./day { Day, Files, Flight, FlightId, PlanId, Previous }
 import ./plan { TaskId }
 import ./roster { Shift }
 
@@ -103,6 +103,32 @@ pub fn choppy_day(seed: u32) -> Day {
     }
 
     unit.shifts.push(Shift { start, end: none })
+  }
+
+  day
+}
+
+// The day with up to five more flights, each the return of another. They come back soon, often to
+// a busy gate, and some have an actual_in.
+pub fn with_returns(take day: Day, seed: u32) -> Day {
+  var rng = random.new(seed ^ 4), leaving = day.flight_ids()
+  for _ in 0..rng.between(1, 5) {
+    previous = leaving.swap_remove(rng.below(leaving.size))
+    gap = rng.between(1, 30)
+    due_in = day.flights[previous].due_out + gap
+    leaving.push(FlightId(day.flights.size))
+    day.flights.push(Flight {
+      name: "R{day.flights.size}",
+      plan: day.flights[previous].plan,
+      gate: day.flights[rng.below(day.flights.size)].gate,
+      due_in,
+      actual_in: due_in + if rng.chance(0.6) { 0 } else { rng.between(-20, 25) },
+      due_out: due_in + rng.between(10, 40),
+      previous: Previous {
+        flight: previous,
+        away: if rng.chance(0.5) { gap } else { rng.between(1, gap) },
+      },
+    })
   }
 
   day

@@ -22,7 +22,7 @@ pub data Job {
 }
 
 // One flight's time on the ground. If the shifts run out, it never departs, and those that are
-// waiting for its gate never dock.
+// waiting for its gate never dock. Nor does its return ever arrive.
 pub data Turn {
   jobs: SideTable<TaskId, JobId?>,
   arrived: Int? = none,

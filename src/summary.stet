@@ -28,15 +28,17 @@ fn flight_table(day: Day, played: Schedule) -> Text {
       day.plan_of(id).aircraft,
       day.apron.name(flight.gate),
       clock.text(flight.due_in),
-      clock.text(flight.actual_in),
+      time_or_never(played.turns[id].arrived),
       clock.text(flight.due_out),
-      played.turns[id].departed.map(time => clock.text(time)) else "never",
+      time_or_never(played.turns[id].departed),
       played.delay(day, id).map(delay => "{delay}") else "-",
     ])
   }
 
   layout.columns(rows, "lllllllr")
 }
+
+fn time_or_never(time: Int?) -> Text { time.map(each => clock.text(each)) else "never" }
 
 fn stranded_flights(day: Day, played: Schedule) -> Text {
   var text = ""
@@ -50,6 +52,11 @@ fn stranded_flights(day: Day, played: Schedule) -> Text {
 pub fn why_stranded(day: Day, played: Schedule, id: FlightId) -> Text {
   flight = day.flights[id]
   turn = played.turns[id]
+  if turn.arrived is none and flight.previous is some(previous) {
+    left_as = day.flights[previous.flight].name
+    return "{flight.name} never departs: its aircraft never leaves as {left_as}.\n"
+  }
+
   if turn.docked is none {
     return "{flight.name} never departs: gate {day.apron.name(flight.gate)} is never vacated.\n"
   }

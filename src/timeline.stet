@@ -25,8 +25,9 @@ fn heading(day: Day, played: Schedule, id: FlightId) -> Text {
   flight = day.flights[id]
   turn = played.turns[id]
   var text = "{flight.name} ({day.plan_of(id).aircraft}, gate {day.apron.name(flight.gate)}): "
-  text.add("arrived {clock.text(flight.actual_in)}{lateness(flight.actual_in - flight.due_in)}")
-  if turn.docked is some(docked) and docked > flight.actual_in {
+  arrived = turn.arrived else return text + "never arrived\n"
+  text.add("arrived {clock.text(arrived)}{lateness(arrived - flight.due_in)}")
+  if turn.docked is some(docked) and docked > arrived {
     text.add(", got its gate {clock.text(docked)}")
   }
 
