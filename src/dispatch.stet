@@ -87,8 +87,21 @@ fn Dispatcher.next_wakeup(edit self, day: Day) -> Int? {
   now
 }
 
+// An early flight is held off its gate for each return that may yet be ahead of it there.
+fn departures_to_await(day: Day, id: FlightId, returns: [FlightId]) -> List<FlightId> {
+  flight = day.flights[id]
+  if flight.actual_in >= flight.due_in { return [] }
+  returns.filter_map(other_id => {
+    other = day.flights[other_id]
+    is_ahead = gate_rank(day, other_id, other.actual_in) < gate_rank(day, id, flight.actual_in)
+    if other.gate == flight.gate and is_ahead { other.previous?.flight } else { none }
+  })
+}
+
 fn Dispatcher.open_gates(edit self, day: Day) {
+  returns = day.flight_ids().filter(id => day.flights[id].previous is not none)
   for id: FlightId, flight in day.flights {
+    @schedule.turns[id].awaits = departures_to_await(day, id, returns)
     if flight.previous is some(previous) {
       @returns_as[previous.flight] = id
     } else {
@@ -103,20 +116,27 @@ fn Dispatcher.expect_arrival(edit self, day: Day, flight: FlightId, time: Int) {
   place = day.flights[flight].gate
   edit gate = @gates.get_or_insert(place, Gate {})
   gate.queue.push(gate_rank(day, flight, time), (a, b) => a < b)
-  @watch_gate(place)
+  @watch_gate(day, place)
 }
 
-// Returns who's next at the gate and when, as things stand, unless that depends on unbooked work.
-fn Dispatcher.next_docking(self, place: PlaceId) -> (FlightId, Int)? {
+// Returns who's next at the gate and when, as things stand. It's none while the last has unbooked
+// work.
+fn Dispatcher.next_docking(self, day: Day, place: PlaceId) -> (FlightId, Int)? {
   gate = @gates[place]
   flight = FlightId((try gate.queue.peek()).2)
   vacated = if gate.last is some(ahead) { try @schedule.turns[ahead].departed } else { 0 }
-  (flight, max(vacated, @schedule.arrival(flight)))
+  var time = max(vacated, @schedule.arrival(flight))
+  due_in = day.flights[flight].due_in
+  for other in @schedule.turns[flight].awaits {
+    time = max(time, min(@schedule.turns[other].departed else due_in, due_in))
+  }
+
+  (flight, time)
 }
 
 // Call this whenever the gate's next docking may have changed.
-fn Dispatcher.watch_gate(edit self, place: PlaceId) {
-  (_, time) = @next_docking(place) else return
+fn Dispatcher.watch_gate(edit self, day: Day, place: PlaceId) {
+  (_, time) = @next_docking(day, place) else return
   @gate_checks.push((time, place), (a, b) => a < b)
 }
 
@@ -124,7 +144,9 @@ fn Dispatcher.watch_gate(edit self, place: PlaceId) {
 fn Dispatcher.fill_gates(edit self, day: Day) {
   while @gate_checks.peek() is some((now, place)) and now <= (@wakeups.peek() else now) {
     @gate_checks.pop((a, b) => a < b)
-    if @next_docking(place) is some((flight, time)) and time <= now { @dock(day, flight, time) }
+    if @next_docking(day, place) is some((flight, time)) and time <= now {
+      @dock(day, flight, time)
+    }
   }
 }
 
@@ -285,7 +307,7 @@ fn Dispatcher.depart(edit self, day: Day, flight: FlightId) {
   }
 
   @schedule.turns[flight].departed = time
-  @watch_gate(day.flights[flight].gate)
+  @watch_gate(day, day.flights[flight].gate)
   if @returns_as[flight] is some(next) {
     away = day.flights[next].previous?.away else panic("it's a return")
     @expect_arrival(day, next, max(day.flights[next].actual_in, time + away))

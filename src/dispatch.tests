@@ -1,5 +1,5 @@
 import ./clock
-import ./samples { day_of, random_day }
+import ./samples { day_of, random_day, slices, with_returns }
 
 const fuel = "jet,fuel,20,truck,"
 
@@ -94,6 +94,31 @@ test "a flight that outlasts the shifts never leaves, and keeps its gate" {
   flights = ["F1,jet,A,10:00,,10:30", "F2,glider,A,11:00,,11:30", "F3,glider,B,11:00,,11:30"]
   day = day_of(flights, [fuel, "glider,wash,5,,"], ["T1,truck,A,06:00,10:10"])
   expect departures(day) == ["never", "never", "11:30"]
+}
+
+// F3 is in at 10:00, and due at 11:05. F2 is due at that gate at 11:00, once F1 has left elsewhere.
+fn early_docking(first: Str, second_in: Str = "") -> Text {
+  flights: List<Text> = [
+    "F1,jet,A,10:00,{first},10:30,,",
+    "F2,jet,B,11:00,{second_in},11:02,F1,",
+    "F3,glider,B,11:05,10:00,11:30,,",
+  ]
+  day = day_of(slices(flights), [fuel, "glider,wash,5,,"], ["T1,truck,A,,12:00"])
+  clock.text(play(day).turns[FlightId(2)].docked else panic("it docked"))
+}
+
+test "an early flight is held off its gate until it's known whether a return is ahead of it" {
+  expect early_docking("") == "11:20"
+  expect early_docking("10:15") == "11:25"  // F2 is back at 11:05, and wins the tie.
+  expect early_docking("10:16") == "10:36"
+}
+
+test "an early flight is held no longer than its due_in, even for an aircraft that never leaves" {
+  expect early_docking(each("11:00", "11:50")) == "11:05"
+}
+
+test "an early flight isn't held for a return whose own actual_in puts it behind" {
+  expect early_docking("11:00", second_in: "11:06") == "10:00"
 }
 
 // Whether a unit that's given nothing more after `now` could work at `gate` from `start` to `end`.
@@ -202,6 +227,35 @@ test "coming in early never changes which flight has a gate first" (
   played = play(day)
   for one in day.flight_ids() {
     for other in day.flight_ids().filter(id => day.flights[id].gate == day.flights[one].gate) {
+      expect not (docked_first(none_early, one, other) and docked_first(played, other, one))
+    }
+  }
+}
+
+test "with returns, coming in early only changes a gate's order by changing when one comes back" (
+  seed: u32,
+  early: [Earliness; 12],
+) {
+  var day = with_returns(random_day(seed), seed)
+  for edit flight in day.flights {
+    flight.gate = PlaceId(Int(flight.gate) % 3)
+    flight.actual_in = max(flight.actual_in, flight.due_in)
+  }
+
+  none_early = play(day)
+  for at in 0..day.flights.size {
+    edit flight = day.flights[at]
+    if flight.actual_in == flight.due_in { flight.actual_in -= early[at] }
+  }
+
+  played = play(day)
+  as_late = day.flight_ids().filter(id => {
+    due_in = day.flights[id].due_in
+    played.turns[id].arrived.map(time => max(time, due_in)) == none_early.turns[id].arrived
+  })
+
+  for one in as_late {
+    for other in as_late.filter(id => day.flights[id].gate == day.flights[one].gate) {
       expect not (docked_first(none_early, one, other) and docked_first(played, other, one))
     }
   }

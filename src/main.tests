@@ -279,3 +279,28 @@ test "an aircraft can't come back as two flights" with scenarios {
     expect run_command("run day") == refusal("day/flights.csv, line 4: {reason}")
   })
 }
+
+test "an early flight is held off its gate while one ahead of it has yet to leave" with scenarios {
+  flights = [
+    "F1,jet,A1,06:00,06:40,06:30,,",
+    "F2,jet,A2,07:00,,07:30,F1,",
+    "F3,jet,A2,07:35,07:00,08:05,,",
+  ]
+  stdout = """
+    F2 (jet, gate A2): arrived 07:40 (40 min late), got its gate 08:05, departed 08:35 (65 min late)
+      Task   Ready  Start  End    With    08:05, 1 min a column
+      fuel   08:05  08:05  08:25  Truck1  ████████████████████
+      board  08:25  08:25  08:35                              ██████████
+
+    F3 (jet, gate A2): arrived 07:00 (35 min early), got its gate 07:10, departed 08:05 (on time)
+      Task   Ready  Start  End    With    07:10, 2 min a column
+      fuel   07:10  07:10  07:30  Truck1  ██████████                 |
+      board  07:30  07:30  07:40                    █████            |
+
+    █ working   · waiting   | due out
+
+    """
+  with_day_of(flights, [all_day_truck], () => {
+    expect run_command("timeline day F2 F3") == CommandResult { stdout }
+  })
+}

@@ -1,10 +1,11 @@
 // Plays a day a minute at a time, as NOTES.md describes it, to compare with the dispatcher. The
 // audit would pass a schedule that served the wrong flight first, or kept one off an empty gate.
+import ./apron { PlaceId }
 import ./day { Day, FlightId }
 import ./dispatch
 import ./plan { TaskId }
 import ./roster { UnitId }
-import ./samples { choppy_day, random_day }
+import ./samples { choppy_day, random_day, with_returns }
 
 // Every drawn day is over between these times, and none has a longer trip.
 const first_minute = 9 * 60
@@ -32,19 +33,31 @@ fn Model.place_in_line(self, flight: FlightId, since: Int) -> (Int, Int, Int) {
   (since, @day.flights[flight].due_out, Int(flight))
 }
 
-fn Model.place_at_gate(self, id: FlightId) -> (Int, Int, Int) {
+// It's none while the flight is still waiting for its previous flight to depart.
+fn Model.arrival(self, id: FlightId, now: Int) -> Int? {
   flight = @day.flights[id]
-  @place_in_line(
-    id,
-    if flight.actual_in < flight.due_in { flight.due_in } else { flight.actual_in },
-  )
+  previous = flight.previous else return flight.actual_in
+  left = try @departure(previous.flight)
+  if left <= now { max(flight.actual_in, left + previous.away) } else { none }
+}
+
+fn Model.place_at_gate(self, id: FlightId, arrival: Int) -> (Int, Int, Int) {
+  due_in = @day.flights[id].due_in
+  @place_in_line(id, if arrival < due_in { due_in } else { arrival })
 }
 
 fn Model.can_dock(self, id: FlightId, now: Int) -> Bool {
   flight = @day.flights[id]
-  flight.actual_in <= now and @day.flight_ids().all(other => {
-    is_ahead =
-      @day.flights[other].gate == flight.gate and @place_at_gate(other) < @place_at_gate(id)
+  arrival = @arrival(id, now) else return false
+  arrival <= now and @day.flight_ids().all(other => {
+    if @day.flights[other].gate != flight.gate { return true }
+    theirs = @arrival(other, now) else {
+      would_be_ahead =
+        @place_at_gate(other, @day.flights[other].actual_in) < @place_at_gate(id, flight.actual_in)
+      return not would_be_ahead or flight.due_in <= now
+    }
+
+    is_ahead = @place_at_gate(other, theirs) < @place_at_gate(id, arrival)
     not is_ahead or @departure(other) is some(left) and left <= now
   })
 }
@@ -132,6 +145,7 @@ fn expect_same_as_model(day: Day) {
 
   for flight in day.flight_ids() {
     turn = played.turns[flight]
+    expect turn.arrived == model.arrival(flight, last_minute)
     expect (turn.docked, turn.departed) == (model.docked.get(flight), model.departure(flight))
   }
 
@@ -141,4 +155,21 @@ fn expect_same_as_model(day: Day) {
 test "the dispatcher plays a day as the plain rules do" (seed: u32) {
   expect_same_as_model(random_day(seed))
   expect_same_as_model(choppy_day(seed))
+}
+
+type Earliness = Int where 0 <= it <= 60
+
+test "so it does when aircraft come back, and others come early to their gates" (
+  seed: u32,
+  early: [Earliness; 12],
+) {
+  var day = with_returns(each(random_day(seed), choppy_day(seed)), seed)
+  expect_same_as_model(day)
+  for at in 0..day.flights.size {
+    edit flight = day.flights[at]
+    flight.gate = PlaceId(Int(flight.gate) % 3)
+    if at % 3 > 0 { flight.actual_in = flight.due_in - early[at] }
+  }
+
+  expect_same_as_model(day)
 }

@@ -25,6 +25,7 @@ pub data Job {
 // waiting for its gate never dock. Nor does its return ever arrive.
 pub data Turn {
   jobs: SideTable<TaskId, JobId?>,
+  awaits: List<FlightId> = [],  // It doesn't dock before its due_in until these have departed.
   arrived: Int? = none,
   follows: FlightId? = none,  // The flight that had the gate before this one.
   docked: Int? = none,
