@@ -1,7 +1,7 @@
 // Checks a finished schedule against the rules. It uses none of the dispatcher's working, so that a
 // mistake there can't be repeated here.
 import ./apron { PlaceId }
-import ./day { Day, FlightId }
+import ./day { Day, Flight, FlightId }
 import ./plan { TaskId }
 import ./roster { UnitId }
 import ./rules { uses_unit }
@@ -16,6 +16,8 @@ pub fn keeps_rules(day: Day, played: Schedule) -> Bool {
   claim if result { rules.no_earlier_task_is_skipped(day, played.jobs) }
   claim if result { rules.tasks_are_done_in_full(day, played.jobs) }
   claim if result { rules.work_is_done_at_the_gate(day, played) }
+  claim if result { rules.flights_arrive_when_they_can(day, played) }
+  claim if result { rules.no_aircraft_is_back_too_soon(day, played) }
   claim if result { rules.no_flight_leaves_early_or_unfinished(day, played) }
   claim if result { rules.no_gate_holds_two_aircraft(day, played) }
   claim if result { rules.turns_list_their_jobs(played) }
@@ -138,11 +140,22 @@ fn is_done_properly(day: Day, played: Schedule, job: Job) -> Bool {
     and job.end <= (turn.departed else job.end)
 }
 
-// Whether each flight docks once it has arrived, and leaves once it's due out with its work done.
+// It's none if the flight's aircraft never leaves.
+fn earliest_arrival(played: Schedule, flight: Flight) -> Int? {
+  previous = flight.previous else return flight.actual_in
+  max(flight.actual_in, (try played.turns[previous.flight].departed) + previous.away)
+}
+
+// Whether each flight arrives when it can, docks once it has, and leaves once it's due out with its
+// work done.
 fn flights_are_in_order(day: Day, played: Schedule) -> Bool {
   for id: FlightId, flight in day.flights {
     turn = played.turns[id]
-    if turn.docked is some(docked) and docked < flight.actual_in { return false }
+    if turn.arrived != earliest_arrival(played, flight) { return false }
+    if turn.docked is some(docked) and not (turn.arrived is some(time) and time <= docked) {
+      return false
+    }
+
     departed = turn.departed else continue
     if departed < flight.due_out { return false }
     for task: TaskId, _ in day.plan_of(id).tasks {

@@ -113,3 +113,27 @@ test "the audit catches a flight that docks at a gate that's never vacated" {
   played.turns[FlightId(0)].departed = none
   expect not keeps_rules(day, played)
 }
+
+type BadReturn = too_soon | too_late | unseen | docks_while_away | never_left | left_later
+
+// F1 leaves at 10:40, so F2 is back at 11:10. It has nothing to do until the truck comes at 11:30.
+test "the audit catches an aircraft that isn't back just when it can be" {
+  flights = ["F1,jet,A,10:00,10:20,10:30,,", "F2,jet,B,11:00,,11:30,F1,"]
+  day = day_of(flights, ["jet,fuel,20,truck,"], ["T1,truck,A,,10:40", "T1,truck,A,11:30,"])
+  var played = dispatch.play(day)
+  (first, second) = (FlightId(0), FlightId(1))
+  expect played.turns[second].arrived == 670
+  match each(BadReturn.all) {
+    :too_soon => played.turns[second].arrived = 669
+    :too_late => {
+      played.turns[second].arrived = 671
+      played.turns[second].docked = 671
+    }
+    :unseen => played.turns[second].arrived = none
+    :docks_while_away => played.turns[second].docked = 669
+    :never_left => played.turns[first].departed = none
+    :left_later => played.turns[first].departed = 641
+  }
+
+  expect not keeps_rules(day, played)
+}

@@ -52,6 +52,8 @@ pub fn play(day: Day) -> Schedule uses nothing {
   claim rules.no_earlier_task_is_skipped(day, result.jobs)
   claim rules.tasks_are_done_in_full(day, result.jobs)
   claim rules.work_is_done_at_the_gate(day, result)
+  claim rules.flights_arrive_when_they_can(day, result)
+  claim rules.no_aircraft_is_back_too_soon(day, result)
   claim rules.no_flight_leaves_early_or_unfinished(day, result)
   claim rules.no_gate_holds_two_aircraft(day, result)
   claim rules.turns_list_their_jobs(result)

@@ -139,8 +139,37 @@ spec fn has_its_aircraft(day: Day, played: Schedule, job: Job) -> Bool {
   flight = day.flights.get(Int(job.flight)) else return false
   turn = played.turns.items.get(Int(job.flight)) else return false
   docked = turn.docked else return false
-  flight.actual_in <= docked <= job.start
+  arrived = turn.arrived else return false
+  flight.actual_in <= arrived <= docked <= job.start
     and if turn.departed is some(departed) { job.end <= departed }
+}
+
+pub spec fn flights_arrive_when_they_can(day: Day, played: Schedule) -> Bool {
+  every at in 0..day.flights.size { arrives_when_it_can(day, played, at) }
+}
+
+// Whether it arrives at the later of its actual_in and its aircraft's return, if there is one.
+pub spec fn arrives_when_it_can(day: Day, played: Schedule, at: Int) -> Bool {
+  flight = day.flights.get(at) else return false
+  turn = played.turns.items.get(at) else return false
+  previous = flight.previous else return turn.arrived == flight.actual_in
+  before = played.turns.items.get(Int(previous.flight)) else return false
+  left = before.departed else return turn.arrived is none
+  turn.arrived == max(flight.actual_in, left + previous.away)
+}
+
+pub spec fn no_aircraft_is_back_too_soon(day: Day, played: Schedule) -> Bool {
+  every at in 0..day.flights.size { has_its_time_away(day, played, at) }
+}
+
+// Whether a return only arrives, or is at a gate, once its aircraft has left and had its time away.
+pub spec fn has_its_time_away(day: Day, played: Schedule, at: Int) -> Bool {
+  flight = day.flights.get(at) else return false
+  turn = played.turns.items.get(at) else return false
+  previous = flight.previous else return true
+  before = played.turns.items.get(Int(previous.flight)) else return false
+  (if turn.arrived is some(time) { has_left_by(before, time - previous.away) })
+    and if turn.docked is some(time) { has_left_by(before, time - previous.away) }
 }
 
 pub spec fn no_flight_leaves_early_or_unfinished(day: Day, played: Schedule) -> Bool {
