@@ -337,8 +337,8 @@ fn Blame.docking(self, id: FlightId) -> Ledger {
   ahead = @played.turns[id].follows else return own
   until = @played.turns[ahead].departed else panic("the gate was vacated")
   var holder = @departure(ahead)
-  if @hindsight.only_reordered_gate(ahead) {
-    holder = holder.only(cause => cause != :late_arrival(ahead))
+  for cause, _ in @arrival(ahead).by_cause() {
+    if @hindsight.only_reordered_gate(ahead, cause) { holder = holder.only(each => each != cause) }
   }
 
   clash = max(until - holder.total - flight.due_in, 0)
@@ -346,9 +346,10 @@ fn Blame.docking(self, id: FlightId) -> Ledger {
   joined = @day.flights[ahead].joins_gate_queue(@played.arrival(ahead))
   last_chance = @last_to_outrank(id, ahead, joined)
   gate = Holdup { wait: :gate(id, ahead), until, standing, holder, last_chance }
-  lateness = if flight.due_in <= last_chance { Effect.cost_a_chance } else { :harmless }
   prove is_fair_holdup(@day, gate)
-  holdup.after_wait(own, flight.due_in, gate, _ => lateness)
+  holdup.after_wait(own, flight.due_in, gate, cause => {
+    if @hindsight.cost_turn_at_gate(id, cause) { Effect.cost_a_chance } else { :harmless }
+  })
 }
 
 // The latest that a flight can join a queue and be ahead of another, which joined it at `joined`.

@@ -79,9 +79,14 @@ fn Times.start_for(self, next: KindId?) -> Int {
   if gains { @start } else { max(@start, @in_turn) }
 }
 
-// Whether a flight's lateness cost it its turn at the gate, but made no difference to the next.
-pub fn Hindsight.only_reordered_gate(self, id: FlightId) -> Bool {
-  cause = Cause.late_arrival(id)
+// Whether the cause made the flight arrive too late for an earlier turn at its gate.
+pub fn Hindsight.cost_turn_at_gate(self, id: FlightId, cause: Cause) -> Bool {
+  timetable = @timetables.get(cause) else unchanged
+  not Without { known: self, cause, timetable, lifted: none }.passed_at_gate(id).is_empty()
+}
+
+// Whether the cause cost a flight its turn at the gate, but made no difference to the next.
+pub fn Hindsight.only_reordered_gate(self, id: FlightId, cause: Cause) -> Bool {
   timetable = @timetables.get(cause) else unchanged
   on_time = Without { known: self, cause, timetable, lifted: none }
   not on_time.passed_at_gate(id).is_empty() and on_time.vacated(id) == @played.turns[id].departed
@@ -180,17 +185,25 @@ fn Without.departure(self, id: FlightId) -> Int {
 
 fn Without.arrival(self, id: FlightId) -> Int {
   flight = @known.day.flights[id]
-  if @cause == :late_arrival(id) { flight.due_in } else { flight.actual_in }
+  own = if @cause == :late_arrival(id) { flight.due_in } else { flight.actual_in }
+  previous = flight.previous else return own
+  back = @departure(previous.flight) + previous.away
+
+  // A late actual_in wins a tie with its aircraft, so it's judged as if it were alone.
+  if back == flight.actual_in { own } else { max(own, back) }
+}
+
+fn Without.gate_rank(self, id: FlightId) -> dispatch.Rank {
+  dispatch.gate_rank(@known.day, id, @arrival(id))
 }
 
 // The flights that had the gate before this one, but would have had it after, from last to first.
 fn Without.passed_at_gate(self, id: FlightId) -> List<FlightId> {
-  if @cause != :late_arrival(id) { return [] }
-  day = @known.day
-  rank = dispatch.rank(day, id, day.flights[id].due_in)
+  if @arrival(id) == @known.played.arrival(id) { return [] }
+  rank = @gate_rank(id)
   var passed = List<FlightId>()
   while @known.played.turns[passed.last() else id].follows is some(ahead)
-      and rank < dispatch.gate_rank(day, ahead, @known.played.arrival(ahead)) {
+      and rank < @gate_rank(ahead) {
     passed.push(ahead)
   }
 
@@ -198,9 +211,22 @@ fn Without.passed_at_gate(self, id: FlightId) -> List<FlightId> {
 }
 
 fn Without.docking(self, id: FlightId) -> Int {
-  if @cause == :gate_clash(@known.day.flights[id].gate) { return @arrival(id) }
-  ahead = @known.played.turns[@passed_at_gate(id).last() else id].follows else return @arrival(id)
-  max(@arrival(id), @vacated(ahead))
+  flight = @known.day.flights[id]
+  turns = @known.played.turns
+  var time = @arrival(id)
+  if @cause == :gate_clash(flight.gate) { return time }
+  if turns[@passed_at_gate(id).last() else id].follows is some(ahead) {
+    time = max(time, @vacated(ahead))
+  }
+
+  // An early flight may be held off the gate too.
+  for other in turns[id].awaits {
+    if time >= flight.due_in { break }
+    left = turns[other].departed else return flight.due_in
+    if left > time { time = max(time, min(@departure(other), flight.due_in)) }
+  }
+
+  time
 }
 
 // When the next flight could have the gate. Any that this one would have passed still come first.

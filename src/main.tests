@@ -304,3 +304,38 @@ test "an early flight is held off its gate while one ahead of it has yet to leav
     expect run_command("timeline day F2 F3") == CommandResult { stdout }
   })
 }
+
+test "a late departure comes back, less the slack in the gap" with scenarios {
+  flights = [
+    "F1,jet,A1,06:00,06:20,06:30,,",
+    "F2,jet,A1,08:00,,08:30,F1,",
+    "F3,jet,A2,08:10,,09:00,,",
+    "F4,jet,A1,10:00,,10:30,F2,85",
+    "F5,jet,A2,11:00,,11:30,F3,100",
+  ]
+  stdout = """
+    Flight  Aircraft  Gate  Due in  Arrived  Due out  Departed  Delay
+    F1      jet       A1    06:00   06:20    06:30    06:50        20
+    F2      jet       A1    08:00   08:20    08:30    09:00        30
+    F3      jet       A2    08:10   08:10    09:00    09:00         0
+    F4      jet       A1    10:00   10:25    10:30    10:55        25
+    F5      jet       A2    11:00   11:00    11:30    11:30         0
+
+    Flight  Delay  Share  Root cause
+    F1         20     20  late arrival of F1
+    F2         30     20  late arrival of F1
+                      10  fuel truck shortage
+    F4         25     15  late arrival of F1
+                      10  fuel truck shortage
+
+    Root cause           Minutes  Flights
+    late arrival of F1        55        3
+    fuel truck shortage       20        2
+
+    5 flights: 2 on time, 3 late. Total delay: 75 min.
+
+    """
+  with_day_of(flights, [all_day_truck], () => {
+    expect run_command("run day") == CommandResult { stdout }
+  })
+}

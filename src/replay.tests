@@ -136,6 +136,11 @@ fn last_straws_of_job(day: Day, played: Schedule, job: Job) -> Set<Cause> {
   var causes = Set<Cause>()
   if overrun(day, job.flight, task) > 0 { causes.add(:short_turn(job.flight)) }
   if flight.actual_in == job.start { causes.add(:late_arrival(job.flight)) }
+  if flight.previous is some(previous)
+      and played.turns[previous.flight].departed == job.start - previous.away {
+    causes.add_all(last_straws(day, played, previous.flight))
+  }
+
   if played.turns[job.flight].follows is some(ahead) and played.turns[ahead].departed == job.start {
     causes.add(:gate_clash(flight.gate))
     causes.add_all(last_straws(day, played, ahead))
