@@ -279,7 +279,7 @@ fn Blame.trace_waits(edit self, id: JobId, winner: KindId?) -> Traced {
     }
   }
 
-  behind = holdup.after_waits(ready, due, holdups, cause => @hindsight.effect(id, cause))
+  behind = holdup.after_waits(ready, due, holdups, share => @hindsight.effect_of(id, share))
   if behind.total != max(job.start - due, 0) { panic("a job starts when its last wait ends") }
 
   // Losing its place in a queue delays a job, but not the jobs behind it, which have the same work
@@ -293,7 +293,8 @@ fn Blame.trace_waits(edit self, id: JobId, winner: KindId?) -> Traced {
     closing = @last_closing(job, kind, holdups[at].until)
     for_next[at].last_chance = max(@last_spare[kind], closing)
     prove every each in for_next { is_fair_holdup(@day, each) }
-    ledger = holdup.after_waits(ready, due, for_next, cause => @hindsight.effect(id, cause, kind))
+    ledger =
+      holdup.after_waits(ready, due, for_next, share => @hindsight.effect_of(id, share, kind))
     prove is_fair(@day, ledger)
     causes.append(ledger.by_cause().keys())
     handed_on[kind] = ledger
@@ -347,8 +348,8 @@ fn Blame.docking(self, id: FlightId) -> Ledger {
   last_chance = @last_to_outrank(id, ahead, joined)
   gate = Holdup { wait: :gate(id, ahead), until, standing, holder, last_chance }
   prove is_fair_holdup(@day, gate)
-  holdup.after_wait(own, flight.due_in, gate, cause => {
-    if @hindsight.cost_turn_at_gate(id, cause) { Effect.cost_a_chance } else { :harmless }
+  holdup.after_wait(own, flight.due_in, gate, share => {
+    if @hindsight.cost_turn_at_gate(id, share.cause) { Effect.cost_a_chance } else { :harmless }
   })
 }
 

@@ -31,8 +31,9 @@ fn routes(delay: Ledger, cause: Cause) -> List<Share> {
   var found = List<Share>()
   for share in delay.shares {
     if share.cause != cause { continue }
-    if edit found.first_where(each => each == Share { ..share, minutes: each.minutes })
-        is some(same) {
+    if edit found.first_where(
+      each => each.via == share.via and each.is_inherited == share.is_inherited
+    ) is some(same) {
       same.minutes += share.minutes
     } else {
       found.push(share)

@@ -5,6 +5,7 @@
 import ./cause { Cause }
 import ./day { Day, FlightId }
 import ./dispatch
+import ./ledger { Share }
 import ./plan { TaskId }
 import ./roster { KindId, Shift, UnitId }
 import ./schedule { Assignment, Job, JobId, Schedule }
@@ -50,6 +51,7 @@ pub type Hindsight {
   day: read Day,
   played: read Schedule,
   timetables: Map<Cause, Timetable> = Map(),
+  brought_back: Map<Cause, Times> = Map(),  // For the job in hand, with its own waits left alone.
   worked: SideTable<UnitId, List<JobId>>,
   last_spare: SideTable<KindId, Int?>,  // The last minute that a unit had nowhere to be.
 }
@@ -68,9 +70,30 @@ pub fn Hindsight.new(day: Day, played: Schedule) -> Hindsight {
 pub fn Hindsight.effect(edit self, id: JobId, cause: Cause, for_next: KindId? = none) -> Effect {
   @work_out(id, cause)
   times = @timetables[cause].get(id) else panic("they were worked out")
-  start = times.start_for(for_next)
-  if start < times.in_turn { return :cost_a_chance }
-  if start < @played.jobs[id].start { :delayed } else { :harmless }
+  times.effect_on(@played.jobs[id], for_next)
+}
+
+// The same for a share. Minutes that an aircraft brought back are judged by what they did, and not
+// by what their cause does to this job afresh, as when the same pair holds up both visits.
+pub fn Hindsight.effect_of(edit self, id: JobId, share: Share, for_next: KindId? = none) -> Effect {
+  cause = share.cause
+  if not share.came_back or cause is :late_arrival(_) | :short_turn(_) {
+    return @effect(id, cause, for_next)
+  }
+
+  if not @brought_back.has(cause) {
+    @work_out(id, cause)
+    times = Without { known: self, cause, timetable: @timetables[cause], lifted: none }.fit_in(id)
+    @brought_back[cause] = times
+  }
+
+  @brought_back[cause].effect_on(@played.jobs[id], for_next)
+}
+
+fn Times.effect_on(self, job: Job, for_next: KindId?) -> Effect {
+  start = @start_for(for_next)
+  if start < @in_turn { return :cost_a_chance }
+  if start < job.start { :delayed } else { :harmless }
 }
 
 // The start that counts for the job's own flight, or for the `next` job of a unit of that kind.
@@ -96,6 +119,7 @@ pub fn Hindsight.only_reordered_gate(self, id: FlightId, cause: Cause) -> Bool {
 pub fn Hindsight.record(edit self, id: JobId, causes: [Cause]) {
   job = @played.jobs[id]
   for each in causes { @work_out(id, each) }
+  @brought_back.clear()
 
   // A pair can hold a job back without making it late, as on a flight that's in early.
   for task_id: TaskId, task in @day.plan_of(job.flight).tasks {
@@ -214,7 +238,7 @@ fn Without.docking(self, id: FlightId) -> Int {
   flight = @known.day.flights[id]
   turns = @known.played.turns
   var time = @arrival(id)
-  if @cause == :gate_clash(flight.gate) { return time }
+  if @lifted == :gate_clash(flight.gate) { return time }
   if turns[@passed_at_gate(id).last() else id].follows is some(ahead) {
     time = max(time, @vacated(ahead))
   }
@@ -246,7 +270,7 @@ fn Without.seeker(self, id: JobId) -> Seeker {
   job = @job(id)
   task = @known.day.task(job.flight, job.task)
   excluded =
-    task.excludes.filter(other => @cause != cause.pair(@known.day, job.flight, job.task, other))
+    task.excludes.filter(other => @lifted != cause.pair(@known.day, job.flight, job.task, other))
   partners = @known.played.jobs_for(job.flight, excluded).filter(other => other < id)
   var ready = 0, passed = List<Passed>()
   if task.after.is_empty() {

@@ -31,7 +31,7 @@ pub spec fn Holdup.passes_at_most(self, cause: Cause, limit: Int) -> Bool {
 // Returns the ledger of something that was due at `due`, was already behind by `own`, and then had
 // to wait. Of its own causes, only those that cost it a chance keep their blame. The wait would
 // have lasted just as long without any other, so it takes the blame for those minutes.
-pub fn after_wait(own: Ledger, due: Int, holdup: Holdup, effect_of: fn(Cause) -> Effect) -> Ledger {
+pub fn after_wait(own: Ledger, due: Int, holdup: Holdup, effect_of: fn(Share) -> Effect) -> Ledger {
   claim result.total == max(own.total, holdup.until - due)
 
   // A cause that reaches the waiter by several ways is counted once.
@@ -50,9 +50,10 @@ pub fn after_wait(own: Ledger, due: Int, holdup: Holdup, effect_of: fn(Cause) ->
   in_reach = without_harmless(apart, due + own.total - holdup.last_chance).by_cause()
 
   // A late arrival needn't be in reach by its minutes, since a lost turn can make them count for
-  // more.
-  kept = apart.only(cause => {
-    (in_reach.has(cause) or cause is :late_arrival(_)) and effect_of(cause) is :cost_a_chance
+  // more. Nor need the lateness that an aircraft brought back.
+  kept = apart.filter(share => {
+    (in_reach.has(share.cause) or share.cause is :late_arrival(_) or share.came_back)
+      and effect_of(share) is :cost_a_chance
   })
 
   passed_on = holdup.holder.without(own)
@@ -103,7 +104,7 @@ fn Holdup.longest_absence(
   own: Ledger,
   from: Int,
   to: Int,
-  effect_of: fn(Cause) -> Effect,
+  effect_of: fn(Share) -> Effect,
 ) -> Ledger {
   claim every cause: Cause, limit: Int {
     if @passes_at_most(cause, limit) {
@@ -117,7 +118,7 @@ fn Holdup.longest_absence(
     limit = min(to, closes) - expected
     if min(limit, behind.total) - low <= longest.total { continue }
     kept_away =
-      behind.without(own).without(@holder).only(cause => effect_of(cause) is not :harmless)
+      behind.without(own).without(@holder).filter(share => effect_of(share) is not :harmless)
     high = min(limit, kept_away.total)
     if high - low > longest.total {
       longest = kept_away.slice(low, high).via(wait, is_inherited: true)
@@ -133,7 +134,7 @@ pub fn after_waits(
   own: Ledger,
   due: Int,
   holdups: [Holdup],
-  effect_of: fn(Cause) -> Effect,
+  effect_of: fn(Share) -> Effect,
 ) -> Ledger {
   claim every cause: Cause, limit: Int {
     if own.charged(cause) <= limit and every each in holdups { each.passes_at_most(cause, limit) } {

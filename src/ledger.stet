@@ -3,7 +3,13 @@ import ./cause { Cause, Wait }
 
 // `via` is the wait that brought these minutes to the aircraft, unless they began with its own
 // arrival or schedule. They're inherited if they came from the ledger of whoever held it up.
-pub data Share { cause: Cause, minutes: Int, via: Wait? = none, is_inherited: Bool = false }
+pub data Share {
+  cause: Cause,
+  minutes: Int,
+  via: Wait? = none,
+  is_inherited: Bool = false,
+  came_back: Bool = false,  // Whether a return brought them, at any point on their way.
+}
 
 // The shares go from the bottom up. Slack in the schedule absorbs the minutes at the bottom first.
 pub type Ledger { pub readonly shares: List<Share> = [], pub readonly total: Int = 0 }
@@ -123,7 +129,8 @@ pub fn Ledger.via(self, via: Wait, is_inherited: Bool) -> Ledger {
     invariant marked.total == minutes_in(@shares[..at])
     invariant every cause: Cause { marked.charged(cause) == minutes_for(@shares[..at], cause) }
 
-    marked.add(Share { ..share, via, is_inherited })
+    came_back = share.came_back or via is :aircraft(_, _)
+    marked.add(Share { ..share, via, is_inherited, came_back })
   }
 
   marked
@@ -161,7 +168,9 @@ pub fn Ledger.common_with(self, other: Ledger) -> Ledger { @split(other).0 }
 pub fn Ledger.without(self, other: Ledger) -> Ledger { @split(other).1 }
 
 // Returns the minutes of the causes that pass the test.
-pub fn Ledger.only(self, test: fn(Cause) -> Bool) -> Ledger {
+pub fn Ledger.only(self, test: fn(Cause) -> Bool) -> Ledger { @filter(share => test(share.cause)) }
+
+pub fn Ledger.filter(self, test: fn(Share) -> Bool) -> Ledger {
   claim result.total <= @total
   claim every cause: Cause { result.charged(cause) <= @charged(cause) }
 
@@ -170,7 +179,7 @@ pub fn Ledger.only(self, test: fn(Cause) -> Bool) -> Ledger {
     invariant part.total <= minutes_in(@shares[..at])
     invariant every cause: Cause { part.charged(cause) <= minutes_for(@shares[..at], cause) }
 
-    if test(share.cause) { part.add(share) }
+    if test(share) { part.add(share) }
   }
 
   part

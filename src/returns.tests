@@ -4,6 +4,7 @@ import ./blame
 import ./cause { Cause }
 import ./day { Day, Flight, FlightId, Previous }
 import ./dispatch
+import ./replay
 import ./roster { Shift }
 import ./samples { choppy_day, day_of, random_day, slices, with_returns }
 
@@ -73,6 +74,21 @@ test "a cause that reaches a flight in two ways counts once" {
     "F3,jet,{each("A", "B")},08:15,,08:35,F0,",
   ]
   expect causes(slices(flights)).starts_with("10 late arrival of F1, 5 ")
+}
+
+// The crew's 5 min cost F1 the truck's first shift, and without them F2 would be in time for the
+// second.
+test "lateness that came back keeps its blame for a shift, however few its own minutes are" {
+  flights = ["F1,jet,A,06:00,,06:30,,", "F2,jet,A,08:00,,08:30,F1,"]
+  work = ["jet,unload,10,crew,", "jet,fuel,20,truck,unload"]
+  units = ["R1,crew,A,06:05,", "T1,truck,A,,06:30", "T1,truck,A,06:40,08:40", "T1,truck,A,09:10,"]
+  expect causes_on(day_of(flights, work, units)) == "55 no truck on shift, 5 no crew on shift"
+}
+
+// Having T2 on shift would help F2, but having F1 back on time wouldn't.
+test "lateness that came back and made no difference isn't blamed for what its cause does later" {
+  flights = ["F1,jet,A,06:00,,06:20,,", "F3,jet,B,07:55,,09:00,,", "F2,jet,A,08:00,,08:20,F1,"]
+  expect causes(flights, ["T1,truck,A,06:10,", "T2,truck,A,12:00,"]) == "15 truck shortage"
 }
 
 // F3 takes the truck at 08:05, and F2's aircraft can't be back until 08:10.
@@ -187,4 +203,27 @@ test "a late arrival that comes back travels on just as the return's own would" 
   back = add_night_flight(edit day, seed, late, units_start: 0)
   (:late_arrival(_), expected) = shares_by_hand(day, back) else return
   expect shares(day) == expected
+}
+
+// README.md quotes these figures. Such a cause can hold the day up afresh as well, so it isn't
+// exact.
+test "other causes that come back seldom reach other flights than the return's own lateness would" {
+  set_time_limit(120s)
+  var expected = 0, missing = 0, extra = 0
+  for seed in u32(0)..3000 {
+    var day = tangled_day(seed)
+    back = add_night_flight(edit day, seed, late: 0, units_start: 55 + Int(seed % 30))
+    (cause, by_hand) = shares_by_hand(day, back) else continue
+    if dispatch.play(replay.without(day, cause)).arrival(back) > day.flights[back].due_in {
+      continue
+    }
+
+    for at, by_cause in shares(day)[..day.flights.size - 1] {
+      if by_hand[at].has(cause) { expected += 1 }
+      if by_hand[at].has(cause) and not by_cause.has(cause) { missing += 1 }
+      if by_cause.has(cause) and not by_hand[at].has(cause) { extra += 1 }
+    }
+  }
+
+  expect [expected, missing, extra] == [541, 5, 3]
 }
