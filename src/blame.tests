@@ -3,7 +3,7 @@ import ./clock
 import ./day { PlanId }
 import ./plan { Plan, Task, TaskId }
 import ./replay
-import ./samples { choppy_day, day_of, day_of_trips, random_day, slices }
+import ./samples { choppy_day, day_of, day_of_trips, random_day, slices, with_returns }
 
 const fuel = "jet,fuel,20,truck,"
 const truck = "T1,truck,A,,"
@@ -393,6 +393,32 @@ test "no flight blames a cause that a unit's trip to an excluded task would have
 
   // Here the cause reaches the task with the trip through another excluded task.
   for seed in [u32(23700), 58225] { expect (seed, idle_shares(day_of_trips(seed))) == (seed, []) }
+}
+
+// Whether a return's actual_in is in the very minute that its aircraft could be back. It then wins
+// the tie, though the day would be the same without it.
+fn has_tied_return(day: Day) -> Bool {
+  played = dispatch.play(day)
+  day.flights.any(flight => {
+    flight.actual_in > flight.due_in
+      and flight.previous is some(previous)
+      and played.turns[previous.flight].departed == flight.actual_in - previous.away
+  })
+}
+
+// README.md gives a figure for the misses. In this one, shorter tasks would also have freed a unit
+// for a third flight, which only a replay can see.
+test "with returns, a flight seldom blames a cause that the same waits would have outlasted" {
+  set_time_limit(120s)
+  var idle = List<Text>()
+  for seed in u32(0)..800 {
+    for day in [with_returns(random_day(seed), seed), with_returns(choppy_day(seed), seed)] {
+      if not has_tied_return(day) { idle.append(idle_shares(day).map(each => "{seed} {each}")) }
+    }
+  }
+
+  expect idle
+    == ["F2", "R4", "R5"].map(name => "358 {name}: too little ground time scheduled for F3")
 }
 
 test "a shift that only put off a booking isn't blamed down the chain" {

@@ -3,7 +3,7 @@ import random
 import ./blame
 import ./cause { Cause }
 import ./clock
-import ./day { Day, Flight, FlightId, PlanId }
+import ./day { Day, Flight, FlightId, PlanId, Previous }
 import ./dispatch
 import ./plan { Plan, Task, TaskId }
 import ./replay
@@ -170,6 +170,34 @@ test "one mishap on a calm day gets every minute of delay, unless it changes the
   var tally = Tally {}
   calm = calm_day(seed)
   for mishap in Mishap.all { tally.expect_sole_blame(calm, mishap, seed) }
+}
+
+// Makes each flight the return of an earlier one, where it can be, with little slack in the gap.
+fn linked(take day: Day, seed: u32) -> Day {
+  var rng = random.new(seed ^ 4), leaving = day.flight_ids()
+  for id in day.flight_ids() {
+    flight = copy day.flights[id]
+    at = leaving.find_where(other => {
+      day.flights[other].plan == flight.plan and day.flights[other].due_out < flight.due_in
+    }) else continue
+
+    previous = leaving.remove(at)
+    gap = flight.due_in - day.flights[previous].due_out
+    day.flights[id].previous = Previous { flight: previous, away: max(gap - rng.below(3), 1) }
+  }
+
+  day
+}
+
+// A longer stay is left out, since it would make `away` more than the gap, which is refused.
+test "one mishap gets every minute of delay through returns too, unless it changes the order" (
+  seed: u32,
+) {
+  var tally = Tally {}
+  calm = linked(calm_day(seed), seed)
+  for mishap in Mishap.all.filter(each => each != :long_stay) {
+    tally.expect_sole_blame(calm, mishap, seed)
+  }
 }
 
 // README.md quotes these figures. They also show that each mishap does make flights late.

@@ -152,6 +152,25 @@ test "once every late return is typed in by hand, naming its previous flight cha
   expect linked == shares(day)
 }
 
+// The first flight is held for an aircraft that doesn't leave until the evening. No other is at its
+// gate before then, since a clash there would cost it more if it were early.
+test "an early flight that's held off its gate until its due_in is blamed as if it came then" (
+  seeds: [u32; 20],
+) {
+  for seed in seeds {
+    var day = tangled_day(seed)
+    first = Flight { ..day.flights[0], actual_in: day.flights[0].due_in }
+    day.flights.retain(flight => flight.gate != first.gate)
+    day.flights.insert(0, first)
+    previous = Previous { flight: FlightId(day.flights.size), away: 1 }
+    day.flights.push(Flight { ..first, due_in: 60, actual_in: 1200, due_out: 90 })
+    day.flights.push(Flight { ..first, due_in: 120, actual_in: 120, due_out: 150, previous })
+    on_time = shares(day)
+    day.flights[0].actual_in -= 30
+    expect shares(day) == on_time
+  }
+}
+
 // Makes a flight the return of a new one, in the last row, which has no slack and is due in at
 // 01:00. Each unit is on duty for that from `units_start`. Returns the flight that comes back.
 fn add_night_flight(edit day: Day, seed: u32, late: Int, units_start: Int) -> FlightId {
