@@ -1,7 +1,8 @@
 #!/usr/bin/env python3
 """Runs $PROGRAM on a day larger than any real airport's, and checks what it prints.
 
-The day is played twice: with enough units, and with so few that the queues last for days.
+The day is played with enough units, and with so few that the queues last for days. Both are played
+again with 200 aircraft that keep coming back.
 """
 import os
 import random
@@ -30,18 +31,32 @@ def travel(gate, other):
     return abs(int(gate[1:]) // 10 - int(other[1:]) // 10)
 
 
-def write_day(folder, units_per_kind):
+def previous_of(number):
+    """Each aircraft comes back in the next wave, to another gate."""
+    wave = number // GATES
+    return (wave - 1) * GATES + (number + 7) % GATES if wave else None
+
+
+def write_day(folder, units_per_kind, has_returns):
     rng = random.Random(1)
     folder.mkdir()
     for name in ["tasks.csv", "exclusions.csv"]:
         shutil.copy(EXAMPLE / name, folder)
 
-    flights = ["flight,aircraft,gate,due_in,actual_in,due_out"]
+    flights = ["flight,aircraft,gate,due_in,actual_in,due_out" + ",previous,away" * has_returns]
+    types = []
     for number in range(FLIGHTS):
         due_in = 300 + number // GATES * 100 + rng.randrange(45)
         times = [due_in, due_in + rng.choice([-5, 0, 0, 5, 20, 70]), due_in + 55]
         aircraft = rng.choice(["A320", "ATR72"])
-        flights.append(f"F{number},{aircraft},G{number % GATES}," + ",".join(map(clock, times)))
+        link = ",," * has_returns
+        if has_returns and (previous := previous_of(number)) is not None:
+            aircraft, link = types[previous], f",F{previous},"
+            if number % 4:
+                times[1] = due_in - 5
+        types.append(aircraft)
+        row = f"F{number},{aircraft},G{number % GATES}," + ",".join(map(clock, times))
+        flights.append(row + link)
 
     units = ["unit,kind,base,start,end"] + [
         f"U{index}_{number},{kind},G{rng.randrange(GATES)},,"
@@ -73,6 +88,16 @@ def check_shares(report):
     assert sum(int(row.split()[-2]) for row in causes) == sum(delays.values())
 
 
+def check_returns(report):
+    """No aircraft is back before it has been away for the whole scheduled gap."""
+    rows = [row.split()[3:7] for row in report.splitlines()[1 : FLIGHTS + 1]]
+    times = [list(map(minutes_of, row)) for row in rows]
+    for number in range(GATES, FLIGHTS):
+        due_in, arrived, _, _ = times[number]
+        _, _, due_out, departed = times[previous_of(number)]
+        assert arrived - departed >= due_in - due_out
+
+
 def check_units(timelines):
     """Each unit has time to get between the jobs that the flights' timelines give it."""
     jobs = defaultdict(list)
@@ -90,9 +115,17 @@ def check_units(timelines):
 
 
 for name, units_per_kind in [("staffed", 70), ("swamped", 5)]:
-    write_day(Path(name), units_per_kind)
+    write_day(Path(name), units_per_kind, has_returns=False)
     check_shares(run("run", name))
     check_units(run("timeline", name))
 
+    linked = f"{name}_returns"
+    write_day(Path(linked), units_per_kind, has_returns=True)
+    report = run("run", linked)
+    check_shares(report)
+    check_returns(report)
+    check_units(run("timeline", linked))
+
 assert "because" in run("explain", "swamped", f"F{FLIGHTS - 1}")
 assert run("compare", "swamped", "staffed").endswith("min less delay.\n")
+assert "waited for its aircraft" in run("explain", "swamped_returns", f"F{FLIGHTS - 1}")
