@@ -36,7 +36,7 @@ refused as a slip at midnight. Lists are joined by `+`.
 
 | File | Columns | |
 |-|-|-|
-| flights.csv | flight, aircraft, gate, due_in, actual_in, due_out | A blank actual_in is on time. |
+| flights.csv | flight, aircraft, gate, due_in, actual_in, due_out | A blank actual_in is on time. It may also have previous and away, as below. |
 | tasks.csv | aircraft, task, minutes, needs, after | `needs` lists kinds of unit, as in `ramp crew + loader`, and `after` lists tasks. Either may be blank. |
 | exclusions.csv | aircraft, task, other | Pairs that can't overlap. It may have only its header. |
 | units.csv | unit, kind, base, start, end | One row for each shift. Leave start and end blank for all day. |
@@ -45,10 +45,40 @@ refused as a slip at midnight. Lists are joined by `+`.
 Gates and units go to whoever has waited longest, but an early flight's wait for its gate only counts
 from its due_in. NOTES.md has the details.
 
+## Aircraft that come back
+flights.csv may have two more columns. `previous` names the flight, in any row, as which this
+aircraft last left. `away` is the fewest minutes from that departure to this arrival. If it's blank,
+it's the whole scheduled gap, from that due_out to this due_in, so no time is made up.
+
+The flight arrives at the later of its actual_in and that departure plus `away`. **Leave a return's
+actual_in blank unless something elsewhere held it up.** If actual_in is the later time, or they tie,
+the lateness is called that flight's own late arrival, and `compare` can't take it away.
+
+In examples/returns, one aircraft is here three times, and can make up 10 min on its second trip:
+
+    flight,aircraft,gate,due_in,actual_in,due_out,previous,away
+    RG310,ATR72,A2,05:55,,06:35,,
+    RG101,ATR72,A1,06:00,,06:30,,
+    RG103,ATR72,A1,08:00,,08:30,RG101,
+    RG105,ATR72,A2,10:00,,10:30,RG103,80
+
+RG101 waits 15 min for the truck, so RG103 is back 15 late, and RG105 is back 5 late.
+`out/turnaround explain examples/returns RG105` ends:
+
+    5 min: fuel truck shortage
+      RG105 waited for its aircraft, which left as RG103 at 08:45
+        because RG103 waited for its aircraft, which left as RG101 at 06:45
+        because RG101 fuel waited for Truck1, which was on RG310 fuel until 06:15
+
+`out/turnaround compare examples/returns --add "fuel truck"` shows that another truck saves all 35 min.
+
+An early flight is held off its gate, until its due_in at most, while one that's due there first is
+still waiting for its previous flight to depart. If that never departs, the return never arrives.
+
 ## Root causes
 | Cause | Means |
 |-|-|
-| late arrival of F | F came in late. That may have delayed F, or a unit or gate that others needed. |
+| late arrival of F | F's own actual_in was late. That may have delayed F, or a unit or gate that others needed. |
 | too little ground time scheduled for F | F's longest sequence of tasks doesn't fit between due_in and due_out. |
 | A can't overlap B | One of an excluded pair had to wait for the other, even if it was waiting for that task's unit too. |
 | two flights need gate G | The aircraft ahead was still within its own time there, or was late only in its place in the queue. |
@@ -86,11 +116,13 @@ passes:
 - Each task takes its full time, with a unit of the right kind for each need, while its aircraft is
   at the gate.
 - No flight leaves early or with work undone, and no gate holds two aircraft at once.
+- No aircraft comes back before it has left and had its time away. Each flight arrives at the later
+  of that time and its actual_in, or never if its previous flight never departs.
 
 It's also checked on every run that each flight's shares add up to its delay.
 
 **Proved:**
-- No flight's share for a late arrival is more minutes than that arrival was late.
+- No flight's share for a late arrival is more minutes than that arrival's own actual_in was late.
 - Grouping and ranking a flight's shares keeps each cause's minutes, lists no cause twice, and gives
   none zero minutes or less.
 
@@ -105,7 +137,8 @@ do they show that any cause is the right one: calling every minute a shortage wo
 - Reading the files. Task links, pairs and travel times are compared with plain models.
 - Who is served first, which unit is sent, and that nothing waits needlessly. The dispatcher is
   compared with a model that plays a minute at a time.
-- That coming in early never changes which flight has a gate first.
+- That coming in early never changes which flight has a gate first, except by changing when an
+  aircraft comes back. The model also checks how long an early flight is held off its gate.
 - The printed reports. Timelines are read back and compared with the schedule. So is each step of
   `explain`, which has to follow from the one before and end in its cause, with the minutes of `run`.
 - Which cause gets each minute, as follows.
@@ -140,6 +173,19 @@ tangled days with slack, a cause whose removal saves time in the same order had 
 cases for a flight's own late arrival, 5 of 102 for another's, and 219 of 456 for a pair, which slack
 absorbs first. For a shortage on tangled days, that isn't counted.
 
+Lateness that an aircraft brings back is tested on drawn days too:
+- It's never called the return's own late arrival. If every late return is typed in by hand, on a day
+  with no early flights, naming the previous flights changes no share.
+- On a day when nothing would wait, one late arrival, new pair, late shift or slower apron gets every
+  minute through returns too, if it leaves the order of work alone.
+- A late arrival that comes back hours later gets just the shares that the return's own would.
+- Other causes can hold the day up afresh as well, so they aren't exact. Of 541 flights that blame
+  such a cause when the return is typed in and counted as that cause, 5 gave it no share, and 3 other
+  flights gave it one.
+- A cause that made no difference got a share on 8 of 23,851 tangled days with returns, mostly
+  another flight's short ground time. That leaves out days on which an actual_in ties with its
+  aircraft.
+
 A day of 2,000 flights takes a fraction of a second, or a few seconds if it's understaffed. With one
 unit of each kind it takes about ten, and 600 MB. Pairs whose tasks share a crew can add half as
-much again.
+much again, and returns can nearly double it.

@@ -38,6 +38,14 @@ expect_text out 'because NW101 arrived at 06:55, not 06:30'
 expect_exit 0 "$PROGRAM" compare "$morning" --add 'fuel truck'
 expect_text out '133 min less delay'
 
+returns=$(dirname "$0")/../examples/returns
+
+expect_exit 0 "$PROGRAM" explain "$returns" RG105
+expect_text out 'because RG103 waited for its aircraft, which left as RG101 at 06:45'
+
+expect_exit 0 "$PROGRAM" compare "$returns" --add 'fuel truck'
+expect_text out '35 min less delay'
+
 expect_exit 1 "$PROGRAM" run "$morning" --remove Truck1
 expect_text out 'NW101 never departs'
 
