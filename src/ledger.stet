@@ -168,8 +168,14 @@ pub fn Ledger.common_with(self, other: Ledger) -> Ledger { @split(other).0 }
 pub fn Ledger.without(self, other: Ledger) -> Ledger { @split(other).1 }
 
 // Returns the minutes of the causes that pass the test.
-pub fn Ledger.only(self, test: fn(Cause) -> Bool) -> Ledger { @filter(share => test(share.cause)) }
+pub fn Ledger.only(self, test: fn(Cause) -> Bool) -> Ledger {
+  claim result.total <= @total
+  claim every cause: Cause { result.charged(cause) <= @charged(cause) }
 
+  @filter(share => test(share.cause))
+}
+
+// Returns the shares that pass the test.
 pub fn Ledger.filter(self, test: fn(Share) -> Bool) -> Ledger {
   claim result.total <= @total
   claim every cause: Cause { result.charged(cause) <= @charged(cause) }
