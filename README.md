@@ -72,8 +72,9 @@ RG101 waits 15 min for the truck, so RG103 is back 15 late, and RG105 is back 5 
 
 `out/turnaround compare examples/returns --add "fuel truck"` shows that another truck saves all 35 min.
 
-An early flight is held off its gate, until its due_in at most, while one that's due there first is
-still waiting for its previous flight to depart. If that never departs, the return never arrives.
+An early flight is held off its gate, until its due_in at most, while one that would be ahead of it
+there, by actual_in and due_in alone, is still waiting for its previous flight to depart. If that
+never departs, the return never arrives.
 
 ## Root causes
 | Cause | Means |
