@@ -1,10 +1,10 @@
 # Notes
 
 ## Open questions about the spec
-- When a return's actual_in is later than its aircraft could have been back, the ticket makes the
-  lateness its own late arrival, "as today". Should that keep its blame for a lost turn or shift that
-  the aircraft was too late for anyway? For now it doesn't, since rule 6 forbids it: the wait would
-  have lasted just as long with actual_in blank. In an exact tie it does, as the ticket settles ties.
+- Should a flight that waits for its slot still blame its own short ground time? For now it does, as
+  it does when any other wait sets its departure. So one that's given 25 min for 30 min of tasks,
+  with a slot 20 min after its due_out, gives the ground time 5 and the slot 15. If the slot were
+  only 5 min after, and the flight came early enough to wait for it, the slot would get none.
 
 ## Rules that must always hold
 1. No crew or vehicle is in two places at once. It has the time to travel between its jobs, and it
@@ -25,6 +25,8 @@
 8. Coming in early never changes which flight has a gate first, except by changing when some aircraft
    comes back.
 9. No aircraft comes back before it has left and had its time away.
+10. No flight leaves before its slot.
+11. A day with no slots gives the same answers as it did before there were slots.
 
 ## Other rules
 ### Dispatch
@@ -46,18 +48,25 @@
 - Nobody works overtime. If the shifts run out, the flight never departs and keeps its gate, and
   it's reported apart from the delays, which it has no part in.
 - Work starts as soon as it can, even on an early arrival. A gate is free as its flight departs.
+- A flight departs at the latest of its due_out, its slot and the end of its work. A slot never
+  lapses, and has no part in any queue's order or in when the flight's own tasks start.
 
 ### Blame
 - Blame is judged from the day as it was played. A holdup that's followed by a wait keeps its blame
   if the task could otherwise have had all of its units sooner, with room in their shifts for the
   trip and the work. Each holdup is judged alone, so if either of two would have lost the task that
   chance, the wait takes the blame from both. A holdup can also lose its blame if it has too few
-  minutes of its own to reach back to that chance, unless it's a late arrival or an aircraft brought
-  it back.
+  minutes of its own to reach back to that chance, unless it's a late arrival or a slot, or an
+  aircraft brought it back.
 - A return's lateness is its own late arrival if its actual_in is the later time, or they tie.
   Otherwise it all goes to the causes of the previous flight's delay, less what the slack in the gap
   absorbs. Those minutes travel on as a late arrival's do, and a cause that reaches a flight in two
   ways counts once.
+- A return's own late arrival gets no blame for a turn or a shift that its aircraft was too late for
+  anyway. In an exact tie it keeps that blame.
+- If a flight's work ends before its slot, the slot gets all of its delay, apart from its own short
+  ground time, and all that its gate or its return passes on. What held up its tasks still reaches
+  others through their units. If the work ends at the slot or later, the slot gets nothing.
 - A flight doesn't blame a holdup that only changed which of its own tasks had a unit first, or
   which of an excluded pair went first, unless the other order would have let it leave sooner.
 - Those behind in a queue don't blame a holdup that only changed the order ahead of them, unless the
@@ -95,6 +104,7 @@
 - A `previous` is refused if there's no such flight, it's another type of aircraft, an earlier row
   names it too, or its due_out isn't before this due_in. An `away` is refused without a `previous`,
   or if it isn't a whole number from 1 up to the scheduled gap.
+- A `slot` is refused if it isn't a time, or is before its due_out.
 - Every gate and base has to be in travel.csv, and connected to the rest. A listed time stands even
   if there's a quicker way round.
 - `--add` is applied before `--remove`, and names its copy of Truck1 `Truck1#2`.
