@@ -11,7 +11,8 @@ pub type PlanId = index of Day.plans
 pub data Previous { flight: FlightId, away: Int }
 
 // One visit by an aircraft. It's scheduled from `due_in` to `due_out`, and turns up at `actual_in`,
-// unless it's still away then. One that has a `previous` is called a return.
+// unless it's still away then. One that has a `previous` is called a return. One that has a `slot`
+// can't leave before that.
 pub data Flight {
   name: Text,
   plan: PlanId,
@@ -20,6 +21,7 @@ pub data Flight {
   actual_in: Int,
   due_out: Int,
   previous: Previous? = none,
+  slot: Int? = none,
 }
 
 pub data Day { apron: Apron, roster: Roster, plans: List<Plan>, flights: List<Flight> }
@@ -56,7 +58,7 @@ pub fn parse(files: Files) -> Day uses nothing {
   units = roster.parse(files.units, places)
   plans = plan.parse(files.tasks, files.exclusions, units)
   columns = ["flight", "aircraft", "gate", "due_in", "actual_in", "due_out"]
-  rows = sheet.rows("flights.csv", files.flights, columns, optional: ["previous", "away"])
+  rows = sheet.rows("flights.csv", files.flights, columns, optional: ["previous", "away", "slot"])
   var flights = List<Flight>(), ids = Map<Text, FlightId>()
   for row in rows {
     flight = parse_flight(row, places, plans)
@@ -96,6 +98,11 @@ fn parse_flight(row: Row, places: Apron, plans: [Plan]) -> Flight {
     fail row.mistake("actual_in is 20 hours or more after due_in {midnight_hint}")
   }
 
+  slot: Int? = if row.is_blank("slot") { none } else { row.time("slot") }
+  if slot is some(time) and time < due_out {
+    fail row.mistake("slot can't be before due_out {midnight_hint}")
+  }
+
   Flight {
     name: row.name("flight"),
     plan: PlanId(plan.position_in(row, plans)),
@@ -103,6 +110,7 @@ fn parse_flight(row: Row, places: Apron, plans: [Plan]) -> Flight {
     due_in,
     actual_in,
     due_out,
+    slot,
   }
 }
 

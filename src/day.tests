@@ -90,3 +90,14 @@ test "away needs a previous flight, and has to fit in the scheduled gap" {
     == "flights.csv, line 5: away must be a whole number from 1 to 60, the scheduled gap"
   expect mistake_in_return("", "30") == "flights.csv, line 5: away is given, but previous is blank"
 }
+
+test "a slot may be blank, at due_out or any time after it" {
+  flights = flights_of([
+    "F1,jet,A,10:00,,11:00,",
+    "F2,jet,A,10:00,,11:00,11:00",
+    "F3,jet,A,23:15,,23:50,24:10",
+    "F4,jet,A,00:00,,00:30,99:59",
+  ])
+
+  expect flights.map(flight => flight.slot) == [none, some(660), some(1450), some(5999)]
+}

@@ -339,3 +339,14 @@ test "a late departure comes back, less the slack in the gap" with scenarios {
     expect run_command("run day") == CommandResult { stdout }
   })
 }
+
+test "a mistake in a slot is refused, with its line and its column" with scenarios {
+  (slot, reason) = each(
+    ("00:10", "slot can't be before due_out (write 01:00 next day as 25:00)"),
+    ("23:49", "slot can't be before due_out (write 01:00 next day as 25:00)"),
+    ("soon", "slot must be a time, such as 06:30"),
+  )
+  with_day_of(["F1,jet,A1,23:15,,23:50,{slot}"], [all_day_truck], () => {
+    expect run_command("run day") == refusal("day/flights.csv, line 2: {reason}")
+  })
+}

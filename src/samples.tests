@@ -8,8 +8,8 @@ import ./roster { Shift }
 // Three gates with no travel time between them.
 pub const side_by_side = "A,B,0\nB,C,0"
 
-// Puts each file's header above its rows. Either all of the flights have the optional columns, or
-// none does.
+// Puts each file's header above its rows. The flights all have the same optional columns: none,
+// slot, previous and away, or all three.
 pub fn files_of(
   flights: [Str],
   tasks: [Str],
@@ -17,7 +17,8 @@ pub fn files_of(
   exclusions: [Str] = [],
   travel: Str = side_by_side,
 ) -> Files {
-  optional = if flights.any(row => row.count(",") > 5) { ",previous,away" } else { "" }
+  extra_cells = flights.map(row => row.count(",") - 5).max() else 0
+  optional = ["", ",slot", ",previous,away", ",previous,away,slot"][extra_cells]
   Files {
     flights: "flight,aircraft,gate,due_in,actual_in,due_out{optional}\n{flights.join("\n")}",
     tasks: "aircraft,task,minutes,needs,after\n{tasks.join("\n")}",
