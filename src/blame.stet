@@ -123,7 +123,12 @@ fn Blame.record_departure(edit self, id: FlightId) {
   delay = @played.delay(@day, id) else panic("a flight departs once its work is done")
   due = max(flight.due_out, flight.due_in + @day.plan_of(id).shortest_turn())
   var shares = Ledger.of(:short_turn(id), min(delay, due - flight.due_out))
-  shares.add_all(holdup.after_all(jobs.map(job => @branch(job)), due))
+  if @slot_delay(id) is some(held) {
+    shares.add_all(held.top(delay - shares.total))
+  } else {
+    shares.add_all(holdup.after_all(jobs.map(job => @branch(job)), due))
+  }
+
   if @overstay(id) is some(overstay) {
     @record_main_shares(:flight(id), overstay)
     @overstays[id] = overstay
@@ -139,11 +144,24 @@ fn Blame.record_departure(edit self, id: FlightId) {
   }
 }
 
+// A slot that outlasted the flight's work set its departure, whatever held that work up. This
+// returns its minutes if so. The work wins a tie.
+fn Blame.slot_delay(self, id: FlightId) -> Ledger? {
+  claim if result is some(ledger) { is_fair(@day, ledger) }
+
+  flight = @day.flights[id]
+  slot = try flight.slot
+  if slot <= @played.end_of_work(id) { return none }
+  Ledger.of(:slot(id), slot - flight.due_out)
+}
+
 // Too little ground time always adds to a flight's own delay. But it only held up the gate's next
 // flight, or the aircraft's return, if the departure waited for one of the tasks that don't fit. If
 // it didn't, this returns what did hold them up.
 fn Blame.overstay(self, id: FlightId) -> Ledger? {
   claim if result is some(ledger) { is_fair(@day, ledger) }
+
+  if @slot_delay(id) is some(held) { return held }
 
   flight = @day.flights[id]
   ground_time = flight.due_out - flight.due_in

@@ -8,6 +8,7 @@ import ./schedule { JobId }
 pub type Cause =
   | late_arrival(FlightId)
   | short_turn(FlightId)               // Its tasks can't fit between due_in and due_out.
+  | slot(FlightId)                     // Its work was done before it was allowed to leave.
   | gate_clash(PlaceId)                // The aircraft ahead had the gate, and wasn't overstaying.
   | exclusion(PlanId, TaskId, TaskId)  // The pair is in the order of tasks.csv.
   | shortage(KindId)                   // The units were busy, with work that wasn't running late.
@@ -31,6 +32,7 @@ pub fn Cause.describe(self, day: Day) -> Text {
   match self {
     :late_arrival(flight) => "late arrival of {day.flights[flight].name}"
     :short_turn(flight) => "too little ground time scheduled for {day.flights[flight].name}"
+    :slot(flight) => "departure slot of {day.flights[flight].name}"
     :gate_clash(gate) => "two flights need gate {day.apron.name(gate)}"
     :exclusion(id, task, other) => {
       plan = day.plans[id]

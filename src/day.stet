@@ -43,6 +43,9 @@ pub fn Flight.joins_gate_queue(self, arrival: Int) -> Int {
   max(arrival, @due_in)
 }
 
+// The soonest that the flight may leave, however early its work ends.
+pub fn Flight.earliest_out(self) -> Int { max(@due_out, @slot else @due_out) }
+
 pub fn Day.flight_ids(self) -> List<FlightId> { List.filled_by(@flights.size, at => FlightId(at)) }
 
 pub fn Day.plan_of(self, flight: FlightId) -> read Plan { @plans[@flights[flight].plan] }

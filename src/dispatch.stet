@@ -303,7 +303,7 @@ fn Dispatcher.end_of_earlier(self, flight: FlightId, task: Task) -> Int? {
 }
 
 fn Dispatcher.depart(edit self, day: Day, flight: FlightId) {
-  var time = day.flights[flight].due_out
+  var time = day.flights[flight].earliest_out()
   for id in @schedule.turns[flight].jobs.items {
     time = max(time, @schedule.jobs[id else panic("every task is booked")].end)
   }

@@ -108,6 +108,11 @@ fn origin_text(day: Day, cause: Cause) -> Text? {
       given = flight.due_out - flight.due_in
       "{flight.name} was given {given} min for {day.plan_of(id).shortest_turn()} min of tasks"
     }
+    :slot(id) => {
+      flight = day.flights[id]
+      slot = flight.slot else panic("it waited for its slot")
+      "{flight.name} couldn't leave before its slot at {clock.text(slot)}"
+    }
     :gate_clash(_) | :exclusion(_, _, _) | :shortage(_) | :travel(_) | :off_shift(_) => none
   }
 }

@@ -139,12 +139,16 @@ test "a reader that goes away ends the tool with 141" with scenarios {
 
 const all_day_truck = "Truck1,fuel truck,A1,,"
 
-// These flights have the columns previous and away. A prop needs a tug, which goes off at 06:05.
-fn with_day_of(flights: [Str], trucks: [Str], scene: fn()) {
+// A prop needs a tug, which goes off at 06:05.
+fn files_with(flights: [Str], trucks: [Str]) -> Files {
   tasks = ["jet,fuel,20,fuel truck,", "jet,board,10,,fuel", "prop,tow,10,tug,"]
   units = trucks + ["Tug1,tug,A1,05:00,06:05"]
+  files_of(flights, tasks, units, travel: "A1,A2,0")
+}
+
+fn with_day_of(flights: [Str], trucks: [Str], scene: fn()) {
   scenarios.run(main, autostart: false, () => {
-    save_files("day", files_of(flights, tasks, units, travel: "A1,A2,0"))
+    save_files("day", files_with(flights, trucks))
     scene()
   })
 }
@@ -348,5 +352,120 @@ test "a mistake in a slot is refused, with its line and its column" with scenari
   )
   with_day_of(["F1,jet,A1,23:15,,23:50,{slot}"], [all_day_truck], () => {
     expect run_command("run day") == refusal("day/flights.csv, line 2: {reason}")
+  })
+}
+
+test "a slot holds a flight, and reaches others through its gate and a truck" with scenarios {
+  flights = [
+    "F1,jet,A1,06:00,,06:30,06:50",
+    "F2,jet,A1,06:35,,07:05,",
+    "F3,jet,A2,07:00,,07:30,",
+    "F4,jet,A2,09:00,,09:40,09:40",
+  ]
+  stdout = """
+    Flight  Aircraft  Gate  Due in  Arrived  Due out  Departed  Delay
+    F1      jet       A1    06:00   06:00    06:30    06:50        20
+    F2      jet       A1    06:35   06:35    07:05    07:20        15
+    F3      jet       A2    07:00   07:00    07:30    07:40        10
+    F4      jet       A2    09:00   09:00    09:40    09:40         0
+
+    Flight  Delay  Share  Root cause
+    F1         20     20  departure slot of F1
+    F2         15     15  departure slot of F1
+    F3         10     10  departure slot of F1
+
+    Root cause            Minutes  Flights
+    departure slot of F1       45        3
+
+    4 flights: 1 on time, 3 late. Total delay: 45 min.
+
+    """
+  with_day_of(flights, [all_day_truck], () => {
+    expect run_command("run day") == CommandResult { stdout }
+  })
+}
+
+test "a flight with a slot keeps its place in the queues, and its tasks don't wait" with scenarios {
+  flights = [
+    "F1,jet,A1,06:00,,06:35,07:00",
+    "F2,jet,A2,06:00,,06:40,",
+  ]
+  stdout = """
+    Flight  Aircraft  Gate  Due in  Arrived  Due out  Departed  Delay
+    F1      jet       A1    06:00   06:00    06:35    07:00        25
+    F2      jet       A2    06:00   06:00    06:40    06:50        10
+
+    Flight  Delay  Share  Root cause
+    F1         25     25  departure slot of F1
+    F2         10     10  fuel truck shortage
+
+    Root cause            Minutes  Flights
+    departure slot of F1       25        1
+    fuel truck shortage        10        1
+
+    2 flights: 0 on time, 2 late. Total delay: 35 min.
+
+    """
+  with_day_of(flights, [all_day_truck], () => {
+    expect run_command("run day") == CommandResult { stdout }
+  })
+}
+
+test "explain ends at the slot, which the chart doesn't show" with scenarios {
+  flights = ["F1,jet,A1,23:15,,23:50,24:10"]
+  stdout = """
+    F1 (jet, gate A1): arrived 23:15 (on time), departed 24:10 (20 min late)
+      Task   Ready  Start  End    With    23:15, 1 min a column
+      fuel   23:15  23:15  23:35  Truck1  ████████████████████               |
+      board  23:35  23:35  23:45                              ██████████     |
+
+    20 min: departure slot of F1
+      F1 couldn't leave before its slot at 24:10
+
+    """
+  with_day_of(flights, [all_day_truck], () => {
+    expect run_command("explain day F1") == CommandResult { stdout }
+  })
+}
+
+test "an aircraft's time away starts once it has left at its slot" with scenarios {
+  flights = [
+    "F1,jet,A1,06:00,,06:35,,,06:55",
+    "F2,jet,A2,08:00,,08:30,F1,80,",
+  ]
+  stdout = """
+    F2 (jet, gate A2): arrived 08:15 (15 min late), departed 08:45 (15 min late)
+      Task   Ready  Start  End    With    08:15, 1 min a column
+      fuel   08:15  08:15  08:35  Truck1  ████████████████████
+      board  08:35  08:35  08:45                         |    ██████████
+
+    15 min: departure slot of F1
+      F2 waited for its aircraft, which left as F1 at 06:55
+        because F1 couldn't leave before its slot at 06:55
+
+    """
+  with_day_of(flights, [all_day_truck], () => {
+    expect run_command("explain day F2") == CommandResult { stdout }
+  })
+}
+
+test "compare shows what an earlier slot saves" with scenarios {
+  second = "F2,jet,A1,06:40,,07:10,"
+  stdout = """
+    Flight  Before  After  Change
+    F1          20      5     -15
+    F2          15      0     -15
+
+    Root cause            Before  After  Change
+    departure slot of F1      35      5     -30
+
+    Before: 2 flights: 0 on time, 2 late. Total delay: 35 min.
+    After:  2 flights: 1 on time, 1 late. Total delay: 5 min.
+    Over the 2 flights that departed in both: 30 min less delay.
+
+    """
+  with_day_of(["F1,jet,A1,06:00,,06:35,06:55", second], [all_day_truck], () => {
+    save_files("other", files_with(["F1,jet,A1,06:00,,06:35,06:40", second], [all_day_truck]))
+    expect run_command("compare day other") == CommandResult { stdout }
   })
 }

@@ -5,7 +5,7 @@ import ./day { Day, FlightId }
 import ./dispatch
 import ./plan { TaskId }
 import ./roster { UnitId }
-import ./samples { choppy_day, random_day, with_returns }
+import ./samples { choppy_day, random_day, with_returns, with_slots }
 
 // Every drawn day is over between these times, and none has a longer trip.
 const first_minute = 9 * 60
@@ -22,6 +22,7 @@ fn Model.work_on(self, flight: FlightId, task: TaskId) -> read Work? {
 
 fn Model.departure(self, flight: FlightId) -> Int? {
   var time = @day.flights[flight].due_out
+  if @day.flights[flight].slot is some(slot) and slot > time { time = slot }
   for task: TaskId, _ in @day.plan_of(flight).tasks {
     time = max(time, (try @work_on(flight, task)).end)
   }
@@ -169,6 +170,18 @@ test "so it does when aircraft come back, and others come early to their gates" 
     edit flight = day.flights[at]
     flight.gate = PlaceId(Int(flight.gate) % 3)
     if at % 3 > 0 { flight.actual_in = flight.due_in - early[at] }
+  }
+
+  expect_same_as_model(day)
+}
+
+test "so it does when flights have slots" (seed: u32, early: [Earliness; 12]) {
+  var day = with_slots(with_returns(each(random_day(seed), choppy_day(seed)), seed), seed)
+  expect_same_as_model(day)
+  for at in 0..day.flights.size {
+    if at % 3 > 0 {
+      day.flights[at].actual_in = day.flights[at].due_in - early[at]
+    }
   }
 
   expect_same_as_model(day)

@@ -12,6 +12,7 @@ import ./schedule { Assignment, Job, Schedule }
 pub fn without(take day: Day, cause: Cause) -> Day {
   match cause {
     :late_arrival(flight) => day.flights[flight].actual_in = day.flights[flight].due_in
+    :slot(flight) => day.flights[flight].slot = none
     :exclusion(plan, task, other) => {
       day.plans[plan].tasks[task].excludes.retain(each => each != other)
       day.plans[plan].tasks[other].excludes.retain(each => each != task)
@@ -121,6 +122,10 @@ fn order_of(day: Day, played: Schedule) -> Order {
 // cause either set the departure, or is tied with one that did.
 pub fn last_straws(day: Day, played: Schedule, flight: FlightId) -> Set<Cause> {
   var causes = Set<Cause>()
+  if day.flights[flight].slot is some(slot) and played.turns[flight].departed == slot {
+    causes.add(:slot(flight))
+  }
+
   for job in played.jobs {
     if job.flight == flight and played.turns[flight].departed == job.end {
       causes.add_all(last_straws_of_job(day, played, job))

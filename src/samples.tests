@@ -135,6 +135,16 @@ pub fn with_returns(take day: Day, seed: u32) -> Day {
   day
 }
 
+// The day with a slot for about half of its flights. A few of those are at due_out.
+pub fn with_slots(take day: Day, seed: u32) -> Day {
+  var rng = random.new(seed ^ 6)
+  for edit flight in day.flights {
+    if rng.chance(0.5) { flight.slot = flight.due_out + max(rng.between(-3, 40), 0) }
+  }
+
+  day
+}
+
 // One flight with many pairs. Most of its tasks have a unit of their own, which comes on shift at
 // about the time that it's wanted, and has a trip to make.
 pub fn day_of_trips(seed: u32) -> Day {

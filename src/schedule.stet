@@ -59,6 +59,12 @@ pub fn Schedule.jobs_for(self, flight: FlightId, tasks: [TaskId]) -> List<JobId>
   tasks.filter_map(task => @turns[flight].jobs[task])
 }
 
+// When the last of the flight's jobs ended. It has to be one that departed.
+pub fn Schedule.end_of_work(self, flight: FlightId) -> Int {
+  ends = @turns[flight].jobs.items.filter_map(job => job).map(job => @jobs[job].end)
+  ends.max() else panic("a plan has a task")
+}
+
 // The minutes in which any work was being done on the flight.
 pub fn Schedule.minutes_worked(self, flight: FlightId) -> Int {
   var minutes = 0, counted_to = 0
