@@ -77,7 +77,7 @@ pub fn Hindsight.effect(edit self, id: JobId, cause: Cause, for_next: KindId? = 
 // by what their cause does to this job afresh, as when the same pair holds up both visits.
 pub fn Hindsight.effect_of(edit self, id: JobId, share: Share, for_next: KindId? = none) -> Effect {
   cause = share.cause
-  if not share.came_back or cause is :late_arrival(_) | :short_turn(_) {
+  if not share.came_back or cause is :late_arrival(_) | :short_turn(_) | :slot(_) {
     return @effect(id, cause, for_next)
   }
 
@@ -204,7 +204,12 @@ fn Without.departure(self, id: FlightId) -> Int {
     done -= flight.due_in + @known.day.plan_of(id).shortest_turn() - flight.due_out
   }
 
-  max(done, flight.due_out)
+  max(done, @earliest_out(id))
+}
+
+fn Without.earliest_out(self, id: FlightId) -> Int {
+  flight = @known.day.flights[id]
+  if @cause == :slot(id) { flight.due_out } else { flight.earliest_out() }
 }
 
 fn Without.arrival(self, id: FlightId) -> Int {
@@ -257,7 +262,7 @@ fn Without.docking(self, id: FlightId) -> Int {
 fn Without.vacated(self, id: FlightId) -> Int {
   var time = @departure(id)
   for other in reverse @passed_at_gate(id) {
-    time = max(time + @known.played.minutes_worked(other), @known.day.flights[other].due_out)
+    time = max(time + @known.played.minutes_worked(other), @earliest_out(other))
   }
 
   min(time, @known.played.turns[id].departed else panic("the gate was vacated"))
@@ -319,11 +324,13 @@ fn Without.fit_in(self, id: JobId) -> Times {
   times
 }
 
-// Whether the booking would put back the flight's own jobs so far that it left no sooner.
+// Whether the booking would put back the flight's own jobs so far that it was ready to leave no
+// sooner. Its slot is left out, since that has no bearing on its jobs.
 fn Without.is_swap(self, id: JobId, seeker: Seeker, booking: Booking) -> Bool {
   job = seeker.job
   turn = @known.played.turns[job.flight]
-  departed = turn.departed else return false
+  if turn.departed is none { return false }
+  done = max(@known.played.end_of_work(job.flight), @known.day.flights[job.flight].due_out)
   same_units = job.assignments.map(each => each.unit).filter(unit => booking.units.has(unit))
   in_the_way = turn.jobs.items.filter_map(other => other).filter(other => {
     shares_unit = @job(other).assignments.any(each => same_units.has(each.unit))
@@ -334,7 +341,7 @@ fn Without.is_swap(self, id: JobId, seeker: Seeker, booking: Booking) -> Bool {
   for other in in_the_way.sorted_by(each => @start(each)) {
     if @start(other) >= end { break }
     end += @job(other).minutes()
-    if end + @known.day.task(job.flight, @job(other).task).remaining >= departed { return true }
+    if end + @known.day.task(job.flight, @job(other).task).remaining >= done { return true }
   }
 
   false

@@ -50,9 +50,9 @@ pub fn after_wait(own: Ledger, due: Int, holdup: Holdup, effect_of: fn(Share) ->
   in_reach = without_harmless(apart, due + own.total - holdup.last_chance).by_cause()
 
   // A late arrival needn't be in reach by its minutes, since a lost turn can make them count for
-  // more. Nor need the lateness that an aircraft brought back.
+  // more. Nor need a slot, or the lateness that an aircraft brought back.
   kept = apart.filter(share => {
-    (in_reach.has(share.cause) or share.cause is :late_arrival(_) or share.came_back)
+    (in_reach.has(share.cause) or share.cause is :late_arrival(_) | :slot(_) or share.came_back)
       and effect_of(share) is :cost_a_chance
   })
 

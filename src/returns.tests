@@ -224,6 +224,20 @@ test "a late arrival that comes back travels on just as the return's own would" 
   expect shares(day) == expected
 }
 
+test "a slot that comes back travels on just as the return's own late arrival would" (
+  seed: u32,
+  late: Lateness,
+) {
+  var day = tangled_day(seed)
+  back = add_night_flight(edit day, seed, late: 0, units_start: 0)
+  night = FlightId(day.flights.size - 1)
+  if dispatch.play(day).delay(day, night) != 0 { return }
+  day.flights[night].slot = day.flights[night].due_out + late
+  (:slot(_), expected) =
+    shares_by_hand(day, back) else panic("only its slot holds the night flight")
+  expect shares(day) == expected
+}
+
 // README.md quotes these figures. Such a cause can hold the day up afresh as well, so it isn't
 // exact.
 test "other causes that come back seldom reach other flights than the return's own lateness would" {
