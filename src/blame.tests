@@ -3,7 +3,7 @@ import ./clock
 import ./day { PlanId }
 import ./plan { Plan, Task, TaskId }
 import ./replay
-import ./samples { choppy_day, day_of, day_of_trips, random_day, slices, with_returns }
+import ./samples { choppy_day, day_of, day_of_trips, random_day, slices, with_returns, with_slots }
 
 const fuel = "jet,fuel,20,truck,"
 const truck = "T1,truck,A,,"
@@ -341,6 +341,10 @@ test "the shares add up, and no flight is blamed for more than it did" (seed: u3
   expect_fair_shares(random_day(seed))
 }
 
+test "so it is when flights have slots, and aircraft come back" (seed: u32) {
+  expect_fair_shares(with_slots(with_returns(random_day(seed), seed), seed))
+}
+
 test "a cause that kept units of two kinds away is counted once" {
   expect_fair_shares(random_day(2305071983))
 }
@@ -355,6 +359,11 @@ fn expect_fair_shares(day: Day) {
     for cause, minutes in shares {
       if cause is :late_arrival(late) {
         expect minutes <= day.flights[late].actual_in - day.flights[late].due_in
+      }
+
+      if cause is :slot(held) {
+        expect day.flights[held].slot == played.turns[held].departed
+        expect minutes <= (played.delay(day, held) else panic("it left at its slot"))
       }
 
       if cause is :short_turn(tight) {
@@ -421,6 +430,16 @@ test "with returns, a flight seldom blames a cause that the same waits would hav
     == ["F2", "R4", "R5"].map(name => "358 {name}: too little ground time scheduled for F3")
 }
 
+// README.md gives a figure for the misses, of which these seeds have none.
+test "with slots, no flight blames a cause that the same waits would have outlasted" {
+  set_time_limit(120s)
+  for seed in u32(0)..1000 {
+    for day in [random_day(seed), choppy_day(seed)] {
+      expect (seed, idle_shares(with_slots(day, seed))) == (seed, [])
+    }
+  }
+}
+
 test "a shift that only put off a booking isn't blamed down the chain" {
   expect idle_shares(choppy_day(45046)) == []
 }
@@ -428,7 +447,7 @@ test "a shift that only put off a booking isn't blamed down the chain" {
 test "a flight's own short ground time gets the minutes that a later due_out would save" (
   seed: u32,
 ) {
-  day = random_day(seed)
+  day = each(random_day(seed), with_slots(random_day(seed), seed))
   played = dispatch.play(day)
   blame = trace(day, played)
   for id in played.late_flights(day) {

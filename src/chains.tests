@@ -5,7 +5,7 @@ import ./day { Day, FlightId }
 import ./dispatch
 import ./explain
 import ./roster { UnitId }
-import ./samples { choppy_day, random_day, with_returns }
+import ./samples { choppy_day, random_day, with_returns, with_slots }
 import ./schedule { Job, Schedule }
 import ./summary
 
@@ -46,6 +46,13 @@ fn add_origins(edit facts: Map<Text, Fact>, day: Day, played: Schedule, id: Flig
     text =
       "{flight.name} arrived at {clock.text(flight.actual_in)}, not {clock.text(flight.due_in)}"
     facts[text] = Fact { flight: id, causes: ["late arrival of {flight.name}"] }
+  }
+
+  if flight.slot is some(slot)
+      and played.turns[id].departed == slot
+      and played.jobs.all(job => job.flight != id or job.end < slot) {
+    text = "{flight.name} couldn't leave before its slot at {clock.text(slot)}"
+    facts[text] = Fact { flight: id, over_by: slot, causes: ["departure slot of {flight.name}"] }
   }
 
   given = flight.due_out - flight.due_in
@@ -237,6 +244,12 @@ test "chains are true through aircraft that come back" (seed: u32) {
   set_time_limit(120s)
   expect_true_explanations(with_returns(random_day(seed), seed))
   expect_true_explanations(with_returns(choppy_day(seed), seed))
+}
+
+test "chains are true when flights have slots" (seed: u32) {
+  set_time_limit(120s)
+  expect_true_explanations(with_slots(random_day(seed), seed))
+  expect_true_explanations(with_slots(with_returns(choppy_day(seed), seed), seed))
 }
 
 test "chains are true on days when a task missed a unit that it never waited for" {

@@ -8,7 +8,7 @@ import ./dispatch
 import ./plan { Plan, Task, TaskId }
 import ./replay
 import ./roster { KindId, Shift, Unit, UnitId }
-import ./samples { day_of, random_day, slices, with_pair }
+import ./samples { day_of, random_day, slices, with_pair, with_returns, with_slots }
 import ./schedule { Schedule }
 
 fn is_due_during(task: Task, other: Task) -> Bool {
@@ -75,7 +75,7 @@ fn is_calm(day: Day) -> Bool {
   })
 }
 
-type Mishap = late_arrival | new_pair | late_shift | slow_trips | long_stay
+type Mishap = late_arrival | new_pair | late_shift | slow_trips | long_stay | slot
 
 // Makes one thing go wrong, and returns the causes that name it.
 fn spoil(edit day: Day, mishap: Mishap, seed: u32) -> List<Cause> {
@@ -112,6 +112,10 @@ fn spoil(edit day: Day, mishap: Mishap, seed: u32) -> List<Cause> {
     :long_stay => {
       day.flights[flight].due_out += minutes
       [:gate_clash(day.flights[flight].gate)]
+    }
+    :slot => {
+      day.flights[flight].slot = day.flights[flight].due_out + minutes
+      [:slot(flight)]
     }
   }
 }
@@ -209,8 +213,14 @@ test "a mishap that changes the order is seldom left with no share" {
     for mishap in Mishap.all { tallies[Int(mishap)].expect_sole_blame(calm, mishap, seed) }
   }
 
-  expect tallies.map(tally => (tally.in_order, tally.reordered, tally.unblamed))
-    == [(2052, 1047, 18), (834, 406, 4), (1410, 936, 13), (1438, 1055, 0), (392, 135, 4)]
+  expect tallies.map(tally => (tally.in_order, tally.reordered, tally.unblamed)) == [
+    (2052, 1047, 18),
+    (834, 406, 4),
+    (1410, 936, 13),
+    (1438, 1055, 0),
+    (392, 135, 4),
+    (1829, 198, 0),
+  ]
 }
 
 // Flights with slack share three gates and one truck, which may take a break. Nothing waits, until
@@ -305,11 +315,12 @@ fn rush_day(seed: u32, has_pair: Bool) -> Day {
 // A flight's share for a cause, beside the minutes that it would save if that were gone.
 type Saving { flight: FlightId, cause: Cause, saved: Int, share: Int, is_in_order: Bool }
 
-// Replays the day without each of its late arrivals and pairs.
+// Replays the day without each of its late arrivals, slots and pairs.
 fn savings(day: Day) -> List<Saving> {
   var suspects = List<Cause>(), found = List<Saving>()
   for id: FlightId, flight in day.flights {
     if flight.actual_in > flight.due_in { suspects.push(:late_arrival(id)) }
+    if flight.slot is not none { suspects.push(:slot(id)) }
     for task_id: TaskId, task in day.plan_of(id).tasks {
       for other in task.excludes { suspects.push_unique(cause.pair(day, id, task_id, other)) }
     }
@@ -376,6 +387,29 @@ test "on tangled days, no more real causes go without a share than is known" {
   }
 
   expect [losses(own), losses(others), losses(pairs)] == [(419, 0), (102, 5), (456, 219)]
+}
+
+// README.md quotes these figures too.
+test "on tangled days, a slot that cost a flight time is seldom left with no share" {
+  set_time_limit(120s)
+  var others = List<Saving>()
+  for seed in u32(0)..1500 {
+    day = with_slots(with_returns(random_day(seed), seed), seed)
+    for each in savings(day).filter(saving => saving.is_in_order) {
+      :slot(held) = each.cause else continue
+      if held != each.flight {
+        others.push(each)
+        continue
+      }
+
+      // Only the flight's own short ground time can take the minutes of its own slot.
+      flight = day.flights[held]
+      due = max(flight.due_out, flight.due_in + day.plan_of(held).shortest_turn())
+      expect (seed, each.share) == (seed, max((flight.slot else panic("it has one")) - due, 0))
+    }
+  }
+
+  expect losses(others) == (928, 12)
 }
 
 // A few flights queue for crews that come on shift late, and the first of them is late too. Most of

@@ -3,7 +3,8 @@ import ./blame
 import ./day { Day, FlightId }
 import ./dispatch
 import ./replay
-import ./samples { choppy_day, day_of, random_day, slices, with_slots }
+import ./samples { choppy_day, day_of, random_day, slices, with_returns, with_slots }
+import ./summary
 
 const tasks = ["jet,fuel,20,truck,", "glider,wash,20,,"]
 const truck = "T1,truck,A,,"
@@ -130,4 +131,13 @@ test "with a gate each, slots change no job, and no shares of a flight that they
 
 test "a slot doesn't change whether a holdup only swapped two of its flight's tasks" {
   expect_slots_reach_nobody_else(16673)
+}
+
+test "a slot at due_out is the same as none" (seed: u32) {
+  day = with_returns(tangled_day(seed), seed)
+  var slotted = copy day
+  for edit flight in slotted.flights { flight.slot = flight.due_out }
+  (played, replayed) = (dispatch.play(day), dispatch.play(slotted))
+  expect replayed == played
+  expect summary.report(slotted, replayed) == summary.report(day, played)
 }
