@@ -19,6 +19,7 @@ pub fn keeps_rules(day: Day, played: Schedule) -> Bool {
   claim if result { rules.flights_arrive_when_they_can(day, played) }
   claim if result { rules.no_aircraft_is_back_too_soon(day, played) }
   claim if result { rules.no_flight_leaves_early_or_unfinished(day, played) }
+  claim if result { rules.no_flight_leaves_before_its_slot(day, played) }
   claim if result { rules.no_gate_holds_two_aircraft(day, played) }
   claim if result { rules.turns_list_their_jobs(played) }
 
@@ -146,8 +147,8 @@ fn earliest_arrival(played: Schedule, flight: Flight) -> Int? {
   max(flight.actual_in, (try played.turns[previous.flight].departed) + previous.away)
 }
 
-// Whether each flight arrives when it can, docks once it has, and leaves once it's due out with its
-// work done.
+// Whether each flight arrives when it can, docks once it has, and leaves once it's due out and its
+// slot has come, with its work done.
 fn flights_are_in_order(day: Day, played: Schedule) -> Bool {
   for id: FlightId, flight in day.flights {
     turn = played.turns[id]
@@ -158,6 +159,7 @@ fn flights_are_in_order(day: Day, played: Schedule) -> Bool {
 
     departed = turn.departed else continue
     if departed < flight.due_out { return false }
+    if flight.slot is some(slot) and departed < slot { return false }
     for task: TaskId, _ in day.plan_of(id).tasks {
       if turn.jobs[task] is none { return false }
     }

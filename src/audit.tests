@@ -137,3 +137,11 @@ test "the audit catches an aircraft that isn't back just when it can be" {
 
   expect not keeps_rules(day, played)
 }
+
+test "the audit catches a flight that leaves before its slot" {
+  day = day_of(["F1,jet,A,10:00,,10:30,10:50"], ["jet,wash,5,,"], [])
+  var played = dispatch.play(day)
+  expect played.turns[FlightId(0)].departed == 650
+  played.turns[FlightId(0)].departed = each(630, 649)
+  expect not keeps_rules(day, played)
+}

@@ -55,6 +55,7 @@ pub fn play(day: Day) -> Schedule uses nothing {
   claim rules.flights_arrive_when_they_can(day, result)
   claim rules.no_aircraft_is_back_too_soon(day, result)
   claim rules.no_flight_leaves_early_or_unfinished(day, result)
+  claim rules.no_flight_leaves_before_its_slot(day, result)
   claim rules.no_gate_holds_two_aircraft(day, result)
   claim rules.turns_list_their_jobs(result)
 

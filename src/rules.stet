@@ -188,6 +188,17 @@ pub spec fn leaves_properly(day: Day, played: Schedule, at: Int) -> Bool {
   }
 }
 
+pub spec fn no_flight_leaves_before_its_slot(day: Day, played: Schedule) -> Bool {
+  every at in 0..day.flights.size { keeps_its_slot(day, played, at) }
+}
+
+pub spec fn keeps_its_slot(day: Day, played: Schedule, at: Int) -> Bool {
+  flight = day.flights.get(at) else return false
+  turn = played.turns.items.get(at) else return false
+  slot = flight.slot else return true
+  if turn.departed is some(departed) { slot <= departed }
+}
+
 pub spec fn no_gate_holds_two_aircraft(day: Day, played: Schedule) -> Bool {
   every one in 0..day.flights.size {
     every other in 0..one { take_turns(day, played, one, other) }
