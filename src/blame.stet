@@ -21,14 +21,32 @@ pub spec fn minutes_late(day: Day, id: FlightId) -> Int {
   max(flight.actual_in - flight.due_in, 0)
 }
 
-// Whether no late arrival is the cause of more minutes than it was late.
+// How long after its due_out the flight's slot is. One that has none can't be blamed for it.
+pub spec fn minutes_held(day: Day, id: FlightId) -> Int {
+  flight = day.flights.get(Int(id)) else return 0
+  slot = flight.slot else return 0
+  max(slot - flight.due_out, 0)
+}
+
+// The most of any one delay that can be put down to the cause, if the files set a limit.
+pub spec fn most_minutes(day: Day, cause: Cause) -> Int? {
+  match cause {
+    :late_arrival(id) => minutes_late(day, id)
+    :slot(id) => minutes_held(day, id)
+    else => none
+  }
+}
+
+// Whether no late arrival or slot is the cause of more minutes than it was late.
 pub spec fn is_fair(day: Day, ledger: Ledger) -> Bool {
-  every id: FlightId { ledger.charged(:late_arrival(id)) <= minutes_late(day, id) }
+  every cause: Cause {
+    if most_minutes(day, cause) is some(limit) { ledger.charged(cause) <= limit }
+  }
 }
 
 spec fn is_fair_holdup(day: Day, wait: Holdup) -> Bool {
-  every id: FlightId {
-    wait.passes_at_most(:late_arrival(id), minutes_late(day, id))
+  every cause: Cause {
+    if most_minutes(day, cause) is some(limit) { wait.passes_at_most(cause, limit) }
   }
 }
 
