@@ -2,7 +2,7 @@
 """Runs $PROGRAM on a day larger than any real airport's, and checks what it prints.
 
 The day is played with enough units, and with so few that the queues last for days. Both are played
-again with 200 aircraft that keep coming back.
+again with 200 aircraft that keep coming back, and the staffed day with slots as well.
 """
 import os
 import random
@@ -70,6 +70,17 @@ def write_day(folder, units_per_kind, has_returns):
         (folder / f"{name}.csv").write_text("\n".join(rows) + "\n")
 
 
+def add_slots(folder):
+    """Gives every other flight a slot, up to an hour after its due_out, and returns them by row."""
+    rng = random.Random(2)
+    header, *rows = (folder / "flights.csv").read_text().splitlines()
+    due_outs = [minutes_of(row.split(",")[5]) for row in rows]
+    slots = {at: due_outs[at] + rng.randrange(60) for at in range(0, FLIGHTS, 2)}
+    rows = [f"{row},{clock(slots[at]) if at in slots else ''}" for at, row in enumerate(rows)]
+    (folder / "flights.csv").write_text("\n".join([f"{header},slot", *rows]) + "\n")
+    return slots
+
+
 def run(*arguments):
     command = [os.environ["PROGRAM"], *map(str, arguments)]
     return subprocess.run(command, check=True, stdout=subprocess.PIPE, text=True).stdout
@@ -96,6 +107,13 @@ def check_returns(report):
         due_in, arrived, _, _ = times[number]
         _, _, due_out, departed = times[previous_of(number)]
         assert arrived - departed >= due_in - due_out
+
+
+def check_slots(report, slots):
+    """No flight leaves before its slot, and some wait for theirs."""
+    departures = [minutes_of(row.split()[6]) for row in report.splitlines()[1 : FLIGHTS + 1]]
+    assert all(departures[at] >= slot for at, slot in slots.items())
+    assert "departure slot of" in report
 
 
 def check_units(timelines):
@@ -129,3 +147,12 @@ for name, units_per_kind in [("staffed", 70), ("swamped", 5)]:
 assert "because" in run("explain", "swamped", f"F{FLIGHTS - 1}")
 assert run("compare", "swamped", "staffed").endswith("min less delay.\n")
 assert "waited for its aircraft" in run("explain", "swamped_returns", f"F{FLIGHTS - 1}")
+
+write_day(Path("slots"), 70, has_returns=True)
+slots = add_slots(Path("slots"))
+report = run("run", "slots")
+check_shares(report)
+check_returns(report)
+check_slots(report, slots)
+check_units(run("timeline", "slots"))
+assert run("compare", "slots", "staffed_returns").endswith("min less delay.\n")
