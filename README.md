@@ -36,7 +36,7 @@ refused as a slip at midnight. Lists are joined by `+`.
 
 | File | Columns | |
 |-|-|-|
-| flights.csv | flight, aircraft, gate, due_in, actual_in, due_out | A blank actual_in is on time. It may also have previous and away, as below. |
+| flights.csv | flight, aircraft, gate, due_in, actual_in, due_out | A blank actual_in is on time. It may also have previous, away and slot, as below. |
 | tasks.csv | aircraft, task, minutes, needs, after | `needs` lists kinds of unit, as in `ramp crew + loader`, and `after` lists tasks. Either may be blank. |
 | exclusions.csv | aircraft, task, other | Pairs that can't overlap. It may have only its header. |
 | units.csv | unit, kind, base, start, end | One row for each shift. Leave start and end blank for all day. |
@@ -76,11 +76,37 @@ An early flight is held off its gate, until its due_in at most, while one that w
 there, by actual_in and due_in alone, is still waiting for its previous flight to depart. If that
 never departs, the return never arrives.
 
+## Departure slots
+flights.csv may also have the column `slot`: the earliest time at which the flight may leave. It's
+blank if there's none, and is refused if it's before due_out. The flight departs at the latest of its
+due_out, its slot and the end of its work, so a slot never lapses. Delay still counts from due_out.
+
+Its tasks start as soon as they can, and ties in the queues still go by due_out. It keeps its gate
+until it departs, and its aircraft's time away starts then. In examples/slots, RG101 is ready at
+06:30, and has to stay until 06:50:
+
+    flight,aircraft,gate,due_in,actual_in,due_out,slot
+    RG101,ATR72,A1,06:00,,06:30,06:50
+    RG207,ATR72,A1,06:35,,07:05,
+    RG310,ATR72,A2,07:00,,07:30,
+
+`out/turnaround explain examples/slots RG310` ends:
+
+    10 min: departure slot of RG101
+      RG310 fuel waited for Truck1, which was on RG207 fuel until 07:10
+        because RG207 waited for gate A1, which RG101 had until 06:50
+        because RG101 couldn't leave before its slot at 06:50
+
+If the work ends before the slot, the slot gets the flight's whole delay, however late that work
+was. Only the flight's own short ground time keeps its minutes. If the work ends at the slot or
+later, the slot gets nothing. So taking a slot away can save less than its share.
+
 ## Root causes
 | Cause | Means |
 |-|-|
 | late arrival of F | F's own actual_in was late. That may have delayed F, or a unit or gate that others needed. |
 | too little ground time scheduled for F | F's longest sequence of tasks doesn't fit between due_in and due_out. |
+| departure slot of F | F's work was done before its slot. That delayed F, and may have reached others through its gate or its return. |
 | A can't overlap B | One of an excluded pair had to wait for the other, even if it was waiting for that task's unit too. |
 | two flights need gate G | The aircraft ahead was still within its own time there, or was late only in its place in the queue. |
 | KIND shortage | The units were too few or busy, and would have been even if none of their jobs had run late. |
@@ -117,6 +143,7 @@ passes:
 - Each task takes its full time, with a unit of the right kind for each need, while its aircraft is
   at the gate.
 - No flight leaves early or with work undone, and no gate holds two aircraft at once.
+- No flight leaves before its slot.
 - No aircraft comes back before it has left and had its time away. Each flight arrives at the later
   of that time and its actual_in, or never if its previous flight never departs.
 
@@ -124,6 +151,8 @@ It's also checked on every run that each flight's shares add up to its delay.
 
 **Proved:**
 - No flight's share for a late arrival is more minutes than that arrival's own actual_in was late.
+- No flight's share for a slot is more minutes than that slot is after its own flight's due_out. A
+  flight with no slot is never blamed for one.
 - Grouping and ranking a flight's shares keeps each cause's minutes, lists no cause twice, and gives
   none zero minutes or less.
 
@@ -136,8 +165,8 @@ do they show that any cause is the right one: calling every minute a shortage wo
 
 **Only tested,** on examples and on small random days:
 - Reading the files. Task links, pairs and travel times are compared with plain models.
-- Who is served first, which unit is sent, and that nothing waits needlessly. The dispatcher is
-  compared with a model that plays a minute at a time.
+- Who is served first, which unit is sent, and that nothing waits needlessly, or stays past
+  both its slot and its work. The dispatcher is compared with a model that plays a minute at a time.
 - That coming in early never changes which flight has a gate first, except by changing when an
   aircraft comes back. The model also checks how long an early flight is held off its gate.
 - The printed reports. Timelines are read back and compared with the schedule. So is each step of
@@ -186,6 +215,17 @@ Lateness that an aircraft brings back is tested on drawn days too:
 - A cause that made no difference got a share on 8 of 23,851 tangled days with returns, mostly
   another flight's short ground time. That leaves out days on which an actual_in ties with its
   aircraft.
+
+So are slots:
+- A slot at due_out is the same as none. If each flight has its own gate and none comes back, slots
+  change no task's times or units, and no shares of a flight that they don't delay.
+- On a day when nothing would wait, one slot gets every minute of delay, if it leaves the order of
+  work alone. Where it changed the order, all 198 late flights still gave it a share.
+- A slot that comes back hours later gets just the shares that the return's own late arrival would.
+- On tangled days with returns, another flight's slot whose removal saves time in the same order had
+  no share in 12 of 928 cases.
+- A cause that made no difference got a share on 3 of 40,000 tangled days with slots. None of those
+  causes was a slot.
 
 A day of 2,000 flights takes a fraction of a second, or a few seconds if it's understaffed. With one
 unit of each kind it takes about ten, and 600 MB. Pairs whose tasks share a crew can add half as

@@ -46,6 +46,12 @@ expect_text out 'because RG103 waited for its aircraft, which left as RG101 at 0
 expect_exit 0 "$PROGRAM" compare "$returns" --add 'fuel truck'
 expect_text out '35 min less delay'
 
+slots=$(dirname "$0")/../examples/slots
+
+expect_exit 0 "$PROGRAM" explain "$slots" RG310
+expect_text out '10 min: departure slot of RG101'
+expect_text out "because RG101 couldn't leave before its slot at 06:50"
+
 expect_exit 1 "$PROGRAM" run "$morning" --remove Truck1
 expect_text out 'NW101 never departs'
 

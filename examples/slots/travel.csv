@@ -1,0 +1,2 @@
+from,to,minutes
+A1,A2,0

@@ -1,0 +1,2 @@
+unit,kind,base,start,end
+Truck1,fuel truck,A1,,
