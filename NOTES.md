@@ -48,8 +48,6 @@
 - Nobody works overtime. If the shifts run out, the flight never departs and keeps its gate, and
   it's reported apart from the delays, which it has no part in.
 - Work starts as soon as it can, even on an early arrival. A gate is free as its flight departs.
-- A flight departs at the latest of its due_out, its slot and the end of its work. A slot never
-  lapses, and has no part in any queue's order or in when the flight's own tasks start.
 
 ### Blame
 - Blame is judged from the day as it was played. A holdup that's followed by a wait keeps its blame
@@ -64,9 +62,8 @@
   ways counts once.
 - A return's own late arrival gets no blame for a turn or a shift that its aircraft was too late for
   anyway. In an exact tie it keeps that blame.
-- If a flight's work ends before its slot, the slot gets all of its delay, apart from its own short
-  ground time, and all that its gate or its return passes on. What held up its tasks still reaches
-  others through their units. If the work ends at the slot or later, the slot gets nothing.
+- A flight whose work ends before its slot passes only the slot on to its gate's next flight and to
+  its return. What held up its tasks still reaches others through their units.
 - A flight doesn't blame a holdup that only changed which of its own tasks had a unit first, or
   which of an excluded pair went first, unless the other order would have let it leave sooner.
 - Those behind in a queue don't blame a holdup that only changed the order ahead of them, unless the
@@ -104,7 +101,6 @@
 - A `previous` is refused if there's no such flight, it's another type of aircraft, an earlier row
   names it too, or its due_out isn't before this due_in. An `away` is refused without a `previous`,
   or if it isn't a whole number from 1 up to the scheduled gap.
-- A `slot` is refused if it isn't a time, or is before its due_out.
 - Every gate and base has to be in travel.csv, and connected to the rest. A listed time stands even
   if there's a quicker way round.
 - `--add` is applied before `--remove`, and names its copy of Truck1 `Truck1#2`.

@@ -78,8 +78,9 @@ never departs, the return never arrives.
 
 ## Departure slots
 flights.csv may also have the column `slot`: the earliest time at which the flight may leave. It's
-blank if there's none, and is refused if it's before due_out. The flight departs at the latest of its
-due_out, its slot and the end of its work, so a slot never lapses. Delay still counts from due_out.
+blank if there's none, and is refused if it isn't a time or is before due_out. The flight departs at
+the latest of its due_out, its slot and the end of its work, so a slot never lapses. Delay still
+counts from due_out.
 
 Its tasks start as soon as they can, and ties in the queues still go by due_out. It keeps its gate
 until it departs, and its aircraft's time away starts then. In examples/slots, RG101 is ready at
