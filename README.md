@@ -137,14 +137,14 @@ uncover a wait that it was hiding, so use `compare` to see what a change would s
 **Checked on every run,** which stops before printing anything if a check fails. The dispatcher isn't
 proved right, but an audit checks each schedule that it makes, and it's proved that in one which
 passes:
-- No unit is on two jobs at once, or fills two places in one job. It has the time to come from its
+- No unit is on two jobs at once, or counts as two units on one job. It has the time to come from its
   base or its last job, and that trip and the job fit in one of its shifts.
 - No task starts until each task that it follows has been done and has ended. No excluded pair
   overlaps, and no task is done twice.
 - Each task takes its full time, with a unit of the right kind for each need, while its aircraft is
   at the gate.
-- No flight leaves early or with work undone, and no gate holds two aircraft at once.
-- No flight leaves before its slot.
+- No flight leaves before its due_out, before its slot or with work undone.
+- No gate holds two aircraft at once.
 - No aircraft comes back before it has left and had its time away. Each flight arrives at the later
   of that time and its actual_in, or never if its previous flight never departs.
 
@@ -160,9 +160,14 @@ It's also checked on every run that each flight's shares add up to its delay.
 The compiler also sees to it that parsing, playing and reporting a day use no clock, random numbers
 or other outside input.
 
-The proofs begin with the day as it was parsed, and end before anything is printed. They don't show
-that a run never stops at a check, and a schedule in which nothing happens would pass the audit. Nor
-do they show that any cause is the right one: calling every minute a shortage would satisfy them.
+The checks and proofs leave these out:
+- Reading the files. They only keep the rules that were read. A column with an unknown heading is
+  ignored without warning, so if `slot` or `previous` is misspelled, flights may leave or come back
+  too soon.
+- Needless waiting. A flight that waits too long, or is wrongly said never to depart, would pass.
+- Whether a cause is the right one. Calling every minute a shortage would pass.
+- The printed reports, and their totals for the day.
+- Whether a run finishes. It could stop at a failed check.
 
 **Only tested,** on examples and on small random days:
 - Reading the files. Task links, pairs and travel times are compared with plain models.
