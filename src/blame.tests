@@ -173,6 +173,13 @@ test "an exclusion is blamed only for what the schedule didn't allow for" {
     == "5 fuel can't overlap board on the jet, 20 late arrival of F1"
 }
 
+test "of two excluded tasks that end together, the earlier row is blamed, whichever pair is first" {
+  tasks = ["jet,clean,20,,", "jet,cater,20,,", "jet,board,10,,"]
+  pairs = each(["jet,clean,board", "jet,cater,board"], ["jet,cater,board", "jet,clean,board"])
+  expect causes(day_of(["F1,jet,A,10:00,,10:20"], tasks, [], pairs))
+    == "10 clean can't overlap board on the jet"
+}
+
 // The jet's water and toilets are a pair, and both need the one crew.
 fn day_with_shared_crew(flights: [Str], other_tasks: [Str]) -> Day {
   pair: List<Str> = ["jet,water,10,crew,", "jet,toilets,15,crew,"]

@@ -1,6 +1,6 @@
 // These tests run the real main on a simulated machine.
 import server/scenarios { CommandResult, run_command, start_command, write_file }
-import ./samples { files_of }
+import ./samples { files_of, slices }
 
 // F1 is 15 minutes late, and F2 waits for the truck that's fueling it.
 fn with_day(scene: fn()) {
@@ -468,4 +468,35 @@ test "compare shows what an earlier slot saves" with scenarios {
     save_files("other", files_with(["F1,jet,A1,06:00,,06:35,06:40", second], [all_day_truck]))
     expect run_command("compare day other") == CommandResult { stdout }
   })
+}
+
+const three_gates = "A1,A2,0\nA2,A3,0"
+
+fn expect_output(files: Files, command: Str, stdout: Str) {
+  scenarios.run(main, autostart: false, () => {
+    save_files("day", files)
+    expect run_command(command) == CommandResult { stdout }
+  })
+}
+
+test "of two tasks that end together, the earlier row is blamed, whichever `after` lists first"
+    with scenarios {
+  after = each("fuel + load", "load + fuel")
+  tasks: List<Text> = ["jet,fuel,20,truck,", "jet,load,10,crew,", "jet,close,5,,{after}"]
+  units = ["T1,truck,A1,06:30,", "C1,crew,A1,06:40,"]
+  stdout = """
+    Flight  Aircraft  Gate  Due in  Arrived  Due out  Departed  Delay
+    F1      jet       A1    06:00   06:00    06:30    06:55        25
+
+    Flight  Delay  Share  Root cause
+    F1         25     25  no truck on shift
+
+    Root cause         Minutes  Flights
+    no truck on shift       25        1
+
+    1 flight: 0 on time, 1 late. Total delay: 25 min.
+
+    """
+  files = files_of(["F1,jet,A1,06:00,,06:30"], slices(tasks), units, travel: three_gates)
+  expect_output(files, "run day", stdout)
 }
