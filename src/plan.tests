@@ -137,3 +137,28 @@ test "a plan has just the links that its rows name, whatever their order" (seed:
     expect task.remaining == longest_after(meant, number)
   }
 }
+
+// Every answer is worked out from the plan, so none can depend on an order that it doesn't keep.
+test "the order of an after list, or of the pairs, makes no difference to the plan" (seed: u32) {
+  var rng = random.new(seed), lists = List<List<Text>>(), pairs = List<Text>()
+  for number in 0..6 {
+    earlier = List.filled_by(number, other => "{other}")
+    lists.push(earlier.filter(_ => rng.chance(0.5)))
+    for other in earlier {
+      if rng.chance(0.4) { pairs.push("jet,{number},{other}") }
+    }
+  }
+
+  plans = List.filled_by(2, _ => {
+    var rows = ""
+    for number in 0..lists.size {
+      rng.shuffle(edit lists[number])
+      rows.add("jet,{number},5,,{lists[number].join("+")}\n")
+    }
+
+    rng.shuffle(edit pairs)
+    plans_of(rows, pairs.join("\n"))
+  })
+
+  expect plans[0] == plans[1]
+}
