@@ -27,6 +27,7 @@
 9. No aircraft comes back before it has left and had its time away.
 10. No flight leaves before its slot.
 11. A day with no slots gives the same answers as it did before there were slots.
+12. The order of an `after` list changes no answer.
 
 ## Other rules
 ### Dispatch
@@ -76,8 +77,8 @@
   turn or a shift keeps its last minute until the wait's own minutes have been absorbed. Slack takes
   the rest of it first.
 - If the aircraft and a unit or gate become ready in the same minute, the aircraft's causes get the
-  blame. Of two tasks that end together, the earlier row's do, and of two kinds of unit, the first
-  that the task lists.
+  blame. Of two tasks that end together, the earlier row's in tasks.csv do, whatever the order of
+  exclusions.csv. Of two kinds of unit, it's the first that the task lists.
 - If a task waits both for the other task of its pair and for that task's unit, the pair is blamed,
   and whatever made the other task late keeps its blame. To any other task that waits for that
   unit, it's still a shortage. A unit of another kind that comes in that very minute is blamed

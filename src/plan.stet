@@ -6,6 +6,8 @@ import ./sheet { Row }
 // A task's position in its plan.
 pub type TaskId = index of Plan.tasks
 
+// `after` and `excludes` are in the order of tasks.csv, so a tie between two goes to the earlier
+// row.
 pub data Task {
   name: Text,
   minutes: Int,
@@ -71,7 +73,7 @@ fn parse_plan(aircraft: Str, rows: [Row], roster: Roster) -> Plan {
   for at, row in rows {
     for name in row.names("after", task_names) {
       earlier = plan.task_named(name, row)
-      plan.tasks[at].after.push_unique(earlier)
+      add_link(edit plan.tasks[at].after, earlier)
     }
   }
 
@@ -122,6 +124,11 @@ fn Plan.add_exclusion(edit self, row: Row) {
   task = @task_named(row.name("task"), row)
   other = @task_named(row.name("other"), row)
   if task == other { fail row.mistake("a task can't exclude itself") }
-  @tasks[task].excludes.push_unique(other)
-  @tasks[other].excludes.push_unique(task)
+  add_link(edit @tasks[task].excludes, other)
+  add_link(edit @tasks[other].excludes, task)
+}
+
+fn add_link(edit links: List<TaskId>, task: TaskId) {
+  links.push_unique(task)
+  links.sort()
 }

@@ -130,7 +130,7 @@ test "a plan has just the links that its rows name, whatever their order" (seed:
   for at, task in plan.tasks {
     number = numbers[at]
     expect (task.minutes, task.needs.size) == (meant[number].minutes, meant[number].crews)
-    expect task.after.map(id => numbers[Int(id)]) == meant[number].after
+    expect task.after.map(id => numbers[Int(id)]).sorted() == meant[number].after
     expect task.excludes.map(id => numbers[Int(id)]).sorted()
       == numbers.filter(other => pairs.has((number, other)) or pairs.has((other, number))).sorted()
     expect task.earliest + task.minutes == longest_to_end_of(meant, number)
