@@ -500,3 +500,34 @@ test "of two tasks that end together, the earlier row is blamed, whichever `afte
   files = files_of(["F1,jet,A1,06:00,,06:30"], slices(tasks), units, travel: three_gates)
   expect_output(files, "run day", stdout)
 }
+
+// F1's work ends at 06:15 and F2's at 08:30. F3's ends in the very minute of its slot.
+test "a slot that outlasts the work gets the whole delay, however short the ground time"
+    with scenarios {
+  flights = [
+    "F1,jet,A1,06:00,05:45,06:25,06:30",
+    "F2,jet,A1,08:00,,08:25,08:45",
+    "F3,jet,A1,10:00,,10:20,10:30",
+  ]
+  stdout = """
+    Flight  Aircraft  Gate  Due in  Arrived  Due out  Departed  Delay
+    F1      jet       A1    06:00   05:45    06:25    06:30         5
+    F2      jet       A1    08:00   08:00    08:25    08:45        20
+    F3      jet       A1    10:00   10:00    10:20    10:30        10
+
+    Flight  Delay  Share  Root cause
+    F1          5      5  departure slot of F1
+    F2         20     20  departure slot of F2
+    F3         10     10  too little ground time scheduled for F3
+
+    Root cause                               Minutes  Flights
+    departure slot of F2                          20        1
+    too little ground time scheduled for F3       10        1
+    departure slot of F1                           5        1
+
+    3 flights: 0 on time, 3 late. Total delay: 35 min.
+
+    """
+  files = files_of(flights, ["jet,fuel,30,truck,"], ["T1,truck,A1,,"], travel: three_gates)
+  expect_output(files, "run day", stdout)
+}
