@@ -141,3 +141,17 @@ test "a slot at due_out is the same as none" (seed: u32) {
   expect replayed == played
   expect summary.report(slotted, replayed) == summary.report(day, played)
 }
+
+test "a flight's own slot gets its whole delay if the work ends before it, and otherwise none" (
+  seed: u32,
+) {
+  day = with_slots(with_returns(tangled_day(seed), seed), seed)
+  played = dispatch.play(day)
+  traced = blame.trace(day, played)
+  for id in played.late_flights(day) {
+    slot = day.flights[id].slot else continue
+    delay = traced.delay(id)
+    is_held = played.jobs.all(job => job.flight != id or job.end < slot)
+    expect (delay.by_cause().get(:slot(id)) else 0) == if is_held { delay.total } else { 0 }
+  }
+}
