@@ -1,10 +1,7 @@
 # Notes
 
 ## Open questions about the spec
-- Should a flight that waits for its slot still blame its own short ground time? For now it does, as
-  it does when any other wait sets its departure. So one that's given 25 min for 30 min of tasks,
-  with a slot 20 min after its due_out, gives the ground time 5 and the slot 15. If the slot were
-  only 5 min after, and the flight came early enough to wait for it, the slot would get none.
+None.
 
 ## Rules that must always hold
 1. No crew or vehicle is in two places at once. It has the time to travel between its jobs, and it
@@ -69,9 +66,9 @@
   which of an excluded pair went first, unless the other order would have let it leave sooner.
 - Those behind in a queue don't blame a holdup that only changed the order ahead of them, unless the
   unit or gate went unused meanwhile. At a gate, those minutes go to "two flights need gate G".
-- Too little ground time always gets its minutes of the flight's own delay, since a later due_out
-  would save them. The next flight at the gate, or the aircraft's return, only blames it if the
-  departure waited for one of the tasks that don't fit.
+- Unless the work ends before the slot, too little ground time gets its minutes of the flight's own
+  delay, since a later due_out would save them. The next flight at the gate, or the aircraft's
+  return, only blames it if the departure waited for one of the tasks that don't fit.
 - Slack absorbs the earliest holdups first. But a wait that would have come anyway, such as an
   exclusion, is absorbed before a cause that delayed both sides of it. And a holdup that cost a
   turn or a shift keeps its last minute until the wait's own minutes have been absorbed. Slack takes

@@ -99,8 +99,8 @@ until it departs, and its aircraft's time away starts then. In examples/slots, R
         because RG101 couldn't leave before its slot at 06:50
 
 If the work ends before the slot, the slot gets the flight's whole delay, however late that work
-was. Only the flight's own short ground time keeps its minutes. If the work ends at the slot or
-later, the slot gets nothing. So taking a slot away can save less than its share.
+was, and however short the ground time. If the work ends at the slot or later, the slot gets
+nothing. So taking a slot away can save less than its share.
 
 ## Root causes
 | Cause | Means |
@@ -183,7 +183,8 @@ That a harmless holdup gets no blame is tested by playing days again without a c
 - A late arrival in a queue for one truck or one gate has to make the flight later, ties apart. So
   does any holdup of a lone flight whose tasks share one crew, and a clash or a short ground time at
   one crowded gate.
-- A flight's own short ground time has to get just the minutes that a later due_out would save.
+- A flight's own short ground time has to get just the minutes that a later due_out would save, or
+  none if the flight waited for its slot.
 - On 4,000 tangled days, and 4,000 of one flight with many pairs, any other cause has to make the
   flight later, unless there's a tie or it changes the order of work. That's not exact. In a longer
   run, 20 shares failed it, on 14 of 240,000 tangled days.
@@ -223,6 +224,7 @@ Lateness that an aircraft brings back is tested on drawn days too:
   aircraft.
 
 So are slots:
+- A flight's own slot gets its whole delay if the work ends before it, and otherwise none.
 - A slot at due_out is the same as none. If each flight has its own gate and none comes back, slots
   change no task's times or units, and no shares of a flight that they don't delay.
 - On a day when nothing would wait, one slot gets every minute of delay, if it leaves the order of

@@ -136,17 +136,7 @@ fn Blame.record_job(edit self, id: JobId, traced: Traced) {
 }
 
 fn Blame.record_departure(edit self, id: FlightId) {
-  flight = @day.flights[id]
-  jobs = @played.turns[id].jobs.items
-  delay = @played.delay(@day, id) else panic("a flight departs once its work is done")
-  due = max(flight.due_out, flight.due_in + @day.plan_of(id).shortest_turn())
-  var shares = Ledger.of(:short_turn(id), min(delay, due - flight.due_out))
-  if @slot_delay(id) is some(held) {
-    shares.add_all(held.top(delay - shares.total))
-  } else {
-    shares.add_all(holdup.after_all(jobs.map(job => @branch(job)), due))
-  }
-
+  shares = @slot_delay(id) else @work_delay(id)
   if @overstay(id) is some(overstay) {
     @record_main_shares(:flight(id), overstay)
     @overstays[id] = overstay
@@ -156,7 +146,7 @@ fn Blame.record_departure(edit self, id: FlightId) {
 
   @delays[id] = shares
   shared_kinds = @day.plan_of(id).kinds_shared_by_pairs()
-  for job in jobs.filter_map(job => job) {
+  for job in @played.turns[id].jobs.items.filter_map(job => job) {
     _ = @behind.swap_remove(job)
     for kind in shared_kinds { _ = @as_shortage.swap_remove((job, kind)) }
   }
@@ -173,9 +163,21 @@ fn Blame.slot_delay(self, id: FlightId) -> Ledger? {
   Ledger.of(:slot(id), slot - flight.due_out)
 }
 
-// Too little ground time always adds to a flight's own delay. But it only held up the gate's next
-// flight, or the aircraft's return, if the departure waited for one of the tasks that don't fit. If
-// it didn't, this returns what did hold them up.
+// The delay of a flight that didn't wait for a slot.
+fn Blame.work_delay(self, id: FlightId) -> Ledger {
+  claim is_fair(@day, result)
+
+  flight = @day.flights[id]
+  delay = @played.delay(@day, id) else panic("a flight departs once its work is done")
+  due = max(flight.due_out, flight.due_in + @day.plan_of(id).shortest_turn())
+  var shares = Ledger.of(:short_turn(id), min(delay, due - flight.due_out))
+  shares.add_all(holdup.after_all(@played.turns[id].jobs.items.map(job => @branch(job)), due))
+  shares
+}
+
+// Too little ground time always adds to the delay of a flight's work. But it only held up the
+// gate's next flight, or the aircraft's return, if the departure waited for one of the tasks that
+// don't fit. If it didn't, this returns what did hold them up.
 fn Blame.overstay(self, id: FlightId) -> Ledger? {
   claim if result is some(ledger) { is_fair(@day, ledger) }
 

@@ -451,7 +451,7 @@ test "a shift that only put off a booking isn't blamed down the chain" {
   expect idle_shares(choppy_day(45046)) == []
 }
 
-test "a flight's own short ground time gets the minutes that a later due_out would save" (
+test "a short ground time gets what a later due_out would save, unless a slot held the flight" (
   seed: u32,
 ) {
   day = each(random_day(seed), with_slots(random_day(seed), seed))
@@ -464,7 +464,9 @@ test "a flight's own short ground time gets the minutes that a later due_out wou
     replayed = dispatch.play(edited)
     if not replay.is_in_same_order(edited, played, replayed) { continue }
     saved = blame.delay(id).total - (replayed.delay(edited, id) else panic("it left"))
-    expect (blame.delay(id).by_cause().get(:short_turn(id)) else 0) == saved
+    is_held = day.flights[id].slot is some(slot) and played.end_of_work(id) < slot
+    expect (blame.delay(id).by_cause().get(:short_turn(id)) else 0)
+      == if is_held { 0 } else { saved }
   }
 }
 

@@ -402,10 +402,9 @@ test "on tangled days, a slot that cost a flight time is seldom left with no sha
         continue
       }
 
-      // Only the flight's own short ground time can take the minutes of its own slot.
+      // Nothing can take the minutes of a flight's own slot.
       flight = day.flights[held]
-      due = max(flight.due_out, flight.due_in + day.plan_of(held).shortest_turn())
-      expect (seed, each.share) == (seed, max((flight.slot else panic("it has one")) - due, 0))
+      expect (seed, each.share) == (seed, (flight.slot else panic("it has one")) - flight.due_out)
     }
   }
 

@@ -37,12 +37,12 @@ test "what held up a task still reaches others through its unit, though a slot o
     == "15 late arrival of F1"
 }
 
-test "a flight that waits for its slot still blames its own short ground time, but others don't" {
+test "a short ground time gets no blame, from any flight, if the slot outlasted the work" {
   first = "F1,jet,A,10:00,,10:15,,,10:35"
-  expect causes([first]) == "15 departure slot of F1, 5 too little ground time scheduled for F1"
+  expect causes([first]) == "20 departure slot of F1"
   expect causes([first, each("F2,jet,A,10:15,,10:35,,,", "F2,jet,B,12:00,,12:20,F1,,")])
     == "20 departure slot of F1"
-  expect causes(["F1,jet,A,10:00,09:50,10:15,10:20"]) == "5 too little ground time scheduled for F1"
+  expect causes(["F1,jet,A,10:00,09:50,10:15,10:20"]) == "5 departure slot of F1"
 }
 
 test "the part of a wait for a gate that was coming anyway isn't the slot's" {
