@@ -531,3 +531,82 @@ test "a slot that outlasts the work gets the whole delay, however short the grou
   files = files_of(flights, ["jet,fuel,30,truck,"], ["T1,truck,A1,,"], travel: three_gates)
   expect_output(files, "run day", stdout)
 }
+
+test "an evening crew doesn't turn a morning wait for a shift into a shortage" with scenarios {
+  flights = ["F1,jet,A1,06:00,,06:35", "F2,jet,A2,06:05,,06:55", "F3,jet,A3,07:25,,08:30"]
+  tasks = ["jet,unload,15,crew,", "jet,load,20,crew,unload"]
+  units = ["C1,crew,A1,07:25,", "C2,crew,A1,18:00,23:00"]
+  stdout = """
+    Flight  Aircraft  Gate  Due in  Arrived  Due out  Departed  Delay
+    F1      jet       A1    06:00   06:00    06:35    08:30       115
+    F2      jet       A2    06:05   06:05    06:55    08:50       115
+    F3      jet       A3    07:25   07:25    08:30    09:10        40
+
+    Flight  Delay  Share  Root cause
+    F1        115     85  no crew on shift
+                      30  crew shortage
+    F2        115     80  no crew on shift
+                      35  crew shortage
+    F3         40     40  crew shortage
+
+    Root cause        Minutes  Flights
+    no crew on shift      165        2
+    crew shortage         105        3
+
+    3 flights: 0 on time, 3 late. Total delay: 270 min.
+
+    """
+  files = files_of(flights, tasks, units, travel: three_gates)
+  expect_output(files, each("run day", "run day --remove C2"), stdout)
+}
+
+// C2's 35 min shift can't hold its 15 min trip and the 25 min task.
+fn day_with_useless_crew() -> Files {
+  flights = ["F1,jet,A1,06:10,06:40,07:10", "F2,jet,A2,06:15,,06:50", "F3,jet,A2,06:30,,07:15"]
+  units = ["C1,crew,A1,,", "C2,crew,Depot,06:10,06:45"]
+  files_of(flights, ["jet,clean,25,crew,"], units, travel: "A1,A2,10\nDepot,A1,15\nDepot,A2,15")
+}
+
+test "a crew that can't do any job moves no blame" with scenarios {
+  stdout = """
+    Flight  Aircraft  Gate  Due in  Arrived  Due out  Departed  Delay
+    F1      jet       A1    06:10   06:40    07:10    07:15         5
+    F2      jet       A2    06:15   06:15    06:50    06:50         0
+    F3      jet       A2    06:30   06:30    07:15    07:50        35
+
+    Flight  Delay  Share  Root cause
+    F1          5      4  crew travel time
+                       1  late arrival of F1
+    F3         35     25  crew shortage
+                      10  crew travel time
+
+    Root cause          Minutes  Flights
+    crew shortage            25        1
+    crew travel time         14        2
+    late arrival of F1        1        1
+
+    3 flights: 1 on time, 2 late. Total delay: 40 min.
+
+    """
+  expect_output(day_with_useless_crew(), "run day", stdout)
+}
+
+test "compare shows no change without a crew that can't do any job" with scenarios {
+  stdout = """
+    Flight  Before  After  Change
+    F1           5      5
+    F2           0      0
+    F3          35     35
+
+    Root cause          Before  After  Change
+    crew shortage           25     25
+    crew travel time        14     14
+    late arrival of F1       1      1
+
+    Before: 3 flights: 1 on time, 2 late. Total delay: 40 min.
+    After:  3 flights: 1 on time, 2 late. Total delay: 40 min.
+    Over the 3 flights that departed in both: no change in delay.
+
+    """
+  expect_output(day_with_useless_crew(), "compare day --remove C2", stdout)
+}
