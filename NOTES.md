@@ -25,6 +25,8 @@ None.
 10. No flight leaves before its slot.
 11. A day with no slots gives the same answers as it did before there were slots.
 12. The order of an `after` list changes no answer.
+13. A unit changes no share if it starts after all the day's flights have left, or if none of its
+    shifts could hold any task and the trip to it.
 
 ## Other rules
 ### Dispatch
@@ -54,6 +56,9 @@ None.
   chance, the wait takes the blame from both. A holdup can also lose its blame if it has too few
   minutes of its own to reach back to that chance, unless it's a late arrival or a slot, or an
   aircraft brought it back.
+- In judging what held a flight's tasks up, a unit only counts if one of its shifts began before that
+  flight's work ended, and could hold some task of the day with the trip from its base. So an evening
+  crew has no bearing on the morning, even if it has evening flights to work on.
 - A return's lateness is its own late arrival if its actual_in is the later time, or they tie.
   Otherwise it all goes to the causes of the previous flight's delay, less what the slack in the gap
   absorbs. Those minutes travel on as a late arrival's do, and a cause that reaches a flight in two

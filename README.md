@@ -170,7 +170,8 @@ The checks and proofs leave these out:
 - Whether a run finishes. It could stop at a failed check.
 
 **Only tested,** on examples and on small random days:
-- Reading the files. Task links, pairs and travel times are compared with plain models.
+- Reading the files. Task links, pairs and travel times are compared with plain models, and the
+  order of an `after` list or of exclusions.csv makes no difference to what's read.
 - Who is served first, which unit is sent, and that nothing waits needlessly, or stays past
   both its slot and its work. The dispatcher is compared with a model that plays a minute at a time.
 - That coming in early never changes which flight has a gate first, except by changing when an
@@ -188,6 +189,10 @@ That a harmless holdup gets no blame is tested by playing days again without a c
 - On 4,000 tangled days, and 4,000 of one flight with many pairs, any other cause has to make the
   flight later, unless there's a tie or it changes the order of work. That's not exact. In a longer
   run, 20 shares failed it, on 14 of 240,000 tangled days.
+
+That what changed nothing sways no share is tested by adding it to 2,000 drawn days:
+- A unit that starts after the last departure, or whose shift is too short for any trip and task.
+- An evening unit, along with an evening flight.
 
 That a cause which did delay a flight keeps its blame is tested by replay too:
 - On a day when nothing would wait, one late arrival, new pair, late shift, slower apron or longer

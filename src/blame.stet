@@ -464,8 +464,7 @@ fn Blame.absentees(self, job_id: JobId, kind: KindId, time: Int) -> List<Absente
 
   job = @played.jobs[job_id]
   var absentees = List<Absentee>()
-  for id: UnitId, unit in @day.roster.units {
-    if unit.kind != kind { continue }
+  for id in @hindsight.muster.units_for(job, kind) {
     other_id = @latest[id] else continue
     other = @played.jobs[other_id]
     shift = other.assignment_of(id).shift
@@ -488,8 +487,7 @@ fn Blame.absentees(self, job_id: JobId, kind: KindId, time: Int) -> List<Absente
 // knows nothing of trips or of the job's other needs, so hindsight has to confirm the chance.
 fn Blame.last_chance(self, job: Job, kind: KindId, until: Int) -> Int {
   var latest = @last_closing(job, kind, until)
-  for id: UnitId, unit in @day.roster.units {
-    if unit.kind != kind { continue }
+  for id in @hindsight.muster.units_for(job, kind) {
     other = @played.jobs[@latest[id] else continue]
     if other.start >= until { continue }
     latest = max(latest, @last_to_outrank(job.flight, other.flight, other.ready))
@@ -516,9 +514,8 @@ fn Blame.could_overtake(self, job: Job, other: Job) -> Bool {
 // The last time before `until` that a shift ran out of room for the job, while its unit was free.
 fn Blame.last_closing(self, job: Job, kind: KindId, until: Int) -> Int {
   var latest = before_the_day
-  for id: UnitId, unit in @day.roster.units {
-    if unit.kind != kind { continue }
-    for shift in unit.shifts {
+  for id in @hindsight.muster.units_for(job, kind) {
+    for shift in @day.roster.units[id].shifts {
       time = last_start(shift, job) else continue
       was_busy = @job_in_shift(id, shift) is some(other) and time < @played.jobs[other].end
       if time < until and not was_busy { latest = max(latest, time) }
@@ -542,12 +539,11 @@ fn Blame.short_until(edit self, id: JobId, kind: KindId, time: Int) -> Int {
   needs_several = @day.task(job.flight, job.task).needs.count(each => each == kind) > 1
   due = @due(job)
   var until = before_the_day
-  for unit_id: UnitId, unit in @day.roster.units {
-    if unit.kind != kind { continue }
-    for shift in unit.shifts {
+  for unit in @hindsight.muster.units_for(job, kind) {
+    for shift in @day.roster.units[unit].shifts {
       last = last_start(shift, job) else continue
       if shift.start >= time or last < due { continue }
-      was_busy = @hindsight.done_with(unit_id, shift) > max(due, shift.start)
+      was_busy = @hindsight.done_with(unit, shift) > max(due, shift.start)
       if was_busy or needs_several { until = max(until, last + 1) }
     }
   }

@@ -6,6 +6,7 @@ import ./cause { Cause }
 import ./day { Day, FlightId }
 import ./dispatch
 import ./ledger { Share }
+import ./muster { Muster }
 import ./plan { TaskId }
 import ./roster { KindId, Shift, UnitId }
 import ./schedule { Assignment, Job, JobId, Schedule }
@@ -50,6 +51,7 @@ fn Timetable.push(edit self, id: JobId, take times: Times) {
 pub type Hindsight {
   day: read Day,
   played: read Schedule,
+  pub readonly muster: Muster,
   timetables: Map<Cause, Timetable> = Map(),
   brought_back: Map<Cause, Times> = Map(),  // For the job in hand, with its own waits left alone.
   worked: SideTable<UnitId, List<JobId>>,
@@ -60,6 +62,7 @@ pub fn Hindsight.new(day: Day, played: Schedule) -> Hindsight {
   Hindsight {
     day,
     played,
+    muster: Muster(day, played),
     worked: SideTable<UnitId, List<JobId>>.filled(day.roster.units, []),
     last_spare: SideTable<KindId, Int?>.filled(day.roster.kinds, none),
   }
@@ -145,10 +148,9 @@ pub fn Hindsight.done_with(self, unit: UnitId, shift: Shift) -> Int {
 // or went off shift in that time with room for it.
 fn Hindsight.had_spare_time(self, job: Job, kind: KindId, since: Int) -> Bool {
   if @last_spare[kind] is some(last) and since <= last { return true }
-  for id: UnitId, unit in @day.roster.units {
-    if unit.kind != kind { continue }
+  for id in @muster.units_for(job, kind) {
     if job.assignments.any(each => each.unit == id and each.arrives < job.ready) { return true }
-    for shift in unit.shifts {
+    for shift in @day.roster.units[id].shifts {
       end = shift.end else continue
       if max(@done_with(id, shift), since) <= end - job.minutes() < job.booked { return true }
     }
@@ -444,8 +446,7 @@ type Opening { offer: Assignment, closes: Int, rival: JobId? }
 // The next opening of each unit of this kind, or of enough that are at the gate with nothing to do.
 fn Without.openings(self, seeker: Seeker, kind: KindId, now: Int) -> List<Opening> {
   var found = List<Opening>(), idle = 0
-  for id: UnitId, unit in @known.day.roster.units {
-    if unit.kind != kind { continue }
+  for id in @known.muster.units_for(seeker.job, kind) {
     if @next_opening(seeker, id, @known.worked[id], now) is some(opening) {
       found.push(opening)
       if opening.offer.arrives <= now and opening.closes == seeker.job.booked { idle += 1 }

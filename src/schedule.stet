@@ -59,10 +59,10 @@ pub fn Schedule.jobs_for(self, flight: FlightId, tasks: [TaskId]) -> List<JobId>
   tasks.filter_map(task => @turns[flight].jobs[task])
 }
 
-// When the last of the flight's jobs ended. It has to be one that departed.
+// When the last of the flight's jobs ended. It has to have had one.
 pub fn Schedule.end_of_work(self, flight: FlightId) -> Int {
   ends = @turns[flight].jobs.items.filter_map(job => job).map(job => @jobs[job].end)
-  ends.max() else panic("a plan has a task")
+  ends.max() else panic("the flight had a job")
 }
 
 // The minutes in which any work was being done on the flight.
