@@ -66,3 +66,10 @@ def expect_quick(command, folder, *rest):
 
 write_day("hub", 2000, gates=200, teams=70)
 expect_quick("run", "hub")
+
+# Time mustn't run away with the flights, the gates or the units, for any command that traces blame.
+for flight_count, gates, teams in [(1000, 100, 35), (1000, 200, 70), (600, 200, 140)]:
+    folder = f"hub_{flight_count}_{gates}_{teams}"
+    write_day(folder, flight_count, gates, teams)
+    expect_quick("run", folder)
+    expect_quick("explain", folder, f"F{flight_count - 1}")
