@@ -18,6 +18,8 @@ pub fn Apron.name(self, place: PlaceId) -> Str { @places[place] }
 
 pub fn Apron.travel(self, from: PlaceId, to: PlaceId) -> Int { @minutes[Int(from)][Int(to)] }
 
+pub fn Apron.longest_trip(self) -> Int { @minutes.filter_map(row => row.max()).max() else 0 }
+
 // The same, for claims. It's none for a place that isn't on this apron.
 pub spec fn Apron.trip(self, from: PlaceId, to: PlaceId) -> Int? {
   (try @minutes.get(Int(from))).get(Int(to))

@@ -66,6 +66,9 @@ type Traced {
   as_shortage: Map<KindId, Ledger> = Map(),
 }
 
+// A job's wait for its units of one kind. To their next jobs, its last chance was `last_unused`.
+type UnitWait { kind: KindId, holdup: Holdup, last_unused: Int }
+
 // A ledger that can pass minutes on: a flight's overstay, a job's own, or the one that a job hands
 // on.
 type Holder = flight(FlightId) | job(JobId) | units(JobId, KindId)
@@ -276,9 +279,12 @@ fn Blame.due(self, job: Job) -> Int {
 fn Blame.trace_job(edit self, id: JobId) -> Traced {
   claim is_fair_trace(@day, result)
 
-  var traced = @trace_waits(id, none)
-  for kind in @day.plan_of(@played.jobs[id].flight).kinds_shared_by_pairs() {
-    for_kind = @trace_waits(id, kind)
+  job = @played.jobs[id]
+  var units = List<UnitWait>()
+  for kind in Set.of(@day.task(job.flight, job.task).needs) { units.push(@unit_wait(id, kind)) }
+  var traced = @trace_waits(id, units, none)
+  for kind in @day.plan_of(job.flight).kinds_shared_by_pairs() {
+    for_kind = @trace_waits(id, units, kind)
     traced.causes.extend(for_kind.causes)
     traced.as_shortage[kind] = for_kind.behind
     if for_kind.handed_on.get(kind) is some(ledger) { traced.handed_on[kind] = ledger }
@@ -288,7 +294,8 @@ fn Blame.trace_job(edit self, id: JobId) -> Traced {
   traced
 }
 
-fn Blame.trace_waits(edit self, id: JobId, winner: KindId?) -> Traced {
+fn Blame.trace_waits(edit self, id: JobId, units: [UnitWait], winner: KindId?) -> Traced {
+  proved require every each in units { is_fair_holdup(@day, each.holdup) }
   claim is_fair_trace(@day, result)
 
   job = @played.jobs[id]
@@ -303,9 +310,12 @@ fn Blame.trace_waits(edit self, id: JobId, winner: KindId?) -> Traced {
 
   prove is_fair(@day, ready)
 
-  // These begin with one for each of `kinds`.
-  kinds = Set.of(task.needs).keys()
-  var holdups = kinds.map(kind => @unit_holdup(id, kind, winner))
+  // These begin with one for each of `units`.
+  var holdups = units.map(each => Holdup {
+    ..each.holdup,
+    loses_ties: each.holdup.loses_ties and each.kind != winner,
+  })
+
   for excluded in task.excludes {
     invariant every each in holdups { is_fair_holdup(@day, each) }
 
@@ -324,12 +334,11 @@ fn Blame.trace_waits(edit self, id: JobId, winner: KindId?) -> Traced {
   // ahead of them either way. They only lose by its missing a unit that was going spare.
   var handed_on = Map<KindId, Ledger>(), causes = ready.by_cause().keys()
   prove is_fair(@day, behind)
-  for at, kind in kinds {
+  for at, UnitWait { kind, last_unused, .. } in units {
     invariant every _, each in handed_on { is_fair(@day, each) }
 
     var for_next = copy holdups
-    closing = @last_closing(job, kind, holdups[at].until)
-    for_next[at].last_chance = max(@last_spare[kind], closing)
+    for_next[at].last_chance = last_unused
     prove every each in for_next { is_fair_holdup(@day, each) }
     ledger =
       holdup.after_waits(ready, due, for_next, share => @hindsight.effect_of(id, share, kind))
@@ -339,7 +348,7 @@ fn Blame.trace_waits(edit self, id: JobId, winner: KindId?) -> Traced {
   }
 
   // What held back an excluded task held this one back too, even if it gets no minutes here.
-  for wait in holdups[kinds.size..] {
+  for wait in holdups[units.size..] {
     if wait.until > job.ready { causes.append(wait.holder.by_cause().keys()) }
   }
 
@@ -414,8 +423,8 @@ fn Blame.exclusion_holdup(self, id: JobId, other_id: JobId, winner: KindId?) -> 
 }
 
 // If the job has several units of this kind, only the last to arrive held it up.
-fn Blame.unit_holdup(edit self, id: JobId, kind: KindId, winner: KindId?) -> Holdup {
-  claim is_fair_holdup(@day, result)
+fn Blame.unit_wait(edit self, id: JobId, kind: KindId) -> UnitWait {
+  claim is_fair_holdup(@day, result.holdup)
 
   job = @played.jobs[id]
   of_kind = job.assignments.filter(each => @day.roster.units[each.unit].kind == kind)
@@ -432,16 +441,18 @@ fn Blame.unit_holdup(edit self, id: JobId, kind: KindId, winner: KindId?) -> Hol
   standing.fill_to(busy_until - due, :shortage(kind))
   standing.fill_to(free - due, :off_shift(kind))
   standing.fill_to(arrives - due, :travel(kind))
-  Holdup {
+  closing = @last_closing(job, kind, assignment.arrives)
+  holdup = Holdup {
     wait: :unit(id, assignment.unit, previous),
     until: assignment.arrives,
     standing,
     holder,
-    last_chance: @last_chance(job, kind, assignment.arrives),
-    absentees: if standing.total > 0 { @absentees(id, kind, arrives) } else { [] },
-    loses_ties: kind != winner
-      and of_kind.any(each => @comes_from_partner(job, each.unit, assignment.arrives)),
+    last_chance: @last_chance(job, kind, assignment.arrives, closing),
+    absentees: Frozen.of(if standing.total > 0 { @absentees(id, kind, arrives) } else { [] }),
+    loses_ties: of_kind.any(each => @comes_from_partner(job, each.unit, assignment.arrives)),
   }
+
+  UnitWait { kind, holdup, last_unused: max(@last_spare[kind], closing) }
 }
 
 // Whether the unit was on a task that the job can't overlap, until this very minute.
@@ -465,12 +476,14 @@ fn Blame.absentees(self, job_id: JobId, kind: KindId, time: Int) -> List<Absente
   job = @played.jobs[job_id]
   var absentees = List<Absentee>()
   for id in @hindsight.muster.units_for(job, kind) {
+    behind = @handed_on[id]
+    if behind.total == 0 { continue }
     other_id = @latest[id] else continue
     other = @played.jobs[other_id]
     shift = other.assignment_of(id).shift
     if job.assignments.any(each => each.unit == id and each.shift == shift) { continue }
     last = last_start(shift, job) else continue
-    behind = @handed_on[id]
+    if last < @due(job) { continue }
     travel = @day.apron.travel(@day.flights[other.flight].gate, @day.flights[job.flight].gate)
     expected = other.end - behind.total + travel
     if expected < time {
@@ -483,13 +496,13 @@ fn Blame.absentees(self, job_id: JobId, kind: KindId, time: Int) -> List<Absente
 }
 
 // The latest that the job could have been ready, and got a unit of this kind before `until`. That's
-// before the unit went to another job, or before its shift ran out. It's only a first sieve, which
+// before the unit went to another job, or before the last `closing`. It's only a first sieve, which
 // knows nothing of trips or of the job's other needs, so hindsight has to confirm the chance.
-fn Blame.last_chance(self, job: Job, kind: KindId, until: Int) -> Int {
-  var latest = @last_closing(job, kind, until)
+fn Blame.last_chance(self, job: Job, kind: KindId, until: Int, closing: Int) -> Int {
+  var latest = closing
   for id in @hindsight.muster.units_for(job, kind) {
     other = @played.jobs[@latest[id] else continue]
-    if other.start >= until { continue }
+    if other.start >= until or other.booked <= latest { continue }
     latest = max(latest, @last_to_outrank(job.flight, other.flight, other.ready))
     if other.assignment_of(id).free < other.booked and @could_overtake(job, other) {
       latest = max(latest, other.booked - 1)
@@ -513,16 +526,14 @@ fn Blame.could_overtake(self, job: Job, other: Job) -> Bool {
 
 // The last time before `until` that a shift ran out of room for the job, while its unit was free.
 fn Blame.last_closing(self, job: Job, kind: KindId, until: Int) -> Int {
-  var latest = before_the_day
-  for id in @hindsight.muster.units_for(job, kind) {
-    for shift in @day.roster.units[id].shifts {
-      time = last_start(shift, job) else continue
-      was_busy = @job_in_shift(id, shift) is some(other) and time < @played.jobs[other].end
-      if time < until and not was_busy { latest = max(latest, time) }
-    }
+  for each in reverse @hindsight.muster.closings(job, kind, 0, until) {
+    time = last_start(each.shift, job) else continue
+    was_busy =
+      @job_in_shift(each.unit, each.shift) is some(other) and time < @played.jobs[other].end
+    if not was_busy { return time }
   }
 
-  latest
+  before_the_day
 }
 
 // The last minute at which the job could start in the shift, if it's long enough to hold the job. A

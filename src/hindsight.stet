@@ -2,6 +2,9 @@
 //
 // The day isn't played again. The job is fitted in among the ones that were booked before it. They
 // keep their units and their order, and only move up by as much as the same cause held them back.
+part rebooking
+
+import ./apron { PlaceId }
 import ./cause { Cause }
 import ./day { Day, FlightId }
 import ./dispatch
@@ -31,7 +34,15 @@ type Times {
 type Passed { flight: FlightId, since: Int }
 
 // One cause's Times, by job. It's read too often for a Map, which made a busy day much slower.
-type Timetable { first: Int = 0, positions: List<u32?> = [], times: List<Times> = [] }
+// What's read most is how much sooner each stint would have freed its unit, so that has a list of
+// its own.
+type Timetable {
+  first: Int = 0,
+  positions: List<u32?> = [],
+  times: List<Times> = [],
+  first_stint: Int = 0,
+  gains: List<u32> = [],
+}
 
 const unchanged = Timetable {}
 
@@ -40,21 +51,33 @@ fn Timetable.get(self, id: JobId) -> read Times? {
   @times[try position]
 }
 
-fn Timetable.push(edit self, id: JobId, take times: Times) {
-  if @times.is_empty() { @first = Int(id) }
+// The job's stints are numbered from `stint`, and have these gains.
+fn Timetable.push(edit self, id: JobId, take times: Times, stint: Int, gains: [u32]) {
+  if @times.is_empty() {
+    @first = Int(id)
+    @first_stint = stint
+  }
+
   @positions.grow_to(Int(id) - @first, none)
   @positions.push(u32(@times.size))
   @times.push(times)
+  @gains.grow_to(stint - @first_stint, 0)
+  @gains.extend(gains)
 }
+
+// One unit's part in a job. They're numbered in the order of booking, and then of the job's needs.
+type Stint { number: Int, job: JobId, gate: PlaceId, booked: Int, end: Int }
 
 // It takes the jobs in the order of booking. Ask about each one, and then record it.
 pub type Hindsight {
   day: read Day,
   played: read Schedule,
   pub readonly muster: Muster,
+  longest_trip: Int,
   timetables: Map<Cause, Timetable> = Map(),
   brought_back: Map<Cause, Times> = Map(),  // For the job in hand, with its own waits left alone.
-  worked: SideTable<UnitId, List<JobId>>,
+  worked: SideTable<UnitId, List<Stint>>,
+  next_stint: Int = 0,
   last_spare: SideTable<KindId, Int?>,  // The last minute that a unit had nowhere to be.
 }
 
@@ -63,7 +86,8 @@ pub fn Hindsight.new(day: Day, played: Schedule) -> Hindsight {
     day,
     played,
     muster: Muster(day, played),
-    worked: SideTable<UnitId, List<JobId>>.filled(day.roster.units, []),
+    longest_trip: day.apron.longest_trip(),
+    worked: SideTable<UnitId, List<Stint>>.filled(day.roster.units, []),
     last_spare: SideTable<KindId, Int?>.filled(day.roster.kinds, none),
   }
 }
@@ -129,8 +153,11 @@ pub fn Hindsight.record(edit self, id: JobId, causes: [Cause]) {
     for other in task.excludes { @work_out(id, cause.pair(@day, job.flight, task_id, other)) }
   }
 
+  gate = @day.flights[job.flight].gate
   for assignment in job.assignments {
-    @worked[assignment.unit].push(id)
+    stint = Stint { number: @next_stint, job: id, gate, booked: job.booked, end: job.end }
+    @worked[assignment.unit].push(stint)
+    @next_stint += 1
     edit last = @last_spare[@day.roster.units[assignment.unit].kind]
     if assignment.arrives < job.ready {
       last = max(last else 0, job.ready - assignment.travel() - 1)
@@ -140,23 +167,21 @@ pub fn Hindsight.record(edit self, id: JobId, causes: [Cause]) {
 
 // When the unit's last job so far in the shift ended, or else when the shift began.
 pub fn Hindsight.done_with(self, unit: UnitId, shift: Shift) -> Int {
-  last = @worked[unit].last_where(id => @played.jobs[id].start < (shift.end else Int.max_value()))
-  max(last.map(id => @played.jobs[id].end) else 0, shift.start)
+  last = @worked[unit].last_where(each => each.end <= (shift.end else each.end))
+  max(last?.end else 0, shift.start)
 }
 
 // Whether a unit of this kind had nowhere to be at some time from `since` until the job was booked,
 // or went off shift in that time with room for it.
 fn Hindsight.had_spare_time(self, job: Job, kind: KindId, since: Int) -> Bool {
   if @last_spare[kind] is some(last) and since <= last { return true }
-  for id in @muster.units_for(job, kind) {
-    if job.assignments.any(each => each.unit == id and each.arrives < job.ready) { return true }
-    for shift in @day.roster.units[id].shifts {
-      end = shift.end else continue
-      if max(@done_with(id, shift), since) <= end - job.minutes() < job.booked { return true }
-    }
-  }
+  was_early = job.assignments.any(each => {
+    @day.roster.units[each.unit].kind == kind and each.arrives < job.ready
+  })
 
-  false
+  was_early or @muster.closings(job, kind, since, job.booked).any(each => {
+    @done_with(each.unit, each.shift) <= each.end - job.minutes()
+  })
 }
 
 fn Hindsight.work_out(edit self, id: JobId, cause: Cause) {
@@ -177,7 +202,9 @@ fn Hindsight.work_out(edit self, id: JobId, cause: Cause) {
     }
   }
 
-  @timetables.get_or_insert(cause, unchanged).push(id, times)
+  needs = @day.task(job.flight, job.task).needs
+  gains = needs.map(kind => u32(job.start - times.start_for(kind)))
+  @timetables.get_or_insert(cause, unchanged).push(id, times, @next_stint, gains)
 }
 
 // The day so far, without one cause. If that's `lifted`, the job being fitted in is rid of it too.
@@ -198,10 +225,18 @@ fn Without.release(self, id: JobId, kind: KindId) -> Int {
   times.start_for(kind) + @job(id).minutes()
 }
 
+// The same for a job that's been recorded.
+fn Without.release_from(self, stint: Stint) -> Int {
+  stint.end - (@timetable.gains.get(stint.number - @timetable.first_stint) else 0)
+}
+
 fn Without.departure(self, id: FlightId) -> Int {
   flight = @known.day.flights[id]
-  jobs = @known.played.turns[id].jobs.items.filter_map(job => job)
-  var done = jobs.map(job => @end(job)).max() else panic("a plan has a task")
+  var done = 0
+  for each in @known.played.turns[id].jobs.items {
+    if each is some(job) { done = max(done, @end(job)) }
+  }
+
   if @cause == :short_turn(id) {
     done -= flight.due_in + @known.day.plan_of(id).shortest_turn() - flight.due_out
   }
@@ -271,42 +306,56 @@ fn Without.vacated(self, id: FlightId) -> Int {
 }
 
 // A job that's ready, and has to wait for its units and for the excluded jobs that are `partners`.
-type Seeker { job: read Job, ready: Int, passed: List<Passed>, partners: List<JobId> }
+type Seeker {
+  job: read Job,
+  gate: PlaceId,
+  ready: Int,
+  passed: List<Passed>,
+  partners: List<JobId>,
+}
 
-fn Without.seeker(self, id: JobId) -> Seeker {
+fn Without.seeker(self, id: JobId, ready: Int) -> Seeker {
   job = @job(id)
   task = @known.day.task(job.flight, job.task)
-  excluded =
-    task.excludes.filter(other => @lifted != cause.pair(@known.day, job.flight, job.task, other))
-  partners = @known.played.jobs_for(job.flight, excluded).filter(other => other < id)
-  var ready = 0, passed = List<Passed>()
+  var passed = List<Passed>()
   if task.after.is_empty() {
-    ready = @docking(job.flight)
     passed = @passed_at_gate(job.flight).map(flight => Passed { flight, since: 0 })
   }
 
   for earlier in @known.played.jobs_for(job.flight, task.after) {
-    ready = max(ready, @end(earlier))
     times = @timetable.get(earlier) else continue
     for each in times.passed { passed.push_unique(each) }
   }
 
-  Seeker { job, ready, passed, partners }
+  Seeker {
+    job,
+    gate: @known.day.flights[job.flight].gate,
+    ready,
+    passed,
+    partners: task.excludes.filter_map(other => @partner(id, other)),
+  }
+}
+
+// The job for an excluded task, if that was booked before this one and the pair still holds.
+fn Without.partner(self, id: JobId, excluded: TaskId) -> JobId? {
+  job = @job(id)
+  other = try @known.played.turns[job.flight].jobs[excluded]
+  pair = cause.pair(@known.day, job.flight, job.task, excluded)
+  if other < id and @lifted != pair { other } else { none }
 }
 
 fn Without.fit_in(self, id: JobId) -> Times {
   job = @job(id)
-  seeker = @seeker(id)
-  ends = @ends_of_waits(id, seeker)
-  in_turn = ends.map(end => end.sooner).max() else panic("it waited to be ready")
-  booked = ends.map(end => end.free).max() else panic("it waited to be ready")
-  var times = Times { ready: seeker.ready, booked, start: in_turn, in_turn, passed: seeker.passed }
+  Waits { ready, booked, in_turn, most_gained } = @waits(id)
+  seeker = @seeker(id, ready)
+  var times = Times { ready, booked, start: in_turn, in_turn, passed: seeker.passed }
 
   // If the last wait moves up as far as any, then nothing new comes within reach.
   gain = job.start - in_turn
-  if in_turn == seeker.ready or gain > 0 and ends.all(end => end.played - end.sooner <= gain) {
-    return times
-  }
+  if in_turn == ready or gain > 0 and most_gained <= gain { return times }
+
+  // Nor does it if a partner would have been in the way until the job really started.
+  if booked == job.start and @first_clear(seeker) == booked { return times }
 
   booking = @first_booking(seeker) else return times
   times.booked = booking.booked
@@ -349,208 +398,48 @@ fn Without.is_swap(self, id: JobId, seeker: Seeker, booking: Booking) -> Bool {
   false
 }
 
-// When a wait really ended, when it would have, and when it would have let the job be booked.
-type WaitEnd { played: Int, sooner: Int, free: Int }
+// When a job would have been ready, been booked and started, if it had waited for the same things.
+type Waits {
+  ready: Int,
+  booked: Int,
+  in_turn: Int,
+  most_gained: Int,  // By any one wait.
+}
+
+// The wait ended at `played`. It would have ended `sooner`, and let the job be booked at `free`.
+fn Waits.add(edit self, played: Int, sooner: Int, free: Int) {
+  @booked = max(@booked, free)
+  @in_turn = max(@in_turn, sooner)
+  @most_gained = max(@most_gained, played - sooner)
+}
 
 // The waits for the job to be ready, for the partners that went first and for the units it had.
-fn Without.ends_of_waits(self, id: JobId, seeker: Seeker) -> List<WaitEnd> {
-  job = seeker.job
-  var ends = List<WaitEnd>()
-  ends.push(WaitEnd { played: job.ready, sooner: seeker.ready, free: seeker.ready })
-  for other in seeker.partners.filter(each => @job(each).end <= job.start) {
-    ends.push(WaitEnd { played: @job(other).end, sooner: @end(other), free: @end(other) })
+fn Without.waits(self, id: JobId) -> Waits {
+  job = @job(id)
+  task = @known.day.task(job.flight, job.task)
+  var ready = if task.after.is_empty() { @docking(job.flight) } else { 0 }
+  for earlier in task.after {
+    done = @known.played.turns[job.flight].jobs[earlier] else panic("what it follows was done")
+    ready = max(ready, @end(done))
+  }
+
+  var waits = Waits { ready, booked: ready, in_turn: ready, most_gained: job.ready - ready }
+  for excluded in task.excludes {
+    other = @partner(id, excluded) else continue
+    if @job(other).end <= job.start { waits.add(@job(other).end, @end(other), @end(other)) }
   }
 
   for assignment in job.assignments {
     kind = @known.day.roster.units[assignment.unit].kind
     var free = if @lifted == :off_shift(kind) { 0 } else { assignment.shift.start }
-    previous = @known.worked[assignment.unit].last_where(other => other < id)
+    previous = @known.worked[assignment.unit].last_where(other => other.job < id)
     if @lifted != :shortage(kind) and previous is some(other) {
-      free = max(free, @release(other, kind))
+      free = max(free, @release_from(other))
     }
 
     trip = if @lifted == :travel(kind) { 0 } else { assignment.travel() }
-    ends.push(WaitEnd { played: assignment.arrives, sooner: free + trip, free })
+    waits.add(assignment.arrives, free + trip, free)
   }
 
-  ends
-}
-
-// The `rivals` are the jobs that really had its units next, in those shifts.
-type Booking { booked: Int, start: Int, units: List<UnitId>, rivals: List<JobId> }
-
-// Books the job as the dispatcher would have, in the first minute that all it needs is to be had.
-fn Without.first_booking(self, seeker: Seeker) -> Booking? {
-  job = seeker.job
-
-  // Without a shortage, there are as many like the first unit of that kind as the job needs.
-  var needs = List<KindId>()
-  for kind in @known.day.task(job.flight, job.task).needs {
-    if @lifted == :shortage(kind) { needs.push_unique(kind) } else { needs.push(kind) }
-  }
-
-  var now = seeker.ready
-  while now <= job.booked {
-    openings = needs.map(kind => @openings(seeker, kind, now))
-    var all_open = now
-    for of_kind in openings {
-      all_open = max(all_open, try of_kind.map(each => each.offer.free).min())
-    }
-
-    if all_open > now {
-      now = all_open
-      continue
-    }
-
-    if @booking_at(seeker, openings, now) is some(booking) { return booking }
-    var changes = seeker.partners.map(other => @end(other))
-    for of_kind in openings {
-      for each in of_kind { changes.extend([each.offer.free, each.closes + 1]) }
-    }
-
-    now = try changes.filter(time => time > now).min()
-  }
-
-  none
-}
-
-fn Without.booking_at(self, seeker: Seeker, openings: [List<Opening>], now: Int) -> Booking? {
-  ahead = seeker.partners.filter(other => {
-    now < @end(other)
-      and not @jumps_same_queue(other, seeker.job)
-      and (@last_minute(seeker, other, @queueing(other)) < now
-        or @outlasted(other) is some(sooner) and @last_minute(seeker, other, sooner) < now)
-  })
-
-  deadline = ahead.map(other => @start(other)).min() else Int.max_value()
-  open = openings.map(of_kind => of_kind.filter(each => each.offer.free <= now))
-  offers = open.map(of_kind => of_kind.map(each => each.offer))
-  (start, chosen) = try dispatch.soonest(offers, seeker.ready, now, seeker.job.minutes(), deadline)
-  taken = open.flat_map(of_kind => of_kind.filter(each => chosen.has(each.offer)))
-  units = chosen.map(each => each.unit)
-  Booking { booked: now, start, units, rivals: taken.filter_map(each => each.rival) }
-}
-
-// Whether the partner would only have gone ahead of others for a kind of unit that the job needs
-// too. It frees that unit no sooner, so the job has to try for the same place, as if they were no
-// pair.
-fn Without.jumps_same_queue(self, partner: JobId, job: Job) -> Bool {
-  needs = @known.day.task(job.flight, job.task).needs
-  theirs = @known.day.task(job.flight, @job(partner).task).needs
-  theirs.any(kind => needs.has(kind) and @end(partner) < @release(partner, kind))
-}
-
-// A unit could have been booked from `offer.free` to `closes`, ahead of its `rival` in that shift.
-type Opening { offer: Assignment, closes: Int, rival: JobId? }
-
-// The next opening of each unit of this kind, or of enough that are at the gate with nothing to do.
-fn Without.openings(self, seeker: Seeker, kind: KindId, now: Int) -> List<Opening> {
-  var found = List<Opening>(), idle = 0
-  for id in @known.muster.units_for(seeker.job, kind) {
-    if @next_opening(seeker, id, @known.worked[id], now) is some(opening) {
-      found.push(opening)
-      if opening.offer.arrives <= now and opening.closes == seeker.job.booked { idle += 1 }
-      if idle == seeker.job.assignments.size { break }
-    }
-
-    // Without a shortage, there's another like it that has no other work.
-    if @lifted == :shortage(kind) and @next_opening(seeker, id, [], now) is some(opening) {
-      found.push(opening)
-    }
-  }
-
-  found
-}
-
-// Looks before each of the unit's `jobs` that's still to end, and then after the last.
-fn Without.next_opening(self, seeker: Seeker, id: UnitId, jobs: [JobId], now: Int) -> Opening? {
-  kind = @known.day.roster.units[id].kind
-  last_done = jobs.find_last_where(other => @job(other).end <= now or @release(other, kind) <= now)
-  first = (last_done else -1) + 1
-  for at in first..=jobs.size {
-    previous = jobs.get(at - 1)
-    released = previous.map(other => @release(other, kind)) else 0
-    var taken = seeker.job.booked
-    if jobs.get(at) is some(next) {
-      was_waiting = previous is some(other) and @job(other).end == @job(next).booked
-      taken = @last_minute(seeker, next, @queueing(next, was_waiting), released)
-      if taken >= max(released, now) and @outlasted(next) is some(sooner) {
-        taken = min(taken, @last_minute(seeker, next, sooner, released))
-      }
-    }
-
-    if taken < max(released, now) { continue }
-    for offer in @offers(seeker.job, id, previous, released) {
-      closes = min(taken, offer.shift.end.map(end => end - seeker.job.minutes()) else taken)
-      if closes < max(offer.free, now) { continue }
-      is_rival = jobs.get(at) is some(next) and offer.shift.covers(@job(next).start, @job(next).end)
-      return Opening { offer, closes, rival: if is_rival { jobs.get(at) } else { none } }
-    }
-  }
-
-  none
-}
-
-const all_day = [Shift { start: 0, end: none }]
-
-// What the unit could offer after its `previous` job, in each shift with room for the trip and
-// task.
-fn Without.offers(self, job: Job, id: UnitId, previous: JobId?, released: Int) -> List<Assignment> {
-  day = @known.day
-  unit = day.roster.units[id]
-  from = previous.map(other => day.flights[@job(other).flight].gate) else unit.base
-  gate = day.flights[job.flight].gate
-  trip = if @lifted == :travel(unit.kind) { 0 } else { day.apron.travel(from, gate) }
-  shifts = if @lifted == :off_shift(unit.kind) { all_day[..] } else { unit.shifts[..] }
-  shifts.filter_map(shift => {
-    free = max(released, shift.start)
-    offer = Assignment { unit: id, shift, from, free, arrives: free + trip }
-    if shift.covers(free, offer.arrives + job.minutes()) { offer } else { none }
-  })
-}
-
-// When a job would have joined the queue, and left it.
-type Queueing { ready: Int, booked: Int }
-
-// A job that `was_waiting` for a unit would have taken it as soon as it could, even if it isn't
-// known to have been held back by this cause.
-fn Without.queueing(self, id: JobId, was_waiting: Bool = false) -> Queueing {
-  if @timetable.get(id) is some(times) {
-    return Queueing { ready: times.ready, booked: times.booked }
-  }
-
-  job = @job(id)
-  Queueing { ready: job.ready, booked: if was_waiting { job.ready } else { job.booked } }
-}
-
-// A job isn't known to have been held back if one of its waits outlasted the cause. But it may
-// still have been ready or booked sooner, which keeps others from going first. This is slow to work
-// out.
-fn Without.outlasted(self, id: JobId) -> Queueing? {
-  if @timetable.get(id) is not none { return none }
-  seeker = @seeker(id)
-  ends = @ends_of_waits(id, seeker)
-  if ends.all(end => end.sooner < @job(id).start) { return none }
-  booked = ends.map(end => end.free).max() else panic("it waited to be ready")
-  Queueing { ready: seeker.ready, booked }
-}
-
-// The last minute in which the job could get in ahead of a rival, for a unit that's `released`
-// then.
-fn Without.last_minute(
-  self,
-  seeker: Seeker,
-  id: JobId,
-  queueing: Queueing,
-  released: Int = 0,
-) -> Int {
-  rival = @job(id)
-  booked = max(queueing.booked, released)
-  if seeker.passed.any(each => each.flight == rival.flight and each.since <= rival.ready) {
-    return max(booked, seeker.ready)
-  }
-
-  ours = (dispatch.rank(@known.day, seeker.job.flight, seeker.ready), seeker.job.task)
-  theirs = (dispatch.rank(@known.day, rival.flight, queueing.ready), rival.task)
-  if ours < theirs { booked } else { booked - 1 }
+  waits
 }

@@ -11,7 +11,7 @@ pub data Holdup {
   standing: Ledger,  // The minutes that would remain if whoever had it had been on schedule.
   holder: Ledger,    // Why they weren't.
   last_chance: Int,  // A waiter who was ready any later than this had to wait just as long.
-  absentees: List<Absentee> = [],
+  absentees: Frozen<List<Absentee>> = Frozen.of([]),
   loses_ties: Bool = false,   // To the other waits that end in the same minute.
   shares_unit: Bool = false,  // Whether it's for an excluded task, whose unit the waiter needs too.
 }

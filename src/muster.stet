@@ -1,22 +1,38 @@
 // Which units have a bearing on a flight's blame. Blame asks what others could have done for a job,
 // and a bystander mustn't sway the answer, so it only ever looks for them here.
 import ./day { Day }
-import ./roster { KindId, Unit, UnitId }
+import ./roster { KindId, Shift, Unit, UnitId }
 import ./schedule { Job, Schedule }
 
-// A unit that could do some job in the shift that begins at `from`, and none before that.
-type Member { id: UnitId, from: Int }
+// A unit that could do some job in the shift that begins at `useful`, and none before that. All of
+// its shifts are inside `span`.
+type Member { id: UnitId, useful: Int, span: Shift }
 
-pub type Muster { played: read Schedule, members: SideTable<KindId, List<Member>> }
+// A member's shift that has an end.
+pub data Closing { unit: UnitId, shift: Shift, end: Int, useful: Int }
+
+pub type Muster {
+  played: read Schedule,
+  members: SideTable<KindId, List<Member>>,
+  endings: SideTable<KindId, List<Closing>>,  // By their ends.
+}
 
 pub fn Muster.new(day: Day, played: Schedule) -> Muster {
   var members = SideTable<KindId, List<Member>>.filled(day.roster.kinds, [])
+  var endings = SideTable<KindId, List<Closing>>.filled(day.roster.kinds, [])
   for id: UnitId, unit in day.roster.units {
-    from = first_useful_start(day, unit) else continue
-    members[unit.kind].push(Member { id, from })
+    useful = first_useful_start(day, unit) else continue
+    span = Shift { start: unit.shifts[0].start, end: unit.shifts[unit.shifts.size - 1].end }
+    members[unit.kind].push(Member { id, useful, span })
+    for shift in unit.shifts {
+      if shift.end is some(end) {
+        endings[unit.kind].push(Closing { unit: id, shift, end, useful })
+      }
+    }
   }
 
-  Muster { played, members }
+  for edit of_kind in endings.items { of_kind.sort_by(each => each.end) }
+  Muster { played, members, endings }
 }
 
 // A unit is at its base until it has done a job, so that's where the trip is from.
@@ -34,5 +50,24 @@ fn first_useful_start(day: Day, unit: Unit) -> Int? {
 // The units of this kind that were of any use before the work on the job's flight had ended.
 pub fn Muster.units_for(self, job: Job, kind: KindId) -> List<UnitId> {
   done = @played.end_of_work(job.flight)
-  @members[kind].filter_map(member => if member.from < done { member.id } else { none })
+  @members[kind].filter_map(member => if member.useful < done { member.id } else { none })
+}
+
+// Those of them whose shifts don't rule out the job, between `since` and when it was booked.
+pub fn Muster.on_duty(self, job: Job, kind: KindId, since: Int) -> List<UnitId> {
+  done = @played.end_of_work(job.flight)
+  end = since + job.minutes()
+  @members[kind].filter_map(member => {
+    is_on_duty = member.span.covers(job.booked, end)
+    if is_on_duty and member.useful < done { member.id } else { none }
+  })
+}
+
+// Their shifts whose last minute to start the job is in `from..to`, in that order.
+pub fn Muster.closings(self, job: Job, kind: KindId, from: Int, to: Int) -> List<Closing> {
+  done = @played.end_of_work(job.flight)
+  all = @endings[kind]
+  first = all.partition_point(each => each.end - job.minutes() < from)
+  count = all[first..].partition_point(each => each.end - job.minutes() < to)
+  all[first..first + count].filter(each => each.useful < done)
 }

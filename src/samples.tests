@@ -1,9 +1,10 @@
 // Days for the tests of the other modules.
 import random
+import ./apron { PlaceId }
 import ./clock
 import ./day { Day, Files, Flight, FlightId, PlanId, Previous }
 import ./plan { TaskId }
-import ./roster { Shift }
+import ./roster { Shift, Unit }
 
 // Three gates with no travel time between them.
 pub const side_by_side = "A,B,0\nB,C,0"
@@ -104,6 +105,32 @@ pub fn choppy_day(seed: u32) -> Day {
     }
 
     unit.shifts.push(Shift { start, end: none })
+  }
+
+  day
+}
+
+// A choppy or a random day, with four times the flights and up to four times the units.
+pub fn busy_day(seed: u32) -> Day {
+  var day = if seed % 2 == 0 { random_day(seed) } else { choppy_day(seed) }
+  var rng = random.new(seed ^ 8)
+  (flights, units) = (copy day.flights, copy day.roster.units)
+  for _ in 0..3 {
+    for flight in flights {
+      later = rng.below(60)
+      day.flights.push(Flight {
+        ..flight,
+        name: "F{day.flights.size}",
+        gate: PlaceId(rng.below(5)),
+        due_in: flight.due_in + later,
+        actual_in: flight.actual_in + later,
+        due_out: flight.due_out + later,
+      })
+    }
+
+    for unit in units.filter(_ => rng.chance(0.5)) {
+      day.roster.units.push(Unit { ..unit, base: PlaceId(rng.below(5)) })
+    }
   }
 
   day
