@@ -610,3 +610,26 @@ test "compare shows no change without a crew that can't do any job" with scenari
     """
   expect_output(day_with_useless_crew(), "compare day --remove C2", stdout)
 }
+
+// The one crew has 45 min of work from 06:30, whichever task goes first.
+test "a holdup that only changed the order of a crew's tasks gets no blame" with scenarios {
+  tasks = ["jet,unload,15,crew,", "jet,fuel,20,,", "jet,load,15,crew,unload", "jet,clean,15,crew,"]
+  (units, pairs) = (["C1,crew,A1,06:30,"], ["jet,unload,fuel"])
+  stdout = """
+    Flight  Aircraft  Gate  Due in  Arrived  Due out  Departed  Delay
+    F1      jet       A1    06:00   06:15    06:40    07:15        35
+
+    Flight  Delay  Share  Root cause
+    F1         35     20  no crew on shift
+                      15  crew shortage
+
+    Root cause        Minutes  Flights
+    no crew on shift       20        1
+    crew shortage          15        1
+
+    1 flight: 0 on time, 1 late. Total delay: 35 min.
+
+    """
+  files = files_of(["F1,jet,A1,06:00,06:15,06:40"], tasks, units, pairs, three_gates)
+  expect_output(files, "run day", stdout)
+}

@@ -1,0 +1,55 @@
+// Tests the blame for a holdup that changes the order of a flight's own tasks.
+import ./blame
+import ./day { Day, FlightId }
+import ./dispatch
+import ./samples { day_of, slices }
+
+// The causes of each flight's delay, with the largest first.
+fn causes(day: Day) -> List<Text> {
+  traced = blame.trace(day, dispatch.play(day))
+  day.flight_ids().map(id => {
+    traced.delay(id)
+      .ranked()
+      .map(((cause, minutes)) => "{minutes} {cause.describe(day)}")
+      .join(", ")
+  })
+}
+
+// Board can't overlap either of the truck's tasks, so the three take 45 min in any order.
+test "a shift that only changed which of a pair went first gets no blame" {
+  (board, water) = ("jet,board,20,,", "jet,water,5,truck,")
+  tasks = each(["jet,fuel,20,truck,", board, water], ["jet,fuel,20,truck,", water, board])
+  pairs = ["jet,fuel,board", "jet,board,water"]
+  expect causes(day_of(["F1,jet,A,06:00,,06:25"], tasks, ["T1,truck,A,06:15,"], pairs))
+    == ["20 fuel can't overlap board on the jet"]
+}
+
+// F1 comes at 06:15, so its fuel keeps its unload from having the crew before its clean does.
+fn day_with_swap(second: Str, more_tasks: [Str] = [], due_out: Str = "06:40") -> Day {
+  flights: List<Text> = ["F1,jet,A,06:00,06:15,{due_out},,", second]
+  tasks = ["jet,unload,15,crew,", "jet,fuel,20,,", "jet,load,15,crew,unload", "jet,clean,15,crew,"]
+  units = ["C1,crew,A,06:30,", "T1,truck,A,,"]
+  day_of(slices(flights), tasks + more_tasks, units, ["jet,unload,fuel"])
+}
+
+test "a harmless swap isn't blamed by the next flight for the gate or the crew, or by the return" {
+  shares = "20 no crew on shift, 15 crew shortage"
+  expect causes(day_with_swap("F2,prop,A,06:40,,06:50,,", ["prop,wash,10,,"])) == [shares, shares]
+
+  // The return has a shortage of its own, and the slack for it.
+  expect causes(day_with_swap("F2,jet,B,09:00,,09:45,F1,"))
+    == [shares, "25 crew shortage, 10 no crew on shift"]
+
+  // F1 itself is on time.
+  expect causes(day_with_swap("F2,prop,B,07:01,,07:11,,", ["prop,wash,10,crew,"], "07:15"))
+    == ["", "14 no crew on shift"]
+}
+
+// On time, F1's water would have been done with the truck by 07:00.
+test "a swap that was harmless to its own flight is blamed by one that it kept from a truck" {
+  tasks = ["jet,water,15,truck,unload", "prop,water,10,truck,"]
+  expect causes(day_with_swap("F2,prop,B,07:01,,07:11,,", tasks)) == [
+    "20 no crew on shift, 15 crew shortage",
+    "10 no crew on shift, 3 late arrival of F1, 1 unload can't overlap fuel on the jet",
+  ]
+}
