@@ -5,7 +5,7 @@ import ./day { Day, FlightId }
 import ./dispatch
 import ./explain
 import ./roster { UnitId }
-import ./samples { choppy_day, random_day, with_returns, with_slots }
+import ./samples { choppy_day, day_of_swaps, random_day, with_returns, with_slots }
 import ./schedule { Job, Schedule }
 import ./summary
 
@@ -254,4 +254,9 @@ test "chains are true when flights have slots" (seed: u32) {
 
 test "chains are true on days when a task missed a unit that it never waited for" {
   expect_true_explanations(choppy_day(each(579, 2019, 2614)))
+}
+
+test "chains are true on days when a holdup only changed the order of a flight's tasks" {
+  set_time_limit(120s)
+  for seed in u32(0)..1000 { expect_true_explanations(day_of_swaps(seed)) }
 }

@@ -3,6 +3,7 @@ import random
 import ./apron { PlaceId }
 import ./clock
 import ./day { Day, Files, Flight, FlightId, PlanId, Previous }
+import ./dispatch
 import ./plan { TaskId }
 import ./roster { Shift, Unit }
 
@@ -191,6 +192,37 @@ pub fn day_of_trips(seed: u32) -> Day {
 
   flight = "F1,jet,A,10:00,{clock.text(rng.between(600, 615))},10:15"
   day_of([flight], slices(tasks), slices(units), slices(pairs), "A,B,5\nB,C,5")
+}
+
+// A late flight whose tasks mostly need one crew, which starts late too, and often are pairs. So
+// there are many holdups that change their order. Another flight waits for its gate or its crew.
+pub fn day_of_swaps(seed: u32) -> Day {
+  var rng = random.new(seed), tasks = List<Text>(), pairs = List<Text>()
+  for task in 0..rng.between(3, 5) {
+    var after = List<Text>()
+    for earlier in 0..task {
+      if rng.chance(0.2) { after.push("t{earlier}") }
+      if rng.chance(0.3) { pairs.push("jet,t{task},t{earlier}") }
+    }
+
+    needs = ["", "crew", "crew", "crew", "truck"][rng.below(5)]
+    tasks.push("jet,t{task},{rng.between(5, 25)},{needs},{after.join("+")}")
+  }
+
+  tasks.push("prop,wash,10,crew,")
+  units = ["crew", "truck"].map(kind => "{kind}1,{kind},A,{clock.text(rng.between(600, 635))},")
+  times = [rng.between(601, 625), rng.between(620, 650)].map(time => clock.text(time))
+  flights: List<Text> = [
+    "F1,jet,A,10:00,{times.join(",")}",
+    "F2,prop,{["A", "B"][rng.below(2)]},15:00,,15:10",
+  ]
+  var day = day_of(slices(flights), slices(tasks), slices(units), slices(pairs))
+
+  // F2 comes just after the last of F1's tasks is booked, so it can't get in the way.
+  booked = dispatch.play(day).jobs.filter(job => job.flight == FlightId(0)).map(job => job.booked)
+  due_in = (booked.max() else panic("it has tasks")) + 1
+  day.flights[1] = Flight { ..day.flights[1], due_in, actual_in: due_in, due_out: due_in + 10 }
+  day
 }
 
 // The day with these two tasks named as a pair.

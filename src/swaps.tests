@@ -2,7 +2,9 @@
 import ./blame
 import ./day { Day, FlightId }
 import ./dispatch
-import ./samples { day_of, slices }
+import ./replay
+import ./samples { day_of, day_of_swaps, day_of_trips, slices }
+import ./schedule { Schedule }
 
 // The causes of each flight's delay, with the largest first.
 fn causes(day: Day) -> List<Text> {
@@ -52,4 +54,52 @@ test "a swap that was harmless to its own flight is blamed by one that it kept f
     "20 no crew on shift, 15 crew shortage",
     "10 no crew on shift, 3 late arrival of F1, 1 unload can't overlap fuel on the jet",
   ]
+}
+
+// Either could be blamed then, though neither alone makes any difference.
+fn has_tasks_that_end_together(played: Schedule) -> Bool {
+  Set.of(played.jobs.map(job => job.end)).size < played.jobs.size
+}
+
+// The causes that a flight blames, though it would leave no sooner without them, whatever order the
+// work then took. Those that its departure really waited for are left out.
+fn idle_shares(day: Day, id: FlightId) -> List<Text> {
+  played = dispatch.play(day)
+  if has_tasks_that_end_together(played) { return [] }
+  delay = blame.trace(day, played).delay(id)
+  waited_for = replay.last_straws(day, played, id)
+  idle = delay.by_cause().keys().filter(each => {
+    each != :short_turn(id)
+      and not waited_for.has(each)
+      and (dispatch.play(replay.without(day, each)).delay(day, id) else panic("it left"))
+        >= delay.total
+  })
+
+  idle.map(each => each.describe(day))
+}
+
+test "a flight on its own blames no holdup without which it would leave no sooner" {
+  set_time_limit(120s)
+  var idle = List<Text>()
+  for seed in u32(0)..4000 {
+    var lone = day_of_swaps(seed)
+    lone.flights.truncate(1)
+    for day in [lone, day_of_trips(seed)] {
+      idle.append(idle_shares(day, FlightId(0)).map(each => "{seed} {each}"))
+    }
+  }
+
+  // That shift is blamed for a gap that a task would have fitted in, so it's no swap. The flight
+  // leaves 4 min later without it.
+  expect idle == ["2475 no kind1 on shift"]
+}
+
+test "nor does the next flight for its gate or its crew" {
+  set_time_limit(120s)
+  var idle = List<Text>()
+  for seed in u32(0)..4000 {
+    idle.append(idle_shares(day_of_swaps(seed), FlightId(1)).map(each => "{seed} {each}"))
+  }
+
+  expect idle == []
 }
