@@ -1,7 +1,10 @@
 # Notes
 
 ## Open questions about the spec
-None.
+1. **Should `run` play the whole day again to clear a holdup?** Rule 6 isn't met exactly. A harmless
+   holdup can keep its blame in an exact tie, or if it changed the order of work *between* flights.
+   To clear those takes a replay for each cause, about a second each on a big day, so for now only a
+   flight whose own tasks changed order is played again. README.md says how often it matters.
 
 ## Rules that must always hold
 1. No crew or vehicle is in two places at once. It has the time to travel between its jobs, and it
@@ -50,12 +53,12 @@ None.
 - Work starts as soon as it can, even on an early arrival. A gate is free as its flight departs.
 
 ### Blame
-- Blame is judged from the day as it was played. A holdup that's followed by a wait keeps its blame
-  if the task could otherwise have had all of its units sooner, with room in their shifts for the
-  trip and the work. Each holdup is judged alone, so if either of two would have lost the task that
-  chance, the wait takes the blame from both. A holdup can also lose its blame if it has too few
-  minutes of its own to reach back to that chance, unless it's a late arrival or a slot, or an
-  aircraft brought it back.
+- Blame is judged from the day as it was played, apart from a change in the order of one flight's
+  tasks, as below. A holdup that's followed by a wait keeps its blame if the task could otherwise
+  have had all of its units sooner, with room in their shifts for the trip and the work. Each holdup
+  is judged alone, so if either of two would have lost the task that chance, the wait takes the
+  blame from both. A holdup can also lose its blame if it has too few minutes of its own to reach
+  back to that chance, unless it's a late arrival or a slot, or an aircraft brought it back.
 - In judging what held a flight's tasks up, a unit only counts if one of its shifts began before that
   flight's work ended, and could hold some task of the day with the trip from its base. So an evening
   crew has no bearing on the morning, even if it has evening flights to work on.
@@ -68,7 +71,13 @@ None.
 - A flight whose work ends before its slot passes only the slot on to its gate's next flight and to
   its return. What held up its tasks still reaches others through their units.
 - A flight doesn't blame a holdup that only changed which of its own tasks had a unit first, or
-  which of an excluded pair went first, unless the other order would have let it leave sooner.
+  which of an excluded pair went first, unless its work would have ended sooner without it. That's
+  judged by playing the flight again on its own, if it then does just what it really did, and would
+  have passed no other flight. The holdup still keeps the minutes that the last task really waited
+  for it. The rest go to the flight's other waits, and to those that it has without the holdup if
+  that leaves no other cause without a share.
+- Nor does its gate's next flight or its return blame such a holdup. The next flight for one of its
+  units does, if a unit of that kind would have been free for it sooner.
 - Those behind in a queue don't blame a holdup that only changed the order ahead of them, unless the
   unit or gate went unused meanwhile. At a gate, those minutes go to "two flights need gate G".
 - Unless the work ends before the slot, too little ground time gets its minutes of the flight's own

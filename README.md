@@ -117,13 +117,18 @@ nothing. So taking a slot away can save less than its share.
 A holdup gets no blame if a wait that really happened would have lasted just as long without it. A
 late arrival gets none, for example, if the crew's shift hadn't begun anyway.
 
-That's judged from the day as it was played, and not by playing it again. So a cause can keep its
-blame in an exact tie, or where a second obstacle, which never came into play, would have cost as
-much. On 6,000 small, crowded random days, 6.5% of the shares for late arrivals (437 of 6,761) were
-for a flight that leaves no sooner with that arrival on time. It leaves at the same minute in 2.4%,
-and later in the other 4.1%. The other way round, a cause that mattered can go without a share, as
-when slack absorbed its minutes, or it only mattered through the way that the queues fell. And where
-several causes would each save the same minutes, only one gets them.
+Nor does a holdup that only changed the order of a flight's own tasks, if they'd have ended no sooner
+without it. To tell, that flight is played again on its own, provided that no other flight's work
+came between its tasks.
+
+All else is judged from the day as it was played, and not by playing it again. So a cause can keep
+its blame in an exact tie, where it reordered the work of several flights, or where a second
+obstacle, which never came into play, would have cost as much. On 6,000 small, crowded random days,
+6.4% of the shares for late arrivals (436 of 6,760) were for a flight that leaves no sooner with that
+arrival on time. It leaves at the same minute in 2.3%, and later in the other 4.1%. The other way
+round, a cause that mattered can go without a share, as when slack absorbed its minutes, or it only
+mattered through the way that the queues fell. And where several causes would each save the same
+minutes, only one gets them.
 
 **A share of 1 min can be what set off the whole delay.** A holdup that cost a turn or a shift keeps
 its last minute, and slack takes the rest. A flight that's 5 min late, with 10 of slack, may miss the
@@ -189,6 +194,9 @@ That a harmless holdup gets no blame is tested by playing days again without a c
 - On 4,000 tangled days, and 4,000 of one flight with many pairs, any other cause has to make the
   flight later, unless there's a tie or it changes the order of work. That's not exact. In a longer
   run, 20 shares failed it, on 14 of 240,000 tangled days.
+- On 8,000 days of one flight, any cause but its own short ground time has to make it later, ties
+  apart, even if it changes the order of work. One share fails that. The same goes for the next
+  flight at the gate or for the crew, on 4,000 days, and there none fails.
 
 That what changed nothing sways no share is tested by adding it to 2,000 drawn days:
 - A unit that starts after the last departure, or whose shift is too short for any trip and task.

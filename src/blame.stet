@@ -4,10 +4,12 @@
 // the tasks that it follows. Each job gets a ledger of the minutes by which it missed that time.
 // The jobs are taken in the order of booking, so a job that waited can draw on the ledger of the
 // one that held it up. That's how blame follows a chain of any length.
+part retracing
+
 import ./cause { Cause, Wait }
 import ./day { Day, FlightId }
 import ./dispatch
-import ./hindsight { Effect, Hindsight }
+import ./hindsight { Effect, Harmless, Hindsight }
 import ./holdup { Absentee, Branch, Holdup }
 import ./ledger { Ledger, Share }
 import ./roster { KindId, Shift, UnitId }
@@ -50,6 +52,10 @@ spec fn is_fair_holdup(day: Day, wait: Holdup) -> Bool {
   }
 }
 
+spec fn are_fair(day: Day, waits: [UnitWait]) -> Bool {
+  every each in waits { is_fair_holdup(day, each.holdup) }
+}
+
 spec fn is_fair_trace(day: Day, traced: Traced) -> Bool {
   is_fair(day, traced.behind)
     and (every _, ledger in traced.handed_on { is_fair(day, ledger) })
@@ -87,8 +93,10 @@ pub type Blame {
   handed_on: SideTable<UnitId, Ledger>,  // What that job hands on to the next.
   last_spare: SideTable<KindId, Int>,    // The last minute that a unit had no job to go to.
   as_shortage: Map<(JobId, KindId), Ledger> = Map(),
+  unit_waits: Map<JobId, List<UnitWait>> = Map(),  // Kept for as long as `behind`.
   hindsight: Hindsight,
 }
+  claim every _, waits in @unit_waits { are_fair(@day, waits) }
   claim every _, ledger in @delays { is_fair(@day, ledger) }
   claim every _, ledger in @overstays { is_fair(@day, ledger) }
   claim every _, ledger in @behind { is_fair(@day, ledger) }
@@ -118,10 +126,9 @@ pub fn trace(day: Day, played: Schedule) -> Blame uses nothing {
   blame
 }
 
-fn Blame.record_job(edit self, id: JobId, traced: Traced) {
+fn Blame.record_ledgers(edit self, id: JobId, traced: Traced) {
   proved require is_fair_trace(@day, traced)
 
-  job = @played.jobs[id]
   @record_main_shares(:job(id), traced.behind)
   @behind[id] = traced.behind
   for kind, ledger in traced.as_shortage {
@@ -130,6 +137,13 @@ fn Blame.record_job(edit self, id: JobId, traced: Traced) {
   }
 
   for kind, ledger in traced.handed_on { @record_main_shares(:units(id, kind), ledger) }
+}
+
+fn Blame.record_job(edit self, id: JobId, traced: Traced) {
+  proved require is_fair_trace(@day, traced)
+
+  @record_ledgers(id, traced)
+  job = @played.jobs[id]
   for assignment in job.assignments {
     kind = @day.roster.units[assignment.unit].kind
     @latest[assignment.unit] = id
@@ -139,18 +153,27 @@ fn Blame.record_job(edit self, id: JobId, traced: Traced) {
 }
 
 fn Blame.record_departure(edit self, id: FlightId) {
-  shares = @slot_delay(id) else @work_delay(id)
-  if @overstay(id) is some(overstay) {
-    @record_main_shares(:flight(id), overstay)
-    @overstays[id] = overstay
+  var shares = @slot_delay(id) else @work_delay(id), overstay = @overstay(id)
+  if @retrace(id, shares, overstay) is some(Retraced { cleared, last, model }) {
+    mended = holdup.without_cleared(shares, cleared, last, model)
+    overstay = holdup.without_cleared(overstay else shares, cleared, last, model)
+
+    // A flight that blamed no cleared cause itself keeps its shares.
+    if mended != shares { shares = holdup.after_model(mended, last, model) }
+  }
+
+  if overstay is some(ledger) {
+    @record_main_shares(:flight(id), ledger)
+    @overstays[id] = ledger
   } else {
     @record_main_shares(:flight(id), shares)
   }
 
   @delays[id] = shares
   shared_kinds = @day.plan_of(id).kinds_shared_by_pairs()
-  for job in @played.turns[id].jobs.items.filter_map(job => job) {
+  for job in @played.jobs_of(id) {
     _ = @behind.swap_remove(job)
+    _ = @unit_waits.swap_remove(job)
     for kind in shared_kinds { _ = @as_shortage.swap_remove((job, kind)) }
   }
 }
@@ -282,20 +305,49 @@ fn Blame.trace_job(edit self, id: JobId) -> Traced {
   job = @played.jobs[id]
   var units = List<UnitWait>()
   for kind in Set.of(@day.task(job.flight, job.task).needs) { units.push(@unit_wait(id, kind)) }
-  var traced = @trace_waits(id, units, none)
-  for kind in @day.plan_of(job.flight).kinds_shared_by_pairs() {
-    for_kind = @trace_waits(id, units, kind)
+  traced = @trace_with(id, units, [])
+  @hindsight.record(id, traced.causes)
+  @unit_waits[id] = units
+  traced
+}
+
+// Here and below, the `cleared` causes are known to be harmless. If there are any, the job has been
+// traced before.
+fn Blame.trace_with(edit self, id: JobId, units: [UnitWait], cleared: [Cause]) -> Traced {
+  proved require are_fair(@day, units)
+  claim is_fair_trace(@day, result)
+
+  var traced = @trace_waits(id, units, none, cleared)
+  for kind in @day.plan_of(@played.jobs[id].flight).kinds_shared_by_pairs() {
+    for_kind = @trace_waits(id, units, kind, cleared)
     traced.causes.extend(for_kind.causes)
     traced.as_shortage[kind] = for_kind.behind
     if for_kind.handed_on.get(kind) is some(ledger) { traced.handed_on[kind] = ledger }
   }
 
-  @hindsight.record(id, traced.causes)
   traced
 }
 
-fn Blame.trace_waits(edit self, id: JobId, units: [UnitWait], winner: KindId?) -> Traced {
-  proved require every each in units { is_fair_holdup(@day, each.holdup) }
+fn Blame.effect_of(
+  edit self,
+  id: JobId,
+  share: Share,
+  for_next: KindId?,
+  cleared: [Cause],
+) -> Effect {
+  if cleared.is_empty() { return @hindsight.effect_of(id, share, for_next) }
+  if cleared.has(share.cause) { return :harmless }
+  @hindsight.recorded_effect(id, share.cause, for_next)
+}
+
+fn Blame.trace_waits(
+  edit self,
+  id: JobId,
+  units: [UnitWait],
+  winner: KindId?,
+  cleared: [Cause],
+) -> Traced {
+  proved require are_fair(@day, units)
   claim is_fair_trace(@day, result)
 
   job = @played.jobs[id]
@@ -327,7 +379,7 @@ fn Blame.trace_waits(edit self, id: JobId, units: [UnitWait], winner: KindId?) -
     }
   }
 
-  behind = holdup.after_waits(ready, due, holdups, share => @hindsight.effect_of(id, share))
+  behind = holdup.after_waits(ready, due, holdups, share => @effect_of(id, share, none, cleared))
   if behind.total != max(job.start - due, 0) { panic("a job starts when its last wait ends") }
 
   // Losing its place in a queue delays a job, but not the jobs behind it, which have the same work
@@ -340,8 +392,7 @@ fn Blame.trace_waits(edit self, id: JobId, units: [UnitWait], winner: KindId?) -
     var for_next = copy holdups
     for_next[at].last_chance = last_unused
     prove every each in for_next { is_fair_holdup(@day, each) }
-    ledger =
-      holdup.after_waits(ready, due, for_next, share => @hindsight.effect_of(id, share, kind))
+    ledger = holdup.after_waits(ready, due, for_next, share => @effect_of(id, share, kind, cleared))
     prove is_fair(@day, ledger)
     causes.append(ledger.by_cause().keys())
     handed_on[kind] = ledger

@@ -489,7 +489,7 @@ test "few shares for late arrivals are ones that a full replay wouldn't bear out
     }
   }
 
-  expect [shares, same, later] == [6761, 159, 278]
+  expect [shares, same, later] == [6760, 158, 278]
 }
 
 test "with one truck and no slack, a late flight that would leave sooner on time keeps the blame" (

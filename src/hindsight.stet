@@ -2,16 +2,16 @@
 //
 // The day isn't played again. The job is fitted in among the ones that were booked before it. They
 // keep their units and their order, and only move up by as much as the same cause held them back.
-part rebooking
+part rebooking, rehearsal
 
 import ./apron { PlaceId }
 import ./cause { Cause }
-import ./day { Day, FlightId }
+import ./day { Day, Flight, FlightId, PlanId }
 import ./dispatch
 import ./ledger { Share }
 import ./muster { Muster }
 import ./plan { TaskId }
-import ./roster { KindId, Shift, UnitId }
+import ./roster { KindId, Roster, Shift, Unit, UnitId }
 import ./schedule { Assignment, Job, JobId, Schedule }
 
 pub type Effect =
@@ -27,7 +27,8 @@ type Times {
   in_turn: Int,  // Its start with the units that it had, and its place in each queue.
   passed: List<Passed>,  // Those that it, or a job that it follows, would have gone ahead of.
   spare: List<KindId> = [],  // The kinds that it would have got in time that was going spare.
-  is_swap: Bool = false,  // Whether it would only have changed places with its flight's own jobs.
+  overtakes_own: Bool = false,  // Whether it would have put back one of its flight's own jobs.
+  is_swap: Bool = false,  // Whether that would plainly have left the flight no better off.
 }
 
 // A flight that's been put back, so that its jobs that were ready from `since` on are later too.
@@ -63,6 +64,11 @@ fn Timetable.push(edit self, id: JobId, take times: Times, stint: Int, gains: [u
   @times.push(times)
   @gains.grow_to(stint - @first_stint, 0)
   @gains.extend(gains)
+}
+
+// When the unit would have been free for its next job.
+fn Timetable.release_from(self, stint: Stint) -> Int {
+  stint.end - (@gains.get(stint.number - @first_stint) else 0)
 }
 
 // One unit's part in a job. They're numbered in the order of booking, and then of the job's needs.
@@ -115,6 +121,12 @@ pub fn Hindsight.effect_of(edit self, id: JobId, share: Share, for_next: KindId?
   }
 
   @brought_back[cause].effect_on(@played.jobs[id], for_next)
+}
+
+// The same for a job that's been recorded. A cause that wasn't asked about then is harmless.
+pub fn Hindsight.recorded_effect(self, id: JobId, cause: Cause, for_next: KindId?) -> Effect {
+  times = (@timetables.get(cause) else unchanged).get(id) else return :harmless
+  times.effect_on(@played.jobs[id], for_next)
 }
 
 fn Times.effect_on(self, job: Job, for_next: KindId?) -> Effect {
@@ -223,11 +235,6 @@ fn Without.end(self, id: JobId) -> Int { @start(id) + @job(id).minutes() }
 fn Without.release(self, id: JobId, kind: KindId) -> Int {
   times = @timetable.get(id) else return @job(id).end
   times.start_for(kind) + @job(id).minutes()
-}
-
-// The same for a job that's been recorded.
-fn Without.release_from(self, stint: Stint) -> Int {
-  stint.end - (@timetable.gains.get(stint.number - @timetable.first_stint) else 0)
 }
 
 fn Without.departure(self, id: FlightId) -> Int {
@@ -361,7 +368,9 @@ fn Without.fit_in(self, id: JobId) -> Times {
   times.booked = booking.booked
   times.start = min(booking.start, job.start)
   if times.start >= times.in_turn { return times }
-  times.is_swap = @is_swap(id, seeker, booking)
+  in_the_way = @in_the_way(id, seeker, booking)
+  times.overtakes_own = in_the_way.any(other => @start(other) < booking.start + job.minutes())
+  times.is_swap = @is_swap(job, booking, in_the_way)
   rivals = booking.rivals.map(other => @job(other))
   times.spare = @known.day.task(job.flight, job.task).needs.filter(kind => {
     is_wanted = rivals.any(rival => @known.day.task(rival.flight, rival.task).needs.has(kind))
@@ -375,19 +384,21 @@ fn Without.fit_in(self, id: JobId) -> Times {
   times
 }
 
-// Whether the booking would put back the flight's own jobs so far that it was ready to leave no
-// sooner. Its slot is left out, since that has no bearing on its jobs.
-fn Without.is_swap(self, id: JobId, seeker: Seeker, booking: Booking) -> Bool {
+// The flight's earlier jobs that can't run beside the booking, and wouldn't have ended before it.
+fn Without.in_the_way(self, id: JobId, seeker: Seeker, booking: Booking) -> List<JobId> {
   job = seeker.job
-  turn = @known.played.turns[job.flight]
-  if turn.departed is none { return false }
-  done = max(@known.played.end_of_work(job.flight), @known.day.flights[job.flight].due_out)
   same_units = job.assignments.map(each => each.unit).filter(unit => booking.units.has(unit))
-  in_the_way = turn.jobs.items.filter_map(other => other).filter(other => {
+  @known.played.turns[job.flight].jobs.items.filter_map(other => other).filter(other => {
     shares_unit = @job(other).assignments.any(each => same_units.has(each.unit))
     other < id and @end(other) > booking.start and (shares_unit or seeker.partners.has(other))
   })
+}
 
+// Whether the booking would put back the flight's own jobs so far that it was ready to leave no
+// sooner. Its slot is left out, since that has no bearing on its jobs.
+fn Without.is_swap(self, job: Job, booking: Booking, in_the_way: [JobId]) -> Bool {
+  if in_the_way.is_empty() or @known.played.turns[job.flight].departed is none { return false }
+  done = max(@known.played.end_of_work(job.flight), @known.day.flights[job.flight].due_out)
   var end = booking.start + job.minutes()
   for other in in_the_way.sorted_by(each => @start(each)) {
     if @start(other) >= end { break }
@@ -434,7 +445,7 @@ fn Without.waits(self, id: JobId) -> Waits {
     var free = if @lifted == :off_shift(kind) { 0 } else { assignment.shift.start }
     previous = @known.worked[assignment.unit].last_where(other => other.job < id)
     if @lifted != :shortage(kind) and previous is some(other) {
-      free = max(free, @release_from(other))
+      free = max(free, @timetable.release_from(other))
     }
 
     trip = if @lifted == :travel(kind) { 0 } else { assignment.travel() }

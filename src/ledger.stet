@@ -167,10 +167,45 @@ pub fn Ledger.common_with(self, other: Ledger) -> Ledger { @split(other).0 }
 
 pub fn Ledger.without(self, other: Ledger) -> Ledger { @split(other).1 }
 
+// Returns the same minutes, with those that the model has too on top, and in its order.
+pub fn Ledger.arranged_like(take self, model: Ledger) -> Ledger {
+  claim result.total == @total
+  claim every cause: Cause { result.charged(cause) == @charged(cause) }
+
+  spec whole = self
+  var rest = self, matched = Ledger()
+  for share in model.shares {
+    invariant rest.total + matched.total == whole.total
+    invariant every cause: Cause {
+      rest.charged(cause) + matched.charged(cause) == whole.charged(cause)
+    }
+
+    (same, others) = rest.split(Ledger.of(share.cause, share.minutes))
+    matched.add_all(same)
+    rest = others
+  }
+
+  rest.add_all(matched)
+  rest
+}
+
+// Returns the shares below the first whose cause is in `other`.
+pub fn Ledger.beneath(self, other: Ledger) -> Ledger {
+  causes = other.by_cause()
+  var part = Ledger()
+  for share in @shares {
+    if causes.has(share.cause) { break }
+    part.add(share)
+  }
+
+  part
+}
+
 // Returns the minutes of the causes that pass the test.
 pub fn Ledger.only(self, test: fn(Cause) -> Bool) -> Ledger {
   claim result.total <= @total
   claim every cause: Cause { result.charged(cause) <= @charged(cause) }
+  claim every cause: Cause { test(cause) or result.charged(cause) == 0 }
 
   @filter(share => test(share.cause))
 }

@@ -28,6 +28,9 @@ pub fn Plan.shortest_turn(self) -> Int {
   @tasks.map(task => task.earliest + task.minutes).max() else panic("a plan has a task")
 }
 
+// The kinds of unit that any task needs.
+pub fn Plan.kinds(self) -> List<KindId> { Set.of(@tasks.flat_map(task => task.needs)).keys() }
+
 // The kinds of unit that both tasks of some pair need.
 pub fn Plan.kinds_shared_by_pairs(self) -> List<KindId> {
   Set.of(@tasks.flat_map(task => {

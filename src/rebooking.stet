@@ -125,7 +125,7 @@ inline fn Without.progress(self, seeker: Seeker, candidate: Candidate, now: Int)
   stints = if candidate.is_copy { no_work[..] } else { @known.worked[candidate.unit][..] }
   var next = stints.size, released = 0, next_release = Int.max_value()
   while next > 0 {
-    time = @release_from(stints[next - 1])
+    time = @timetable.release_from(stints[next - 1])
     if time <= now {
       released = time
       break
@@ -231,7 +231,7 @@ fn Without.opening_before(
   job = seeker.job
   Progress { unit, stints, .. } = progress
   previous = stints.get(at - 1)
-  released = previous.map(each => @release_from(each)) else 0
+  released = previous.map(each => @timetable.release_from(each)) else 0
   var taken = job.booked
   if stints.get(at) is some(next) {
     was_waiting = previous?.end == next.booked

@@ -54,6 +54,11 @@ pub fn Schedule.job_for(self, flight: FlightId, task: TaskId) -> read Job? {
   @jobs[try @turns[flight].jobs[task]]
 }
 
+// The flight's jobs, in the order of booking.
+pub fn Schedule.jobs_of(self, flight: FlightId) -> List<JobId> {
+  @turns[flight].jobs.items.filter_map(job => job).sorted()
+}
+
 // The jobs for those of the tasks that were done.
 pub fn Schedule.jobs_for(self, flight: FlightId, tasks: [TaskId]) -> List<JobId> {
   tasks.filter_map(task => @turns[flight].jobs[task])
