@@ -183,6 +183,8 @@ The checks and proofs leave these out:
   aircraft comes back. The model also checks how long an early flight is held off its gate.
 - The printed reports. Timelines are read back and compared with the schedule. So is each step of
   `explain`, which has to follow from the one before and end in its cause, with the minutes of `run`.
+- The quick search for when a task could have had its units without a holdup. It's compared with a
+  plain one that looks at the units afresh at each step.
 - Which cause gets each minute, as follows.
 
 That a harmless holdup gets no blame is tested by playing days again without a cause that they blame:
@@ -248,6 +250,21 @@ So are slots:
 - A cause that made no difference got a share on 3 of 40,000 tangled days with slots. None of those
   causes was a slot.
 
-A day of 2,000 flights takes a fraction of a second, or a few seconds if it's understaffed. With one
-unit of each kind it takes about ten, and 600 MB. Pairs whose tasks share a crew can add half as
-much again, and returns can nearly double it.
+## Speed
+`run` and `explain` take about this long. `compare` takes twice as long, since it traces two days.
+`timeline` traces no blame, and takes about a second for the well-staffed hub of 2,000.
+
+| Day | Flights | Time | Memory |
+|-|-|-|-|
+| Simple turns, well staffed | 2,000 | 0.2 s | 20 MB |
+| Simple turns, five units of each kind | 2,000 | 1 s | 80 MB |
+| Simple turns, one unit of each kind | 2,000 | 10 s | 750 MB |
+| The same, with returns | 2,000 | 14 s | 1.1 GB |
+| A hub, well staffed | 1,000 | 1.5 s | 50 MB |
+| A hub, well staffed | 2,000 | 5 s | 150 MB |
+| A hub with half the staff, running hours late | 1,000 | 17 s | 500 MB |
+| A hub with half the staff, running hours late | 2,000 | 130 s | 3 GB |
+
+The hub is the one in test/hub_day.py, with 14 tasks a turn, seven pairs, shifts with breaks, and
+2,940 units for 2,000 flights. That script fails if `run` takes more than 20 times as long as
+`timeline` on a well-staffed hub.
