@@ -64,6 +64,7 @@ fn units_have_time(day: Day, jobs: [Job]) -> Bool {
         }
       }
 
+      // The rule holds for each of the job's units that's been seen.
       invariant every each in job.assignments[..seen] {
         rules.gets_there(day, jobs[..at], job, each)
       }

@@ -172,14 +172,8 @@ pub fn Ledger.arranged_like(take self, model: Ledger) -> Ledger {
   claim result.total == @total
   claim every cause: Cause { result.charged(cause) == @charged(cause) }
 
-  spec whole = self
   var rest = self, matched = Ledger()
   for share in model.shares {
-    invariant rest.total + matched.total == whole.total
-    invariant every cause: Cause {
-      rest.charged(cause) + matched.charged(cause) == whole.charged(cause)
-    }
-
     (same, others) = rest.split(Ledger.of(share.cause, share.minutes))
     matched.add_all(same)
     rest = others

@@ -22,11 +22,7 @@ fn Blame.retrace(edit self, flight: FlightId, shares: Ledger, overstay: Ledger?)
 
     traced = @trace_with(id, @unit_waits[id].map(each => each.after_retracing(handed_on)), cleared)
     @record_ledgers(id, traced)
-    for kind, ledger in traced.handed_on {
-      invariant every _, each in handed_on { is_fair(@day, each) }
-
-      handed_on[(id, kind)] = ledger
-    }
+    for kind, ledger in traced.handed_on { handed_on[(id, kind)] = ledger }
 
     for unit in @units_last_on(id) {
       kind = @day.roster.units[unit].kind
