@@ -138,6 +138,21 @@ would have had no delay at all.
 The shares say what happened, and aren't a forecast. Removing a cause can reorder the queues, or
 uncover a wait that it was hiding, so use `compare` to see what a change would save.
 
+## Known limits
+- A short task that needs no unit can move a shortage's minutes to a shift, though it holds nothing
+  up.
+- If units of two kinds hold a task up until the same minute, the kind that it lists first gets the
+  blame, even if only more of the other would help.
+- `compare` lists a pair twice if the two days have its tasks in a different order in tasks.csv.
+- A task that needs two units can be passed all day by tasks that need only one.
+- A misspelled heading, kind or aircraft can go unnoticed. A column with an unknown heading is
+  ignored, so if `slot` or `previous` is misspelled, flights may leave or come back too soon. A bare
+  `"` in a cell can swallow a row, also with no warning.
+- `--add KIND` copies the first unit of that kind, whatever its shift. Name a unit to choose another.
+- Two shifts of one unit that touch don't count as one, so no task runs across the join.
+- `explain` doesn't mention the trip under a share for travel time, and it can name a unit that the
+  task never had.
+
 ## How far to trust it
 **Checked on every run,** which stops before printing anything if a check fails. The dispatcher isn't
 proved right, but an audit checks each schedule that it makes, and it's proved that in one which
@@ -166,9 +181,7 @@ The compiler also sees to it that parsing, playing and reporting a day use no cl
 or other outside input.
 
 The checks and proofs leave these out:
-- Reading the files. They only keep the rules that were read. A column with an unknown heading is
-  ignored without warning, so if `slot` or `previous` is misspelled, flights may leave or come back
-  too soon.
+- Reading the files. They only keep the rules that were read.
 - Needless waiting. A flight that waits too long, or is wrongly said never to depart, would pass.
 - Whether a cause is the right one. Calling every minute a shortage would pass.
 - The printed reports, and their totals for the day.
