@@ -1,18 +1,13 @@
-// These tests run the real main on a simulated machine.
+// These tests run the real main on a simulated machine. They're grouped by command.
 import server/scenarios { CommandResult, run_command, start_command, write_file }
 import ./samples { files_of, slices }
 
-// F1 is 15 minutes late, and F2 waits for the truck that's fueling it.
-fn with_day(scene: fn()) {
+// Plays the scene on a machine that has these files in the folder "day".
+fn with_day(files: Files, scene: fn()) {
   scenarios.run(main, autostart: false, () => {
-    save_day("day", ["F1,jet,A,10:00,10:15,10:30", "F2,jet,B,10:20,,10:45"])
+    save_files("day", files)
     scene()
   })
-}
-
-fn save_day(folder: Str, flights: [Str], truck: Str = "T1,truck,A,06:00,12:00") {
-  tasks = ["jet,fuel,20,truck,", "jet,board,5,,", "jet,close,1,,fuel + board"]
-  save_files(folder, files_of(flights, tasks, [truck], ["jet,fuel,board"], "A,B,5"))
 }
 
 fn save_files(folder: Str, files: Files) {
@@ -26,6 +21,35 @@ fn save_files(folder: Str, files: Files) {
 fn refusal(message: Str) -> CommandResult {
   CommandResult { exit_code: 2, stderr: "turnaround: {message}\n" }
 }
+
+const three_gates = "A1,A2,0\nA2,A3,0"
+
+// Jets whose fuel and board are a pair, at two gates that are 5 min apart.
+fn paired_tasks(flights: [Str], truck: Str = "T1,truck,A,06:00,12:00") -> Files {
+  tasks = ["jet,fuel,20,truck,", "jet,board,5,,", "jet,close,1,,fuel + board"]
+  files_of(flights, tasks, [truck], ["jet,fuel,board"], "A,B,5")
+}
+
+// F1 is 15 minutes late, and F2 waits for the truck that's fueling it.
+fn one_late_jet() -> Files {
+  paired_tasks(["F1,jet,A,10:00,10:15,10:30", "F2,jet,B,10:20,,10:45"])
+}
+
+// A jet is fueled and then boarded. A prop needs a tug, which goes off at 06:05.
+fn jets_and_props(flights: [Str], trucks: [Str] = ["Truck1,fuel truck,A1,,"]) -> Files {
+  tasks = ["jet,fuel,20,fuel truck,", "jet,board,10,,fuel", "prop,tow,10,tug,"]
+  units = trucks + ["Tug1,tug,A1,05:00,06:05"]
+  files_of(flights, tasks, units, travel: "A1,A2,0")
+}
+
+// C2's 35 min shift can't hold its 15 min trip and the 25 min task.
+fn useless_crew() -> Files {
+  flights = ["F1,jet,A1,06:10,06:40,07:10", "F2,jet,A2,06:15,,06:50", "F3,jet,A2,06:30,,07:15"]
+  units = ["C1,crew,A1,,", "C2,crew,Depot,06:10,06:45"]
+  files_of(flights, ["jet,clean,25,crew,"], units, travel: "A1,A2,10\nDepot,A1,15\nDepot,A2,15")
+}
+
+// --- run ---
 
 test "run reports the day" with scenarios {
   stdout = """
@@ -45,7 +69,14 @@ test "run reports the day" with scenarios {
     2 flights: 0 on time, 2 late. Total delay: 27 min.
 
     """
-  with_day(() => { expect run_command("run day") == CommandResult { stdout } })
+  with_day(one_late_jet(), () => { expect run_command("run day") == CommandResult { stdout } })
+}
+
+test "a day may have no flights" with scenarios {
+  with_day(paired_tasks([]), () => {
+    result = run_command("run day")
+    expect result.exit_code == 0 and result.stdout.contains("0 flights")
+  })
 }
 
 test "a flight that never departs is named, and the exit code is 1" with scenarios {
@@ -60,144 +91,70 @@ test "a flight that never departs is named, and the exit code is 1" with scenari
     2 flights: 0 on time, 0 late, 2 never departed. Total delay: 0 min.
 
     """
-  with_day(() => {
-    save_day("night", ["F1,jet,A,11:50,,12:30", "F2,jet,A,13:00,,13:30"])
-    expect run_command("run night") == CommandResult { exit_code: 1, stdout }
+  with_day(paired_tasks(["F1,jet,A,11:50,,12:30", "F2,jet,A,13:00,,13:30"]), () => {
+    expect run_command("run day") == CommandResult { exit_code: 1, stdout }
   })
 }
 
-test "timeline shows everything, or just what's named" with scenarios {
-  with_day(() => {
-    everything = run_command("timeline day").stdout
-    expect ["F1 (jet", "F2 (jet", "T1 (truck"].all(heading => everything.contains(heading))
-    expect run_command("timeline day T1").stdout.starts_with("T1 (truck")
-    expect run_command("timeline day T9") == refusal("there's no flight or unit called T9")
-  })
-}
-
-test "explain takes a flight's name" with scenarios {
-  with_day(() => {
-    expect run_command("explain day F2").stdout.contains("because F1 arrived at 10:15, not 10:00")
-    expect run_command("explain day T1") == refusal("there's no flight called T1")
-  })
-}
-
-test "units can be added and removed for one run" with scenarios {
-  with_day(() => {
-    expect run_command("run day --add truck").stdout.ends_with("Total delay: 12 min.\n")
-    expect run_command("timeline day --add T1 T1#2").stdout.contains("F2 fuel at B")
-    expect run_command("run day --remove T1").exit_code == 1
-    expect run_command("run day --add tug") == refusal("--add: there's no unit or kind called tug")
-    expect run_command("run day --remove T2") == refusal("--remove: there's no unit called T2")
-  })
-}
-
-test "compare sets a day beside another, or beside itself with one more truck" with scenarios {
-  with_day(() => {
-    expect run_command("compare day --add truck").stdout.ends_with("both: 15 min less delay.\n")
-    save_day("punctual", ["F1,jet,A,10:00,,10:30", "F2,jet,B,10:20,,10:45"])
-    expect run_command("compare punctual day").stdout.ends_with("both: 26 min more delay.\n")
-    expect run_command("compare day --remove T1").exit_code == 1
-    expect run_command("compare day") == refusal("compare needs a second day, --add or --remove")
-  })
-}
-
-test "a day may have no flights" with scenarios {
-  with_day(() => {
-    save_day("quiet", [])
-    result = run_command("run quiet")
-    expect result.exit_code == 0 and result.stdout.contains("0 flights")
-  })
-}
-
-test "a missing or mistaken file is refused" with scenarios {
-  with_day(() => {
-    expect run_command("run nowhere") == refusal("nowhere/flights.csv: no such file or folder")
-    save_day("typo", ["F1,jet,Z,10:00,,10:30"])
-    expect run_command("run typo")
-      == refusal("typo/flights.csv, line 2: the gate Z isn't in travel.csv")
-  })
-}
-
-test "an arrival that's 20 hours late is refused, as a slip at midnight" with scenarios {
-  with_day(() => {
-    save_day("late", ["F1,jet,A,00:05,20:04,00:31"], "T1,truck,A,,")
-    expect run_command("run late").stdout.contains("F1       1199   1199  late arrival of F1")
-    save_day("slip", ["F1,jet,A,00:05,{each("20:05", "23:55")},00:31"], "T1,truck,A,,")
-    reason = "actual_in is 20 hours or more after due_in (write 01:00 next day as 25:00)"
-    expect run_command("run slip") == refusal("slip/flights.csv, line 2: {reason}")
-  })
-}
-
-test "a reader that goes away ends the tool with 141" with scenarios {
-  with_day(() => {
-    process = start_command("run day")
-    process.close_output()
-    expect process.wait_for_exit(1m) == 141
-  })
-}
-
-const all_day_truck = "Truck1,fuel truck,A1,,"
-
-// A prop needs a tug, which goes off at 06:05.
-fn files_with(flights: [Str], trucks: [Str]) -> Files {
-  tasks = ["jet,fuel,20,fuel truck,", "jet,board,10,,fuel", "prop,tow,10,tug,"]
-  units = trucks + ["Tug1,tug,A1,05:00,06:05"]
-  files_of(flights, tasks, units, travel: "A1,A2,0")
-}
-
-fn with_day_of(flights: [Str], trucks: [Str], scene: fn()) {
-  scenarios.run(main, autostart: false, () => {
-    save_files("day", files_with(flights, trucks))
-    scene()
-  })
-}
-
-test "each side of compare works out its own arrivals" with scenarios {
+test "an aircraft that never leaves never comes back" with scenarios {
   flights = [
-    "F3,jet,A2,08:00,,08:30,F2,85",
-    "F1,jet,A2,05:55,,06:35,,",
-    "F2,jet,A1,06:00,,06:30,,",
+    "F1,prop,A1,06:00,,06:30,,",
+    "F2,prop,A2,08:00,,08:30,F1,60",
+    "F3,jet,A2,08:10,,08:40,,",
   ]
   stdout = """
-    Flight  Before  After  Change
-    F3          10      0     -10
-    F1           0      0
-    F2          15      0     -15
+    Flight  Aircraft  Gate  Due in  Arrived  Due out  Departed  Delay
+    F1      prop      A1    06:00   06:00    06:30    never         -
+    F2      prop      A2    08:00   never    08:30    never         -
+    F3      jet       A2    08:10   08:10    08:40    08:40         0
 
-    Root cause           Before  After  Change
-    fuel truck shortage      25      0     -25
+    F1 never departs: the shifts leave nobody to do tow (tug).
+    F2 never departs: its aircraft never leaves as F1.
 
-    Before: 3 flights: 1 on time, 2 late. Total delay: 25 min.
-    After:  3 flights: 3 on time, 0 late. Total delay: 0 min.
-    Over the 3 flights that departed in both: 25 min less delay.
+    3 flights: 1 on time, 0 late, 2 never departed. Total delay: 0 min.
 
     """
-  with_day_of(flights, [all_day_truck], () => {
-    expect run_command("compare day --add 'fuel truck'") == CommandResult { stdout }
+  with_day(jets_and_props(flights), () => {
+    expect run_command("run day") == CommandResult { exit_code: 1, stdout }
+    unseen =
+      "F2 (prop, gate A2): never arrived\n  F2 never departs: its aircraft never leaves as F1.\n"
+    expect run_command("explain day F2") == CommandResult { exit_code: 1, stdout: unseen }
+    expect run_command("timeline day F2").stdout.starts_with(unseen)
   })
 }
 
-test "explain follows a chain through an aircraft's return" with scenarios {
+test "a late departure comes back, less the slack in the gap" with scenarios {
   flights = [
-    "F1,jet,A1,06:00,06:30,06:30,,",
-    "F2,jet,A1,08:00,,08:30,F1,80",
-    "F3,jet,A2,08:25,,08:55,,",
+    "F1,jet,A1,06:00,06:20,06:30,,",
+    "F2,jet,A1,08:00,,08:30,F1,",
+    "F3,jet,A2,08:10,,09:00,,",
+    "F4,jet,A1,10:00,,10:30,F2,85",
+    "F5,jet,A2,11:00,,11:30,F3,100",
   ]
   stdout = """
-    F3 (jet, gate A2): arrived 08:25 (on time), departed 09:10 (15 min late)
-      Task   Ready  Start  End    With    08:25, 2 min a column
-      fuel   08:25  08:40  09:00  Truck1  ·······██████████
-      board  09:00  09:00  09:10                         | █████
+    Flight  Aircraft  Gate  Due in  Arrived  Due out  Departed  Delay
+    F1      jet       A1    06:00   06:20    06:30    06:50        20
+    F2      jet       A1    08:00   08:20    08:30    09:00        30
+    F3      jet       A2    08:10   08:10    09:00    09:00         0
+    F4      jet       A1    10:00   10:25    10:30    10:55        25
+    F5      jet       A2    11:00   11:00    11:30    11:30         0
 
-    15 min: late arrival of F1
-      F3 fuel waited for Truck1, which was on F2 fuel until 08:40
-        because F2 waited for its aircraft, which left as F1 at 07:00
-        because F1 arrived at 06:30, not 06:00
+    Flight  Delay  Share  Root cause
+    F1         20     20  late arrival of F1
+    F2         30     20  late arrival of F1
+                      10  fuel truck shortage
+    F4         25     15  late arrival of F1
+                      10  fuel truck shortage
+
+    Root cause           Minutes  Flights
+    late arrival of F1        55        3
+    fuel truck shortage       20        2
+
+    5 flights: 2 on time, 3 late. Total delay: 75 min.
 
     """
-  with_day_of(flights, [all_day_truck], () => {
-    expect run_command("explain day F3") == CommandResult { stdout }
+  with_day(jets_and_props(flights), () => {
+    expect run_command("run day") == CommandResult { stdout }
   })
 }
 
@@ -238,120 +195,8 @@ test "a return is its own late arrival if its actual_in is later, or they tie" w
 
     """
   shifts = ["Truck1,fuel truck,A1,,13:00", "Truck1,fuel truck,A1,14:25,"]
-  with_day_of(flights, shifts, () => { expect run_command("run day") == CommandResult { stdout } })
-}
-
-test "an aircraft that never leaves never comes back" with scenarios {
-  flights = [
-    "F1,prop,A1,06:00,,06:30,,",
-    "F2,prop,A2,08:00,,08:30,F1,60",
-    "F3,jet,A2,08:10,,08:40,,",
-  ]
-  stdout = """
-    Flight  Aircraft  Gate  Due in  Arrived  Due out  Departed  Delay
-    F1      prop      A1    06:00   06:00    06:30    never         -
-    F2      prop      A2    08:00   never    08:30    never         -
-    F3      jet       A2    08:10   08:10    08:40    08:40         0
-
-    F1 never departs: the shifts leave nobody to do tow (tug).
-    F2 never departs: its aircraft never leaves as F1.
-
-    3 flights: 1 on time, 0 late, 2 never departed. Total delay: 0 min.
-
-    """
-  with_day_of(flights, [all_day_truck], () => {
-    expect run_command("run day") == CommandResult { exit_code: 1, stdout }
-    unseen =
-      "F2 (prop, gate A2): never arrived\n  F2 never departs: its aircraft never leaves as F1.\n"
-    expect run_command("explain day F2") == CommandResult { exit_code: 1, stdout: unseen }
-    expect run_command("timeline day F2").stdout.starts_with(unseen)
-  })
-}
-
-test "a mistake in previous or away is refused, with its line and its column" with scenarios {
-  first = "F1,jet,A1,06:00,,06:30,,"
-  with_day_of([first, "F2,jet,A1,08:00,,08:30,F1,91"], [all_day_truck], () => {
-    reason = "away must be a whole number from 1 to 90, the scheduled gap"
-    expect run_command("run day") == refusal("day/flights.csv, line 3: {reason}")
-  })
-}
-
-test "an aircraft can't come back as two flights" with scenarios {
-  flights = ["F1,jet,A1,06:00,,06:30,,", "F2,jet,A1,08:00,,08:30,F1,", "F3,jet,A2,10:00,,10:30,F1,"]
-  with_day_of(flights, [all_day_truck], () => {
-    reason = "previous names F1, but so does an earlier row"
-    expect run_command("run day") == refusal("day/flights.csv, line 4: {reason}")
-  })
-}
-
-test "an early flight is held off its gate while one ahead of it has yet to leave" with scenarios {
-  flights = [
-    "F1,jet,A1,06:00,06:40,06:30,,",
-    "F2,jet,A2,07:00,,07:30,F1,",
-    "F3,jet,A2,07:35,07:00,08:05,,",
-  ]
-  stdout = """
-    F2 (jet, gate A2): arrived 07:40 (40 min late), got its gate 08:05, departed 08:35 (65 min late)
-      Task   Ready  Start  End    With    08:05, 1 min a column
-      fuel   08:05  08:05  08:25  Truck1  ████████████████████
-      board  08:25  08:25  08:35                              ██████████
-
-    F3 (jet, gate A2): arrived 07:00 (35 min early), got its gate 07:10, departed 08:05 (on time)
-      Task   Ready  Start  End    With    07:10, 2 min a column
-      fuel   07:10  07:10  07:30  Truck1  ██████████                 |
-      board  07:30  07:30  07:40                    █████            |
-
-    █ working   · waiting   | due out
-
-    """
-  with_day_of(flights, [all_day_truck], () => {
-    expect run_command("timeline day F2 F3") == CommandResult { stdout }
-  })
-}
-
-test "a late departure comes back, less the slack in the gap" with scenarios {
-  flights = [
-    "F1,jet,A1,06:00,06:20,06:30,,",
-    "F2,jet,A1,08:00,,08:30,F1,",
-    "F3,jet,A2,08:10,,09:00,,",
-    "F4,jet,A1,10:00,,10:30,F2,85",
-    "F5,jet,A2,11:00,,11:30,F3,100",
-  ]
-  stdout = """
-    Flight  Aircraft  Gate  Due in  Arrived  Due out  Departed  Delay
-    F1      jet       A1    06:00   06:20    06:30    06:50        20
-    F2      jet       A1    08:00   08:20    08:30    09:00        30
-    F3      jet       A2    08:10   08:10    09:00    09:00         0
-    F4      jet       A1    10:00   10:25    10:30    10:55        25
-    F5      jet       A2    11:00   11:00    11:30    11:30         0
-
-    Flight  Delay  Share  Root cause
-    F1         20     20  late arrival of F1
-    F2         30     20  late arrival of F1
-                      10  fuel truck shortage
-    F4         25     15  late arrival of F1
-                      10  fuel truck shortage
-
-    Root cause           Minutes  Flights
-    late arrival of F1        55        3
-    fuel truck shortage       20        2
-
-    5 flights: 2 on time, 3 late. Total delay: 75 min.
-
-    """
-  with_day_of(flights, [all_day_truck], () => {
+  with_day(jets_and_props(flights, shifts), () => {
     expect run_command("run day") == CommandResult { stdout }
-  })
-}
-
-test "a mistake in a slot is refused, with its line and its column" with scenarios {
-  (slot, reason) = each(
-    ("00:10", "slot can't be before due_out (write 01:00 next day as 25:00)"),
-    ("23:49", "slot can't be before due_out (write 01:00 next day as 25:00)"),
-    ("soon", "slot must be a time, such as 06:30"),
-  )
-  with_day_of(["F1,jet,A1,23:15,,23:50,{slot}"], [all_day_truck], () => {
-    expect run_command("run day") == refusal("day/flights.csv, line 2: {reason}")
   })
 }
 
@@ -380,7 +225,7 @@ test "a slot holds a flight, and reaches others through its gate and a truck" wi
     4 flights: 1 on time, 3 late. Total delay: 45 min.
 
     """
-  with_day_of(flights, [all_day_truck], () => {
+  with_day(jets_and_props(flights), () => {
     expect run_command("run day") == CommandResult { stdout }
   })
 }
@@ -406,99 +251,9 @@ test "a flight with a slot keeps its place in the queues, and its tasks don't wa
     2 flights: 0 on time, 2 late. Total delay: 35 min.
 
     """
-  with_day_of(flights, [all_day_truck], () => {
+  with_day(jets_and_props(flights), () => {
     expect run_command("run day") == CommandResult { stdout }
   })
-}
-
-test "explain ends at the slot, which the chart doesn't show" with scenarios {
-  flights = ["F1,jet,A1,23:15,,23:50,24:10"]
-  stdout = """
-    F1 (jet, gate A1): arrived 23:15 (on time), departed 24:10 (20 min late)
-      Task   Ready  Start  End    With    23:15, 1 min a column
-      fuel   23:15  23:15  23:35  Truck1  ████████████████████               |
-      board  23:35  23:35  23:45                              ██████████     |
-
-    20 min: departure slot of F1
-      F1 couldn't leave before its slot at 24:10
-
-    """
-  with_day_of(flights, [all_day_truck], () => {
-    expect run_command("explain day F1") == CommandResult { stdout }
-  })
-}
-
-test "an aircraft's time away starts once it has left at its slot" with scenarios {
-  flights = [
-    "F1,jet,A1,06:00,,06:35,,,06:55",
-    "F2,jet,A2,08:00,,08:30,F1,80,",
-  ]
-  stdout = """
-    F2 (jet, gate A2): arrived 08:15 (15 min late), departed 08:45 (15 min late)
-      Task   Ready  Start  End    With    08:15, 1 min a column
-      fuel   08:15  08:15  08:35  Truck1  ████████████████████
-      board  08:35  08:35  08:45                         |    ██████████
-
-    15 min: departure slot of F1
-      F2 waited for its aircraft, which left as F1 at 06:55
-        because F1 couldn't leave before its slot at 06:55
-
-    """
-  with_day_of(flights, [all_day_truck], () => {
-    expect run_command("explain day F2") == CommandResult { stdout }
-  })
-}
-
-test "compare shows what an earlier slot saves" with scenarios {
-  second = "F2,jet,A1,06:40,,07:10,"
-  stdout = """
-    Flight  Before  After  Change
-    F1          20      5     -15
-    F2          15      0     -15
-
-    Root cause            Before  After  Change
-    departure slot of F1      35      5     -30
-
-    Before: 2 flights: 0 on time, 2 late. Total delay: 35 min.
-    After:  2 flights: 1 on time, 1 late. Total delay: 5 min.
-    Over the 2 flights that departed in both: 30 min less delay.
-
-    """
-  with_day_of(["F1,jet,A1,06:00,,06:35,06:55", second], [all_day_truck], () => {
-    save_files("other", files_with(["F1,jet,A1,06:00,,06:35,06:40", second], [all_day_truck]))
-    expect run_command("compare day other") == CommandResult { stdout }
-  })
-}
-
-const three_gates = "A1,A2,0\nA2,A3,0"
-
-fn expect_output(files: Files, command: Str, stdout: Str) {
-  scenarios.run(main, autostart: false, () => {
-    save_files("day", files)
-    expect run_command(command) == CommandResult { stdout }
-  })
-}
-
-test "of two tasks that end together, the earlier row is blamed, whichever `after` lists first"
-    with scenarios {
-  after = each("fuel + load", "load + fuel")
-  tasks: List<Text> = ["jet,fuel,20,truck,", "jet,load,10,crew,", "jet,close,5,,{after}"]
-  units = ["T1,truck,A1,06:30,", "C1,crew,A1,06:40,"]
-  stdout = """
-    Flight  Aircraft  Gate  Due in  Arrived  Due out  Departed  Delay
-    F1      jet       A1    06:00   06:00    06:30    06:55        25
-
-    Flight  Delay  Share  Root cause
-    F1         25     25  no truck on shift
-
-    Root cause         Minutes  Flights
-    no truck on shift       25        1
-
-    1 flight: 0 on time, 1 late. Total delay: 25 min.
-
-    """
-  files = files_of(["F1,jet,A1,06:00,,06:30"], slices(tasks), units, travel: three_gates)
-  expect_output(files, "run day", stdout)
 }
 
 // F1's work ends at 06:15 and F2's at 08:30. F3's ends in the very minute of its slot.
@@ -529,7 +284,52 @@ test "a slot that outlasts the work gets the whole delay, however short the grou
 
     """
   files = files_of(flights, ["jet,fuel,30,truck,"], ["T1,truck,A1,,"], travel: three_gates)
-  expect_output(files, "run day", stdout)
+  with_day(files, () => { expect run_command("run day") == CommandResult { stdout } })
+}
+
+test "of two tasks that end together, the earlier row is blamed, whichever `after` lists first"
+    with scenarios {
+  after = each("fuel + load", "load + fuel")
+  tasks: List<Text> = ["jet,fuel,20,truck,", "jet,load,10,crew,", "jet,close,5,,{after}"]
+  units = ["T1,truck,A1,06:30,", "C1,crew,A1,06:40,"]
+  stdout = """
+    Flight  Aircraft  Gate  Due in  Arrived  Due out  Departed  Delay
+    F1      jet       A1    06:00   06:00    06:30    06:55        25
+
+    Flight  Delay  Share  Root cause
+    F1         25     25  no truck on shift
+
+    Root cause         Minutes  Flights
+    no truck on shift       25        1
+
+    1 flight: 0 on time, 1 late. Total delay: 25 min.
+
+    """
+  files = files_of(["F1,jet,A1,06:00,,06:30"], slices(tasks), units, travel: three_gates)
+  with_day(files, () => { expect run_command("run day") == CommandResult { stdout } })
+}
+
+// The one crew has 45 min of work from 06:30, whichever task goes first.
+test "a holdup that only changed the order of a crew's tasks gets no blame" with scenarios {
+  tasks = ["jet,unload,15,crew,", "jet,fuel,20,,", "jet,load,15,crew,unload", "jet,clean,15,crew,"]
+  (units, pairs) = (["C1,crew,A1,06:30,"], ["jet,unload,fuel"])
+  stdout = """
+    Flight  Aircraft  Gate  Due in  Arrived  Due out  Departed  Delay
+    F1      jet       A1    06:00   06:15    06:40    07:15        35
+
+    Flight  Delay  Share  Root cause
+    F1         35     20  no crew on shift
+                      15  crew shortage
+
+    Root cause        Minutes  Flights
+    no crew on shift       20        1
+    crew shortage          15        1
+
+    1 flight: 0 on time, 1 late. Total delay: 35 min.
+
+    """
+  files = files_of(["F1,jet,A1,06:00,06:15,06:40"], tasks, units, pairs, three_gates)
+  with_day(files, () => { expect run_command("run day") == CommandResult { stdout } })
 }
 
 test "an evening crew doesn't turn a morning wait for a shift into a shortage" with scenarios {
@@ -557,14 +357,8 @@ test "an evening crew doesn't turn a morning wait for a shift into a shortage" w
 
     """
   files = files_of(flights, tasks, units, travel: three_gates)
-  expect_output(files, each("run day", "run day --remove C2"), stdout)
-}
-
-// C2's 35 min shift can't hold its 15 min trip and the 25 min task.
-fn day_with_useless_crew() -> Files {
-  flights = ["F1,jet,A1,06:10,06:40,07:10", "F2,jet,A2,06:15,,06:50", "F3,jet,A2,06:30,,07:15"]
-  units = ["C1,crew,A1,,", "C2,crew,Depot,06:10,06:45"]
-  files_of(flights, ["jet,clean,25,crew,"], units, travel: "A1,A2,10\nDepot,A1,15\nDepot,A2,15")
+  command = each("run day", "run day --remove C2")
+  with_day(files, () => { expect run_command(command) == CommandResult { stdout } })
 }
 
 test "a crew that can't do any job moves no blame" with scenarios {
@@ -588,7 +382,171 @@ test "a crew that can't do any job moves no blame" with scenarios {
     3 flights: 1 on time, 2 late. Total delay: 40 min.
 
     """
-  expect_output(day_with_useless_crew(), "run day", stdout)
+  with_day(useless_crew(), () => { expect run_command("run day") == CommandResult { stdout } })
+}
+
+// --- timeline ---
+
+test "timeline shows everything, or just what's named" with scenarios {
+  with_day(one_late_jet(), () => {
+    everything = run_command("timeline day").stdout
+    expect ["F1 (jet", "F2 (jet", "T1 (truck"].all(heading => everything.contains(heading))
+    expect run_command("timeline day T1").stdout.starts_with("T1 (truck")
+    expect run_command("timeline day T9") == refusal("there's no flight or unit called T9")
+  })
+}
+
+test "an early flight is held off its gate while one ahead of it has yet to leave" with scenarios {
+  flights = [
+    "F1,jet,A1,06:00,06:40,06:30,,",
+    "F2,jet,A2,07:00,,07:30,F1,",
+    "F3,jet,A2,07:35,07:00,08:05,,",
+  ]
+  stdout = """
+    F2 (jet, gate A2): arrived 07:40 (40 min late), got its gate 08:05, departed 08:35 (65 min late)
+      Task   Ready  Start  End    With    08:05, 1 min a column
+      fuel   08:05  08:05  08:25  Truck1  ████████████████████
+      board  08:25  08:25  08:35                              ██████████
+
+    F3 (jet, gate A2): arrived 07:00 (35 min early), got its gate 07:10, departed 08:05 (on time)
+      Task   Ready  Start  End    With    07:10, 2 min a column
+      fuel   07:10  07:10  07:30  Truck1  ██████████                 |
+      board  07:30  07:30  07:40                    █████            |
+
+    █ working   · waiting   | due out
+
+    """
+  with_day(jets_and_props(flights), () => {
+    expect run_command("timeline day F2 F3") == CommandResult { stdout }
+  })
+}
+
+// --- explain ---
+
+test "explain takes a flight's name" with scenarios {
+  with_day(one_late_jet(), () => {
+    expect run_command("explain day F2").stdout.contains("because F1 arrived at 10:15, not 10:00")
+    expect run_command("explain day T1") == refusal("there's no flight called T1")
+  })
+}
+
+test "explain follows a chain through an aircraft's return" with scenarios {
+  flights = [
+    "F1,jet,A1,06:00,06:30,06:30,,",
+    "F2,jet,A1,08:00,,08:30,F1,80",
+    "F3,jet,A2,08:25,,08:55,,",
+  ]
+  stdout = """
+    F3 (jet, gate A2): arrived 08:25 (on time), departed 09:10 (15 min late)
+      Task   Ready  Start  End    With    08:25, 2 min a column
+      fuel   08:25  08:40  09:00  Truck1  ·······██████████
+      board  09:00  09:00  09:10                         | █████
+
+    15 min: late arrival of F1
+      F3 fuel waited for Truck1, which was on F2 fuel until 08:40
+        because F2 waited for its aircraft, which left as F1 at 07:00
+        because F1 arrived at 06:30, not 06:00
+
+    """
+  with_day(jets_and_props(flights), () => {
+    expect run_command("explain day F3") == CommandResult { stdout }
+  })
+}
+
+test "explain ends at the slot, which the chart doesn't show" with scenarios {
+  flights = ["F1,jet,A1,23:15,,23:50,24:10"]
+  stdout = """
+    F1 (jet, gate A1): arrived 23:15 (on time), departed 24:10 (20 min late)
+      Task   Ready  Start  End    With    23:15, 1 min a column
+      fuel   23:15  23:15  23:35  Truck1  ████████████████████               |
+      board  23:35  23:35  23:45                              ██████████     |
+
+    20 min: departure slot of F1
+      F1 couldn't leave before its slot at 24:10
+
+    """
+  with_day(jets_and_props(flights), () => {
+    expect run_command("explain day F1") == CommandResult { stdout }
+  })
+}
+
+test "an aircraft's time away starts once it has left at its slot" with scenarios {
+  flights = [
+    "F1,jet,A1,06:00,,06:35,,,06:55",
+    "F2,jet,A2,08:00,,08:30,F1,80,",
+  ]
+  stdout = """
+    F2 (jet, gate A2): arrived 08:15 (15 min late), departed 08:45 (15 min late)
+      Task   Ready  Start  End    With    08:15, 1 min a column
+      fuel   08:15  08:15  08:35  Truck1  ████████████████████
+      board  08:35  08:35  08:45                         |    ██████████
+
+    15 min: departure slot of F1
+      F2 waited for its aircraft, which left as F1 at 06:55
+        because F1 couldn't leave before its slot at 06:55
+
+    """
+  with_day(jets_and_props(flights), () => {
+    expect run_command("explain day F2") == CommandResult { stdout }
+  })
+}
+
+// --- compare ---
+
+test "compare sets a day beside another, or beside itself with one more truck" with scenarios {
+  with_day(one_late_jet(), () => {
+    expect run_command("compare day --add truck").stdout.ends_with("both: 15 min less delay.\n")
+    save_files("punctual", paired_tasks(["F1,jet,A,10:00,,10:30", "F2,jet,B,10:20,,10:45"]))
+    expect run_command("compare punctual day").stdout.ends_with("both: 26 min more delay.\n")
+    expect run_command("compare day --remove T1").exit_code == 1
+    expect run_command("compare day") == refusal("compare needs a second day, --add or --remove")
+  })
+}
+
+test "each side of compare works out its own arrivals" with scenarios {
+  flights = [
+    "F3,jet,A2,08:00,,08:30,F2,85",
+    "F1,jet,A2,05:55,,06:35,,",
+    "F2,jet,A1,06:00,,06:30,,",
+  ]
+  stdout = """
+    Flight  Before  After  Change
+    F3          10      0     -10
+    F1           0      0
+    F2          15      0     -15
+
+    Root cause           Before  After  Change
+    fuel truck shortage      25      0     -25
+
+    Before: 3 flights: 1 on time, 2 late. Total delay: 25 min.
+    After:  3 flights: 3 on time, 0 late. Total delay: 0 min.
+    Over the 3 flights that departed in both: 25 min less delay.
+
+    """
+  with_day(jets_and_props(flights), () => {
+    expect run_command("compare day --add 'fuel truck'") == CommandResult { stdout }
+  })
+}
+
+test "compare shows what an earlier slot saves" with scenarios {
+  second = "F2,jet,A1,06:40,,07:10,"
+  stdout = """
+    Flight  Before  After  Change
+    F1          20      5     -15
+    F2          15      0     -15
+
+    Root cause            Before  After  Change
+    departure slot of F1      35      5     -30
+
+    Before: 2 flights: 0 on time, 2 late. Total delay: 35 min.
+    After:  2 flights: 1 on time, 1 late. Total delay: 5 min.
+    Over the 2 flights that departed in both: 30 min less delay.
+
+    """
+  with_day(jets_and_props(["F1,jet,A1,06:00,,06:35,06:55", second]), () => {
+    save_files("other", jets_and_props(["F1,jet,A1,06:00,,06:35,06:40", second]))
+    expect run_command("compare day other") == CommandResult { stdout }
+  })
 }
 
 test "compare shows no change without a crew that can't do any job" with scenarios {
@@ -608,28 +566,75 @@ test "compare shows no change without a crew that can't do any job" with scenari
     Over the 3 flights that departed in both: no change in delay.
 
     """
-  expect_output(day_with_useless_crew(), "compare day --remove C2", stdout)
+  with_day(useless_crew(), () => {
+    expect run_command("compare day --remove C2") == CommandResult { stdout }
+  })
 }
 
-// The one crew has 45 min of work from 06:30, whichever task goes first.
-test "a holdup that only changed the order of a crew's tasks gets no blame" with scenarios {
-  tasks = ["jet,unload,15,crew,", "jet,fuel,20,,", "jet,load,15,crew,unload", "jet,clean,15,crew,"]
-  (units, pairs) = (["C1,crew,A1,06:30,"], ["jet,unload,fuel"])
-  stdout = """
-    Flight  Aircraft  Gate  Due in  Arrived  Due out  Departed  Delay
-    F1      jet       A1    06:00   06:15    06:40    07:15        35
+// --- Every command: its options, its output and mistakes in the files ---
 
-    Flight  Delay  Share  Root cause
-    F1         35     20  no crew on shift
-                      15  crew shortage
+test "units can be added and removed for one run" with scenarios {
+  with_day(one_late_jet(), () => {
+    expect run_command("run day --add truck").stdout.ends_with("Total delay: 12 min.\n")
+    expect run_command("timeline day --add T1 T1#2").stdout.contains("F2 fuel at B")
+    expect run_command("run day --remove T1").exit_code == 1
+    expect run_command("run day --add tug") == refusal("--add: there's no unit or kind called tug")
+    expect run_command("run day --remove T2") == refusal("--remove: there's no unit called T2")
+  })
+}
 
-    Root cause        Minutes  Flights
-    no crew on shift       20        1
-    crew shortage          15        1
+test "a reader that goes away ends the tool with 141" with scenarios {
+  with_day(one_late_jet(), () => {
+    process = start_command("run day")
+    process.close_output()
+    expect process.wait_for_exit(1m) == 141
+  })
+}
 
-    1 flight: 0 on time, 1 late. Total delay: 35 min.
+test "a missing or mistaken file is refused" with scenarios {
+  with_day(one_late_jet(), () => {
+    expect run_command("run nowhere") == refusal("nowhere/flights.csv: no such file or folder")
+    save_files("typo", paired_tasks(["F1,jet,Z,10:00,,10:30"]))
+    expect run_command("run typo")
+      == refusal("typo/flights.csv, line 2: the gate Z isn't in travel.csv")
+  })
+}
 
-    """
-  files = files_of(["F1,jet,A1,06:00,06:15,06:40"], tasks, units, pairs, three_gates)
-  expect_output(files, "run day", stdout)
+test "an arrival that's 20 hours late is refused, as a slip at midnight" with scenarios {
+  with_day(paired_tasks(["F1,jet,A,00:05,20:04,00:31"], "T1,truck,A,,"), () => {
+    expect run_command("run day").stdout.contains("F1       1199   1199  late arrival of F1")
+    save_files(
+      "slip",
+      paired_tasks(["F1,jet,A,00:05,{each("20:05", "23:55")},00:31"], "T1,truck,A,,"),
+    )
+    reason = "actual_in is 20 hours or more after due_in (write 01:00 next day as 25:00)"
+    expect run_command("run slip") == refusal("slip/flights.csv, line 2: {reason}")
+  })
+}
+
+test "a mistake in previous or away is refused, with its line and its column" with scenarios {
+  first = "F1,jet,A1,06:00,,06:30,,"
+  with_day(jets_and_props([first, "F2,jet,A1,08:00,,08:30,F1,91"]), () => {
+    reason = "away must be a whole number from 1 to 90, the scheduled gap"
+    expect run_command("run day") == refusal("day/flights.csv, line 3: {reason}")
+  })
+}
+
+test "an aircraft can't come back as two flights" with scenarios {
+  flights = ["F1,jet,A1,06:00,,06:30,,", "F2,jet,A1,08:00,,08:30,F1,", "F3,jet,A2,10:00,,10:30,F1,"]
+  with_day(jets_and_props(flights), () => {
+    reason = "previous names F1, but so does an earlier row"
+    expect run_command("run day") == refusal("day/flights.csv, line 4: {reason}")
+  })
+}
+
+test "a mistake in a slot is refused, with its line and its column" with scenarios {
+  (slot, reason) = each(
+    ("00:10", "slot can't be before due_out (write 01:00 next day as 25:00)"),
+    ("23:49", "slot can't be before due_out (write 01:00 next day as 25:00)"),
+    ("soon", "slot must be a time, such as 06:30"),
+  )
+  with_day(jets_and_props(["F1,jet,A1,23:15,,23:50,{slot}"]), () => {
+    expect run_command("run day") == refusal("day/flights.csv, line 2: {reason}")
+  })
 }
