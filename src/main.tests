@@ -96,6 +96,33 @@ test "a flight that never departs is named, and the exit code is 1" with scenari
   })
 }
 
+test "flights that never depart are reported apart from the delays" with scenarios {
+  flights = ["F1,jet,A1,06:00,,06:30", "F2,prop,A1,07:00,,07:30", "F3,prop,A2,07:00,07:27,07:30"]
+  tasks = ["jet,fuel,20,truck,", "prop,wash,10,,"]
+  units = ["T1,truck,A1,05:00,06:19"]
+  stdout = """
+    Flight  Aircraft  Gate  Due in  Arrived  Due out  Departed  Delay
+    F1      jet       A1    06:00   06:00    06:30    never         -
+    F2      prop      A1    07:00   07:00    07:30    never         -
+    F3      prop      A2    07:00   07:27    07:30    07:37         7
+
+    F1 never departs: the shifts leave nobody to do fuel (truck).
+    F2 never departs: gate A1 is never vacated.
+
+    Flight  Delay  Share  Root cause
+    F3          7      7  late arrival of F3
+
+    Root cause          Minutes  Flights
+    late arrival of F3        7        1
+
+    3 flights: 0 on time, 1 late, 2 never departed. Total delay: 7 min.
+
+    """
+  with_day(files_of(flights, tasks, units, travel: "A1,A2,0"), () => {
+    expect run_command("run day") == CommandResult { exit_code: 1, stdout }
+  })
+}
+
 test "an aircraft that never leaves never comes back" with scenarios {
   flights = [
     "F1,prop,A1,06:00,,06:30,,",
@@ -332,6 +359,27 @@ test "a holdup that only changed the order of a crew's tasks gets no blame" with
   with_day(files, () => { expect run_command("run day") == CommandResult { stdout } })
 }
 
+test "a shift that only changed which of a pair went first gets no blame" with scenarios {
+  flights = ["F1,jet,A1,06:00,,06:25"]
+  tasks = ["jet,fuel,20,truck,", "jet,board,20,,", "jet,water,5,truck,"]
+  units = ["T1,truck,A1,06:15,"]
+  stdout = """
+    Flight  Aircraft  Gate  Due in  Arrived  Due out  Departed  Delay
+    F1      jet       A1    06:00   06:00    06:25    06:45        20
+
+    Flight  Delay  Share  Root cause
+    F1         20     20  fuel can't overlap board on the jet
+
+    Root cause                           Minutes  Flights
+    fuel can't overlap board on the jet       20        1
+
+    1 flight: 0 on time, 1 late. Total delay: 20 min.
+
+    """
+  files = files_of(flights, tasks, units, ["jet,fuel,board", "jet,board,water"], "A1,A2,0")
+  with_day(files, () => { expect run_command("run day") == CommandResult { stdout } })
+}
+
 test "an evening crew doesn't turn a morning wait for a shift into a shortage" with scenarios {
   flights = ["F1,jet,A1,06:00,,06:35", "F2,jet,A2,06:05,,06:55", "F3,jet,A3,07:25,,08:30"]
   tasks = ["jet,unload,15,crew,", "jet,load,20,crew,unload"]
@@ -421,12 +469,80 @@ test "an early flight is held off its gate while one ahead of it has yet to leav
   })
 }
 
+test "a copy of a unit has its base and its shifts, and is made before any is removed"
+    with scenarios {
+  flights = ["F1,jet,A2,06:00,,06:40", "F2,jet,A1,06:10,,07:00", "F3,jet,A2,06:50,,07:20"]
+  tasks = ["jet,fuel,20,truck,"]
+  units = ["T1,truck,Depot,06:00,07:00", "T1,truck,Depot,07:30,"]
+  stdout = """
+    T1#2 (truck, 06:00-07:00, from 07:30): worked 60 min, traveled 16 min
+      06:00-06:07  travel from Depot to A2
+      06:07-06:27  F1 fuel at A2
+      06:27-06:33  travel from A2 to A1
+      06:33-06:53  F2 fuel at A1
+      07:30-07:33  travel from A1 to A2
+      07:33-07:53  F3 fuel at A2
+
+    """
+  with_day(files_of(flights, tasks, units, travel: "Depot,A1,4\nA1,A2,3\nA2,A1,6"), () => {
+    expect run_command("timeline day T1#2 --remove T1 --add truck") == CommandResult { stdout }
+  })
+}
+
 // --- explain ---
 
 test "explain takes a flight's name" with scenarios {
   with_day(one_late_jet(), () => {
     expect run_command("explain day F2").stdout.contains("because F1 arrived at 10:15, not 10:00")
     expect run_command("explain day T1") == refusal("there's no flight called T1")
+  })
+}
+
+test "explain follows a wait for a gate back to what kept the flight ahead there" with scenarios {
+  flights = ["F1,jet,A1,06:00,,06:30", "F2,prop,A1,06:22,,06:32"]
+  tasks = ["jet,fuel,20,truck,", "jet,board,15,,", "prop,wash,10,,"]
+  units = ["T1,truck,A1,,"]
+  stdout = """
+    F2 (prop, gate A1): arrived 06:22 (on time), got its gate 06:35, departed 06:45 (13 min late)
+      Task  Ready  Start  End    With  06:35, 1 min a column
+      wash  06:35  06:35  06:45        ██████████
+
+    8 min: two flights need gate A1
+      F2 waited for gate A1, which F1 had until 06:35
+
+    5 min: fuel can't overlap board on the jet
+      F2 waited for gate A1, which F1 had until 06:35
+        because F1 board couldn't overlap F1 fuel until 06:20
+
+    """
+  with_day(files_of(flights, tasks, units, ["jet,board,fuel"], "A1,A2,0"), () => {
+    expect run_command("explain day F2") == CommandResult { stdout }
+  })
+}
+
+test "explain shows each route by which a cause came" with scenarios {
+  flights = ["F1,prop,A1,05:55,,08:00", "F2,prop,A2,06:22,,08:00", "F3,jet,A3,06:00,,06:28"]
+  tasks = [
+    "jet,unload,10,crew,", "jet,clean,10,,unload", "jet,load,10,crew,clean", "prop,load,10,crew,",
+  ]
+  units = ["C1,crew,A1,,"]
+  stdout = """
+    F3 (jet, gate A3): arrived 06:00 (on time), departed 06:42 (14 min late)
+      Task    Ready  Start  End    With  06:00, 2 min a column
+      unload  06:00  06:05  06:15  C1    ··█████       |
+      clean   06:15  06:15  06:25               █████  |
+      load    06:25  06:32  06:42  C1                ··|·█████
+
+    12 min: crew shortage
+      5 min: F3 unload waited for C1, which was on F1 load until 06:05
+      7 min: F3 load waited for C1, which was on F2 load until 06:32
+
+    2 min: too little ground time scheduled for F3
+      F3 was given 28 min for 30 min of tasks
+
+    """
+  with_day(files_of(flights, tasks, units, travel: "A1,A2,0\nA2,A3,0"), () => {
+    expect run_command("explain day F3") == CommandResult { stdout }
   })
 }
 
@@ -500,6 +616,34 @@ test "compare sets a day beside another, or beside itself with one more truck" w
     expect run_command("compare punctual day").stdout.ends_with("both: 26 min more delay.\n")
     expect run_command("compare day --remove T1").exit_code == 1
     expect run_command("compare day") == refusal("compare needs a second day, --add or --remove")
+  })
+}
+
+test "compare matches flights by name, and leaves out those that don't depart in both"
+    with scenarios {
+  flights = ["F1,jet,A1,06:00,06:05,06:20", "F2,jet,A2,07:00,07:30,07:20", "F3,jet,A1,05:00,,05:30"]
+  others = ["F4,jet,A1,05:00,,05:18", "F2,jet,A2,07:00,07:30,07:20", "F1,jet,A1,06:00,06:09,06:20"]
+  tasks = ["jet,fuel,20,truck,"]
+  stdout = """
+    Flight  Before   After  Change
+    F1           5       9      +4
+    F2          30   never
+    F3           0  absent
+    F4      absent       2
+
+    Root cause                               Before  After  Change
+    late arrival of F2                           30      0     -30
+    late arrival of F1                            5      9      +4
+    too little ground time scheduled for F4       0      2      +2
+
+    Before: 3 flights: 1 on time, 2 late. Total delay: 35 min.
+    After:  3 flights: 0 on time, 2 late, 1 never departed. Total delay: 11 min.
+    Over the 1 flight that departed in both: 4 min more delay.
+
+    """
+  with_day(files_of(flights, tasks, ["T1,truck,A1,,"], travel: "A1,A2,0"), () => {
+    save_files("other", files_of(others, tasks, ["T1,truck,A1,,07:00"], travel: "A1,A2,0"))
+    expect run_command("compare day other") == CommandResult { exit_code: 1, stdout }
   })
 }
 
@@ -591,6 +735,33 @@ test "a reader that goes away ends the tool with 141" with scenarios {
   })
 }
 
+test "a spreadsheet's export is read, whatever the order and the case of its headings"
+    with scenarios {
+  rows = [
+    "Gate,Flight,Notes,Aircraft,DUE_IN,Due_Out,Actual_In",
+    ",,,,,,",
+    `A1, F1 ,"full, two wheelchairs",jet,6:00,6:20,`,
+  ]
+  tasks = ["jet,fuel,20,truck,", "jet,board,5,,"]
+  others = files_of([], tasks, ["T1,truck,Depot,06:00,"], ["jet,fuel,board"], "Depot,A1,5")
+  stdout = """
+    Flight  Aircraft  Gate  Due in  Arrived  Due out  Departed  Delay
+    F1      jet       A1    06:00   06:00    06:20    06:25         5
+
+    Flight  Delay  Share  Root cause
+    F1          5      5  truck travel time
+
+    Root cause         Minutes  Flights
+    truck travel time        5        1
+
+    1 flight: 0 on time, 1 late. Total delay: 5 min.
+
+    """
+  with_day(Files { ..others, flights: "{rows.join("\r\n")}\r\n" }, () => {
+    expect run_command("run day") == CommandResult { stdout }
+  })
+}
+
 test "a missing or mistaken file is refused" with scenarios {
   with_day(one_late_jet(), () => {
     expect run_command("run nowhere") == refusal("nowhere/flights.csv: no such file or folder")
@@ -598,6 +769,17 @@ test "a missing or mistaken file is refused" with scenarios {
     expect run_command("run typo")
       == refusal("typo/flights.csv, line 2: the gate Z isn't in travel.csv")
   })
+}
+
+test "tasks that follow each other in a circle are refused" with scenarios {
+  tasks = ["jet,fuel,20,truck,board", "jet,board,5,,fuel"]
+  with_day(
+    files_of(["F1,jet,A1,06:00,,06:30"], tasks, ["T1,truck,A1,,"], travel: "A1,A2,0"),
+    () => {
+      reason = "the order is circular: fuel after board after fuel"
+      expect run_command("run day") == refusal("day/tasks.csv, line 2: {reason}")
+    },
+  )
 }
 
 test "an arrival that's 20 hours late is refused, as a slip at midnight" with scenarios {
