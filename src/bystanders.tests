@@ -1,23 +1,16 @@
 // Tests that a unit which can play no part in a flight's day changes none of its shares.
 import random
-import ./blame
-import ./cause { Cause }
 import ./day { Day, Flight }
 import ./dispatch
 import ./replay
 import ./roster { Shift, Unit }
-import ./samples { choppy_day, random_day, with_returns, with_slots }
+import ./samples { tangled_day, with_returns, with_slots }
+import ./shares { printed_shares }
 
-fn tangled_day(seed: u32) -> Day {
-  day = if seed % 2 == 0 { random_day(seed) } else { choppy_day(seed) }
+// A tangled day, which one time in three has returns and slots too.
+fn mixed_day(seed: u32) -> Day {
+  day = tangled_day(seed)
   if seed % 3 == 0 { with_slots(with_returns(day, seed), seed) } else { day }
-}
-
-// What's printed of each late flight.
-fn shares(day: Day) -> List<List<(Cause, Int)>> {
-  played = dispatch.play(day)
-  traced = blame.trace(day, played)
-  played.late_flights(day).map(id => traced.delay(id).ranked())
 }
 
 fn last_departure(day: Day) -> Int {
@@ -61,18 +54,19 @@ test "a unit changes no share if it starts after all have left, or can't fit any
   set_time_limit(120s)
   bystander = each(Bystander.all)
   for seed in u32(0)..2000 {
-    day = tangled_day(seed)
+    day = mixed_day(seed)
 
     // A flight that never departs may have work for an evening unit.
     if bystander != :short_shift and not dispatch.play(day).is_complete() { continue }
-    expect (seed, shares(with_bystanders(day, bystander, seed))) == (seed, shares(day))
+    expect (seed, printed_shares(with_bystanders(day, bystander, seed)))
+      == (seed, printed_shares(day))
   }
 }
 
 test "an evening unit changes no morning share, though it has an evening flight to work on" {
   set_time_limit(120s)
   for seed in u32(0)..2000 {
-    day = tangled_day(seed)
+    day = mixed_day(seed)
     if not dispatch.play(day).is_complete() { continue }
     var longer = with_bystanders(day, :evening, seed)
     longer.flights.push(Flight {
@@ -83,6 +77,6 @@ test "an evening unit changes no morning share, though it has an evening flight 
       slot: none,
     })
 
-    expect (seed, shares(longer)) == (seed, shares(day))
+    expect (seed, printed_shares(longer)) == (seed, printed_shares(day))
   }
 }

@@ -1,7 +1,5 @@
 import ./clock
-import ./samples { day_of, random_day, slices, with_returns }
-
-const fuel = "jet,fuel,20,truck,"
+import ./samples { Earliness, day_of, fuel, random_day, slices, with_returns }
 
 // Each job as "FLIGHT TASK START UNITS", in the order of booking.
 fn jobs(day: Day) -> List<Text> {
@@ -203,8 +201,6 @@ test "a job starts as soon as the last thing that it needs is there" (seed: u32)
 fn docked_first(played: Schedule, one: FlightId, other: FlightId) -> Bool {
   played.turns[one].docked is some(time) and time < (played.turns[other].docked else (time + 1))
 }
-
-type Earliness = Int where 0 <= it <= 60
 
 // The flights share two gates, and their times are rounded so that many tie.
 test "coming in early never changes which flight has a gate first" (

@@ -5,7 +5,7 @@ import ./day { Day, FlightId }
 import ./dispatch
 import ./plan { TaskId }
 import ./roster { UnitId }
-import ./samples { choppy_day, random_day, with_returns, with_slots }
+import ./samples { Earliness, choppy_day, random_day, with_returns, with_slots }
 
 // Every drawn day is over between these times, and none has a longer trip.
 const first_minute = 9 * 60
@@ -157,8 +157,6 @@ test "the dispatcher plays a day as the plain rules do" (seed: u32) {
   expect_same_as_model(random_day(seed))
   expect_same_as_model(choppy_day(seed))
 }
-
-type Earliness = Int where 0 <= it <= 60
 
 test "so it does when aircraft come back, and others come early to their gates" (
   seed: u32,

@@ -1,25 +1,12 @@
 // Tests the blame for lateness that an aircraft brings back.
 import random
-import ./blame
 import ./cause { Cause }
 import ./day { Day, Flight, FlightId, Previous }
 import ./dispatch
 import ./replay
 import ./roster { Shift }
-import ./samples { choppy_day, day_of, random_day, slices, with_returns }
-
-const tasks = ["jet,fuel,20,truck,", "glider,wash,20,,"]
-const truck = "T1,truck,A,,"
-
-// The causes of the last flight's delay, with the largest first.
-fn causes_on(day: Day) -> Text {
-  delay = blame.trace(day, dispatch.play(day)).delay(FlightId(day.flights.size - 1))
-  delay.ranked().map(((cause, minutes)) => "{minutes} {cause.describe(day)}").join(", ")
-}
-
-fn causes(flights: [Str], units: [Str] = [truck]) -> Text {
-  causes_on(day_of(flights, tasks, units))
-}
+import ./samples { Lateness, day_of, jets_and_gliders, slices, tangled_day, truck, with_returns }
+import ./shares { minutes_by_cause, ranked_causes }
 
 // F1 leaves 20 min late: 15 for its own arrival, and then 5 for the truck that F0 took.
 test "slack in the gap absorbs the earliest holdups first" {
@@ -33,36 +20,40 @@ test "slack in the gap absorbs the earliest holdups first" {
     "F1,jet,A,06:00,06:15,06:20,,",
     "F2,jet,A,08:00,,08:20,F1,{away}",
   ]
-  expect causes(slices(flights)) == expected
+  expect ranked_causes(jets_and_gliders(slices(flights))) == expected
 }
 
 test "too little ground time comes back only if the departure waited for a task that doesn't fit" {
   flights = ["F1,jet,A,06:00,,06:25,,", "F2,jet,B,08:00,,08:30,F1,"]
   work = ["jet,clean,30,,", "jet,fuel,5,truck,"]
-  expect causes_on(day_of(flights, work, [truck])) == "5 too little ground time scheduled for F1"
-  expect causes_on(day_of(flights, work, ["T1,truck,A,06:40,"])) == "20 no truck on shift"
+  expect ranked_causes(day_of(flights, work, [truck]))
+    == "5 too little ground time scheduled for F1"
+  expect ranked_causes(day_of(flights, work, ["T1,truck,A,06:40,"])) == "20 no truck on shift"
 }
 
 const late_jet = "F1,jet,A,06:00,06:10,06:20,,"
 
 test "lateness that came back keeps its blame if it cost a shift, and only then" {
   flights = [late_jet, "F2,jet,A,08:00,,08:20,F1,"]
-  expect causes(flights, ["T1,truck,A,,08:25", "T1,truck,A,08:40,"])
+  expect ranked_causes(jets_and_gliders(flights, ["T1,truck,A,,08:25", "T1,truck,A,08:40,"]))
     == "30 no truck on shift, 10 late arrival of F1"
-  expect causes(flights, ["T1,truck,A,,08:15", "T1,truck,A,08:40,"]) == "40 no truck on shift"
+  expect ranked_causes(jets_and_gliders(flights, ["T1,truck,A,,08:15", "T1,truck,A,08:40,"]))
+    == "40 no truck on shift"
 }
 
 test "lateness that came back keeps its blame if it cost a turn at the gate, and only then" {
   back = "F2,jet,B,08:00,,08:20,F1,"
-  expect causes([late_jet, "G1,glider,B,08:05,,08:25,,", back])
+  expect ranked_causes(jets_and_gliders([late_jet, "G1,glider,B,08:05,,08:25,,", back]))
     == "15 two flights need gate B, 10 late arrival of F1"
-  expect causes([late_jet, "G1,glider,B,07:55,,08:25,,", back]) == "25 two flights need gate B"
+  expect ranked_causes(jets_and_gliders([late_jet, "G1,glider,B,07:55,,08:25,,", back]))
+    == "25 two flights need gate B"
 }
 
 test "lateness that came back and only swapped two places at a gate isn't blamed by those behind" {
   queue = ["G0,glider,B,07:50,,08:30,,", "G1,glider,B,08:05,,08:25,,", "F2,jet,B,08:00,,08:20,F1,"]
-  expect causes([late_jet] + queue).contains("10 late arrival of F1")
-  expect causes([late_jet] + queue + ["G2,glider,B,08:20,,08:40,,"]) == "50 two flights need gate B"
+  expect ranked_causes(jets_and_gliders([late_jet] + queue)).contains("10 late arrival of F1")
+  expect ranked_causes(jets_and_gliders([late_jet] + queue + ["G2,glider,B,08:20,,08:40,,"]))
+    == "50 two flights need gate B"
 }
 
 // F1 holds F0 up, and both come back to one gate or to one truck.
@@ -73,7 +64,7 @@ test "a cause that reaches a flight in two ways counts once" {
     "F2,jet,A,08:00,,08:20,F1,",
     "F3,jet,{each("A", "B")},08:15,,08:35,F0,",
   ]
-  expect causes(slices(flights)).starts_with("10 late arrival of F1, 5 ")
+  expect ranked_causes(jets_and_gliders(slices(flights))).starts_with("10 late arrival of F1, 5 ")
 }
 
 // The crew's 5 min cost F1 the truck's first shift, and without them F2 would be in time for the
@@ -82,18 +73,23 @@ test "lateness that came back keeps its blame for a shift, however few its own m
   flights = ["F1,jet,A,06:00,,06:30,,", "F2,jet,A,08:00,,08:30,F1,"]
   work = ["jet,unload,10,crew,", "jet,fuel,20,truck,unload"]
   units = ["R1,crew,A,06:05,", "T1,truck,A,,06:30", "T1,truck,A,06:40,08:40", "T1,truck,A,09:10,"]
-  expect causes_on(day_of(flights, work, units)) == "55 no truck on shift, 5 no crew on shift"
+  expect ranked_causes(day_of(flights, work, units)) == "55 no truck on shift, 5 no crew on shift"
 }
 
 // Having T2 on shift would help F2, but having F1 back on time wouldn't.
 test "lateness that came back and made no difference isn't blamed for what its cause does later" {
   flights = ["F1,jet,A,06:00,,06:20,,", "F3,jet,B,07:55,,09:00,,", "F2,jet,A,08:00,,08:20,F1,"]
-  expect causes(flights, ["T1,truck,A,06:10,", "T2,truck,A,12:00,"]) == "15 truck shortage"
+  expect ranked_causes(jets_and_gliders(flights, ["T1,truck,A,06:10,", "T2,truck,A,12:00,"]))
+    == "15 truck shortage"
 }
 
 // F3 takes the truck at 08:05, and F2's aircraft can't be back until 08:10.
 fn causes_with_actual_in(time: Str) -> Text {
-  causes([late_jet, "F3,jet,B,08:05,,09:00,,", "F2,jet,A,08:00,{time},08:20,F1,"])
+  ranked_causes(jets_and_gliders([
+    late_jet,
+    "F3,jet,B,08:05,,09:00,,",
+    "F2,jet,A,08:00,{time},08:20,F1,",
+  ]))
 }
 
 test "an actual_in that ties with the aircraft keeps the blame for a lost turn" {
@@ -105,23 +101,10 @@ test "the wait takes the blame if the aircraft or the actual_in alone would have
   expect causes_with_actual_in(each("08:07", "08:12")) == "25 truck shortage"
 }
 
-// Each flight's minutes by cause. It's empty for one that never departs.
-fn shares(day: Day) -> List<Map<Cause, Int>> {
-  played = dispatch.play(day)
-  traced = blame.trace(day, played)
-  day.flight_ids().map(id => {
-    if played.turns[id].departed is none { Map<Cause, Int>() } else { traced.delay(id).by_cause() }
-  })
-}
-
-fn tangled_day(seed: u32) -> Day {
-  if seed % 2 == 0 { random_day(seed) } else { choppy_day(seed) }
-}
-
 test "shares add up, and lateness that came back is never a new root cause" (seed: u32) {
   day = with_returns(tangled_day(seed), seed)
   played = dispatch.play(day)
-  for at, by_cause in shares(day) {
+  for at, by_cause in minutes_by_cause(day) {
     expect by_cause.values().sum() == (played.delay(day, FlightId(at)) else 0)
     for cause, minutes in by_cause {
       :late_arrival(late) = cause else continue
@@ -147,9 +130,9 @@ test "once every late return is typed in by hand, naming its previous flight cha
     day.flights[at].actual_in = turn.arrived else panic("it left")
   }
 
-  linked = shares(day)
+  linked = minutes_by_cause(day)
   for edit flight in day.flights { flight.previous = none }
-  expect linked == shares(day)
+  expect linked == minutes_by_cause(day)
 }
 
 // The first flight is held for an aircraft that doesn't leave until the evening. No other is at its
@@ -165,9 +148,9 @@ test "an early flight that's held off its gate until its due_in is blamed as if 
     previous = Previous { flight: FlightId(day.flights.size), away: 1 }
     day.flights.push(Flight { ..first, due_in: 60, actual_in: 1200, due_out: 90 })
     day.flights.push(Flight { ..first, due_in: 120, actual_in: 120, due_out: 150, previous })
-    on_time = shares(day)
+    on_time = minutes_by_cause(day)
     day.flights[0].actual_in -= 30
-    expect shares(day) == on_time
+    expect minutes_by_cause(day) == on_time
   }
 }
 
@@ -195,12 +178,12 @@ fn add_night_flight(edit day: Day, seed: u32, late: Int, units_start: Int) -> Fl
 // name.
 fn shares_by_hand(day: Day, back: FlightId) -> (Cause, List<Map<Cause, Int>>)? {
   played = dispatch.play(day)
-  [(cause, _)] =
-    shares(day)[day.flights.size - 1].map((each, minutes) => (each, minutes)) else return none
+  [(cause, _)] = minutes_by_cause(day)[day.flights.size - 1].map((each, minutes) => (each, minutes))
+    else return none
   var typed = copy day
   typed.flights[back].previous = none
   typed.flights[back].actual_in = played.arrival(back)
-  renamed = shares(typed).map(by_cause => {
+  renamed = minutes_by_cause(typed).map(by_cause => {
     var minutes = Map<Cause, Int>()
     for each, share in by_cause {
       minutes.get_or_insert(if each == :late_arrival(back) { cause } else { each }, 0) += share
@@ -212,8 +195,6 @@ fn shares_by_hand(day: Day, back: FlightId) -> (Cause, List<Map<Cause, Int>>)? {
   (cause, renamed)
 }
 
-type Lateness = Int where 1 <= it <= 60
-
 test "a late arrival that comes back travels on just as the return's own would" (
   seed: u32,
   late: Lateness,
@@ -221,7 +202,7 @@ test "a late arrival that comes back travels on just as the return's own would" 
   var day = tangled_day(seed)
   back = add_night_flight(edit day, seed, late, units_start: 0)
   (:late_arrival(_), expected) = shares_by_hand(day, back) else return
-  expect shares(day) == expected
+  expect minutes_by_cause(day) == expected
 }
 
 test "a slot that comes back travels on just as the return's own late arrival would" (
@@ -235,7 +216,7 @@ test "a slot that comes back travels on just as the return's own late arrival wo
   day.flights[night].slot = day.flights[night].due_out + late
   (:slot(_), expected) =
     shares_by_hand(day, back) else panic("only its slot holds the night flight")
-  expect shares(day) == expected
+  expect minutes_by_cause(day) == expected
 }
 
 // README.md quotes these figures. Such a cause can hold the day up afresh as well, so it isn't
@@ -251,7 +232,7 @@ test "other causes that come back seldom reach other flights than the return's o
       continue
     }
 
-    for at, by_cause in shares(day)[..day.flights.size - 1] {
+    for at, by_cause in minutes_by_cause(day)[..day.flights.size - 1] {
       if by_hand[at].has(cause) { expected += 1 }
       if by_hand[at].has(cause) and not by_cause.has(cause) { missing += 1 }
       if by_cause.has(cause) and not by_hand[at].has(cause) { extra += 1 }

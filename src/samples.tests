@@ -7,8 +7,16 @@ import ./dispatch
 import ./plan { TaskId }
 import ./roster { Shift, Unit }
 
+// The minutes by which a drawn flight comes in late, or early.
+pub type Lateness = Int where 1 <= it <= 60
+pub type Earliness = Int where 0 <= it <= 60
+
 // Three gates with no travel time between them.
 pub const side_by_side = "A,B,0\nB,C,0"
+
+// A task, and a unit that can do it all day.
+pub const fuel = "jet,fuel,20,truck,"
+pub const truck = "T1,truck,A,,"
 
 // Puts each file's header above its rows. The flights all have the same optional columns: none,
 // slot, previous and away, or all three.
@@ -38,6 +46,11 @@ pub fn day_of(
   travel: Str = side_by_side,
 ) -> Day {
   day.parse(files_of(flights, tasks, units, exclusions, travel))
+}
+
+// Each turn takes 20 min. A jet needs a truck for it, and a glider needs nothing.
+pub fn jets_and_gliders(flights: [Str], units: [Str] = [truck]) -> Day {
+  day_of(flights, [fuel, "glider,wash,20,,"], units)
 }
 
 // A small, crowded day that has every kind of holdup. It all begins between 09:00 and 12:00.
@@ -111,10 +124,14 @@ pub fn choppy_day(seed: u32) -> Day {
   day
 }
 
-// A choppy or a random day, with four times the flights and up to four times the units.
+// A random day or a choppy one, by turns.
+pub fn tangled_day(seed: u32) -> Day {
+  if seed % 2 == 0 { random_day(seed) } else { choppy_day(seed) }
+}
+
+// A tangled day with four times the flights and up to four times the units.
 pub fn busy_day(seed: u32) -> Day {
-  var day = if seed % 2 == 0 { random_day(seed) } else { choppy_day(seed) }
-  var rng = random.new(seed ^ 8)
+  var day = tangled_day(seed), rng = random.new(seed ^ 8)
   (flights, units) = (copy day.flights, copy day.roster.units)
   for _ in 0..3 {
     for flight in flights {

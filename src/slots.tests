@@ -1,23 +1,10 @@
 // Tests the blame on days when flights have slots.
 import ./blame
-import ./day { Day, FlightId }
 import ./dispatch
 import ./replay
-import ./samples { choppy_day, day_of, random_day, slices, with_returns, with_slots }
+import ./samples { day_of, jets_and_gliders, slices, tangled_day, with_returns, with_slots }
+import ./shares { ranked_causes }
 import ./summary
-
-const tasks = ["jet,fuel,20,truck,", "glider,wash,20,,"]
-const truck = "T1,truck,A,,"
-
-// The causes of the last flight's delay, with the largest first.
-fn causes_on(day: Day) -> Text {
-  delay = blame.trace(day, dispatch.play(day)).delay(FlightId(day.flights.size - 1))
-  delay.ranked().map(((cause, minutes)) => "{minutes} {cause.describe(day)}").join(", ")
-}
-
-fn causes(flights: [Str], units: [Str] = [truck]) -> Text {
-  causes_on(day_of(flights, tasks, units))
-}
 
 // F1's work ends at 10:35. F2 waits for its gate, or is its return.
 test "the later of a slot and the work gets the whole delay, and the work wins a tie" {
@@ -28,25 +15,32 @@ test "the later of a slot and the work gets the whole delay, and the work wins a
     ("10:36", "16 departure slot of F1"),
   )
   first = "F1,jet,A,10:00,10:15,10:20,,,{slot}"
-  expect causes([first]) == expected
-  expect causes([first, each("F2,jet,A,10:20,,10:40,,,", "F2,jet,B,12:00,,12:20,F1,,")]) == expected
+  expect ranked_causes(jets_and_gliders([first])) == expected
+  expect ranked_causes(jets_and_gliders([
+    first,
+    each("F2,jet,A,10:20,,10:40,,,", "F2,jet,B,12:00,,12:20,F1,,"),
+  ])) == expected
 }
 
 test "what held up a task still reaches others through its unit, though a slot outlasted it" {
-  expect causes(["F1,jet,A,10:00,10:15,10:20,11:00", "F2,jet,B,10:20,,10:40,"])
-    == "15 late arrival of F1"
+  expect ranked_causes(jets_and_gliders([
+    "F1,jet,A,10:00,10:15,10:20,11:00", "F2,jet,B,10:20,,10:40,",
+  ])) == "15 late arrival of F1"
 }
 
 test "a short ground time gets no blame, from any flight, if the slot outlasted the work" {
   first = "F1,jet,A,10:00,,10:15,,,10:35"
-  expect causes([first]) == "20 departure slot of F1"
-  expect causes([first, each("F2,jet,A,10:15,,10:35,,,", "F2,jet,B,12:00,,12:20,F1,,")])
-    == "20 departure slot of F1"
-  expect causes(["F1,jet,A,10:00,09:50,10:15,10:20"]) == "5 departure slot of F1"
+  expect ranked_causes(jets_and_gliders([first])) == "20 departure slot of F1"
+  expect ranked_causes(jets_and_gliders([
+    first,
+    each("F2,jet,A,10:15,,10:35,,,", "F2,jet,B,12:00,,12:20,F1,,"),
+  ])) == "20 departure slot of F1"
+  expect ranked_causes(jets_and_gliders(["F1,jet,A,10:00,09:50,10:15,10:20"]))
+    == "5 departure slot of F1"
 }
 
 test "the part of a wait for a gate that was coming anyway isn't the slot's" {
-  expect causes(["F1,jet,A,10:00,,10:30,10:50", "F2,jet,A,10:25,,10:45,"])
+  expect ranked_causes(jets_and_gliders(["F1,jet,A,10:00,,10:30,10:50", "F2,jet,A,10:25,,10:45,"]))
     == "20 departure slot of F1, 5 two flights need gate A"
 }
 
@@ -54,7 +48,7 @@ test "a flight's own slot takes over from another's only if it outlasts the work
   (slot, expected) =
     each(("11:10", "20 departure slot of F1"), ("11:11", "21 departure slot of F2"))
   flights: List<Text> = ["F1,jet,A,10:00,,10:30,10:50", "F2,jet,A,10:30,,10:50,{slot}"]
-  expect causes(slices(flights)) == expected
+  expect ranked_causes(jets_and_gliders(slices(flights))) == expected
 }
 
 // G1 keeps F2 off the gate for 10 min.
@@ -62,16 +56,19 @@ const held_glider = "G1,glider,A,09:30,,10:00,10:10"
 const next_jet = "F2,jet,A,10:00,,10:20,"
 
 test "a slot keeps its blame if it cost another flight a shift, and only then" {
-  expect causes([held_glider, next_jet], ["T1,truck,A,,10:25", "T1,truck,A,10:40,"])
-    == "30 no truck on shift, 10 departure slot of G1"
-  expect causes([held_glider, next_jet], ["T1,truck,A,,10:15", "T1,truck,A,10:40,"])
-    == "40 no truck on shift"
+  expect ranked_causes(
+    jets_and_gliders([held_glider, next_jet], ["T1,truck,A,,10:25", "T1,truck,A,10:40,"])
+  ) == "30 no truck on shift, 10 departure slot of G1"
+  expect ranked_causes(
+    jets_and_gliders([held_glider, next_jet], ["T1,truck,A,,10:15", "T1,truck,A,10:40,"])
+  ) == "40 no truck on shift"
 }
 
 test "a slot keeps its blame if it cost another flight its turn, and only then" {
-  expect causes([held_glider, "F3,jet,B,10:05,,11:00,", next_jet])
+  expect ranked_causes(jets_and_gliders([held_glider, "F3,jet,B,10:05,,11:00,", next_jet]))
     == "15 truck shortage, 10 departure slot of G1"
-  expect causes([held_glider, "F3,jet,B,09:55,,11:00,", next_jet]) == "15 truck shortage"
+  expect ranked_causes(jets_and_gliders([held_glider, "F3,jet,B,09:55,,11:00,", next_jet]))
+    == "15 truck shortage"
 }
 
 // G1's work ends at 10:10. F2 has to be at the gate by 10:05 for the truck's first shift.
@@ -81,14 +78,16 @@ test "a late arrival gets no blame for a shift that the slot would have lost any
     ("10:06", "40 no truck on shift"),
   )
   flights: List<Text> = ["G1,glider,A,09:40,09:50,10:00,{slot}", next_jet]
-  expect causes(slices(flights), ["T1,truck,A,,10:25", "T1,truck,A,10:40,"]) == expected
+  expect ranked_causes(jets_and_gliders(slices(flights), [
+    "T1,truck,A,,10:25", "T1,truck,A,10:40,",
+  ])) == expected
 }
 
 // The slot's 10 min cost F2 the crew's first shift, and that cost it the truck's.
 test "a slot keeps its blame for a shift, however few its own minutes are" {
   work = ["jet,unload,10,crew,", "jet,fuel,10,truck,unload", "glider,wash,20,,"]
   units = ["R1,crew,A,,10:15", "R1,crew,A,10:40,", "T1,truck,A,,10:40", "T1,truck,A,11:00,"]
-  expect causes_on(day_of([held_glider, next_jet], work, units))
+  expect ranked_causes(day_of([held_glider, next_jet], work, units))
     == "30 no crew on shift, 10 departure slot of G1, 10 no truck on shift"
 }
 
@@ -101,11 +100,8 @@ test "a lost turn at the gate gets no blame for a shift that the other's slot wo
   ]
   (pause, is_blamed) = each(("11:19", false), ("11:20", true))
   shifts: List<Text> = ["T1,truck,A,,{pause}", "T1,truck,A,12:00,"]
-  expect causes(flights, slices(shifts)).contains("late arrival of G2") == is_blamed
-}
-
-fn tangled_day(seed: u32) -> Day {
-  if seed % 2 == 0 { random_day(seed) } else { choppy_day(seed) }
+  expect ranked_causes(jets_and_gliders(flights, slices(shifts))).contains("late arrival of G2")
+    == is_blamed
 }
 
 // Each flight gets a gate of its own, so a slot can't hold up any other.

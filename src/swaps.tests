@@ -5,25 +5,16 @@ import ./dispatch
 import ./replay
 import ./samples { day_of, day_of_swaps, day_of_trips, slices }
 import ./schedule { Schedule }
-
-// The causes of each flight's delay, with the largest first.
-fn causes(day: Day) -> List<Text> {
-  traced = blame.trace(day, dispatch.play(day))
-  day.flight_ids().map(id => {
-    traced.delay(id)
-      .ranked()
-      .map(((cause, minutes)) => "{minutes} {cause.describe(day)}")
-      .join(", ")
-  })
-}
+import ./shares { ranked_causes_of_each }
 
 // Board can't overlap either of the truck's tasks, so the three take 45 min in any order.
 test "a shift that only changed which of a pair went first gets no blame" {
   (board, water) = ("jet,board,20,,", "jet,water,5,truck,")
   tasks = each(["jet,fuel,20,truck,", board, water], ["jet,fuel,20,truck,", water, board])
   pairs = ["jet,fuel,board", "jet,board,water"]
-  expect causes(day_of(["F1,jet,A,06:00,,06:25"], tasks, ["T1,truck,A,06:15,"], pairs))
-    == ["20 fuel can't overlap board on the jet"]
+  expect ranked_causes_of_each(
+    day_of(["F1,jet,A,06:00,,06:25"], tasks, ["T1,truck,A,06:15,"], pairs)
+  ) == ["20 fuel can't overlap board on the jet"]
 }
 
 // F1 comes at 06:15, so its fuel keeps its unload from having the crew before its clean does.
@@ -35,22 +26,24 @@ fn day_with_swap(second: Str, more_tasks: [Str] = [], due_out: Str = "06:40") ->
 }
 
 test "a harmless swap isn't blamed by the next flight for the gate or the crew, or by the return" {
-  shares = "20 no crew on shift, 15 crew shortage"
-  expect causes(day_with_swap("F2,prop,A,06:40,,06:50,,", ["prop,wash,10,,"])) == [shares, shares]
+  ahead = "20 no crew on shift, 15 crew shortage"
+  expect ranked_causes_of_each(day_with_swap("F2,prop,A,06:40,,06:50,,", ["prop,wash,10,,"]))
+    == [ahead, ahead]
 
   // The return has a shortage of its own, and the slack for it.
-  expect causes(day_with_swap("F2,jet,B,09:00,,09:45,F1,"))
-    == [shares, "25 crew shortage, 10 no crew on shift"]
+  expect ranked_causes_of_each(day_with_swap("F2,jet,B,09:00,,09:45,F1,"))
+    == [ahead, "25 crew shortage, 10 no crew on shift"]
 
   // F1 itself is on time.
-  expect causes(day_with_swap("F2,prop,B,07:01,,07:11,,", ["prop,wash,10,crew,"], "07:15"))
-    == ["", "14 no crew on shift"]
+  expect ranked_causes_of_each(
+    day_with_swap("F2,prop,B,07:01,,07:11,,", ["prop,wash,10,crew,"], "07:15")
+  ) == ["", "14 no crew on shift"]
 }
 
 // On time, F1's water would have been done with the truck by 07:00.
 test "a swap that was harmless to its own flight is blamed by one that it kept from a truck" {
   tasks = ["jet,water,15,truck,unload", "prop,water,10,truck,"]
-  expect causes(day_with_swap("F2,prop,B,07:01,,07:11,,", tasks)) == [
+  expect ranked_causes_of_each(day_with_swap("F2,prop,B,07:01,,07:11,,", tasks)) == [
     "20 no crew on shift, 15 crew shortage",
     "10 no crew on shift, 3 late arrival of F1, 1 unload can't overlap fuel on the jet",
   ]
@@ -63,7 +56,7 @@ fn has_tasks_that_end_together(played: Schedule) -> Bool {
 
 // The causes that a flight blames, though it would leave no sooner without them, whatever order the
 // work then took. Those that its departure really waited for are left out.
-fn idle_shares(day: Day, id: FlightId) -> List<Text> {
+fn idle_in_any_order(day: Day, id: FlightId) -> List<Text> {
   played = dispatch.play(day)
   if has_tasks_that_end_together(played) { return [] }
   delay = blame.trace(day, played).delay(id)
@@ -85,7 +78,7 @@ test "a flight on its own blames no holdup without which it would leave no soone
     var lone = day_of_swaps(seed)
     lone.flights.truncate(1)
     for day in [lone, day_of_trips(seed)] {
-      idle.append(idle_shares(day, FlightId(0)).map(each => "{seed} {each}"))
+      idle.append(idle_in_any_order(day, FlightId(0)).map(each => "{seed} {each}"))
     }
   }
 
@@ -98,7 +91,7 @@ test "nor does the next flight for its gate or its crew" {
   set_time_limit(120s)
   var idle = List<Text>()
   for seed in u32(0)..4000 {
-    idle.append(idle_shares(day_of_swaps(seed), FlightId(1)).map(each => "{seed} {each}"))
+    idle.append(idle_in_any_order(day_of_swaps(seed), FlightId(1)).map(each => "{seed} {each}"))
   }
 
   expect idle == []
