@@ -7,7 +7,7 @@ import ./day { Day, Flight, FlightId, PlanId, Previous }
 import ./dispatch
 import ./plan { Plan, Task, TaskId }
 import ./replay
-import ./roster { KindId, Shift, Unit, UnitId }
+import ./roster { KindId, Shift, Unit }
 import ./samples { day_of, random_day, slices, with_pair, with_returns, with_slots }
 import ./schedule { Schedule }
 
@@ -120,30 +120,6 @@ fn spoil(edit day: Day, mishap: Mishap, seed: u32) -> List<Cause> {
   }
 }
 
-// Who came before whom at each gate, with each unit and in each of the day's pairs.
-type Rounds {
-  gates: List<FlightId?>,
-  units: Map<UnitId, List<(FlightId, TaskId)>> = Map(),
-  pairs: Set<(FlightId, TaskId, TaskId)> = Set(),
-}
-
-fn rounds_of(day: Day, played: Schedule) -> Rounds {
-  var rounds = Rounds { gates: played.turns.items.map(turn => turn.follows) }
-  for job in played.jobs {
-    for each in job.assignments {
-      rounds.units.get_or_insert(each.unit, []).push((job.flight, job.task))
-    }
-
-    for task in day.task(job.flight, job.task).excludes {
-      if played.job_for(job.flight, task) is some(other) and other.start < job.start {
-        rounds.pairs.add((job.flight, task, job.task))
-      }
-    }
-  }
-
-  rounds
-}
-
 // Counts of late flights: those on days that kept their order, those on days that didn't, and those
 // of the latter that give the mishap no share at all.
 type Tally { in_order: Int = 0, reordered: Int = 0, unblamed: Int = 0 }
@@ -155,7 +131,7 @@ fn Tally.expect_sole_blame(edit self, calm: Day, mishap: Mishap, seed: u32) {
   causes = spoil(edit day, mishap, seed)
   played = dispatch.play(day)
   traced = blame.trace(day, played)
-  is_in_order = rounds_of(calm, played) == rounds_of(calm, dispatch.play(calm))
+  is_in_order = replay.has_same_rounds(calm, dispatch.play(calm), played)
   for flight in played.late_flights(day) {
     blamed = traced.delay(flight).by_cause().keys()
     if is_in_order {
@@ -331,7 +307,7 @@ fn savings(day: Day) -> List<Saving> {
   for suspect in suspects {
     edited = replay.without(day, suspect)
     replayed = dispatch.play(edited)
-    is_in_order = rounds_of(edited, replayed) == rounds_of(edited, played)
+    is_in_order = replay.has_same_rounds(edited, played, replayed)
     for flight in played.late_flights(day) {
       delay = traced.delay(flight)
       saved = delay.total - (replayed.delay(edited, flight) else continue)
@@ -466,7 +442,8 @@ test "naming a pair that changes no timeline doesn't take a late arrival's blame
   for seed in u32(0)..4000 {
     day = day_of_crew_queues(seed)
     kept = kept_with_idle_pairs(day)
-    if rounds_of(day, dispatch.play(day)).units.size == 1 {
+    at_work = dispatch.play(day).jobs.flat_map(job => job.assignments.map(each => each.unit))
+    if Set.of(at_work).size == 1 {
       expect (seed, kept.has(false)) == (seed, false)
       one_unit += kept.size
     } else {

@@ -81,17 +81,29 @@ pub fn changed_nothing(day: Day, played: Schedule, flight: FlightId, cause: Caus
     and is_in_same_order(edited, played, replayed)
 }
 
-// Whether everyone was served in the same order, once the day had been edited.
+// Whether each gate, unit and pair saw the same flights and tasks in the same order, once the day
+// had been edited. A task may have moved to another shift, or passed one that had another unit.
+pub fn has_same_rounds(edited: Day, played: Schedule, replayed: Schedule) -> Bool {
+  order_of(edited, replayed).rounds == order_of(edited, played).rounds
+}
+
+// This is stricter. Each task also kept its shift, and its place in the queue for each kind.
 pub fn is_in_same_order(edited: Day, played: Schedule, replayed: Schedule) -> Bool {
   order_of(edited, replayed) == order_of(edited, played)
 }
 
-// Who came before whom, with no times.
-type Order {
+// Who came before whom at each gate, with each unit and in each of the day's pairs.
+type Rounds {
   gates: List<FlightId?>,
-  queues: Map<KindId, List<(FlightId, TaskId)>>,
-  shifts: Map<(UnitId, Int), List<(FlightId, TaskId)>>,
-  pairs: Set<(FlightId, TaskId, TaskId)>,
+  units: Map<UnitId, List<(FlightId, TaskId)>> = Map(),
+  pairs: Set<(FlightId, TaskId, TaskId)> = Set(),
+}
+
+// The rounds, and who came before whom for each kind of unit and in each shift.
+type Order {
+  rounds: Rounds,
+  queues: Map<KindId, List<(FlightId, TaskId)>> = Map(),
+  shifts: Map<(UnitId, Int), List<(FlightId, TaskId)>> = Map(),
 }
 
 fn order_of(day: Day, played: Schedule) -> Order {
@@ -100,9 +112,10 @@ fn order_of(day: Day, played: Schedule) -> Order {
     if day.flights[ahead].gate == day.flights[id].gate { some(ahead) } else { none }
   })
 
-  var order = Order { gates, queues: Map(), shifts: Map(), pairs: Set() }
+  var order = Order { rounds: Rounds { gates } }
   for job in played.jobs {
     for Assignment { unit, .. } in job.assignments {
+      order.rounds.units.get_or_insert(unit, []).push((job.flight, job.task))
       order.queues.get_or_insert(day.roster.units[unit].kind, []).push((job.flight, job.task))
       shift = day.roster.units[unit].shifts.count(each => each.start <= job.start)
       order.shifts.get_or_insert((unit, shift), []).push((job.flight, job.task))
@@ -110,7 +123,7 @@ fn order_of(day: Day, played: Schedule) -> Order {
 
     for task in day.task(job.flight, job.task).excludes {
       if played.job_for(job.flight, task) is some(other) and other.start < job.start {
-        order.pairs.add((job.flight, task, job.task))
+        order.rounds.pairs.add((job.flight, task, job.task))
       }
     }
   }
