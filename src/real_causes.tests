@@ -1,4 +1,5 @@
-// Tests that a cause which did delay a flight keeps its blame, which is the other half of rule 6.
+// Tests that a cause which did delay a flight keeps its blame. That's one half of rule 6 in
+// NOTES.md, and harmless_causes.tests has the other.
 import random
 import ./blame
 import ./cause { Cause }
@@ -8,7 +9,9 @@ import ./dispatch
 import ./plan { Plan, Task, TaskId }
 import ./replay
 import ./roster { KindId, Shift, Unit }
-import ./samples { day_of, random_day, slices, with_pair, with_returns, with_slots }
+import ./samples {
+  Lateness, choppy_day, day_of, random_day, slices, with_pair, with_returns, with_slots,
+}
 import ./schedule { Schedule }
 
 fn is_due_during(task: Task, other: Task) -> Bool {
@@ -343,6 +346,49 @@ test "with no slack, the one late arrival keeps its blame all down the chain" (
   }
 
   for each in savings(day).filter(saving => saving.is_in_order) { expect each.share >= each.saved }
+}
+
+test "with one truck and no slack, a late flight that would leave sooner on time keeps the blame" (
+  seed: u32,
+  late: Lateness,
+) {
+  var day = choppy_day(seed)
+  day.roster.units.truncate(1)
+  day.plans = [
+    Plan { aircraft: "jet", tasks: [Task { name: "fuel", minutes: 10, needs: [KindId(0)] }] },
+  ]
+  for at in 0..day.flights.size {
+    edit flight = day.flights[at]
+    flight.plan = PlanId(0)
+    flight.actual_in = flight.due_in + if at == 0 { late } else { 0 }
+    flight.due_out = flight.due_in + 10
+  }
+
+  first = FlightId(0)
+  played = dispatch.play(day)
+  punctual = dispatch.play(replay.without(day, :late_arrival(first)))
+  if (punctual.delay(day, first) else panic("it left")) < (played.delay(day, first) else 0) {
+    expect blame.trace(day, played).delay(first).by_cause().has(:late_arrival(first))
+  }
+}
+
+test "a short ground time gets what a later due_out would save, unless a slot held the flight" (
+  seed: u32,
+) {
+  day = each(random_day(seed), with_slots(random_day(seed), seed))
+  played = dispatch.play(day)
+  traced = blame.trace(day, played)
+  for id in played.late_flights(day) {
+    var edited = copy day
+    edit flight = edited.flights[id]
+    flight.due_out = max(flight.due_out, flight.due_in + day.plan_of(id).shortest_turn())
+    replayed = dispatch.play(edited)
+    if not replay.is_in_same_order(edited, played, replayed) { continue }
+    saved = traced.delay(id).total - (replayed.delay(edited, id) else panic("it left"))
+    is_held = day.flights[id].slot is some(slot) and played.end_of_work(id) < slot
+    expect (traced.delay(id).by_cause().get(:short_turn(id)) else 0)
+      == if is_held { 0 } else { saved }
+  }
 }
 
 // Returns how many of the savings there are, and how many of those have no share.
