@@ -7,19 +7,16 @@ again with 200 aircraft that keep coming back, and the staffed day with slots as
 import os
 import random
 import re
-import shutil
 import subprocess
 from collections import defaultdict
 from pathlib import Path
+
+from day_files import clock, write_table
 
 FLIGHTS = 2000
 GATES = 200
 KINDS = ["ramp crew", "cleaning crew", "loader", "fuel truck"]
 EXAMPLE = Path(__file__).resolve().parent.parent / "examples" / "morning"
-
-
-def clock(minutes):
-    return f"{minutes // 60:02}:{minutes % 60:02}"
 
 
 def minutes_of(text):
@@ -39,9 +36,8 @@ def previous_of(number):
 
 def write_day(folder, units_per_kind, has_returns):
     rng = random.Random(1)
-    folder.mkdir()
-    for name in ["tasks.csv", "exclusions.csv"]:
-        shutil.copy(EXAMPLE / name, folder)
+    for name in ["tasks", "exclusions"]:
+        write_table(folder, name, (EXAMPLE / f"{name}.csv").read_text().splitlines())
 
     flights = ["flight,aircraft,gate,due_in,actual_in,due_out" + ",previous,away" * has_returns]
     types = []
@@ -67,7 +63,7 @@ def write_day(folder, units_per_kind, has_returns):
         f"G{a},G{b},{travel(f'G{a}', f'G{b}')}" for a in range(GATES) for b in range(a)
     ]
     for name, rows in [("flights", flights), ("units", units), ("travel", trips)]:
-        (folder / f"{name}.csv").write_text("\n".join(rows) + "\n")
+        write_table(folder, name, rows)
 
 
 def add_slots(folder):
@@ -77,7 +73,7 @@ def add_slots(folder):
     due_outs = [minutes_of(row.split(",")[5]) for row in rows]
     slots = {at: due_outs[at] + rng.randrange(60) for at in range(0, FLIGHTS, 2)}
     rows = [f"{row},{clock(slots[at]) if at in slots else ''}" for at, row in enumerate(rows)]
-    (folder / "flights.csv").write_text("\n".join([f"{header},slot", *rows]) + "\n")
+    write_table(folder, "flights", [f"{header},slot", *rows])
     return slots
 
 

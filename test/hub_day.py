@@ -7,7 +7,8 @@ speed of the machine doesn't matter.
 import os
 import random
 import subprocess
-from pathlib import Path
+
+from day_files import clock, write_table
 
 MOST_TIMES_SLOWER = 20
 TASKS = """
@@ -18,10 +19,6 @@ TASKS = """
     push,4,tug+ramp,board+loadF+loadA+fuel+water+lav+walk""".split()
 PAIRS = "fuel,board fuel,deplane water,lav loadA,fuel walk,loadF unloadF,unloadA cater,unloadF".split()
 TEAM = "ramp ramp ramp ramp loader loader agent agent clean truck cater water lav tug".split()
-
-
-def clock(minutes):
-    return f"{minutes // 60:02}:{minutes % 60:02}"
 
 
 def write_day(folder, flight_count, gates, teams):
@@ -41,7 +38,6 @@ def write_day(folder, flight_count, gates, teams):
             units += [f"{unit},{clock(start)},{clock(rest)}", f"{unit},{clock(rest + 30)},{end}"]
 
     trips = [f"G{gate},G{gate + 1},{int(gate % 8 == 0)}" for gate in range(gates - 1)]
-    Path(folder).mkdir()
     for name, header, rows in [
         ("flights", "flight,aircraft,gate,due_in,actual_in,due_out", flights),
         ("tasks", "aircraft,task,minutes,needs,after", [f"A,{row}" for row in TASKS]),
@@ -49,7 +45,7 @@ def write_day(folder, flight_count, gates, teams):
         ("units", "unit,kind,base,start,end", units),
         ("travel", "from,to,minutes", trips),
     ]:
-        Path(folder, f"{name}.csv").write_text("\n".join([header, *rows]) + "\n")
+        write_table(folder, name, [header, *rows])
 
 
 def cpu_seconds(*arguments):
