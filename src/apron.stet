@@ -18,12 +18,12 @@ pub fn Apron.name(self, place: PlaceId) -> Str { @places[place] }
 
 pub fn Apron.travel(self, from: PlaceId, to: PlaceId) -> Int { @minutes[Int(from)][Int(to)] }
 
-pub fn Apron.longest_trip(self) -> Int { @minutes.filter_map(row => row.max()).max() else 0 }
-
-// The same, for claims. It's none for a place that isn't on this apron.
+// The minutes of `travel`, for claims. It's none for a place that isn't on this apron.
 pub spec fn Apron.trip(self, from: PlaceId, to: PlaceId) -> Int? {
   (try @minutes.get(Int(from))).get(Int(to))
 }
+
+pub fn Apron.longest_trip(self) -> Int { @minutes.filter_map(row => row.max()).max() else 0 }
 
 // A row gives the time in both directions, unless the way back has a row of its own. A pair with no
 // row takes the quickest route through other places.

@@ -4,6 +4,9 @@
 // A time or a duration in the planner's files. The most that HH:MM can express is 99:59.
 pub type Minutes = Int where 0 <= it < 100 * 60
 
+// Ends the message about a time that may have been meant for the next morning.
+pub const midnight_hint = "(write 01:00 next day as 25:00)"
+
 // Reads H:MM or HH:MM.
 pub fn parse(text: Str) -> Minutes? {
   (hours_text, some(minutes_text)) = text.cut(':') else return none

@@ -1,5 +1,6 @@
 // Everything that the planner's files say about a day.
 import ./apron { Apron, PlaceId }
+import ./clock { midnight_hint }
 import ./plan { Plan, Task, TaskId }
 import ./roster { Roster }
 import ./sheet { Row }
@@ -33,7 +34,6 @@ pub data Files { flights: Text, tasks: Text, exclusions: Text, units: Text, trav
 // the wrong hour.
 const implausibly_early = 12 * 60
 const implausibly_late = 20 * 60
-const midnight_hint = "(write 01:00 next day as 25:00)"
 
 // The time that sets the flight's place in the queue for its gate, if it comes in at `arrival`.
 pub fn Flight.joins_gate_queue(self, arrival: Int) -> Int {

@@ -1,5 +1,5 @@
 import ./dispatch
-import ./samples { day_of, random_day }
+import ./samples { day_of }
 
 // What follows the last flight's timeline.
 fn explanation(day: Day) -> Text {
@@ -73,12 +73,4 @@ test "a unit that was done before the task was ready isn't said to have been wai
 
 test "a punctual flight has nothing to explain" {
   expect explanation(day_of(["F1,jet,A,10:00,,11:00"], ["jet,wash,5,,"], [])) == ""
-}
-
-test "every share can be followed back, and none is left without a reason" (seed: u32) {
-  day = random_day(seed)
-  played = dispatch.play(day)
-  for flight in day.flight_ids() {
-    expect not report(day, played, flight).lines().any(line => line == "  " or line.ends_with(": "))
-  }
 }

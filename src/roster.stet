@@ -1,5 +1,6 @@
 // The crews and vehicles. Both are called units, since they're dispatched in the same way.
 import ./apron { Apron, PlaceId }
+import ./clock { midnight_hint }
 import ./sheet { Row }
 
 pub type KindId = index of Roster.kinds
@@ -69,9 +70,7 @@ fn parse_shift(row: Row) -> Shift {
   start = if row.is_blank("start") { 0 } else { row.time("start") }
   if row.is_blank("end") { return Shift { start, end: none } }
   end = row.time("end")
-  if end <= start {
-    fail row.mistake("end must be after start (write 01:00 next day as 25:00)")
-  }
+  if end <= start { fail row.mistake("end must be after start {midnight_hint}") }
 
   Shift { start, end }
 }
