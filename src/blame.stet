@@ -197,7 +197,7 @@ fn Blame.work_delay(self, id: FlightId) -> Ledger {
   delay = @played.delay(@day, id) else panic("a flight departs once its work is done")
   due = max(flight.due_out, flight.due_in + @day.plan_of(id).shortest_turn())
   var shares = Ledger.of(:short_turn(id), min(delay, due - flight.due_out))
-  shares.add_all(holdup.after_all(@played.turns[id].jobs.items.map(job => @branch(job)), due))
+  shares.add_all(holdup.after_all(@played.jobs_by_row(id).map(job => @branch(job)), due))
   shares
 }
 
@@ -211,7 +211,7 @@ fn Blame.overstay(self, id: FlightId) -> Ledger? {
 
   flight = @day.flights[id]
   ground_time = flight.due_out - flight.due_in
-  jobs = @played.turns[id].jobs.items.filter_map(job => job)
+  jobs = @played.jobs_by_row(id)
   fitting = jobs.filter(job => @day.task(id, @played.jobs[job].task).fits_in(ground_time))
   if fitting.size == jobs.size or @last_run_of_work(id, jobs).any(job => not fitting.has(job)) {
     return none

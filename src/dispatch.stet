@@ -304,11 +304,7 @@ fn Dispatcher.end_of_earlier(self, flight: FlightId, task: Task) -> Int? {
 }
 
 fn Dispatcher.depart(edit self, day: Day, flight: FlightId) {
-  var time = day.flights[flight].earliest_out()
-  for id in @schedule.turns[flight].jobs.items {
-    time = max(time, @schedule.jobs[id else panic("every task is booked")].end)
-  }
-
+  time = max(day.flights[flight].earliest_out(), @schedule.end_of_work(flight))
   @schedule.turns[flight].departed = time
   @watch_gate(day, day.flights[flight].gate)
   if @returns_as[flight] is some(next) {

@@ -239,6 +239,8 @@ fn Without.release(self, id: JobId, kind: KindId) -> Int {
 
 fn Without.departure(self, id: FlightId) -> Int {
   flight = @known.day.flights[id]
+
+  // This is asked far too often to build the list that `jobs_by_row` would.
   var done = 0
   for each in @known.played.turns[id].jobs.items {
     if each is some(job) { done = max(done, @end(job)) }
@@ -388,7 +390,7 @@ fn Without.fit_in(self, id: JobId) -> Times {
 fn Without.in_the_way(self, id: JobId, seeker: Seeker, booking: Booking) -> List<JobId> {
   job = seeker.job
   same_units = job.assignments.map(each => each.unit).filter(unit => booking.units.has(unit))
-  @known.played.turns[job.flight].jobs.items.filter_map(other => other).filter(other => {
+  @known.played.jobs_by_row(job.flight).filter(other => {
     shares_unit = @job(other).assignments.any(each => same_units.has(each.unit))
     other < id and @end(other) > booking.start and (shares_unit or seeker.partners.has(other))
   })

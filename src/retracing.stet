@@ -32,7 +32,7 @@ fn Blame.retrace(edit self, flight: FlightId, shares: Ledger, overstay: Ledger?)
     }
   }
 
-  branches = @played.turns[flight].jobs.items.map(job => @branch(job))
+  branches = @played.jobs_by_row(flight).map(job => @branch(job))
   last = branches.max_by(branch => branch.end) else panic("a plan has a task")
   Retraced { cleared, last: last.behind, model }
 }

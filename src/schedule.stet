@@ -54,10 +54,13 @@ pub fn Schedule.job_for(self, flight: FlightId, task: TaskId) -> read Job? {
   @jobs[try @turns[flight].jobs[task]]
 }
 
-// The flight's jobs, in the order of booking.
-pub fn Schedule.jobs_of(self, flight: FlightId) -> List<JobId> {
-  @turns[flight].jobs.items.filter_map(job => job).sorted()
+// The flight's jobs, in the order of tasks.csv. That's the order which settles a tie between them.
+pub fn Schedule.jobs_by_row(self, flight: FlightId) -> List<JobId> {
+  @turns[flight].jobs.items.filter_map(job => job)
 }
+
+// The flight's jobs, in the order of booking.
+pub fn Schedule.jobs_of(self, flight: FlightId) -> List<JobId> { @jobs_by_row(flight).sorted() }
 
 // The jobs for those of the tasks that were done.
 pub fn Schedule.jobs_for(self, flight: FlightId, tasks: [TaskId]) -> List<JobId> {
@@ -66,14 +69,13 @@ pub fn Schedule.jobs_for(self, flight: FlightId, tasks: [TaskId]) -> List<JobId>
 
 // When the last of the flight's jobs ended. It has to have had one.
 pub fn Schedule.end_of_work(self, flight: FlightId) -> Int {
-  ends = @turns[flight].jobs.items.filter_map(job => job).map(job => @jobs[job].end)
-  ends.max() else panic("the flight had a job")
+  @jobs_by_row(flight).map(job => @jobs[job].end).max() else panic("the flight had a job")
 }
 
 // The minutes in which any work was being done on the flight.
 pub fn Schedule.minutes_worked(self, flight: FlightId) -> Int {
   var minutes = 0, counted_to = 0
-  for id in @turns[flight].jobs.items.filter_map(job => job).sorted_by(job => @jobs[job].start) {
+  for id in @jobs_by_row(flight).sorted_by(job => @jobs[job].start) {
     minutes += max(@jobs[id].end - max(@jobs[id].start, counted_to), 0)
     counted_to = max(counted_to, @jobs[id].end)
   }

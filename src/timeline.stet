@@ -14,8 +14,7 @@ const chart_width = 40
 type Scale { from: Int, step: Int, columns: Int }
 
 pub fn of_flight(day: Day, played: Schedule, id: FlightId) -> Text {
-  ids = played.turns[id].jobs.items.filter_map(job => job)
-  jobs = ids.map(job => played.jobs[job]).sorted_by(job => job.start)
+  jobs = played.jobs_by_row(id).map(job => played.jobs[job]).sorted_by(job => job.start)
   var body = if jobs.is_empty() { "" } else { chart(day, id, jobs) }
   if played.turns[id].departed is none { body.add(summary.why_stranded(day, played, id)) }
   heading(day, played, id) + layout.indented(body)
