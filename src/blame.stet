@@ -14,6 +14,7 @@ import ./holdup { Absentee, Branch, Holdup }
 import ./ledger { Ledger, Share }
 import ./roster { KindId, Shift, UnitId }
 import ./schedule { Job, JobId, Schedule }
+import ./trail { Trail }
 
 const before_the_day = -1
 
@@ -75,17 +76,13 @@ type Traced {
 // A job's wait for its units of one kind. To their next jobs, its last chance was `last_unused`.
 type UnitWait { kind: KindId, holdup: Holdup, last_unused: Int }
 
-// A ledger that can pass minutes on: a flight's overstay, a job's own, or the one that a job hands
-// on.
-type Holder = flight(FlightId) | job(JobId) | units(JobId, KindId)
-
 // On a swamped day each ledger is as long as the queue, so a job's are dropped once they're used.
 pub type Blame {
   day: read Day,
   played: read Schedule,
   delays: Map<FlightId, Ledger> = Map(),
   overstays: Map<FlightId, Ledger> = Map(),  // For whoever waits for it, where that differs.
-  main_shares: Map<(Holder, Cause), Share> = Map(),  // Each holder's largest share of each cause.
+  pub readonly trail: Trail,
 
   // These describe the jobs that have been traced so far.
   behind: Map<JobId, Ledger> = Map(),    // For the flights that have work left.
@@ -109,6 +106,7 @@ pub fn trace(day: Day, played: Schedule) -> Blame uses nothing {
   var blame = Blame {
     day,
     played,
+    trail: Trail(day),
     latest: SideTable<UnitId, JobId?>.filled(day.roster.units, none),
     handed_on: SideTable<UnitId, Ledger>.filled(day.roster.units, Ledger()),
     last_spare: SideTable<KindId, Int>.filled(day.roster.kinds, before_the_day),
@@ -129,14 +127,14 @@ pub fn trace(day: Day, played: Schedule) -> Blame uses nothing {
 fn Blame.record_ledgers(edit self, id: JobId, traced: Traced) {
   proved require is_fair_trace(@day, traced)
 
-  @record_main_shares(:job(id), traced.behind)
+  @trail.record(:job(id), traced.behind)
   @behind[id] = traced.behind
   for kind, ledger in traced.as_shortage {
-    @record_main_shares(:job(id), ledger)
+    @trail.record(:job(id), ledger)
     @as_shortage[(id, kind)] = ledger
   }
 
-  for kind, ledger in traced.handed_on { @record_main_shares(:units(id, kind), ledger) }
+  for kind, ledger in traced.handed_on { @trail.record(:units(id, kind), ledger) }
 }
 
 fn Blame.record_job(edit self, id: JobId, traced: Traced) {
@@ -163,10 +161,10 @@ fn Blame.record_departure(edit self, id: FlightId) {
   }
 
   if overstay is some(ledger) {
-    @record_main_shares(:flight(id), ledger)
+    @trail.record(:flight(id), ledger)
     @overstays[id] = ledger
   } else {
-    @record_main_shares(:flight(id), shares)
+    @trail.record(:flight(id), shares)
   }
 
   @delays[id] = shares
@@ -240,13 +238,6 @@ fn Blame.last_run_of_work(self, id: FlightId, jobs: [JobId]) -> List<JobId> {
   run
 }
 
-fn Blame.record_main_shares(edit self, holder: Holder, ledger: Ledger) {
-  for share in ledger.shares {
-    edit main = @main_shares.get_or_insert((holder, share.cause), share)
-    if share.minutes > main.minutes { main = share }
-  }
-}
-
 // Returns the root causes of a flight's delay. The flight has to be one that departed.
 pub fn Blame.delay(self, id: FlightId) -> Ledger {
   claim @played.turns[id].departed is some(departed)
@@ -263,29 +254,6 @@ pub fn Blame.whole_day(self) -> Ledger {
   var all = Ledger()
   for flight in @played.late_flights(@day) { all.add_all(@delay(flight)) }
   all
-}
-
-// Returns the waits by which a share reached its flight, from that flight back to the root cause.
-// Where the cause reached a holder in several ways, this follows the one with the most minutes.
-pub fn Blame.chain(self, share: Share) -> List<Wait> {
-  var waits = List<Wait>(), link = share
-  while link.via is some(wait) {
-    waits.push(wait)
-    if not link.is_inherited { break }
-    link = @main_shares[(@holder_in(wait), share.cause)]
-  }
-
-  waits
-}
-
-fn Blame.holder_in(self, wait: Wait) -> Holder {
-  match wait {
-    :aircraft(_, holder) | :gate(_, holder) => :flight(holder)
-    :excluded(_, holder) => :job(holder)
-    :unit(_, unit, holder) => {
-      :units(holder else panic("only a job passes minutes on"), @day.roster.units[unit].kind)
-    }
-  }
 }
 
 // Here and below, `winner` is the kind of unit that wins its ties with a pair, if any does.

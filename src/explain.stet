@@ -44,7 +44,7 @@ fn routes(delay: Ledger, cause: Cause) -> List<Share> {
 }
 
 fn steps(day: Day, played: Schedule, traced: Blame, share: Share) -> List<Text> {
-  var texts = traced.chain(share).map(wait => wait_text(day, played, wait))
+  var texts = traced.trail.chain(share).map(wait => wait_text(day, played, wait))
   if origin_text(day, share.cause) is some(origin) { texts.push(origin) }
   texts
 }
