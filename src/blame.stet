@@ -4,7 +4,7 @@
 // the tasks that it follows. Each job gets a ledger of the minutes by which it missed that time.
 // The jobs are taken in the order of booking, so a job that waited can draw on the ledger of the
 // one that held it up. That's how blame follows a chain of any length.
-part retracing, unit_wait
+part departure, retracing, unit_wait
 
 import ./cause { Cause, Wait }
 import ./day { Day, FlightId }
@@ -57,6 +57,10 @@ spec fn are_fair(day: Day, waits: [UnitWait]) -> Bool {
   every each in waits { is_fair_holdup(day, each.holdup) }
 }
 
+spec fn is_fair_departure(day: Day, departure: Departure) -> Bool {
+  is_fair(day, departure.shares) and if departure.overstay is some(ledger) { is_fair(day, ledger) }
+}
+
 spec fn is_fair_trace(day: Day, traced: Traced) -> Bool {
   is_fair(day, traced.behind)
     and (every _, ledger in traced.handed_on { is_fair(day, ledger) })
@@ -77,8 +81,7 @@ type Traced {
 pub type Blame {
   day: read Day,
   played: read Schedule,
-  delays: Map<FlightId, Ledger> = Map(),
-  overstays: Map<FlightId, Ledger> = Map(),  // For whoever waits for it, where that differs.
+  departures: Map<FlightId, Departure> = Map(),
   pub readonly trail: Trail,
 
   // These describe the jobs that have been traced so far.
@@ -91,8 +94,7 @@ pub type Blame {
   hindsight: Hindsight,
 }
   claim every _, waits in @unit_waits { are_fair(@day, waits) }
-  claim every _, ledger in @delays { is_fair(@day, ledger) }
-  claim every _, ledger in @overstays { is_fair(@day, ledger) }
+  claim every _, departure in @departures { is_fair_departure(@day, departure) }
   claim every _, ledger in @behind { is_fair(@day, ledger) }
   claim every _, ledger in @as_shortage { is_fair(@day, ledger) }
   claim every ledger in @handed_on.items { is_fair(@day, ledger) }
@@ -113,8 +115,9 @@ pub fn trace(day: Day, played: Schedule) -> Blame uses nothing {
   for id: JobId, job in played.jobs {
     traced = blame.trace_job(id)
     blame.record_job(id, traced)
-    if played.turns[job.flight].jobs.items.all(each => each is some(other) and other <= id) {
+    if played.completes_turn(id) {
       blame.record_departure(job.flight)
+      blame.forget_jobs(job.flight)
     }
   }
 
@@ -147,92 +150,14 @@ fn Blame.record_job(edit self, id: JobId, traced: Traced) {
   }
 }
 
-fn Blame.record_departure(edit self, id: FlightId) {
-  var shares = @slot_delay(id) else @work_delay(id), overstay = @overstay(id)
-  if @retrace(id, shares, overstay) is some(Retraced { cleared, last, model }) {
-    mended = holdup.without_cleared(shares, cleared, last, model)
-    overstay = holdup.without_cleared(overstay else shares, cleared, last, model)
-
-    // A flight that blamed no cleared cause itself keeps its shares.
-    if mended != shares { shares = holdup.after_model(mended, last, model) }
-  }
-
-  if overstay is some(ledger) {
-    @trail.record(:flight(id), ledger)
-    @overstays[id] = ledger
-  } else {
-    @trail.record(:flight(id), shares)
-  }
-
-  @delays[id] = shares
-  shared_kinds = @day.plan_of(id).kinds_shared_by_pairs()
-  for job in @played.jobs_of(id) {
+// Drops the ledgers that only the flight's own jobs and its departure could draw on.
+fn Blame.forget_jobs(edit self, flight: FlightId) {
+  shared_kinds = @day.plan_of(flight).kinds_shared_by_pairs()
+  for job in @played.jobs_of(flight) {
     _ = @behind.swap_remove(job)
     _ = @unit_waits.swap_remove(job)
     for kind in shared_kinds { _ = @as_shortage.swap_remove((job, kind)) }
   }
-}
-
-// A slot that outlasted the flight's work set its departure, whatever held that work up. This
-// returns its minutes if so. The work wins a tie.
-fn Blame.slot_delay(self, id: FlightId) -> Ledger? {
-  claim if result is some(ledger) { is_fair(@day, ledger) }
-
-  flight = @day.flights[id]
-  slot = try flight.slot
-  if slot <= @played.end_of_work(id) { return none }
-  Ledger.of(:slot(id), slot - flight.due_out)
-}
-
-// The delay of a flight that didn't wait for a slot.
-fn Blame.work_delay(self, id: FlightId) -> Ledger {
-  claim is_fair(@day, result)
-
-  flight = @day.flights[id]
-  delay = @played.delay(@day, id) else panic("a flight departs once its work is done")
-  due = max(flight.due_out, flight.due_in + @day.plan_of(id).shortest_turn())
-  var shares = Ledger.of(:short_turn(id), min(delay, due - flight.due_out))
-  shares.add_all(holdup.after_all(@played.jobs_by_row(id).map(job => @branch(job)), due))
-  shares
-}
-
-// Too little ground time always adds to the delay of a flight's work. But it only held up the
-// gate's next flight, or the aircraft's return, if the departure waited for one of the tasks that
-// don't fit. If it didn't, this returns what did hold them up.
-fn Blame.overstay(self, id: FlightId) -> Ledger? {
-  claim if result is some(ledger) { is_fair(@day, ledger) }
-
-  if @slot_delay(id) is some(held) { return held }
-
-  flight = @day.flights[id]
-  ground_time = flight.due_out - flight.due_in
-  jobs = @played.jobs_by_row(id)
-  fitting = jobs.filter(job => @day.task(id, @played.jobs[job].task).fits_in(ground_time))
-  if fitting.size == jobs.size or @last_run_of_work(id, jobs).any(job => not fitting.has(job)) {
-    return none
-  }
-
-  holdup.after_all(fitting.map(job => @branch(job)), flight.due_out)
-}
-
-// Those of a flight's jobs that ended last, and in turn those that they had to start right after.
-fn Blame.last_run_of_work(self, id: FlightId, jobs: [JobId]) -> List<JobId> {
-  by_end = jobs.sorted_by(job => @played.jobs[job].end)
-  var run = List<JobId>()
-  for job_id in reverse by_end {
-    job = @played.jobs[job_id]
-    held_up_another = run.any(later_id => {
-      later = @played.jobs[later_id]
-      task = @day.task(id, later.task)
-      shares_unit = later.assignments.any(each => job.assignments.any(own => own.unit == each.unit))
-      later.start == job.end
-        and (task.after.has(job.task) or task.excludes.has(job.task) or shares_unit)
-    })
-
-    if held_up_another or job.end == @played.jobs[by_end[jobs.size - 1]].end { run.push(job_id) }
-  }
-
-  run
 }
 
 // Returns the root causes of a flight's delay. The flight has to be one that departed.
@@ -241,7 +166,7 @@ pub fn Blame.delay(self, id: FlightId) -> Ledger {
     and result.total == departed - @day.flights[id].due_out
   claim is_fair(@day, result)
 
-  shares = @delays[id]
+  shares = @departures[id].shares
   if @played.delay(@day, id) != shares.total { panic("the shares don't add up to the delay") }
   shares
 }
@@ -372,13 +297,6 @@ fn Blame.trace_waits(
   Traced { behind, handed_on, causes }
 }
 
-// What a flight that has departed passes on to those that waited for it to.
-fn Blame.departure(self, id: FlightId) -> Ledger {
-  claim is_fair(@day, result)
-
-  if @overstays.get(id) is some(overstay) { copy overstay } else { @delay(id) }
-}
-
 // Why the flight hadn't arrived when it was due in.
 fn Blame.arrival(self, id: FlightId) -> Ledger {
   claim is_fair(@day, result)
@@ -389,7 +307,7 @@ fn Blame.arrival(self, id: FlightId) -> Ledger {
   if arrived == flight.actual_in { return Ledger.of(:late_arrival(id), late) }
 
   previous = flight.previous?.flight else panic("only a return arrives after its actual_in")
-  @departure(previous).top(late).via(:aircraft(id, previous), is_inherited: true)
+  @passed_on(previous).top(late).via(:aircraft(id, previous), is_inherited: true)
 }
 
 // Why the flight wasn't at its gate when it was due in.
@@ -400,7 +318,7 @@ fn Blame.docking(self, id: FlightId) -> Ledger {
   own = @arrival(id)
   ahead = @played.turns[id].follows else return own
   until = @played.turns[ahead].departed else panic("the gate was vacated")
-  var holder = @departure(ahead)
+  var holder = @passed_on(ahead)
   for cause, _ in @arrival(ahead).by_cause() {
     if @hindsight.only_reordered_gate(ahead, cause) { holder = holder.only(each => each != cause) }
   }

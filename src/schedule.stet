@@ -67,6 +67,11 @@ pub fn Schedule.jobs_for(self, flight: FlightId, tasks: [TaskId]) -> List<JobId>
   tasks.filter_map(task => @turns[flight].jobs[task])
 }
 
+// Whether every task of the job's flight was booked, and this was the last to be.
+pub fn Schedule.completes_turn(self, id: JobId) -> Bool {
+  @turns[@jobs[id].flight].jobs.items.all(each => each is some(other) and other <= id)
+}
+
 // When the last of the flight's jobs ended. It has to have had one.
 pub fn Schedule.end_of_work(self, flight: FlightId) -> Int {
   @jobs_by_row(flight).map(job => @jobs[job].end).max() else panic("the flight had a job")
