@@ -12,11 +12,10 @@ import ./dispatch
 import ./hindsight { Effect, Harmless, Hindsight }
 import ./holdup { Absentee, Branch, Holdup }
 import ./ledger { Ledger, Share }
+import ./logbook { before_the_day }
 import ./roster { KindId, Shift, UnitId }
 import ./schedule { Job, JobId, Schedule }
 import ./trail { Trail }
-
-const before_the_day = -1
 
 // How late the flight's own actual_in was. One that isn't in the day can't be blamed at all.
 pub spec fn minutes_late(day: Day, id: FlightId) -> Int {
@@ -86,9 +85,7 @@ pub type Blame {
 
   // These describe the jobs that have been traced so far.
   behind: Map<JobId, Ledger> = Map(),    // For the flights that have work left.
-  latest: SideTable<UnitId, JobId?>,     // Each unit's last job.
-  handed_on: SideTable<UnitId, Ledger>,  // What that job hands on to the next.
-  last_spare: SideTable<KindId, Int>,    // The last minute that a unit had no job to go to.
+  handed_on: SideTable<UnitId, Ledger>,  // What each unit's latest job hands on to its next.
   as_shortage: Map<(JobId, KindId), Ledger> = Map(),
   unit_waits: Map<JobId, List<UnitWait>> = Map(),  // Kept for as long as `behind`.
   hindsight: Hindsight,
@@ -106,9 +103,7 @@ pub fn trace(day: Day, played: Schedule) -> Blame uses nothing {
     day,
     played,
     trail: Trail(day),
-    latest: SideTable<UnitId, JobId?>.filled(day.roster.units, none),
     handed_on: SideTable<UnitId, Ledger>.filled(day.roster.units, Ledger()),
-    last_spare: SideTable<KindId, Int>.filled(day.roster.kinds, before_the_day),
     hindsight: Hindsight(day, played),
   }
 
@@ -141,12 +136,8 @@ fn Blame.record_job(edit self, id: JobId, traced: Traced) {
   proved require is_fair_trace(@day, traced)
 
   @record_ledgers(id, traced)
-  job = @played.jobs[id]
-  for assignment in job.assignments {
-    kind = @day.roster.units[assignment.unit].kind
-    @latest[assignment.unit] = id
-    @handed_on[assignment.unit] = traced.handed_on[kind]
-    if assignment.free < job.ready { @last_spare[kind] = max(@last_spare[kind], job.ready - 1) }
+  for assignment in @played.jobs[id].assignments {
+    @handed_on[assignment.unit] = traced.handed_on[@day.roster.units[assignment.unit].kind]
   }
 }
 

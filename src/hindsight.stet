@@ -9,6 +9,7 @@ import ./cause { Cause }
 import ./day { Day, Flight, FlightId, PlanId }
 import ./dispatch
 import ./ledger { Share }
+import ./logbook { Logbook, Stint }
 import ./muster { Muster }
 import ./plan { TaskId }
 import ./roster { KindId, Roster, Shift, Unit, UnitId }
@@ -71,20 +72,15 @@ fn Timetable.release_from(self, stint: Stint) -> Int {
   stint.end - (@gains.get(stint.number - @first_stint) else 0)
 }
 
-// One unit's part in a job. They're numbered in the order of booking, and then of the job's needs.
-type Stint { number: Int, job: JobId, gate: PlaceId, booked: Int, end: Int }
-
 // It takes the jobs in the order of booking. Ask about each one, and then record it.
 pub type Hindsight {
   day: read Day,
   played: read Schedule,
   pub readonly muster: Muster,
+  pub readonly logbook: Logbook,
   longest_trip: Int,
   timetables: Map<Cause, Timetable> = Map(),
   brought_back: Map<Cause, Times> = Map(),  // For the job in hand, with its own waits left alone.
-  worked: SideTable<UnitId, List<Stint>>,
-  next_stint: Int = 0,
-  last_spare: SideTable<KindId, Int?>,  // The last minute that a unit had nowhere to be.
 }
 
 pub fn Hindsight.new(day: Day, played: Schedule) -> Hindsight {
@@ -92,9 +88,8 @@ pub fn Hindsight.new(day: Day, played: Schedule) -> Hindsight {
     day,
     played,
     muster: Muster(day, played),
+    logbook: Logbook(day, played),
     longest_trip: day.apron.longest_trip(),
-    worked: SideTable<UnitId, List<Stint>>.filled(day.roster.units, []),
-    last_spare: SideTable<KindId, Int?>.filled(day.roster.kinds, none),
   }
 }
 
@@ -165,34 +160,19 @@ pub fn Hindsight.record(edit self, id: JobId, causes: [Cause]) {
     for other in task.excludes { @work_out(id, cause.pair(@day, job.flight, task_id, other)) }
   }
 
-  gate = @day.flights[job.flight].gate
-  for assignment in job.assignments {
-    stint = Stint { number: @next_stint, job: id, gate, booked: job.booked, end: job.end }
-    @worked[assignment.unit].push(stint)
-    @next_stint += 1
-    edit last = @last_spare[@day.roster.units[assignment.unit].kind]
-    if assignment.arrives < job.ready {
-      last = max(last else 0, job.ready - assignment.travel() - 1)
-    }
-  }
-}
-
-// When the unit's last job so far in the shift ended, or else when the shift began.
-pub fn Hindsight.done_with(self, unit: UnitId, shift: Shift) -> Int {
-  last = @worked[unit].last_where(each => each.end <= (shift.end else each.end))
-  max(last?.end else 0, shift.start)
+  @logbook.record(id)
 }
 
 // Whether a unit of this kind had nowhere to be at some time from `since` until the job was booked,
 // or went off shift in that time with room for it.
 fn Hindsight.had_spare_time(self, job: Job, kind: KindId, since: Int) -> Bool {
-  if @last_spare[kind] is some(last) and since <= last { return true }
+  if since <= @logbook.last_spare[kind].allowing_for_trips { return true }
   was_early = job.assignments.any(each => {
     @day.roster.units[each.unit].kind == kind and each.arrives < job.ready
   })
 
   was_early or @muster.closings(job, kind, since, job.booked).any(each => {
-    @done_with(each.unit, each.shift) <= each.end - job.minutes()
+    @logbook.done_with(each.unit, each.shift) <= each.end - job.minutes()
   })
 }
 
@@ -216,7 +196,7 @@ fn Hindsight.work_out(edit self, id: JobId, cause: Cause) {
 
   needs = @day.task(job.flight, job.task).needs
   gains = needs.map(kind => u32(job.start - times.start_for(kind)))
-  @timetables.get_or_insert(cause, unchanged).push(id, times, @next_stint, gains)
+  @timetables.get_or_insert(cause, unchanged).push(id, times, @logbook.next_stint, gains)
 }
 
 // The day so far, without one cause. If that's `lifted`, the job being fitted in is rid of it too.
@@ -445,7 +425,7 @@ fn Without.waits(self, id: JobId) -> Waits {
   for assignment in job.assignments {
     kind = @known.day.roster.units[assignment.unit].kind
     var free = if @lifted == :off_shift(kind) { 0 } else { assignment.shift.start }
-    previous = @known.worked[assignment.unit].last_where(other => other.job < id)
+    previous = @known.logbook.stints[assignment.unit].last_where(other => other.job < id)
     if @lifted != :shortage(kind) and previous is some(other) {
       free = max(free, @timetable.release_from(other))
     }

@@ -46,7 +46,7 @@ fn Without.plain_booking(self, seeker: Seeker) -> Booking? {
 fn Without.plain_openings(self, seeker: Seeker, kind: KindId, now: Int) -> List<Opening> {
   var found = List<Opening>(), idle = 0
   for unit in @known.muster.units_for(seeker.job, kind) {
-    if @plain_opening(seeker, unit, @known.worked[unit], now) is some(opening) {
+    if @plain_opening(seeker, unit, @known.logbook.stints[unit], now) is some(opening) {
       found.push(opening)
       if opening.offer.arrives <= now and opening.closes == seeker.job.booked { idle += 1 }
       if idle == seeker.job.assignments.size { break }

@@ -122,7 +122,7 @@ type Progress {
 const no_work: List<Stint> = []
 
 inline fn Without.progress(self, seeker: Seeker, candidate: Candidate, now: Int) -> Progress {
-  stints = if candidate.is_copy { no_work[..] } else { @known.worked[candidate.unit][..] }
+  stints = if candidate.is_copy { no_work[..] } else { @known.logbook.stints[candidate.unit][..] }
   var next = stints.size, released = 0, next_release = Int.max_value()
   while next > 0 {
     time = @timetable.release_from(stints[next - 1])

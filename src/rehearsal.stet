@@ -134,7 +134,7 @@ fn Hindsight.day_of_one(
 // The unit's last stint that the flight couldn't have gone ahead of, if it had docked then. The
 // later ones are left out of a rehearsal, so that a doubt about them leaves the cause its blame.
 fn Hindsight.last_stint_ahead(self, unit: UnitId, id: FlightId, docked: Int) -> Stint? {
-  stints = @worked[unit]
+  stints = @logbook.stints[unit]
   var count = stints.partition_point(each => each.booked < docked)
   while stints.get(count) is some(next) {
     job = @played.jobs[next.job]

@@ -56,7 +56,8 @@ fn Blame.suspects(self, flight: FlightId, shares: Ledger, overstay: Ledger?) -> 
 
 // The job's units that haven't had another since.
 fn Blame.units_last_on(self, id: JobId) -> List<UnitId> {
-  @played.jobs[id].assignments.map(each => each.unit).filter(unit => @latest[unit] == id)
+  units = @played.jobs[id].assignments.map(each => each.unit)
+  units.filter(unit => @hindsight.logbook.latest_job(unit) == id)
 }
 
 // Each stand-in has one cause fewer than the day that it came from, so the tracing comes to an end.

@@ -13,7 +13,7 @@ fn Blame.unit_wait(edit self, id: JobId, kind: KindId) -> UnitWait {
   job = @played.jobs[id]
   of_kind = job.assignments.filter(each => @day.roster.units[each.unit].kind == kind)
   assignment = of_kind.max_by(each => each.arrives) else panic("the job has what it needs")
-  previous = @job_in_shift(assignment.unit, assignment.shift)
+  previous = @hindsight.logbook.latest_job_in(assignment.unit, assignment.shift)
   holder = if previous is none { Ledger() } else { @handed_on[assignment.unit] }
 
   // These are the times that the unit would have kept if its last job had been on schedule.
@@ -36,7 +36,8 @@ fn Blame.unit_wait(edit self, id: JobId, kind: KindId) -> UnitWait {
     loses_ties: of_kind.any(each => @comes_from_partner(job, each.unit, assignment.arrives)),
   }
 
-  UnitWait { kind, holdup, last_unused: max(@last_spare[kind], closing) }
+  last_spare = @hindsight.logbook.last_spare[kind].ignoring_trips
+  UnitWait { kind, holdup, last_unused: max(last_spare, closing) }
 }
 
 // Whether the unit was on a task that the job can't overlap, until this very minute.
@@ -44,12 +45,6 @@ fn Blame.comes_from_partner(self, job: Job, unit: UnitId, time: Int) -> Bool {
   @day.task(job.flight, job.task).excludes.any(task => {
     @played.job_for(job.flight, task) is some(other) and other.end == time and other.has_unit(unit)
   })
-}
-
-// The unit's latest job, if that was in this shift.
-fn Blame.job_in_shift(self, unit: UnitId, shift: Shift) -> JobId? {
-  id = try @latest[unit]
-  if @played.jobs[id].assignment_of(unit).shift == shift { id } else { none }
 }
 
 // The other units of this kind that would have been at the gate before `time`, if their last jobs
@@ -62,7 +57,7 @@ fn Blame.absentees(self, job_id: JobId, kind: KindId, time: Int) -> List<Absente
   for id in @hindsight.muster.units_for(job, kind) {
     behind = @handed_on[id]
     if behind.total == 0 { continue }
-    other_id = @latest[id] else continue
+    other_id = @hindsight.logbook.latest_job(id) else continue
     other = @played.jobs[other_id]
     shift = other.assignment_of(id).shift
     if job.assignments.any(each => each.unit == id and each.shift == shift) { continue }
@@ -85,7 +80,7 @@ fn Blame.absentees(self, job_id: JobId, kind: KindId, time: Int) -> List<Absente
 fn Blame.last_chance(self, job: Job, kind: KindId, until: Int, closing: Int) -> Int {
   var latest = closing
   for id in @hindsight.muster.units_for(job, kind) {
-    other = @played.jobs[@latest[id] else continue]
+    other = @played.jobs[@hindsight.logbook.latest_job(id) else continue]
     if other.start >= until or other.booked <= latest { continue }
     latest = max(latest, @last_to_outrank(job.flight, other.flight, other.ready))
     if other.assignment_of(id).free < other.booked and @could_overtake(job, other) {
@@ -112,8 +107,8 @@ fn Blame.could_overtake(self, job: Job, other: Job) -> Bool {
 fn Blame.last_closing(self, job: Job, kind: KindId, until: Int) -> Int {
   for each in reverse @hindsight.muster.closings(job, kind, 0, until) {
     time = last_start(each.shift, job) else continue
-    was_busy =
-      @job_in_shift(each.unit, each.shift) is some(other) and time < @played.jobs[other].end
+    was_busy = @hindsight.logbook.latest_job_in(each.unit, each.shift) is some(other)
+      and time < @played.jobs[other].end
     if not was_busy { return time }
   }
 
@@ -138,7 +133,7 @@ fn Blame.short_until(edit self, id: JobId, kind: KindId, time: Int) -> Int {
     for shift in @day.roster.units[unit].shifts {
       last = last_start(shift, job) else continue
       if shift.start >= time or last < due { continue }
-      was_busy = @hindsight.done_with(unit, shift) > max(due, shift.start)
+      was_busy = @hindsight.logbook.done_with(unit, shift) > max(due, shift.start)
       if was_busy or needs_several { until = max(until, last + 1) }
     }
   }
