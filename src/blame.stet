@@ -216,9 +216,8 @@ fn Blame.effect_of(
   for_next: KindId?,
   cleared: [Cause],
 ) -> Effect {
-  if cleared.is_empty() { return @hindsight.effect_of(id, share, for_next) }
   if cleared.has(share.cause) { return :harmless }
-  @hindsight.recorded_effect(id, share.cause, for_next)
+  @hindsight.effect(id, share, for_next)
 }
 
 fn Blame.trace_waits(

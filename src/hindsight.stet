@@ -80,6 +80,7 @@ pub type Hindsight {
   pub readonly logbook: Logbook,
   longest_trip: Int,
   timetables: Map<Cause, Timetable> = Map(),
+  jobs_recorded: Int = 0,
   brought_back: Map<Cause, Times> = Map(),  // For the job in hand, with its own waits left alone.
 }
 
@@ -93,35 +94,31 @@ pub fn Hindsight.new(day: Day, played: Schedule) -> Hindsight {
   }
 }
 
-// With `for_next`, this asks on behalf of the next job for a unit of that kind. A chance then only
-// counts if such a unit was going spare, since that job has the same work ahead of it either way.
-pub fn Hindsight.effect(edit self, id: JobId, cause: Cause, for_next: KindId? = none) -> Effect {
-  @work_out(id, cause)
-  times = @timetables[cause].get(id) else panic("they were worked out")
-  times.effect_on(@played.jobs[id], for_next)
-}
-
-// The same for a share. Minutes that an aircraft brought back are judged by what they did, and not
-// by what their cause does to this job afresh, as when the same pair holds up both visits.
-pub fn Hindsight.effect_of(edit self, id: JobId, share: Share, for_next: KindId? = none) -> Effect {
+// What the share's cause did to the job. With `for_next`, this asks on behalf of the next job for a
+// unit of that kind. A chance then only counts if such a unit was going spare, since that job has
+// the same work ahead of it either way.
+pub fn Hindsight.effect(edit self, id: JobId, share: Share, for_next: KindId? = none) -> Effect {
   cause = share.cause
-  if not share.came_back or cause is :late_arrival(_) | :short_turn(_) | :slot(_) {
-    return @effect(id, cause, for_next)
+  job = @played.jobs[id]
+  is_in_hand = Int(id) >= @jobs_recorded
+  if is_in_hand { @work_out(id, cause) }
+
+  // Minutes that an aircraft brought back are judged by what they did, and not by what their cause
+  // does to this job afresh, as when the same pair holds up both visits.
+  if is_in_hand
+      and share.came_back
+      and cause is not (:late_arrival(_) | :short_turn(_) | :slot(_)) {
+    if not @brought_back.has(cause) {
+      times = @without_so_far(cause).fit_in(id)
+      @brought_back[cause] = times
+    }
+
+    return @brought_back[cause].effect_on(job, for_next)
   }
 
-  if not @brought_back.has(cause) {
-    @work_out(id, cause)
-    times = Without { known: self, cause, timetable: @timetables[cause], lifted: none }.fit_in(id)
-    @brought_back[cause] = times
-  }
-
-  @brought_back[cause].effect_on(@played.jobs[id], for_next)
-}
-
-// The same for a job that's been recorded. A cause that wasn't asked about then is harmless.
-pub fn Hindsight.recorded_effect(self, id: JobId, cause: Cause, for_next: KindId?) -> Effect {
-  times = (@timetables.get(cause) else unchanged).get(id) else return :harmless
-  times.effect_on(@played.jobs[id], for_next)
+  // Once a job is recorded, it wasn't held back by any cause that hadn't come up by then.
+  times = @timetable(cause).get(id) else return :harmless
+  times.effect_on(job, for_next)
 }
 
 fn Times.effect_on(self, job: Job, for_next: KindId?) -> Effect {
@@ -138,14 +135,12 @@ fn Times.start_for(self, next: KindId?) -> Int {
 
 // Whether the cause made the flight arrive too late for an earlier turn at its gate.
 pub fn Hindsight.cost_turn_at_gate(self, id: FlightId, cause: Cause) -> Bool {
-  timetable = @timetables.get(cause) else unchanged
-  not Without { known: self, cause, timetable, lifted: none }.passed_at_gate(id).is_empty()
+  not @without(cause).passed_at_gate(id).is_empty()
 }
 
 // Whether the cause cost a flight its turn at the gate, but made no difference to the next.
 pub fn Hindsight.only_reordered_gate(self, id: FlightId, cause: Cause) -> Bool {
-  timetable = @timetables.get(cause) else unchanged
-  on_time = Without { known: self, cause, timetable, lifted: none }
+  on_time = @without(cause)
   not on_time.passed_at_gate(id).is_empty() and on_time.vacated(id) == @played.turns[id].departed
 }
 
@@ -161,6 +156,7 @@ pub fn Hindsight.record(edit self, id: JobId, causes: [Cause]) {
   }
 
   @logbook.record(id)
+  @jobs_recorded += 1
 }
 
 // Whether a unit of this kind had nowhere to be at some time from `since` until the job was booked,
@@ -177,9 +173,9 @@ fn Hindsight.had_spare_time(self, job: Job, kind: KindId, since: Int) -> Bool {
 }
 
 fn Hindsight.work_out(edit self, id: JobId, cause: Cause) {
-  timetable = @timetables.get(cause) else unchanged
-  if timetable.get(id) is not none { return }
-  var times = Without { known: self, cause, timetable, lifted: cause }.fit_in(id)
+  without = @without(cause)
+  if without.timetable.get(id) is not none { return }
+  var times = without.fit_in(id)
 
   // If this job's own wait has the same cause as an earlier one, lifting it hides whether that cost
   // the job a chance.
@@ -188,7 +184,7 @@ fn Hindsight.work_out(edit self, id: JobId, cause: Cause) {
       and times.start >= times.in_turn
       and cause is :shortage(kind) | :travel(kind) | :off_shift(kind)
       and @day.task(job.flight, job.task).needs.has(kind) {
-    earlier_only = Without { known: self, cause, timetable, lifted: none }.fit_in(id)
+    earlier_only = @without_so_far(cause).fit_in(id)
     if earlier_only.start < earlier_only.in_turn {
       times = Times { ..earlier_only, start: min(times.start, earlier_only.start) }
     }
@@ -199,8 +195,25 @@ fn Hindsight.work_out(edit self, id: JobId, cause: Cause) {
   @timetables.get_or_insert(cause, unchanged).push(id, times, @logbook.next_stint, gains)
 }
 
-// The day so far, without one cause. If that's `lifted`, the job being fitted in is rid of it too.
+fn Hindsight.timetable(self, cause: Cause) -> read Timetable {
+  @timetables.get(cause) else unchanged
+}
+
+// The day so far, without one cause. The jobs that were booked before move up as the `timetable`
+// says. If the cause is `lifted`, the job that's being fitted in is rid of it too.
 type Without { known: read Hindsight, cause: Cause, timetable: read Timetable, lifted: Cause? }
+
+// The cause is gone altogether.
+fn Hindsight.without(self, cause: Cause) -> Without {
+  Without { ..@without_so_far(cause), lifted: cause }
+}
+
+// The cause is only gone from the earlier jobs, so the one that's being fitted in still meets the
+// shortage, trip, shift, pair or clash itself. That tells what its earlier minutes alone cost the
+// job.
+fn Hindsight.without_so_far(self, cause: Cause) -> Without {
+  Without { known: self, cause, timetable: @timetable(cause), lifted: none }
+}
 
 fn Without.job(self, id: JobId) -> read Job { @known.played.jobs[id] }
 

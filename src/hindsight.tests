@@ -101,8 +101,7 @@ test "the search books each job just as the plain one does, without any cause" {
     var known = Hindsight(day, played)
     for id: JobId, _ in played.jobs {
       for each in causes + known.timetables.keys().filter(other => not causes.has(other)) {
-        timetable = known.timetables.get(each) else unchanged
-        without = Without { known, cause: each, timetable, lifted: each }
+        without = known.without(each)
         seeker = without.seeker(id, without.waits(id).ready)
         expect (seed, without.first_booking(seeker).map(booking => booking.tidied()))
           == (seed, without.plain_booking(seeker).map(booking => booking.tidied()))

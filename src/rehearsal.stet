@@ -18,7 +18,7 @@ pub const alone = FlightId(0)
 pub fn Hindsight.harmless_among(self, id: FlightId, suspects: [Cause]) -> List<Harmless> {
   jobs = @played.jobs_of(id)
   swaps = suspects.filter(cause => {
-    timetable = @timetables.get(cause) else unchanged
+    timetable = @timetable(cause)
     jobs.any(job => timetable.get(job) is some(times) and times.overtakes_own)
       and not jobs.any(job => timetable.get(job) is some(times) and not times.passed.is_empty())
   })
@@ -33,17 +33,16 @@ fn Hindsight.plays_true(self, id: FlightId) -> Bool {
   jobs = @played.jobs_of(id).map(job => @played.jobs[job])
   units = Set.of(jobs.flat_map(job => job.assignments.map(each => each.unit))).keys().sorted()
   docked = @played.turns[id].docked else panic("it had a job")
-  rehearsed = dispatch.play(@day_of_one(id, docked, units, none, unchanged))
+  rehearsed = dispatch.play(@day_of_one(id, docked, units, none))
   jobs.all(job => rehearsed.job_for(alone, job.task)?.start == job.start)
 }
 
 fn Hindsight.rehearse(self, id: FlightId, cause: Cause) -> Harmless? {
-  timetable = @timetables[cause]
-  docked = Without { known: self, cause, timetable, lifted: cause }.docking(id)
+  docked = @without(cause).docking(id)
   kinds = @day.plan_of(id).kinds()
   job = @played.jobs[@played.jobs_of(id)[0]]
   units = kinds.flat_map(kind => @muster.units_for(job, kind))
-  day = @day_of_one(id, docked, units, cause, timetable)
+  day = @day_of_one(id, docked, units, cause)
   rehearsed = dispatch.play(day)
   if not rehearsed.is_complete() { return none }
   gain = @played.end_of_work(id) - rehearsed.end_of_work(alone)
@@ -91,15 +90,9 @@ fn releases(day: Day, played: Schedule, id: FlightId, kind: KindId, since: Int) 
 }
 
 // The flight on its own from when it `docked`, and without the `lifted` cause. Each unit comes on
-// shift where and when the `timetable` has it finish with the flights ahead.
-fn Hindsight.day_of_one(
-  self,
-  id: FlightId,
-  docked: Int,
-  units: [UnitId],
-  lifted: Cause?,
-  timetable: Timetable,
-) -> Day {
+// shift where and when it would then have finished with the flights ahead.
+fn Hindsight.day_of_one(self, id: FlightId, docked: Int, units: [UnitId], lifted: Cause?) -> Day {
+  timetable = if lifted is some(cause) { @timetable(cause) } else { unchanged }
   flight = @day.flights[id]
   var plan = copy @day.plan_of(id), roster = Roster { kinds: @day.roster.kinds }
   if lifted is some(:exclusion(its_plan, one, other)) and its_plan == flight.plan {

@@ -138,6 +138,7 @@ fn Blame.short_until(edit self, id: JobId, kind: KindId, time: Int) -> Int {
     }
   }
 
-  if until > due and @hindsight.effect(id, :shortage(kind)) is :harmless { return before_the_day }
-  until
+  if until <= due { return until }
+  shortage = Share { cause: :shortage(kind), minutes: until - due }
+  if @hindsight.effect(id, shortage) is :harmless { before_the_day } else { until }
 }
