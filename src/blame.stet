@@ -9,7 +9,7 @@ part departure, retracing, unit_wait
 import ./cause { Cause, Wait }
 import ./day { Day, FlightId }
 import ./dispatch
-import ./hindsight { Effect, Harmless, Hindsight }
+import ./hindsight { Cleared, Effect, Hindsight }
 import ./holdup { Absentee, Branch, Holdup }
 import ./ledger { Ledger, Share }
 import ./logbook { before_the_day }
@@ -186,21 +186,19 @@ fn Blame.trace_job(edit self, id: JobId) -> Traced {
   job = @played.jobs[id]
   var units = List<UnitWait>()
   for kind in Set.of(@day.task(job.flight, job.task).needs) { units.push(@unit_wait(id, kind)) }
-  traced = @trace_with(id, units, [])
+  traced = @trace_with(id, units)
   @hindsight.record(id, traced.causes)
   @unit_waits[id] = units
   traced
 }
 
-// Here and below, the `cleared` causes are known to be harmless. If there are any, the job has been
-// traced before.
-fn Blame.trace_with(edit self, id: JobId, units: [UnitWait], cleared: [Cause]) -> Traced {
+fn Blame.trace_with(edit self, id: JobId, units: [UnitWait]) -> Traced {
   proved require are_fair(@day, units)
   claim is_fair_trace(@day, result)
 
-  var traced = @trace_waits(id, units, none, cleared)
+  var traced = @trace_waits(id, units, none)
   for kind in @day.plan_of(@played.jobs[id].flight).kinds_shared_by_pairs() {
-    for_kind = @trace_waits(id, units, kind, cleared)
+    for_kind = @trace_waits(id, units, kind)
     traced.causes.extend(for_kind.causes)
     traced.as_shortage[kind] = for_kind.behind
     if for_kind.handed_on.get(kind) is some(ledger) { traced.handed_on[kind] = ledger }
@@ -209,24 +207,7 @@ fn Blame.trace_with(edit self, id: JobId, units: [UnitWait], cleared: [Cause]) -
   traced
 }
 
-fn Blame.effect_of(
-  edit self,
-  id: JobId,
-  share: Share,
-  for_next: KindId?,
-  cleared: [Cause],
-) -> Effect {
-  if cleared.has(share.cause) { return :harmless }
-  @hindsight.effect(id, share, for_next)
-}
-
-fn Blame.trace_waits(
-  edit self,
-  id: JobId,
-  units: [UnitWait],
-  winner: KindId?,
-  cleared: [Cause],
-) -> Traced {
+fn Blame.trace_waits(edit self, id: JobId, units: [UnitWait], winner: KindId?) -> Traced {
   proved require are_fair(@day, units)
   claim is_fair_trace(@day, result)
 
@@ -259,7 +240,7 @@ fn Blame.trace_waits(
     }
   }
 
-  behind = holdup.after_waits(ready, due, holdups, share => @effect_of(id, share, none, cleared))
+  behind = holdup.after_waits(ready, due, holdups, share => @hindsight.effect(id, share))
   if behind.total != max(job.start - due, 0) { panic("a job starts when its last wait ends") }
 
   // Losing its place in a queue delays a job, but not the jobs behind it, which have the same work
@@ -272,7 +253,7 @@ fn Blame.trace_waits(
     var for_next = copy holdups
     for_next[at].last_chance = last_unused
     prove every each in for_next { is_fair_holdup(@day, each) }
-    ledger = holdup.after_waits(ready, due, for_next, share => @effect_of(id, share, kind, cleared))
+    ledger = holdup.after_waits(ready, due, for_next, share => @hindsight.effect(id, share, kind))
     prove is_fair(@day, ledger)
     causes.append(ledger.by_cause().keys())
     handed_on[kind] = ledger

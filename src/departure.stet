@@ -8,17 +8,7 @@ type Departure { shares: Ledger, overstay: Ledger? = none }
 fn Departure.passed_on(self) -> read Ledger { @overstay else @shares }
 
 fn Blame.record_departure(edit self, id: FlightId) {
-  Departure { shares: first, overstay: first_overstay } = @trace_departure(id)
-  var shares = first, overstay = first_overstay
-  if @retrace(id, shares, overstay) is some(Retraced { cleared, last, model }) {
-    mended = holdup.without_cleared(shares, cleared, last, model)
-    overstay = holdup.without_cleared(overstay else shares, cleared, last, model)
-
-    // A flight that blamed no cleared cause itself keeps its shares.
-    if mended != shares { shares = holdup.after_model(mended, last, model) }
-  }
-
-  departure = Departure { shares, overstay }
+  departure = @clear_swaps(id, @trace_departure(id))
   @trail.record(:flight(id), departure.passed_on())
   @departures[id] = departure
 }

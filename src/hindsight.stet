@@ -81,6 +81,7 @@ pub type Hindsight {
   longest_trip: Int,
   timetables: Map<Cause, Timetable> = Map(),
   jobs_recorded: Int = 0,
+  cleared: Set<(FlightId, Cause)> = Set(),  // Those that a rehearsal has shown to be harmless.
   brought_back: Map<Cause, Times> = Map(),  // For the job in hand, with its own waits left alone.
 }
 
@@ -101,7 +102,11 @@ pub fn Hindsight.effect(edit self, id: JobId, share: Share, for_next: KindId? = 
   cause = share.cause
   job = @played.jobs[id]
   is_in_hand = Int(id) >= @jobs_recorded
-  if is_in_hand { @work_out(id, cause) }
+  if is_in_hand {
+    @work_out(id, cause)
+  } else if @cleared.has((job.flight, cause)) {
+    return :harmless
+  }
 
   // Minutes that an aircraft brought back are judged by what they did, and not by what their cause
   // does to this job afresh, as when the same pair holds up both visits.

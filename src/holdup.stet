@@ -192,48 +192,3 @@ pub fn after_all(branches: [Branch], due: Int) -> Ledger {
   absorbed = last.behind.without(common).slice(0, slack)
   last.behind.without(absorbed).top(last.end - due)
 }
-
-// Takes from the `cleared` causes whatever minutes they don't have in `retraced`, which explains
-// the same lateness without their lost chances. Those minutes go to its causes, and by preference
-// to the ones in `model`.
-pub fn without_cleared(
-  ledger: Ledger,
-  cleared: [Cause],
-  retraced: Ledger,
-  model: Ledger,
-) -> Ledger {
-  claim result.total == ledger.total
-  claim every cause: Cause {
-    cleared.has(cause) or result.charged(cause) >= ledger.charged(cause)
-  }
-
-  claim every cause: Cause {
-    result.charged(cause) <= max(ledger.charged(cause), retraced.charged(cause))
-  }
-
-  refuted = ledger.only(cause => cleared.has(cause)).without(retraced)
-  if refuted.total == 0 { return ledger }
-
-  (removed, kept) = ledger.split(refuted)
-  (below, above) = kept.split(ledger.beneath(refuted))
-  var result = below
-  result.add_all(retraced.without(kept).arranged_like(model.without(kept)).top(removed.total))
-  result.add_all(above)
-  result
-}
-
-// Returns the `model`'s shares if they leave no cause in `shares` out, and if `shares` and
-// `retraced` have the minutes for them. They only differ in which minutes the slack absorbed.
-pub fn after_model(shares: Ledger, retraced: Ledger, model: Ledger) -> Ledger {
-  claim result.total == shares.total
-  claim every cause: Cause {
-    result.charged(cause) <= max(shares.charged(cause), retraced.charged(cause))
-  }
-
-  var all = retraced.without(shares)
-  all.add_all(shares)
-  picked = all.common_with(model).arranged_like(model)
-  blamed = picked.by_cause()
-  is_whole = picked.total == shares.total and shares.shares.all(share => blamed.has(share.cause))
-  if is_whole { picked } else { shares }
-}

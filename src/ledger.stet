@@ -167,13 +167,13 @@ pub fn Ledger.common_with(self, other: Ledger) -> Ledger { @split(other).0 }
 
 pub fn Ledger.without(self, other: Ledger) -> Ledger { @split(other).1 }
 
-// Returns the same minutes, with those that the model has too on top, and in its order.
-pub fn Ledger.arranged_like(take self, model: Ledger) -> Ledger {
+// Returns the same minutes, with those that the pattern has too on top, and in its order.
+pub fn Ledger.arranged_like(take self, pattern: Ledger) -> Ledger {
   claim result.total == @total
   claim every cause: Cause { result.charged(cause) == @charged(cause) }
 
   var rest = self, matched = Ledger()
-  for share in model.shares {
+  for share in pattern.shares {
     (same, others) = rest.split(Ledger.of(share.cause, share.minutes))
     matched.add_all(same)
     rest = others

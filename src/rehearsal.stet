@@ -1,21 +1,23 @@
 // Judges whether a holdup that changed the order of a flight's own tasks made any difference, by
-// playing that flight again on its own. Fitting in one job at a time can't tell, since it never
-// puts back the tasks that the job would have gone ahead of.
+// playing that flight again on its own, which is called a rehearsal. Fitting in one job at a time
+// can't tell, since it never puts back the tasks that the job would have gone ahead of.
+// retracing.stet says what's done with the verdict.
 part of hindsight
 
 // A cause without which a flight's work would have ended no sooner.
-pub data Harmless {
+pub data Cleared {
   cause: Cause,
   freed_sooner: List<KindId>,  // It may still have held up the next jobs for units of these kinds.
-  stand_in: Day?,  // The flight on its own without the cause, if its work ends in the same minute.
+  rehearsal: Day?,  // The flight on its own without the cause, if its shares are any guide.
 }
 
 // The one flight of a rehearsal.
 pub const alone = FlightId(0)
 
-// Those of the suspects that only changed the order of the flight's own jobs, to no effect. All of
-// those jobs have to have been recorded.
-pub fn Hindsight.harmless_among(self, id: FlightId, suspects: [Cause]) -> List<Harmless> {
+// Returns those of the suspects that only changed the order of the flight's own jobs, to no effect.
+// From then on, `effect` calls them harmless to those jobs, all of which have to have been
+// recorded.
+pub fn Hindsight.clear_swaps(edit self, id: FlightId, suspects: [Cause]) -> List<Cleared> {
   jobs = @played.jobs_of(id)
   swaps = suspects.filter(cause => {
     timetable = @timetable(cause)
@@ -24,7 +26,9 @@ pub fn Hindsight.harmless_among(self, id: FlightId, suspects: [Cause]) -> List<H
   })
 
   if swaps.is_empty() or not @plays_true(id) { return [] }
-  swaps.filter_map(cause => @rehearse(id, cause))
+  cleared = swaps.filter_map(cause => @rehearse(id, cause))
+  for each in cleared { @cleared.add((id, each.cause)) }
+  cleared
 }
 
 // Whether the flight, on its own with the units that it had, does just what it really did. If
@@ -33,16 +37,16 @@ fn Hindsight.plays_true(self, id: FlightId) -> Bool {
   jobs = @played.jobs_of(id).map(job => @played.jobs[job])
   units = Set.of(jobs.flat_map(job => job.assignments.map(each => each.unit))).keys().sorted()
   docked = @played.turns[id].docked else panic("it had a job")
-  rehearsed = dispatch.play(@day_of_one(id, docked, units, none))
+  rehearsed = dispatch.play(@rehearsal_of(id, docked, units, none))
   jobs.all(job => rehearsed.job_for(alone, job.task)?.start == job.start)
 }
 
-fn Hindsight.rehearse(self, id: FlightId, cause: Cause) -> Harmless? {
+fn Hindsight.rehearse(self, id: FlightId, cause: Cause) -> Cleared? {
   docked = @without(cause).docking(id)
   kinds = @day.plan_of(id).kinds()
   job = @played.jobs[@played.jobs_of(id)[0]]
   units = kinds.flat_map(kind => @muster.units_for(job, kind))
-  day = @day_of_one(id, docked, units, cause)
+  day = @rehearsal_of(id, docked, units, cause)
   rehearsed = dispatch.play(day)
   if not rehearsed.is_complete() { return none }
   gain = @played.end_of_work(id) - rehearsed.end_of_work(alone)
@@ -55,9 +59,10 @@ fn Hindsight.rehearse(self, id: FlightId, cause: Cause) -> Harmless? {
     times.size < real.size or List.filled_by(real.size, at => times[at] < real[at]).has(true)
   })
 
-  // More units needn't put an end to all blame for a shortage, so that has no stand-in.
-  has_stand_in = gain == 0 and cause is not :shortage(_)
-  Harmless { cause, freed_sooner, stand_in: if has_stand_in { day } else { none } }
+  // The rehearsal's shares are only a guide if it ends in the same minute. Nor are they for a
+  // shortage, since more units needn't put an end to all blame for one.
+  is_guide = gain == 0 and cause is not :shortage(_)
+  Cleared { cause, freed_sooner, rehearsal: if is_guide { day } else { none } }
 }
 
 // When the first of the jobs that were booked after the flight's, and need this kind, was ready.
@@ -91,7 +96,7 @@ fn releases(day: Day, played: Schedule, id: FlightId, kind: KindId, since: Int) 
 
 // The flight on its own from when it `docked`, and without the `lifted` cause. Each unit comes on
 // shift where and when it would then have finished with the flights ahead.
-fn Hindsight.day_of_one(self, id: FlightId, docked: Int, units: [UnitId], lifted: Cause?) -> Day {
+fn Hindsight.rehearsal_of(self, id: FlightId, docked: Int, units: [UnitId], lifted: Cause?) -> Day {
   timetable = if lifted is some(cause) { @timetable(cause) } else { unchanged }
   flight = @day.flights[id]
   var plan = copy @day.plan_of(id), roster = Roster { kinds: @day.roster.kinds }
