@@ -56,6 +56,12 @@ spec fn are_fair(day: Day, waits: [UnitWait]) -> Bool {
   every each in waits { is_fair_holdup(day, each.holdup) }
 }
 
+spec fn is_fair_waiting(day: Day, waiting: Waiting) -> Bool {
+  is_fair(day, waiting.ready)
+    and are_fair(day, waiting.units)
+    and every each in waiting.exclusions { is_fair_holdup(day, each) }
+}
+
 spec fn is_fair_departure(day: Day, departure: Departure) -> Bool {
   is_fair(day, departure.shares) and if departure.overstay is some(ledger) { is_fair(day, ledger) }
 }
@@ -64,6 +70,16 @@ spec fn is_fair_trace(day: Day, traced: Traced) -> Bool {
   is_fair(day, traced.behind)
     and (every _, ledger in traced.handed_on { is_fair(day, ledger) })
     and every _, ledger in traced.as_shortage { is_fair(day, ledger) }
+}
+
+// All that a job waited for. It was behind its `due` time by `ready` before its waits for units and
+// for excluded tasks began.
+type Waiting {
+  due: Int,
+  ready: Ledger,
+  units: [UnitWait],
+  exclusions: List<Holdup>,
+  winner: KindId?,  // The kind of unit that wins its ties with a pair, if any does.
 }
 
 type Traced {
@@ -169,7 +185,7 @@ pub fn Blame.whole_day(self) -> Ledger {
   all
 }
 
-// Here and below, `winner` is the kind of unit that wins its ties with a pair, if any does.
+// A job that has been traced, as it is if the `winner` wins its ties with a pair.
 fn Blame.branch(self, job: JobId?, winner: KindId? = none) -> Branch {
   id = job else panic("what was waited for was done")
   behind = if winner is some(kind) { @as_shortage[(id, kind)] } else { @behind[id] }
@@ -192,6 +208,7 @@ fn Blame.trace_job(edit self, id: JobId) -> Traced {
   traced
 }
 
+// Traces the job as it concerns its own flight, and again for each kind that has an `as_shortage`.
 fn Blame.trace_with(edit self, id: JobId, units: [UnitWait]) -> Traced {
   proved require are_fair(@day, units)
   claim is_fair_trace(@day, result)
@@ -212,6 +229,76 @@ fn Blame.trace_waits(edit self, id: JobId, units: [UnitWait], winner: KindId?) -
   claim is_fair_trace(@day, result)
 
   job = @played.jobs[id]
+  waiting = @waiting(id, units, winner)
+  behind = @after_waiting(id, waiting, none)
+  if behind.total != max(job.start - waiting.due, 0) {
+    panic("a job starts when its last wait ends")
+  }
+
+  var handed_on = Map<KindId, Ledger>()
+  for UnitWait { kind, .. } in units {
+    invariant every _, each in handed_on { is_fair(@day, each) }
+
+    handed_on[kind] = @after_waiting(id, waiting, kind)
+  }
+
+  causes = waiting.known_causes(job, behind, handed_on)
+  Traced { behind, handed_on, causes }
+}
+
+// The job's own ledger, or the one that it hands on to the next job for a unit of that kind.
+fn Blame.after_waiting(edit self, id: JobId, waiting: Waiting, for_next: KindId?) -> Ledger {
+  proved require is_fair_waiting(@day, waiting)
+  claim is_fair(@day, result)
+
+  holdup.after_waits(waiting.ready, waiting.due, waiting.holdups(for_next), share => {
+    @hindsight.effect(id, share, for_next)
+  })
+}
+
+// Of the waits that end in the same minute, the first in this list is blamed, unless it
+// `loses_ties`. So a unit comes before a pair, and the kinds are in the order that the task lists
+// them.
+fn Waiting.holdups(self, for_next: KindId?) -> List<Holdup> {
+  var holdups = @units.map(each => Holdup {
+    ..each.holdup,
+    loses_ties: each.holdup.loses_ties and each.kind != @winner,
+
+    // Losing its place in a queue delays a job, but not the jobs behind it, which have the same
+    // work ahead of them either way. They only lose by its missing a unit that was going spare.
+    last_chance: if each.kind == for_next { each.last_unused } else { each.holdup.last_chance },
+  })
+
+  holdups.extend(@exclusions)
+  holdups
+}
+
+// All that are known to have held the job back, given the ledgers that these waits led to.
+fn Waiting.known_causes(
+  self,
+  job: Job,
+  behind: Ledger,
+  handed_on: Map<KindId, Ledger>,
+) -> List<Cause> {
+  var causes = @ready.by_cause().keys()
+  for _, ledger in handed_on { causes.append(ledger.by_cause().keys()) }
+
+  // What held back an excluded task held this one back too, even if it gets no minutes here.
+  for wait in @exclusions {
+    if wait.until > job.ready { causes.append(wait.holder.by_cause().keys()) }
+  }
+
+  causes.append(behind.by_cause().keys())
+  causes
+}
+
+// Gathers the job's waits, each with the ledgers that explain it.
+fn Blame.waiting(self, id: JobId, units: [UnitWait], winner: KindId?) -> Waiting {
+  from units
+  proved require are_fair(@day, units)
+  claim is_fair_waiting(@day, result)
+
+  job = @played.jobs[id]
   task = @day.task(job.flight, job.task)
   turn = @played.turns[job.flight]
   due = @due(job)
@@ -221,51 +308,19 @@ fn Blame.trace_waits(edit self, id: JobId, units: [UnitWait], winner: KindId?) -
     holdup.after_all(task.after.map(earlier => @branch(turn.jobs[earlier], winner)), due)
   }
 
-  prove is_fair(@day, ready)
-
-  // These begin with one for each of `units`.
-  var holdups = units.map(each => Holdup {
-    ..each.holdup,
-    loses_ties: each.holdup.loses_ties and each.kind != winner,
-  })
-
+  var exclusions = List<Holdup>()
   for excluded in task.excludes {
-    invariant every each in holdups { is_fair_holdup(@day, each) }
+    invariant every each in exclusions { is_fair_holdup(@day, each) }
 
     other = turn.jobs[excluded] else continue
 
     // One that was booked later only went first if it was in nobody's way.
     if other < id and @played.jobs[other].end <= job.start {
-      holdups.push(@exclusion_holdup(id, other, winner))
+      exclusions.push(@exclusion_holdup(id, other, winner))
     }
   }
 
-  behind = holdup.after_waits(ready, due, holdups, share => @hindsight.effect(id, share))
-  if behind.total != max(job.start - due, 0) { panic("a job starts when its last wait ends") }
-
-  // Losing its place in a queue delays a job, but not the jobs behind it, which have the same work
-  // ahead of them either way. They only lose by its missing a unit that was going spare.
-  var handed_on = Map<KindId, Ledger>(), causes = ready.by_cause().keys()
-  prove is_fair(@day, behind)
-  for at, UnitWait { kind, last_unused, .. } in units {
-    invariant every _, each in handed_on { is_fair(@day, each) }
-
-    var for_next = copy holdups
-    for_next[at].last_chance = last_unused
-    prove every each in for_next { is_fair_holdup(@day, each) }
-    ledger = holdup.after_waits(ready, due, for_next, share => @hindsight.effect(id, share, kind))
-    prove is_fair(@day, ledger)
-    causes.append(ledger.by_cause().keys())
-    handed_on[kind] = ledger
-  }
-
-  // What held back an excluded task held this one back too, even if it gets no minutes here.
-  for wait in holdups[units.size..] {
-    if wait.until > job.ready { causes.append(wait.holder.by_cause().keys()) }
-  }
-
-  causes.append(behind.by_cause().keys())
-  Traced { behind, handed_on, causes }
+  Waiting { due, ready, units, exclusions, winner }
 }
 
 // Why the flight hadn't arrived when it was due in.
