@@ -14,63 +14,12 @@ import ./muster { Muster }
 import ./plan { TaskId }
 import ./roster { KindId, Roster, Shift, Unit, UnitId }
 import ./schedule { Assignment, Job, JobId, Schedule }
+import ./timetable { Passed, Times, Timetable, unchanged }
 
 pub type Effect =
   | harmless       // It would have started just as late.
   | delayed        // It would have waited for the same things, but they'd have come sooner.
   | cost_a_chance  // It would have had another unit, an earlier shift or a better place in line.
-
-// A job's times without a cause.
-type Times {
-  ready: Int,
-  booked: Int,
-  start: Int,
-  in_turn: Int,  // Its start with the units that it had, and its place in each queue.
-  passed: List<Passed>,  // Those that it, or a job that it follows, would have gone ahead of.
-  spare: List<KindId> = [],  // The kinds that it would have got in time that was going spare.
-  overtakes_own: Bool = false,  // Whether it would have put back one of its flight's own jobs.
-  is_swap: Bool = false,  // Whether that would plainly have left the flight no better off.
-}
-
-// A flight that's been put back, so that its jobs that were ready from `since` on are later too.
-type Passed { flight: FlightId, since: Int }
-
-// One cause's Times, by job. It's read too often for a Map, which made a busy day much slower.
-// What's read most is how much sooner each stint would have freed its unit, so that has a list of
-// its own.
-type Timetable {
-  first: Int = 0,
-  positions: List<u32?> = [],
-  times: List<Times> = [],
-  first_stint: Int = 0,
-  gains: List<u32> = [],
-}
-
-const unchanged = Timetable {}
-
-fn Timetable.get(self, id: JobId) -> read Times? {
-  position = try @positions.get(Int(id) - @first)
-  @times[try position]
-}
-
-// The job's stints are numbered from `stint`, and have these gains.
-fn Timetable.push(edit self, id: JobId, take times: Times, stint: Int, gains: [u32]) {
-  if @times.is_empty() {
-    @first = Int(id)
-    @first_stint = stint
-  }
-
-  @positions.grow_to(Int(id) - @first, none)
-  @positions.push(u32(@times.size))
-  @times.push(times)
-  @gains.grow_to(stint - @first_stint, 0)
-  @gains.extend(gains)
-}
-
-// When the unit would have been free for its next job.
-fn Timetable.release_from(self, stint: Stint) -> Int {
-  stint.end - (@gains.get(stint.number - @first_stint) else 0)
-}
 
 // It takes the jobs in the order of booking. Ask about each one, and then record it.
 pub type Hindsight {
@@ -118,24 +67,19 @@ pub fn Hindsight.effect(edit self, id: JobId, share: Share, for_next: KindId? = 
       @brought_back[cause] = times
     }
 
-    return @brought_back[cause].effect_on(job, for_next)
+    return verdict(job, @brought_back[cause], for_next)
   }
 
   // Once a job is recorded, it wasn't held back by any cause that hadn't come up by then.
   times = @timetable(cause).get(id) else return :harmless
-  times.effect_on(job, for_next)
+  verdict(job, times, for_next)
 }
 
-fn Times.effect_on(self, job: Job, for_next: KindId?) -> Effect {
-  start = @start_for(for_next)
-  if start < @in_turn { return :cost_a_chance }
+// Compares the job's real start with its `times` without a cause.
+fn verdict(job: Job, times: Times, for_next: KindId?) -> Effect {
+  start = times.start_for(for_next)
+  if start < times.in_turn { return :cost_a_chance }
   if start < job.start { :delayed } else { :harmless }
-}
-
-// The start that counts for the job's own flight, or for the `next` job of a unit of that kind.
-fn Times.start_for(self, next: KindId?) -> Int {
-  gains = if next is some(kind) { @spare.has(kind) } else { not @is_swap }
-  if gains { @start } else { max(@start, @in_turn) }
 }
 
 // Whether the cause made the flight arrive too late for an earlier turn at its gate.
