@@ -258,8 +258,13 @@ fn Dispatcher.offer(self, day: Day, idle: Idle, flight: FlightId) -> Assignment 
   Assignment { unit: idle.unit, shift: idle.shift, from: position.place, free, arrives }
 }
 
-// Picks a different unit for each need: the first to get there, or the nearest of those that are in
-// time for `ready`.
+// How well a unit suits a task, where the least is best.
+pub type Score = (Int, Int)
+
+// The best unit is the first to get there, or the nearest of those that are in time for `ready`.
+pub fn score(arrives: Int, trip: Int, ready: Int) -> Score { (max(arrives, ready), trip) }
+
+// Picks a different unit for each need. It's the one with the best score, or the first in a tie.
 fn choose(offers: [List<Assignment>], ready: Int, start: Int, end: Int) -> List<Assignment>? {
   var chosen = List<Assignment>()
   for need_offers in offers {
@@ -269,7 +274,7 @@ fn choose(offers: [List<Assignment>], ready: Int, start: Int, end: Int) -> List<
         and chosen.all(other => other.unit != offer.unit)
     })
 
-    chosen.push(try possible.min_by(offer => (max(offer.arrives, ready), offer.travel())))
+    chosen.push(try possible.min_by(offer => score(offer.arrives, offer.travel(), ready)))
   }
 
   chosen

@@ -7,7 +7,7 @@ part rebooking, rehearsal
 import ./apron { PlaceId }
 import ./cause { Cause }
 import ./day { Day, Flight, FlightId, PlanId }
-import ./dispatch
+import ./dispatch { Score }
 import ./ledger { Share }
 import ./logbook { Logbook, Stint }
 import ./muster { Muster }

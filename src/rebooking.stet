@@ -105,7 +105,8 @@ fn Without.pool(self, seeker: Seeker, kind: KindId, wanted: Int) -> Pool {
 type Opening { offer: Assignment, closes: Int, rival: JobId? }
 
 // Whether the unit is at the gate with nothing to do. Once there are enough such units for the job,
-// the rest of the pool is ignored.
+// the rest of the pool is ignored. That's a rule, which the plain search has too, and not a
+// shortcut.
 fn Opening.is_idle(self, candidate: Candidate, job: Job, now: Int) -> Bool {
   not candidate.is_copy and @offer.arrives <= now and @closes == job.booked
 }
@@ -141,35 +142,56 @@ inline fn Without.progress(self, seeker: Seeker, candidate: Candidate, now: Int)
   Progress { unit: candidate.unit, stints, next, released, earliest }
 }
 
+// Whether the unit's next opening could be an idle one. That takes being at the gate by `now`, and
+// staying open until the job was really booked. An opening closes by the time that the next stint
+// was really booked, or by `now` if the job may pass that stint.
+fn Progress.may_be_idle(self, job: Job, trip: Int, now: Int) -> Bool {
+  @released + trip <= now
+    and (@next == @stints.size or max(@stints[@next].booked, now) >= job.booked)
+}
+
+// The best scores so far, for as many units as the job wants. Once it's full, the dispatcher would
+// never choose a later unit that fails to beat the last of them, since a tie goes to the earlier
+// unit. Those on the list are there by any start that it is, so this holds provided that their
+// shifts last.
+type Shortlist { wanted: Int, scores: List<Score> = [], to_beat: Score = (Int.max_value(), 0) }
+
+fn Shortlist.add(edit self, score: Score) {
+  @scores.push(score)
+  @scores.sort()
+  @scores.truncate(@wanted)
+  @to_beat = @scores.get(@wanted - 1) else @to_beat
+}
+
 // What's open `now`, less most of the units that the dispatcher would pass over for better ones.
 fn Without.best_openings(self, seeker: Seeker, pool: Pool, now: Int) -> List<Opening> {
   job = seeker.job
-  var found = List<Opening>(), idle = 0
+  var found = List<Opening>(), shortlist = Shortlist { wanted: pool.wanted }, idle = 0
+  perfect = dispatch.score(seeker.ready, 0, seeker.ready)
 
-  // These are the dispatcher's scores for the best so far whose shifts are sure to last.
-  var best = List<(Int, Int)>(), to_beat = (Int.max_value(), 0)
+  // Every unit that's open now is at the gate after one trip, so no booking can end later than
+  // this.
   latest_end = now + @known.longest_trip + job.minutes()
   for candidate in pool.candidates {
     progress = @progress(seeker, candidate, now)
-    Progress { stints, next, released, earliest, .. } = progress
-    if earliest > now { continue }
-    trip = @trip(seeker, pool.kind, @place_before(progress, next))
-    may_be_idle = released + trip <= now
-      and (next == stints.size or max(stints[next].booked, now) >= job.booked)
-    if not may_be_idle and (max(released + trip, seeker.ready), trip) >= to_beat { continue }
+    if progress.earliest > now { continue }
 
-    opening = @opening_before(seeker, pool.kind, progress, next, now) else continue
+    // A shift can only make the unit later than this. But one that may be idle is never skipped,
+    // since the count of those decides where the pool ends, and so which units get a look.
+    trip = @trip(seeker, pool.kind, @place_before(progress, progress.next))
+    at_best = dispatch.score(progress.released + trip, trip, seeker.ready)
+    if not progress.may_be_idle(job, trip, now) and at_best >= shortlist.to_beat { continue }
+
+    opening = @opening_before(seeker, pool.kind, progress, progress.next, now) else continue
     if opening.offer.free > now { continue }
     found.push(opening)
     if opening.is_idle(candidate, job, now) { idle += 1 }
     if opening.offer.shift.covers(now, latest_end) {
-      best.push((max(opening.offer.arrives, seeker.ready), trip))
-      best.sort()
-      best.truncate(pool.wanted)
-      to_beat = best.get(pool.wanted - 1) else to_beat
+      shortlist.add(dispatch.score(opening.offer.arrives, trip, seeker.ready))
     }
 
-    if idle == job.assignments.size or to_beat == (seeker.ready, 0) { break }
+    // No later unit can beat a perfect score, so it then doesn't matter where the pool would end.
+    if idle == job.assignments.size or shortlist.to_beat == perfect { break }
   }
 
   found
