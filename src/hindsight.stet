@@ -116,8 +116,8 @@ fn Hindsight.had_spare_time(self, job: Job, kind: KindId, since: Int) -> Bool {
     @day.roster.units[each.unit].kind == kind and each.arrives < job.ready
   })
 
-  was_early or @muster.closings(job, kind, since, job.booked).any(each => {
-    @logbook.done_with(each.unit, each.shift) <= each.end - job.minutes()
+  was_early or @muster.closings_between(job, kind, since, job.booked).any(each => {
+    @logbook.done_with(each.unit(), each.shift) <= each.end - job.minutes()
   })
 }
 

@@ -8,31 +8,35 @@ import ./schedule { Job, Schedule }
 // its shifts are inside `span`.
 type Member { id: UnitId, useful: Int, span: Shift }
 
+// Whether it has a bearing on a flight whose work is `done` then.
+fn Member.counts(self, done: Int) -> Bool { @useful < done }
+
 // A member's shift that has an end.
-pub data Closing { unit: UnitId, shift: Shift, end: Int, useful: Int }
+pub type Closing { member: Member, pub readonly shift: Shift, pub readonly end: Int }
+
+pub fn Closing.unit(self) -> UnitId { @member.id }
 
 pub type Muster {
   played: read Schedule,
   members: SideTable<KindId, List<Member>>,
-  endings: SideTable<KindId, List<Closing>>,  // By their ends.
+  closings: SideTable<KindId, List<Closing>>,  // By their ends.
 }
 
 pub fn Muster.new(day: Day, played: Schedule) -> Muster {
   var members = SideTable<KindId, List<Member>>.filled(day.roster.kinds, [])
-  var endings = SideTable<KindId, List<Closing>>.filled(day.roster.kinds, [])
+  var closings = SideTable<KindId, List<Closing>>.filled(day.roster.kinds, [])
   for id: UnitId, unit in day.roster.units {
     useful = first_useful_start(day, unit) else continue
     span = Shift { start: unit.shifts[0].start, end: unit.shifts[unit.shifts.size - 1].end }
-    members[unit.kind].push(Member { id, useful, span })
+    member = Member { id, useful, span }
+    members[unit.kind].push(member)
     for shift in unit.shifts {
-      if shift.end is some(end) {
-        endings[unit.kind].push(Closing { unit: id, shift, end, useful })
-      }
+      if shift.end is some(end) { closings[unit.kind].push(Closing { member, shift, end }) }
     }
   }
 
-  for edit of_kind in endings.items { of_kind.sort_by(each => each.end) }
-  Muster { played, members, endings }
+  for edit of_kind in closings.items { of_kind.sort_by(each => each.end) }
+  Muster { played, members, closings }
 }
 
 // A unit is at its base until it has done a job, so that's where the trip is from.
@@ -50,7 +54,7 @@ fn first_useful_start(day: Day, unit: Unit) -> Int? {
 // The units of this kind that were of any use before the work on the job's flight had ended.
 pub fn Muster.units_for(self, job: Job, kind: KindId) -> List<UnitId> {
   done = @played.end_of_work(job.flight)
-  @members[kind].filter_map(member => if member.useful < done { member.id } else { none })
+  @members[kind].filter_map(member => if member.counts(done) { member.id } else { none })
 }
 
 // Those of them whose shifts don't rule out the job, between `since` and when it was booked.
@@ -59,15 +63,15 @@ pub fn Muster.on_duty(self, job: Job, kind: KindId, since: Int) -> List<UnitId> 
   end = since + job.minutes()
   @members[kind].filter_map(member => {
     is_on_duty = member.span.covers(job.booked, end)
-    if is_on_duty and member.useful < done { member.id } else { none }
+    if is_on_duty and member.counts(done) { member.id } else { none }
   })
 }
 
 // Their shifts whose last minute to start the job is in `from..to`, in that order.
-pub fn Muster.closings(self, job: Job, kind: KindId, from: Int, to: Int) -> List<Closing> {
+pub fn Muster.closings_between(self, job: Job, kind: KindId, from: Int, to: Int) -> List<Closing> {
   done = @played.end_of_work(job.flight)
-  all = @endings[kind]
+  all = @closings[kind]
   first = all.partition_point(each => each.end - job.minutes() < from)
   count = all[first..].partition_point(each => each.end - job.minutes() < to)
-  all[first..first + count].filter(each => each.useful < done)
+  all[first..first + count].filter(each => each.member.counts(done))
 }

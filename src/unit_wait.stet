@@ -105,9 +105,9 @@ fn Blame.could_overtake(self, job: Job, other: Job) -> Bool {
 
 // The last time before `until` that a shift ran out of room for the job, while its unit was free.
 fn Blame.last_closing(self, job: Job, kind: KindId, until: Int) -> Int {
-  for each in reverse @hindsight.muster.closings(job, kind, 0, until) {
+  for each in reverse @hindsight.muster.closings_between(job, kind, 0, until) {
     time = last_start(each.shift, job) else continue
-    was_busy = @hindsight.logbook.latest_job_in(each.unit, each.shift) is some(other)
+    was_busy = @hindsight.logbook.latest_job_in(each.unit(), each.shift) is some(other)
       and time < @played.jobs[other].end
     if not was_busy { return time }
   }
