@@ -133,7 +133,7 @@ fn Holdup.longest_absence(
 pub fn after_waits(
   own: Ledger,
   due: Int,
-  holdups: [Holdup],
+  take holdups: List<Holdup>,
   effect_of: fn(Share) -> Effect,
 ) -> Ledger {
   claim every cause: Cause, limit: Int {
@@ -142,10 +142,9 @@ pub fn after_waits(
     }
   }
 
+  holdups.sort_by(each => (each.until, each.loses_ties))
   var behind = own
-  for holdup in holdups.sorted_by(each => (each.until, each.loses_ties)) {
-    behind = after_wait(behind, due, holdup, effect_of)
-  }
+  for holdup in holdups { behind = after_wait(behind, due, holdup, effect_of) }
 
   behind
 }
