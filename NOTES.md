@@ -4,8 +4,8 @@
 1. No crew or vehicle is in two places at once. It has the time to travel between its jobs, and it
    only travels and works during its shifts.
 2. No task starts before its aircraft is at the gate and the tasks that it follows have ended, or
-   without all of its crews and vehicles. Two tasks that the planner named as a pair never overlap on
-   one aircraft.
+   without all of its crews and vehicles. Two tasks that the planner named as a pair never overlap
+   on one aircraft.
 3. No flight leaves before its due_out or its slot, or with work undone. No aircraft comes back
    before it has left and had its time away.
 4. Each minute of a flight's delay belongs to exactly one root cause, so the shares add up to the
@@ -20,8 +20,8 @@
    says how the blame can miss this rule.
 7. The same files always give the same day, so two runs differ only by what the planner changed. The
    order of an `after` list, or of exclusions.csv, changes no answer.
-8. Coming in early never changes which flight has a gate first, except by changing when some aircraft
-   comes back.
+8. Coming in early never changes which flight has a gate first, except by changing when some
+   aircraft comes back.
 9. In judging what held a flight's tasks up, a unit only counts if one of its shifts began before
    that flight's work ended, and could hold some task of the day with the trip from its base. So a
    unit changes no share if it starts after all the flights have left, or can't fit any task, and an
@@ -34,11 +34,11 @@
 - A gate is free as its flight departs. The next flight gets it once it has arrived and those ahead
   of it have departed, even before its due_in, unless it's held off for a return. Its work then
   starts as soon as it can.
-- A task is booked only when all of its units are free. Until then it holds none, and others may pass
-  it. Once booked, it's never interrupted.
+- A task is booked only when all of its units are free. Until then it holds none, and others may
+  pass it. Once booked, it's never interrupted.
 - It gets the free unit that can be there first, or the nearest if several can be there in time.
-- A unit starts the day at its base, and stays where it last worked, even over a break. If it's idle,
-  it sets out early enough to meet its next task, even a late aircraft.
+- A unit starts the day at its base, and stays where it last worked, even over a break. If it's
+  idle, it sets out early enough to meet its next task, even a late aircraft.
 - A task may go ahead of an excluded one that's waiting for its units to arrive, if it ends in time.
 - A trip and its task have to fit in one shift. If the shifts run out, the flight never departs and
   keeps its gate. Its return counts as never departed too, but keeps nobody from its gate once
@@ -47,9 +47,9 @@
 ### Blame
 - A holdup that's followed by a wait keeps its blame if the task could otherwise have had all of its
   units sooner, with room in their shifts for the trip and the work. Each holdup is judged alone, so
-  if either of two would have lost the task that chance, the wait takes the blame from both. A holdup
-  can also lose its blame if it has too few minutes of its own to reach back to that chance, unless
-  it's a late arrival or a slot, or an aircraft brought it back.
+  if either of two would have lost the task that chance, the wait takes the blame from both. A
+  holdup can also lose its blame if it has too few minutes of its own to reach back to that chance,
+  unless it's a late arrival or a slot, or an aircraft brought it back.
 - Slack absorbs the earliest holdups first. But a wait that would have come anyway, such as an
   exclusion, is absorbed before a cause that delayed both sides of it. And a holdup that cost a turn
   or a shift only loses its last minute once the wait's own minutes have been absorbed.
@@ -68,16 +68,16 @@
   first, or which of a pair went first, and the flight would have passed no other without it. It's
   only cleared if the flight, played on its own, does just what it really did. It still keeps the
   minutes that the last task really waited for it. The rest go to the flight's other waits, and to
-  those that it has without the holdup if that leaves no other cause without a share. The gate's next
-  flight and the return don't blame a cleared holdup either. The next flight for one of the units
-  does, if a unit of that kind would have been free for it sooner.
+  those that it has without the holdup if that leaves no other cause without a share. The gate's
+  next flight and the return don't blame a cleared holdup either. The next flight for one of the
+  units does, if a unit of that kind would have been free for it sooner.
 - Those behind in a queue don't blame a holdup that only changed the order ahead of them, unless the
   unit or gate went unused meanwhile. At a gate, those minutes go to "two flights need gate G".
 - Where a pair is blamed though the task also waited for the other task's unit, whatever made that
   task late keeps its blame. To any other task that waits for that unit, it's still a shortage. A
   unit of another kind that comes in that very minute is blamed before the pair.
-- A wait for a unit that's busy on schedule is a shortage, even if the flight that waits was late, or
-  the one that took the unit was early. Being early is no root cause.
+- A wait for a unit that's busy on schedule is a shortage, even if the flight that waits was late,
+  or the one that took the unit was early. Being early is no root cause.
 - A wait for a later shift is a shortage only while an earlier shift had time for the task but its
   unit was busy, or was one of too few, and only if more units would have helped.
 - A wait isn't a shortage while another unit would have come but for its own holdup. Those minutes

@@ -183,7 +183,8 @@ test "one mishap gets every minute of delay through returns too, unless it chang
   }
 }
 
-// README.md quotes these figures. They also show that each mishap does make flights late.
+// README.md gives the last column as about 1% of the second. The counts also show that each mishap
+// does make flights late.
 test "a mishap that changes the order is seldom left with no share" {
   set_time_limit(120s)
   var tallies = List.filled(Mishap.all.size, Tally {})
@@ -394,8 +395,8 @@ test "a short ground time gets what a later due_out would save, unless a slot he
 // Returns how many of the savings there are, and how many of those have no share.
 fn losses(all: [Saving]) -> (Int, Int) { (all.size, all.count(each => each.share == 0)) }
 
-// README.md quotes these figures. There's slack on these days, and often more than one cause that
-// would save the same minutes, so no exact rule holds.
+// README.md gives these figures, rounded. There's slack on these days, and often more than one
+// cause that would save the same minutes, so no exact rule holds.
 test "on tangled days, no more real causes go without a share than is known" {
   set_time_limit(120s)
   var own = List<Saving>(), others = List<Saving>(), pairs = List<Saving>()
@@ -411,7 +412,6 @@ test "on tangled days, no more real causes go without a share than is known" {
   expect [losses(own), losses(others), losses(pairs)] == [(419, 0), (102, 5), (456, 219)]
 }
 
-// README.md quotes these figures too.
 test "on tangled days, a slot that cost a flight time is seldom left with no share" {
   set_time_limit(120s)
   var others = List<Saving>()
@@ -481,7 +481,7 @@ fn kept_with_idle_pairs(day: Day) -> List<Bool> {
   kept
 }
 
-// README.md quotes the figures for days with several units at work, where this isn't exact.
+// This isn't exact on days with several units at work, so for those it pins how often it misses.
 test "naming a pair that changes no timeline doesn't take a late arrival's blame away" {
   set_time_limit(120s)
   var one_unit = 0, several = List<Bool>()

@@ -219,8 +219,8 @@ test "a slot that comes back travels on just as the return's own late arrival wo
   expect minutes_by_cause(day) == expected
 }
 
-// README.md quotes these figures. Such a cause can hold the day up afresh as well, so it isn't
-// exact.
+// Such a cause can hold the day up afresh as well, so this isn't exact, and pins how often it
+// misses.
 test "other causes that come back seldom reach other flights than the return's own lateness would" {
   set_time_limit(120s)
   var expected = 0, missing = 0, extra = 0

@@ -29,6 +29,9 @@ if grep "fuel can't overlap board on the ATR72" out; then
   exit 1
 fi
 
+# README.md shows all that this prints.
+sed -n '/^    Flight  Aircraft/,/Total delay/p' "$(dirname "$0")/../README.md" | sed 's/^    //' | diff - out
+
 expect_exit 0 "$PROGRAM" timeline "$morning" NW205 Truck1
 expect_text out '07:47-08:05  NW205 fuel at A2'
 
