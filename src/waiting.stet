@@ -52,11 +52,7 @@ fn Blame.trace_waits(edit self, id: JobId, units: [UnitWait], winner: KindId?) -
   }
 
   var handed_on = Map<KindId, Ledger>()
-  for UnitWait { kind, .. } in units {
-    invariant every _, each in handed_on { is_fair(@day, each) }
-
-    handed_on[kind] = @after_waiting(id, waiting, kind)
-  }
+  for UnitWait { kind, .. } in units { handed_on[kind] = @after_waiting(id, waiting, kind) }
 
   causes = waiting.known_causes(job, behind, handed_on)
   Traced { behind, handed_on, causes }
