@@ -150,10 +150,10 @@ fn Progress.may_be_idle(self, job: Job, trip: Int, now: Int) -> Bool {
     and (@next == @stints.size or max(@stints[@next].booked, now) >= job.booked)
 }
 
-// The best scores so far, for as many units as the job wants. Once it's full, the dispatcher would
-// never choose a later unit that fails to beat the last of them, since a tie goes to the earlier
-// unit. Those on the list are there by any start that it is, so this holds provided that their
-// shifts last.
+// The best scores so far, for as many units as the job wants. Once the list is full, a later unit
+// that doesn't beat the last of them would never be chosen. Whenever it could start the job, so
+// could those on the list, and a tie goes to the earlier unit. That's only so if their shifts are
+// sure to outlast the job, so no others may be added.
 type Shortlist { wanted: Int, scores: List<Score> = [], to_beat: Score = (Int.max_value(), 0) }
 
 fn Shortlist.add(edit self, score: Score) {
